@@ -1,0 +1,42 @@
+// These tests break each rule in `State.rules` on purpose. The routes never do, so nothing else
+// would notice if a rule were weakened or removed.
+
+// Returns whether the rules let `member` make this edit.
+fn State.allows(self, member: Str, make_edit: fn(edit State)) -> Bool {
+  var after = copy self, tx = saved_state.fake_tx(member, Moment.epoch())
+  make_edit(edit after)
+  saved_state.run_rules(self, after, edit tx)
+  tx.broken_rule is none
+}
+
+fn State.put_theme(edit self, designer: Str, id: Str) {
+  @themes.put((designer, id), Private(designer, Theme { name: "Dusk" }))
+}
+
+// Ann has a theme.
+fn sample() -> State {
+  var state = State {}
+  state.put_theme("ann", "dusk")
+  state
+}
+
+test "a designer can change only their own themes" {
+  expect sample().allows("ann", state => state.themes.remove(("ann", "dusk")))
+  expect not sample().allows("bo", state => state.themes.remove(("ann", "dusk")))
+  expect not sample().allows("bo", state => state.put_theme("ann", "dawn"))
+
+  anns = Private("ann", Theme { name: "Dawn" })
+  expect not sample().allows("bo", state => state.themes.put(("bo", "dawn"), anns))
+}
+
+test "a designer has at most 1,000 themes" {
+  expect sample().allows("ann", state => for i in 0..999 { state.put_theme("ann", "{i}") })
+  expect not sample().allows("ann", state => for i in 0..1_000 { state.put_theme("ann", "{i}") })
+}
+
+test "a removed member's themes are deleted, and nobody else's are" {
+  var state = sample(), tx = saved_state.fake_tx("ann", Moment.epoch())
+  state.put_theme("bo", "noon")
+  state.remove_member(edit tx, "ann")
+  expect state.themes.all().keys() == [("bo", "noon")]
+}
