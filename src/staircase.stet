@@ -1,0 +1,84 @@
+// The up-and-down search for how much separation one group needs in one pair.
+import server/store
+import ./color { Separation }
+
+// The separations that a pair is shown at. Each is about a quarter wider than the last, since eyes
+// notice ratios. Rungs are saved by position, so changing these would change what old answers mean.
+const ladder: [Separation; 18] = [1, 2, 3, 4, 5, 6, 8, 10, 13, 16, 20, 25, 32, 40, 50, 64, 80, 100]
+
+pub const top_rung = 17  // Every pair is black and white here.
+pub type Rung = Int where 0 <= it <= top_rung
+
+const first_rung: Rung = 10
+
+// One wrong answer undoes four right ones, so the search settles where four in five are right.
+const wrong_weight = 4
+
+pub fn separation_at(rung: Rung) -> Separation {
+  claim result >= 1  // At 0, two grays would make three identical swatches.
+
+  ladder[rung]
+}
+
+pub data Answer { rung: Rung, is_right: Bool }
+
+pub fn Answer.next_rung(self) -> Rung {
+  spec shown = separation_at(@rung)
+  claim if @is_right { separation_at(result) < shown or separation_at(result) == 1 }
+  claim if not @is_right {
+    separation_at(result) > shown or separation_at(result) == 100
+  }
+
+  if @is_right { max(@rung - 1, 0) } else { min(@rung + wrong_weight, top_rung) }
+}
+
+// The answers that were given at one rung.
+data Tally { right: u32 = 0, wrong: u32 = 0 }
+
+// This is positive if more than four answers in five were right.
+fn Tally.score(self) -> Int { Int(@right) - wrong_weight * Int(@wrong) }
+
+pub type Staircase {
+  pub readonly rung: Rung,  // where the next session begins
+  tallies: [Tally; 18],     // by rung
+}
+
+pub Staircase is store.Row
+pub Staircase is Equal
+
+pub fn Staircase.new() -> Staircase { Staircase { rung: first_rung, tallies: [Tally {}; 18] } }
+
+pub fn Staircase.after(self, answers: [Answer]) -> Staircase {
+  var next = copy self
+  for answer in answers {
+    edit tally = next.tallies[answer.rung]
+    if answer.is_right { tally.right += 1 } else { tally.wrong += 1 }
+    next.rung = answer.next_rung()
+  }
+
+  next
+}
+
+pub fn Staircase.answer_count(self) -> Int { @tallies.sum(tally => Int(tally.right) + tally.wrong) }
+
+// The separation that the group needs, or none if they weren't reliable even at the widest.
+pub fn Staircase.estimate(self) -> Separation? { separation_at(try @lowest_reliable_rung()) }
+
+// Finds the rung that best divides reliable answers, at it and above, from unreliable ones below.
+// A tie goes to the wider. Unlike the usual average of a staircase's turning points, this doesn't
+// depend on the order in which overlapping sessions end.
+fn Staircase.lowest_reliable_rung(self) -> Rung? {
+  // The group really saw this separation, and was right more than four times in five.
+  claim if result is some(rung) { Int(@tallies[rung].right) > 4 * Int(@tallies[rung].wrong) }
+
+  var best: Rung? = none, best_score = 0, score = 0
+  for rung in reverse 0..ladder.size {
+    score += @tallies[rung].score()
+    if score > best_score {
+      best = rung
+      best_score = score
+    }
+  }
+
+  best
+}
