@@ -15,7 +15,7 @@ import ./state { database }
 import ./themes
 
 // A private row can only be read for its owner. That takes this claim and those in access.stet.
-claim never uses private_rows.read_as except [access.writer_for]
+claim never uses private_rows.read_as except [access.viewer_for, access.writer_for]
 
 fn add_routes(edit router: http.Router<Text>) {
   accounts.add_routes(edit router)

@@ -2,43 +2,81 @@
 import server/private_rows { Private }
 import server/saved_state { Tx }
 import server/store
+import ./color { ColorPair }
 
-const max_themes = 1_000  // for each designer
+// Each member's quotas. They also keep a member's rows few enough to delete in one change.
+const max_themes = 1_000
+const max_pairs = 1_000
 
 pub type Name = Text where 1 <= it.size <= 200
 
 pub data Theme { name: Name }
 
+// Volunteers are shown shades of the colors, but the name is for the designer, who is its owner.
+pub data Pair { theme_id: Text, name: Private<Name>, colors: ColorPair }
+
+pub fn Pair.designer(self) -> Str { @name.owner }
+
+pub data PairIndexes { designer: store.Index<Text>, theme: store.Index<(Text, Text)> }
+
+pub PairIndexes is store.Indexes<Text, Pair> {
+  fn add_keys(edit self, _id: Text, pair: Pair) {
+    @designer.add(pair.designer())
+    @theme.add((pair.designer(), pair.theme_id))
+  }
+}
+
 pub type State {
   // By designer and theme id.
   pub themes: store.Table<(Text, Text), Private<Theme>> = store.Table(),
+  // By pair id.
+  pub pairs: store.Table<Text, Pair, store.InMemory, PairIndexes> = store.Table(),
 }
 
 pub State is store.Tables
 
 pub const database = saved_state.Database<State>.new()
 
+pub fn State.add_pair(edit self, id: Str, take pair: Pair) { @pairs.insert(id, pair) }
+
+pub fn State.remove_pair(edit self, id: Str) { @pairs.remove(id) }
+
+pub fn State.remove_theme(edit self, key: (Text, Text)) {
+  for id in @pairs.all_with_key(it => it.theme, key).keys() { @remove_pair(id) }
+  @themes.remove(key)
+}
+
 // Deletes what a removed member had. The library calls it as that member.
 pub fn State.remove_member(edit self, edit tx: Tx, _member_id: Str) {
-  State { themes: _ } = self  // A new table won't compile until it's listed here.
-  _ = @themes.remove_range(:under(tx.user_id))
+  State { themes: _, pairs: _ } = self  // A new table won't compile until it's listed here.
+  for key in @themes.keys_in(:under(tx.user_id)) { @remove_theme(key) }
 }
 
 pub State is saved_state.Stored {
   keeps_members = true
 
   fn rules(before: State, after: State, edit tx: Tx) {
-    State { themes } = after  // A new table won't compile until it's listed here.
+    State { themes, pairs } = after  // A new table won't compile until it's listed here.
     member = tx.user_id
 
     own_themes = themes.all_changes(before.themes, ((designer, _), _, _) => designer == member)
       and themes.all_new_values(before.themes, row => row.owner, owner => owner == member)
     tx.guard_rule("a designer can change only their own themes", own_themes)
 
+    own_pairs = pairs.all_old_rows(before.pairs, pair => pair.designer() == member)
+      and pairs.all_new_values(before.pairs, pair => pair.name.owner, owner => owner == member)
+    tx.guard_rule("a designer can change only their own pairs", own_pairs)
+
     tx.guard_rule(
       "a designer's themes are within the quota",
       themes.count_under(member) <= max_themes,
       message: "You have too many themes.",
+    )
+
+    tx.guard_rule(
+      "a designer's pairs are within the quota",
+      pairs.count_by(it => it.designer, member) <= max_pairs,
+      message: "You have too many pairs.",
     )
   }
 }

@@ -13,10 +13,16 @@ fn State.put_theme(edit self, designer: Str, id: Str) {
   @themes.put((designer, id), Private(designer, Theme { name: "Dusk" }))
 }
 
-// Ann has a theme.
+fn pair_of(designer: Str) -> Pair {
+  colors = ColorPair { first: color.black, second: color.white }
+  Pair { theme_id: "dusk", name: Private<Name>(designer, "ink and paper"), colors }
+}
+
+// Ann has a theme, with one pair.
 fn sample() -> State {
   var state = State {}
   state.put_theme("ann", "dusk")
+  state.add_pair("ink", pair_of("ann"))
   state
 }
 
@@ -34,9 +40,24 @@ test "a designer has at most 1,000 themes" {
   expect not sample().allows("ann", state => for i in 0..1_000 { state.put_theme("ann", "{i}") })
 }
 
-test "a removed member's themes are deleted, and nobody else's are" {
+test "a designer can change only their own pairs" {
+  expect sample().allows("ann", state => state.remove_pair("ink"))
+  expect not sample().allows("bo", state => state.remove_pair("ink"))
+  expect not sample().allows("bo", state => state.pairs.put("ink", pair_of("bo")))
+  expect not sample().allows("bo", state => state.add_pair("link", pair_of("ann")))
+}
+
+test "a designer has at most 1,000 pairs" {
+  pair = pair_of("ann")
+  expect sample().allows("ann", state => for i in 0..999 { state.add_pair("{i}", pair) })
+  expect not sample().allows("ann", state => for i in 0..1_000 { state.add_pair("{i}", pair) })
+}
+
+test "a removed member's rows are deleted, and nobody else's are" {
   var state = sample(), tx = saved_state.fake_tx("ann", Moment.epoch())
-  state.put_theme("bo", "noon")
+  state.put_theme("bo", "dusk")
+  state.add_pair("link", pair_of("bo"))
   state.remove_member(edit tx, "ann")
-  expect state.themes.all().keys() == [("bo", "noon")]
+  expect state.themes.all().keys() == [("bo", "dusk")]
+  expect state.pairs.all().keys() == ["link"]
 }
