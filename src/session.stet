@@ -1,0 +1,118 @@
+// One volunteer's run of trials on one pair. It climbs a staircase of its own, and keeps its
+// answers to itself until it has passed every control.
+import server/store
+import ./color { Color, ColorPair }
+import ./staircase { Answer, Rung }
+import ./vision { Vision }
+
+// Each block has one control, at a random place, so that attention is tested from start to end.
+const blocks = 4
+const trials_per_block = 4
+pub const trial_count = blocks * trials_per_block
+
+pub type Position = Int where 0 <= it <= 2
+
+data Trial { is_control: Bool, odd_position: Position, is_first_odd: Bool }
+
+// Each position is a fresh draw. Balancing them over a session, or avoiding repeats, would let the
+// earlier trials hint at the later ones.
+fn draw_trial(is_control: Bool) -> Trial {
+  claim Random.below(3) returned result.odd_position
+
+  Trial { is_control, odd_position: Random.below(3), is_first_odd: Random.below(2) == 0 }
+}
+
+fn draw_trials() -> List<Trial> {
+  var trials = List<Trial>()
+  for _ in 0..blocks {
+    control_at = Random.below(trials_per_block)
+    for at in 0..trials_per_block { trials.push(draw_trial(at == control_at)) }
+  }
+
+  trials
+}
+
+// A control is black and white, which is obvious with any kind of vision.
+fn Trial.swatches(self, pair: ColorPair, rung: Rung) -> List<Color> {
+  shown = pair.separated_by(if @is_control { 100 } else { staircase.separation_at(rung) })
+  (odd, usual) = if @is_first_odd {
+    (shown.first, shown.second)
+  } else {
+    (shown.second, shown.first)
+  }
+
+  List.filled_by(3, position => if position == @odd_position { odd } else { usual })
+}
+
+data Answered { trial: Trial, rung: Rung, choice: Position }
+
+fn Answered.answer(self) -> Answer {
+  Answer { rung: @rung, is_right: @choice == @trial.odd_position }
+}
+
+pub type Session {
+  pub readonly id: Text,
+  pub readonly pair_id: Text,
+  pub readonly vision: Vision,
+  rung: Rung,  // of the next trial that isn't a control
+  answered: List<Answered>,
+  waiting: List<Trial>,
+}
+
+pub Session is store.Row
+pub Session is Equal
+
+pub fn Session.new(id: Str, pair_id: Str, vision: Vision, rung: Rung) -> Session {
+  Session { id, pair_id, vision, rung, answered: [], waiting: draw_trials() }
+}
+
+pub type Status = open | passed | failed
+
+// A missed control isn't reported until the end, so the status never says how one trial went.
+pub fn Session.status(self) -> Status {
+  claim (result is :passed)
+    == (@waiting.is_empty() and every each in @answered {
+      if each.trial.is_control { each.choice == each.trial.odd_position }
+    })
+
+  if not @waiting.is_empty() { return :open }
+  has_missed = @answered.any(each => each.trial.is_control and not each.answer().is_right)
+  if has_missed { :failed } else { :passed }
+}
+
+// The answers that are about the pair, which leaves out the controls.
+pub fn Session.answers(self) -> List<Answer> {
+  @answered.filter(each => not each.trial.is_control).map(each => each.answer())
+}
+
+// All that a volunteer is told about a trial. Its only identifier is its number, counting from 1.
+pub data Question { number: Int, swatches: List<Color> }
+
+pub fn Session.question(self, pair: ColorPair) -> Question? {
+  claim if result is some(question) { question.number == @answered.size + 1 }
+
+  trial = try @waiting.first()
+  Question { number: @next_number(), swatches: trial.swatches(pair, @rung) }
+}
+
+fn Session.next_number(self) -> Int { @answered.size + 1 }
+
+pub type Refusal = session_over | not_current_trial
+
+pub fn Session.choose(edit self, number: Int, choice: Position) {
+  // Each trial is answered once, in order.
+  claim succeeds == (not (old @waiting).is_empty() and number == (old @answered).size + 1)
+  claim if fails { identical(self, old self) }
+  claim if succeeds {
+    @waiting == (old @waiting)[1..]
+      and @answered
+        == old @answered + [Answered { trial: (old @waiting)[0], rung: old @rung, choice }]
+  }
+
+  if @waiting.is_empty() { fail Refusal.session_over }
+  if number != @next_number() { fail Refusal.not_current_trial }
+
+  latest = Answered { trial: @waiting.remove(0), rung: @rung, choice }
+  @answered.push(latest)
+  if not latest.trial.is_control { @rung = latest.answer().next_rung() }
+}
