@@ -5,6 +5,7 @@ import error
 import server/http
 import server/private_rows { Private, Reader }
 import server/saved_state { Tx }
+import ./session { Session }
 import ./state { Pair, State, Theme }
 
 // Who is asking. The field is private, so that handlers can't read a private row themselves.
@@ -43,4 +44,11 @@ pub fn Viewer.pair(self, state: State, id: Str) -> Pair {
   pair = error.found(state.pairs.get(id))
   if pair.designer() != @member() { fail error.not_found() }
   pair
+}
+
+// A session that a newer one has replaced gets 404 too.
+pub fn Viewer.session(self, state: State, id: Str) -> Session {
+  session = error.found(state.sessions.get(@member()))
+  if session.id != id { fail error.not_found() }
+  session
 }

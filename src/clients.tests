@@ -1,6 +1,7 @@
 // The steps that scenes take as designers and volunteers.
 import json
-import server/scenarios { TestClient, anonymous, as_user }
+import server/scenarios { Reply, TestClient, anonymous, as_user }
+import ./color { Color, ColorPair }
 
 pub fn sign_up(name: Str) -> TestClient { enter("/join", name) }
 
@@ -24,4 +25,47 @@ pub fn pair_body(name: Str, first: Str = "#d33", second: Str = "#393") -> Text {
 // Returns the new pair's path.
 pub fn add_pair(designer: TestClient, theme: Str, name: Str = "error and success") -> Text {
   "/pairs/{designer.post("{theme}/pairs", pair_body(name)).text_at("id")}"
+}
+
+pub fn start_session(volunteer: TestClient, vision: Str = "deutan") -> Reply {
+  volunteer.post("/sessions", json.object().put("vision", vision).finish())
+}
+
+pub fn session_path(session: Reply) -> Text { "/sessions/{session.text_at("id")}" }
+
+pub fn swatches(session: Reply) -> List<Color> {
+  json.try_decode<List<Color>>(session.json_at("trial.swatches")) else panic("no swatches")
+}
+
+pub fn odd_position(session: Reply) -> Int {
+  shown = swatches(session)
+  if shown[1] == shown[2] { 0 } else if shown[0] == shown[2] { 1 } else { 2 }
+}
+
+// A control's is 100.
+pub fn separation_shown(session: Reply) -> Int {
+  (shown, odd) = (swatches(session), odd_position(session))
+  ColorPair { first: shown[odd], second: shown[(odd + 1) % 3] }.separation()
+}
+
+// Answers the session's current trial. The reply has the next one.
+pub fn answer(volunteer: TestClient, session: Reply, is_right: Bool = true) -> Reply {
+  choice = (odd_position(session) + if is_right { 0 } else { 1 }) % 3
+  body = json.object().put("trial", session.int_at("trial.number")).put("choice", choice).finish()
+  volunteer.post("{session_path(session)}/answers", body)
+}
+
+// Starts a session, and answers `count` trials. `sees` says which separations are answered right.
+pub fn judge(
+  volunteer: TestClient,
+  vision: Str = "deutan",
+  count: Int = 16,
+  sees: fn(Int) -> Bool,
+) -> Reply {
+  var session = start_session(volunteer, vision)
+  for _ in 0..count {
+    session = answer(volunteer, session, sees(separation_shown(session)))
+  }
+
+  session
 }

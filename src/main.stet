@@ -11,6 +11,7 @@ import server/private_rows
 import server/saved_state
 import ./access
 import ./accounts
+import ./judging
 import ./state { database }
 import ./themes
 
@@ -20,6 +21,7 @@ claim never uses private_rows.read_as except [access.viewer_for, access.writer_f
 fn add_routes(edit router: http.Router<Text>) {
   accounts.add_routes(edit router)
   themes.add_routes(edit router)
+  judging.add_routes(edit router)
   router.health("/healthz", () => true)
 }
 

@@ -1,14 +1,18 @@
 // These tests run the real server on a simulated network, disk and clock.
+import json
 import server/access_test { Customer }
 import server/request_search
 import server/scenarios { anonymous, day, wait }
-import ./clients { add_pair, add_theme, log_in, pair_body, sign_up }
+import ./clients {
+  add_pair, add_theme, answer, judge, log_in, pair_body, session_path, sign_up, start_session,
+}
 
 fn with_server(scenario: fn()) { scenarios.run(main, scenario) }
 
 fn set_up_customer(name: Str) -> Customer {
   (owner, spare) = (sign_up(name), log_in(name))
   _ = add_pair(owner, add_theme(owner, "{name}'s theme"), "{name}'s pair")
+  _ = judge(owner, count: 1, _ => true)
   Customer { people: [owner], leavers: [(spare, spare.new_request("POST", "/logout", ""))] }
 }
 
@@ -56,5 +60,66 @@ test "a designer submits pairs, and withdraws them" with scenarios {
     expect ann.delete(theme).status() == 204
     expect ann.get(theme).status() == 404
     expect scenarios.stored_rows("pairs").is_empty()
+  })
+}
+
+// Runs a scene in which Ann has submitted one pair. It's given her and the path of her theme.
+fn with_pair(scene: fn(scenarios.TestClient, Str)) {
+  with_server(() => {
+    ann = sign_up("ann")
+    theme = add_theme(ann)
+    _ = add_pair(ann, theme)
+    scene(ann, theme)
+  })
+}
+
+test "a volunteer answers each trial once, in their latest session" with scenarios {
+  with_pair((ann, _) => {
+    bo = sign_up("bo")
+    expect start_session(bo, "x-ray").status() == 400
+    (replaced, session) = (start_session(bo), start_session(bo))
+    answers = "{session_path(session)}/answers"
+    expect answer(bo, replaced).status() == 404
+    expect answer(ann, session).status() == 404
+    expect bo.post(answers, `{"trial":1,"choice":3}`).status() == 400
+
+    var latest = answer(bo, session)
+    expect answer(bo, session).text_at("error") == "not_current_trial"
+    expect bo.get(session_path(session)).body == latest.body
+
+    for _ in 1..16 { latest = answer(bo, latest) }
+    expect latest.text_at("status") == "passed" and latest.json_at("trial") == "null"
+    expect bo.post(answers, `{"trial":17,"choice":0}`).text_at("error") == "session_over"
+  })
+}
+
+test "trials differ only in their numbers and swatches" with scenarios {
+  with_pair((_, _) => {
+    bo = sign_up("bo")
+    var session = start_session(bo)
+    id = session.text_at("id")
+    for number in 1..=16 {
+      trial = json.object().put("number", number).put("swatches", clients.swatches(session))
+      expect session.body
+        == json.object()
+          .put("id", id)
+          .put("vision", "deutan")
+          .put("status", "open")
+          .put("trial_count", 16)
+          .object("trial", trial)
+          .finish()
+      session = answer(bo, session, is_right: number % 2 == 0)
+    }
+  })
+}
+
+test "a withdrawn pair ends its sessions, and leaves the queue" with scenarios {
+  with_pair((ann, theme) => {
+    bo = sign_up("bo")
+    session = judge(bo, count: each(0, 15), _ => true)
+    expect ann.delete(theme).status() == 204
+    expect answer(bo, session).status() == 410
+    expect bo.get(session_path(session)).text_at("error") == "pair_withdrawn"
+    expect start_session(bo).text_at("error") == "nothing_to_judge"
   })
 }

@@ -3,6 +3,9 @@ import server/private_rows { Private }
 import server/saved_state { Tx }
 import server/store
 import ./color { ColorPair }
+import ./session { Session }
+import ./staircase { Staircase }
+import ./vision { Vision }
 
 // Each member's quotas. They also keep a member's rows few enough to delete in one change.
 const max_themes = 1_000
@@ -26,20 +29,41 @@ pub PairIndexes is store.Indexes<Text, Pair> {
   }
 }
 
+// Each kind of vision has a queue of its own. Pair ids sort by age, so the oldest comes first.
+pub data StaircaseIndexes { queue: store.Index<(Text, Text)> }
+
+pub StaircaseIndexes is store.Indexes<(Text, Text), Staircase> {
+  fn add_keys(edit self, key: (Text, Text), _staircase: Staircase) {
+    (pair_id, vision) = key
+    @queue.add((vision, pair_id))
+  }
+}
+
 pub type State {
   // By designer and theme id.
   pub themes: store.Table<(Text, Text), Private<Theme>> = store.Table(),
   // By pair id.
   pub pairs: store.Table<Text, Pair, store.InMemory, PairIndexes> = store.Table(),
+  // By pair id and the name of a Vision. Every pair has one for each.
+  pub staircases: store.Table<(Text, Text), Staircase, store.InMemory, StaircaseIndexes> =
+    store.Table(),
+  // Each volunteer's latest session, by their id. Its private fields hide the odd swatches.
+  pub sessions: store.Table<Text, Session> = store.Table(),
 }
 
 pub State is store.Tables
 
 pub const database = saved_state.Database<State>.new()
 
-pub fn State.add_pair(edit self, id: Str, take pair: Pair) { @pairs.insert(id, pair) }
+pub fn State.add_pair(edit self, id: Str, take pair: Pair) {
+  @pairs.insert(id, pair)
+  for vision in Vision.all { @staircases.insert((id, vision.name), Staircase()) }
+}
 
-pub fn State.remove_pair(edit self, id: Str) { @pairs.remove(id) }
+pub fn State.remove_pair(edit self, id: Str) {
+  @pairs.remove(id)
+  _ = @staircases.remove_range(:under(id))
+}
 
 pub fn State.remove_theme(edit self, key: (Text, Text)) {
   for id in @pairs.all_with_key(it => it.theme, key).keys() { @remove_pair(id) }
@@ -48,15 +72,18 @@ pub fn State.remove_theme(edit self, key: (Text, Text)) {
 
 // Deletes what a removed member had. The library calls it as that member.
 pub fn State.remove_member(edit self, edit tx: Tx, _member_id: Str) {
-  State { themes: _, pairs: _ } = self  // A new table won't compile until it's listed here.
+  // A new table won't compile until it's listed here.
+  State { themes: _, pairs: _, staircases: _, sessions: _ } = self
   for key in @themes.keys_in(:under(tx.user_id)) { @remove_theme(key) }
+  @sessions.remove(tx.user_id)
 }
 
 pub State is saved_state.Stored {
   keeps_members = true
 
   fn rules(before: State, after: State, edit tx: Tx) {
-    State { themes, pairs } = after  // A new table won't compile until it's listed here.
+    // A new table won't compile until it's listed here.
+    State { themes, pairs, staircases: _, sessions } = after
     member = tx.user_id
 
     own_themes = themes.all_changes(before.themes, ((designer, _), _, _) => designer == member)
@@ -66,6 +93,9 @@ pub State is saved_state.Stored {
     own_pairs = pairs.all_old_rows(before.pairs, pair => pair.designer() == member)
       and pairs.all_new_values(before.pairs, pair => pair.name.owner, owner => owner == member)
     tx.guard_rule("a designer can change only their own pairs", own_pairs)
+
+    own_session = sessions.all_changes(before.sessions, (volunteer, _, _) => volunteer == member)
+    tx.guard_rule("a volunteer can change only their own session", own_session)
 
     tx.guard_rule(
       "a designer's themes are within the quota",

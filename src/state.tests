@@ -53,11 +53,23 @@ test "a designer has at most 1,000 pairs" {
   expect not sample().allows("ann", state => for i in 0..1_000 { state.add_pair("{i}", pair) })
 }
 
+test "a volunteer can change only their own session" {
+  started = Session("s", "ink", :deutan, 10)
+  expect sample().allows("bo", state => state.sessions.put("bo", started))
+  expect not sample().allows("ann", state => state.sessions.put("bo", started))
+}
+
 test "a removed member's rows are deleted, and nobody else's are" {
   var state = sample(), tx = saved_state.fake_tx("ann", Moment.epoch())
   state.put_theme("bo", "dusk")
   state.add_pair("link", pair_of("bo"))
+  for member in ["ann", "bo"] {
+    state.sessions.put(member, Session("s", "link", :deutan, 10))
+  }
+
   state.remove_member(edit tx, "ann")
   expect state.themes.all().keys() == [("bo", "dusk")]
   expect state.pairs.all().keys() == ["link"]
+  expect state.staircases.size() == 5 and state.staircases.count_under("link") == 5
+  expect state.sessions.all().keys() == ["bo"]
 }

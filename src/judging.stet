@@ -1,0 +1,77 @@
+// The routes by which a volunteer fetches trials and answers them.
+import error
+import json { Json }
+import server/http { Created, Reply, Request, Response, SignedIn }
+import server/verbs { Verbs }
+import ./access
+import ./queue
+import ./session { Position, Question, Refusal, Session, Status, trial_count }
+import ./state { database, State }
+import ./vision { Vision }
+
+pub fn add_routes(edit router: http.Router<Text>) {
+  router.write("POST /sessions", start_session)
+  router.read("GET /sessions/:id", show_session)
+  router.write("POST /sessions/:id/answers", answer_trial)
+}
+
+data SessionResponse {
+  id: Text,
+  vision: Vision,
+  status: Status,
+  trial_count: Int,
+  trial: Question?,
+}
+
+SessionResponse is Json { writes_null = true }
+
+// Fails if the designer has withdrawn the pair.
+fn response_for(state: State, session: Session) -> SessionResponse {
+  pair = state.pairs.get(session.pair_id) else fail error.new(
+    410,
+    "This pair was withdrawn. Start another session.",
+    code: "pair_withdrawn",
+  )
+
+  SessionResponse {
+    id: session.id,
+    vision: session.vision,
+    status: session.status(),
+    trial_count,
+    trial: session.question(pair.colors),
+  }
+}
+
+data NewSession is Json { vision: Vision }
+
+fn start_session(caller: SignedIn<Text>, request: Request, new: NewSession) -> Response {
+  database.write(request, caller, (state, tx) => {
+    session = queue.next_session(state, new.vision, tx.new_id())
+      else fail error.conflict("There's no pair for you to judge now.", code: "nothing_to_judge")
+
+    state.sessions.put(tx.user_id, session)
+    Created(response_for(state, session)).respond()
+  })
+}
+
+fn show_session(caller: SignedIn<Text>, request: Request, id: Str) -> SessionResponse {
+  database.read(request, state => response_for(state, access.viewer_for(caller).session(state, id)))
+}
+
+data NewAnswer is Json { trial: Int, choice: Position }
+
+fn answer_trial(caller: SignedIn<Text>, request: Request, id: Str, new: NewAnswer) -> Response {
+  database.write(request, caller, (state, tx) => {
+    var session = access.writer_for(tx).session(state, id)
+    session.choose(new.trial, new.choice) catch refusal { fail conflict_for(refusal) }
+    state.sessions.put(tx.user_id, session)
+    http.json_of(200, response_for(state, session))
+  })
+}
+
+fn conflict_for(refusal: Refusal) -> error.Error {
+  match refusal {
+    :session_over => error.conflict("This session is over.", code: "{refusal}")
+    :not_current_trial => error.conflict("That isn't the current trial.", code: "{refusal}")
+  }
+}
