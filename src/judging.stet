@@ -5,7 +5,7 @@ import server/http { Created, Reply, Request, Response, SignedIn }
 import server/verbs { Verbs }
 import ./access
 import ./queue
-import ./session { Position, Question, Refusal, Session, Status, trial_count }
+import ./session { Position, Question, Session, Status, trial_count }
 import ./state { database, State }
 import ./vision { Vision }
 
@@ -46,10 +46,15 @@ data NewSession is Json { vision: Vision }
 
 fn start_session(caller: SignedIn<Text>, request: Request, new: NewSession) -> Response {
   database.write(request, caller, (state, tx) => {
-    session = queue.next_session(state, new.vision, tx.new_id())
-      else fail error.conflict("There's no pair for you to judge now.", code: "nothing_to_judge")
+    id = tx.new_id()
+    session = queue.next_session(state, tx.user_id, new.vision, id) catch refusal {
+      fail match refusal {
+        :nothing_to_judge => error.conflict("There's no pair for you now.", code: "{refusal}")
+        :over_quota => error.conflict("You've judged too many pairs.", code: "{refusal}")
+      }
+    }
 
-    state.sessions.put(tx.user_id, session)
+    state.save_session(tx.user_id, session)
     Created(response_for(state, session)).respond()
   })
 }
@@ -63,15 +68,15 @@ data NewAnswer is Json { trial: Int, choice: Position }
 fn answer_trial(caller: SignedIn<Text>, request: Request, id: Str, new: NewAnswer) -> Response {
   database.write(request, caller, (state, tx) => {
     var session = access.writer_for(tx).session(state, id)
-    session.choose(new.trial, new.choice) catch refusal { fail conflict_for(refusal) }
-    state.sessions.put(tx.user_id, session)
-    http.json_of(200, response_for(state, session))
-  })
-}
+    session.choose(new.trial, new.choice) catch refusal {
+      fail match refusal {
+        :session_over => error.conflict("This session is over.", code: "{refusal}")
+        :not_current_trial => error.conflict("That isn't the current trial.", code: "{refusal}")
+      }
+    }
 
-fn conflict_for(refusal: Refusal) -> error.Error {
-  match refusal {
-    :session_over => error.conflict("This session is over.", code: "{refusal}")
-    :not_current_trial => error.conflict("That isn't the current trial.", code: "{refusal}")
-  }
+    response = response_for(state, session)  // This comes first, to refuse a withdrawn pair.
+    state.save_session(tx.user_id, session)
+    http.json_of(200, response)
+  })
 }

@@ -123,3 +123,24 @@ test "a withdrawn pair ends its sessions, and leaves the queue" with scenarios {
     expect start_session(bo).text_at("error") == "nothing_to_judge"
   })
 }
+
+// The separation, to within rounding, at which the volunteer's next session would begin.
+fn first_separation(volunteer: scenarios.TestClient, vision: Str) -> Int {
+  session = start_session(volunteer, vision)
+  is_control = clients.separation_shown(session) == 100
+  clients.separation_shown(if is_control { answer(volunteer, session) } else { session })
+}
+
+test "a session carries on from the last one of its group that passed" with scenarios {
+  with_pair((ann, _) => {
+    bo = sign_up("bo")
+    expect judge(bo, separation => separation < 100).text_at("status") == "failed"
+    _ = judge(bo, count: 15, _ => true)
+    expect first_separation(ann, "deutan") == 20
+
+    expect judge(bo, _ => true).text_at("status") == "passed"
+    expect first_separation(ann, "deutan") == 1
+    expect first_separation(ann, "protan") == 20
+    expect start_session(bo, each("deutan", "protan")).text_at("error") == "nothing_to_judge"
+  })
+}

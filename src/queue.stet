@@ -1,14 +1,21 @@
 // Which pair a volunteer is asked about next.
 import ./session { Session }
-import ./state { State }
+import ./state { max_judged, State }
 import ./vision { Vision }
 
-// Returns a session on the pair that has waited longest, or none if there's nothing to judge.
-pub fn next_session(state: State, vision: Vision, id: Str) -> Session? {
+pub type Refusal = nothing_to_judge | over_quota
+
+// Returns a session on the first pair in the group's queue that the volunteer hasn't judged.
+pub fn next_session(state: State, volunteer: Str, vision: Vision, id: Str) -> Session {
+  claim if succeeds { not state.judged.has((volunteer, result.pair_id)) }
+
+  if state.judged.count_under(volunteer) >= max_judged { fail Refusal.over_quota }
+
   for row in state.staircases.all_by(it => it.queue).under(vision.name) {
     (pair_id, _) = row.key()
+    if state.judged.has((volunteer, pair_id)) { continue }
     return Session(id, pair_id, vision, row.value().rung)
   }
 
-  none
+  fail Refusal.nothing_to_judge
 }

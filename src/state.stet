@@ -10,6 +10,7 @@ import ./vision { Vision }
 // Each member's quotas. They also keep a member's rows few enough to delete in one change.
 const max_themes = 1_000
 const max_pairs = 1_000
+pub const max_judged = 10_000
 
 pub type Name = Text where 1 <= it.size <= 200
 
@@ -49,6 +50,8 @@ pub type State {
     store.Table(),
   // Each volunteer's latest session, by their id. Its private fields hide the odd swatches.
   pub sessions: store.Table<Text, Session> = store.Table(),
+  // The pairs for which a volunteer has been counted, by volunteer and pair id.
+  pub judged: store.Table<(Text, Text), ()> = store.Table(),
 }
 
 pub State is store.Tables
@@ -70,12 +73,27 @@ pub fn State.remove_theme(edit self, key: (Text, Text)) {
   @themes.remove(key)
 }
 
-// Deletes what a removed member had. The library calls it as that member.
+// A session's answers reach its group's staircase here, all at once, when it has passed.
+pub fn State.save_session(edit self, volunteer: Str, session: Session) {
+  @sessions.put(volunteer, session)
+  if session.status() is not :passed { return }
+
+  key = staircase_key(session)
+  staircase = @staircases.get(key) else panic("every pair has a staircase for each vision")
+  @staircases.put(key, staircase.after(session.answers()))
+  @judged.insert((volunteer, session.pair_id), ())
+}
+
+fn staircase_key(session: Session) -> (Text, Text) { (session.pair_id, session.vision.name) }
+
+// Deletes what a removed member had. The library calls it as that member. Their answers stay in
+// other designers' tallies, which name nobody.
 pub fn State.remove_member(edit self, edit tx: Tx, _member_id: Str) {
   // A new table won't compile until it's listed here.
-  State { themes: _, pairs: _, staircases: _, sessions: _ } = self
+  State { themes: _, pairs: _, staircases: _, sessions: _, judged: _ } = self
   for key in @themes.keys_in(:under(tx.user_id)) { @remove_theme(key) }
   @sessions.remove(tx.user_id)
+  _ = @judged.remove_range(:under(tx.user_id))
 }
 
 pub State is saved_state.Stored {
@@ -83,7 +101,7 @@ pub State is saved_state.Stored {
 
   fn rules(before: State, after: State, edit tx: Tx) {
     // A new table won't compile until it's listed here.
-    State { themes, pairs, staircases: _, sessions } = after
+    State { themes, pairs, staircases, sessions, judged } = after
     member = tx.user_id
 
     own_themes = themes.all_changes(before.themes, ((designer, _), _, _) => designer == member)
@@ -96,6 +114,45 @@ pub State is saved_state.Stored {
 
     own_session = sessions.all_changes(before.sessions, (volunteer, _, _) => volunteer == member)
     tx.guard_rule("a volunteer can change only their own session", own_session)
+
+    moved_by_passes = staircases.all_changes(before.staircases, (key, old_row, new_row) => {
+      (some(earlier), some(later)) = (old_row, new_row) else return true
+      sessions.get(member) is some(session)
+        and session.status() is :passed
+        and key == staircase_key(session)
+        and later == earlier.after(session.answers())
+    })
+
+    kept_moved_by_passes = tx.keeps_rule(
+      "a staircase moves only by the answers of a session that passed",
+      moved_by_passes,
+    )
+    proved require kept_moved_by_passes
+
+    counted_once = staircases.all_changes(before.staircases, ((pair_id, _), old_row, new_row) => {
+      old_row is none
+        or new_row is none
+        or (judged.has((member, pair_id)) and not before.judged.has((member, pair_id)))
+    })
+
+    kept_counted_once = tx.keeps_rule("a volunteer is counted once for a pair", counted_once)
+    proved require kept_counted_once
+
+    // Without this, a change could get round those two by replacing a staircase.
+    follows_pair = staircases.all_changes(before.staircases, ((pair_id, _), old_row, new_row) => {
+      match (old_row, new_row) {
+        (none, some(added)) => added == Staircase() and not before.pairs.has(pair_id)
+        (_, none) => not pairs.has(pair_id)
+        (some(_), some(_)) => true
+      }
+    })
+
+    kept_follows_pair =
+      tx.keeps_rule("a staircase starts empty, and lasts as long as its pair", follows_pair)
+    proved require kept_follows_pair
+
+    own_record = judged.all_changes(before.judged, ((volunteer, _), _, _) => volunteer == member)
+    tx.guard_rule("a volunteer can change only their own record of judged pairs", own_record)
 
     tx.guard_rule(
       "a designer's themes are within the quota",

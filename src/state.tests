@@ -59,12 +59,65 @@ test "a volunteer can change only their own session" {
   expect not sample().allows("ann", state => state.sessions.put("bo", started))
 }
 
+// A deutan's session on Ann's pair, with `count` trials answered, of which only controls may be
+// wrong.
+fn played(count: Int = 16, misses_controls: Bool = false) -> Session {
+  var session = Session("s", "ink", :deutan, 10)
+  for _ in 0..count {
+    question = session.question(pair_of("ann").colors) else panic("the session is over")
+    shown = question.swatches
+    odd = if shown[1] == shown[2] { 0 } else if shown[0] == shown[2] { 1 } else { 2 }
+    misses = misses_controls and shown.has(color.black)
+    session.choose(question.number, if misses { (odd + 1) % 3 } else { odd })
+  }
+
+  session
+}
+
+// Counts a session for Bo, whatever its status.
+fn State.force_count(edit self, session: Session, vision: Vision = :deutan) {
+  @sessions.put("bo", session)
+  @staircases.put(("ink", vision.name), Staircase().after(session.answers()))
+  @judged.put(("bo", "ink"), ())
+}
+
+test "a staircase moves only by the answers of a session that passed" {
+  expect sample().allows("bo", state => state.force_count(played()))
+  expect not sample().allows("bo", state => state.force_count(played(misses_controls: true)))
+  expect not sample().allows("bo", state => state.force_count(played(count: 15)))
+  expect not sample().allows("bo", state => state.force_count(played(), :protan))
+  expect not sample().allows("bo", state => {
+    state.force_count(played())
+    state.staircases.put(("ink", "deutan"), Staircase().after(played(count: 8).answers()))
+  })
+}
+
+test "a volunteer is counted once for a pair" {
+  var counted = sample()
+  counted.judged.put(("bo", "ink"), ())
+  expect not counted.allows("bo", state => state.force_count(played()))
+  expect not counted.allows("ann", state => state.judged.remove(("bo", "ink")))
+  expect not sample().allows("bo", state => {
+    state.force_count(played())
+    state.judged.remove(("bo", "ink"))
+  })
+}
+
+test "a staircase starts empty, and lasts as long as its pair" {
+  expect not sample().allows("ann", state => state.staircases.remove(("ink", "deutan")))
+  expect not sample().allows("ann", state => {
+    state.add_pair("link", pair_of("ann"))
+    state.staircases.put(("link", "deutan"), Staircase().after(played().answers()))
+  })
+}
+
 test "a removed member's rows are deleted, and nobody else's are" {
   var state = sample(), tx = saved_state.fake_tx("ann", Moment.epoch())
   state.put_theme("bo", "dusk")
   state.add_pair("link", pair_of("bo"))
   for member in ["ann", "bo"] {
     state.sessions.put(member, Session("s", "link", :deutan, 10))
+    state.judged.put((member, "ink"), ())
   }
 
   state.remove_member(edit tx, "ann")
@@ -72,4 +125,5 @@ test "a removed member's rows are deleted, and nobody else's are" {
   expect state.pairs.all().keys() == ["link"]
   expect state.staircases.size() == 5 and state.staircases.count_under("link") == 5
   expect state.sessions.all().keys() == ["bo"]
+  expect state.judged.all().keys() == [("bo", "ink")]
 }
