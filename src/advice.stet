@@ -1,0 +1,77 @@
+// What the groups' answers say about one pair.
+import ./color { ColorPair, Separation }
+import ./staircase { Staircase }
+import ./vision { Vision }
+
+// What's known about one kind of vision. The estimate is provisional until it has enough answers.
+pub data Group { vision: Vision, answers: Int, estimate: Separation? }
+
+pub fn Group.new(vision: Vision, staircase: Staircase) -> Group {
+  Group { vision, answers: staircase.answer_count(), estimate: staircase.estimate() }
+}
+
+// This is three sessions' worth, so no one volunteer speaks for a group.
+const enough_answers = 36
+
+fn Group.has_enough_answers(self) -> Bool { @answers >= enough_answers }
+
+pub fn Group.lacks_evidence(self) -> Bool { not @has_enough_answers() or @estimate is none }
+
+// The groups may be from several pairs, and then a kind of vision is listed if any pair lacks it.
+pub fn lacking_evidence(groups: [Group]) -> List<Vision> {
+  claim every group in groups {
+    if group.answers < 36 or group.estimate is none { result.has(group.vision) }
+  }
+
+  Vision.all.filter(
+    vision => groups.any(group => group.vision == vision and group.lacks_evidence())
+  )
+}
+
+pub data Suggestion {
+  colors: ColorPair,
+  is_changed: Bool,  // whether they differ from the designer's own
+  needed_separation: Separation,
+  most_demanding: Vision,
+}
+
+// Returns none if no group has enough answers, or if one that has found no separation reliable.
+pub fn suggest(submitted: ColorPair, groups: [Group]) -> Suggestion? {
+  // No group with enough answers is given colors that are closer than it needs.
+  claim if result is some(suggestion) {
+    every group in groups {
+      if group.answers >= 36 {
+        group.estimate is some(needed) and needed <= suggestion.colors.separation()
+      }
+    }
+  }
+
+  // It asks for no more than one of them needs, and leaves alone a pair that has that already.
+  claim if result is some(suggestion) {
+    (any group in groups {
+      group.answers >= 36
+        and group.vision == suggestion.most_demanding
+        and group.estimate == suggestion.needed_separation
+    })
+      and if submitted.separation() >= suggestion.needed_separation {
+        suggestion.colors == submitted
+      }
+  }
+
+  claim if result is none {
+    (every group in groups { group.answers < 36 })
+      or (any group in groups { group.answers >= 36 and group.estimate is none })
+  }
+
+  heard = groups.filter(group => group.has_enough_answers())
+  strictest = try heard.max_by(group => group.demand())
+  needed_separation = try strictest.estimate
+  is_changed = submitted.separation() < needed_separation
+  colors = if is_changed { submitted.separated_by(needed_separation) } else { submitted }
+  Suggestion { colors, is_changed, needed_separation, most_demanding: strictest.vision }
+}
+
+// A group that no separation satisfies is the most demanding of all.
+fn Group.demand(self) -> Int {
+  if @estimate is some(needed) { needed } else { Int.max_value() }
+}
