@@ -1,10 +1,12 @@
 // What the groups' answers say about one pair.
+import json { Json }
 import ./color { ColorPair, Separation }
 import ./staircase { Staircase }
 import ./vision { Vision }
 
 // What's known about one kind of vision. The estimate is provisional until it has enough answers.
 pub data Group { vision: Vision, answers: Int, estimate: Separation? }
+pub Group is Json { writes_null = true }
 
 pub fn Group.new(vision: Vision, staircase: Staircase) -> Group {
   Group { vision, answers: staircase.answer_count(), estimate: staircase.estimate() }

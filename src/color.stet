@@ -1,5 +1,6 @@
 // Colors, their lightness, and moving two of them to a given distance in lightness.
 import colors
+import json { Json }
 
 // A difference in CIE lightness, L*, on which black is 0 and white is 100.
 pub type Separation = Int where 0 <= it <= 100
@@ -84,6 +85,7 @@ fn Color.shades_around(self, target: Lightness) -> (Color, Color) {
 }
 
 pub data ColorPair { first: Color, second: Color }
+pub ColorPair is Json
 
 // How far apart the two are in lightness, rounded down.
 pub fn ColorPair.separation(self) -> Separation {

@@ -12,6 +12,7 @@ import server/saved_state
 import ./access
 import ./accounts
 import ./judging
+import ./reports
 import ./state { database }
 import ./themes
 
@@ -22,6 +23,7 @@ fn add_routes(edit router: http.Router<Text>) {
   accounts.add_routes(edit router)
   themes.add_routes(edit router)
   judging.add_routes(edit router)
+  reports.add_routes(edit router)
   router.health("/healthz", () => true)
 }
 

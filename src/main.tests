@@ -3,9 +3,11 @@ import json
 import server/access_test { Customer }
 import server/request_search
 import server/scenarios { anonymous, day, wait }
+import server/two_worlds
 import ./clients {
   add_pair, add_theme, answer, judge, log_in, pair_body, session_path, sign_up, start_session,
 }
+import ./color
 
 fn with_server(scenario: fn()) { scenarios.run(main, scenario) }
 
@@ -142,5 +144,78 @@ test "a session carries on from the last one of its group that passed" with scen
     expect first_separation(ann, "deutan") == 1
     expect first_separation(ann, "protan") == 20
     expect start_session(bo, each("deutan", "protan")).text_at("error") == "nothing_to_judge"
+  })
+}
+
+// Signs up three volunteers, who each pass a session with eyes that need `limit`.
+fn hear_from(vision: Str, limit: Int) {
+  for number in 1..=3 {
+    session = judge(sign_up("{vision}{number}"), vision, separation => separation >= limit)
+    expect session.text_at("status") == "passed"
+  }
+}
+
+test "a designer gets colors for the most demanding group, and the groups that are missing"
+    with scenarios {
+  with_pair((ann, theme) => {
+    _ = judge(ann, "tritan", separation => separation >= 50)
+    early = ann.get(theme)
+    expect early.json_at("pairs.0.suggestion") == "null"
+    expect early.json_at("pairs.0.groups.0") == `{"vision":"typical","answers":0,"estimate":null}`
+    expect early.json_at("pairs.0.groups.3") == `{"vision":"tritan","answers":12,"estimate":50}`
+    expect early.int_at("lacking_evidence.size") == 5
+
+    hear_from("typical", 1)
+    expect ann.get(theme).json_at("pairs.0.suggestion.colors") == early.json_at("pairs.0.colors")
+
+    hear_from("deutan", 16)
+    hear_from("protan", 10)
+    report = ann.get(theme)
+    expect report.int_at("needed_separation") == 16
+    expect report.json_at("lacking_evidence") == `["tritan","monochrome"]`
+    expect report.text_at("pairs.0.suggestion.most_demanding") == "deutan"
+    expect json.decode<color.ColorPair>(report.json_at("pairs.0.suggestion.colors")).separation()
+      == 16
+
+    // A new pair reopens the theme's questions, but not the first pair's.
+    _ = add_pair(ann, theme, "links")
+    wider = ann.get(theme)
+    expect wider.json_at("needed_separation") == "null"
+    expect wider.int_at("lacking_evidence.size") == 5
+    expect wider.json_at("pairs.0") == report.json_at("pairs.0")
+  })
+}
+
+test "failed and unfinished sessions leave the report as it was" with scenarios {
+  with_pair((ann, theme) => {
+    hear_from("deutan", 16)
+    (before, bo) = (ann.get(theme), sign_up("bo"))
+    expect judge(bo, separation => separation < 100).text_at("status") == "failed"
+    expect judge(bo, _ => false).text_at("status") == "failed"
+    expect judge(bo, count: 15, _ => true).text_at("status") == "open"
+    expect ann.get(theme).body == before.body
+  })
+}
+
+test "a volunteer's answers still count after they leave" with scenarios {
+  with_pair((ann, theme) => {
+    bo = sign_up("bo")
+    _ = judge(bo, _ => true)
+    expect bo.delete("/me").status() == 204
+    expect scenarios.becomes_true(1m, () => scenarios.stored_rows("sessions").is_empty())
+    expect ann.get(theme).int_at("pairs.0.groups.2.answers") == 12
+  })
+}
+
+test "nobody else can learn what Ann calls her theme or her pair" with scenarios {
+  two_worlds.run(with_server, worlds => {
+    (ann, bo) = (sign_up("ann"), sign_up("bo"))
+    _ = worlds.secretly_either(
+      owner: ann,
+      outsiders: [bo, anonymous()],
+      () => ann.post("{add_theme(ann, "Dusk")}/pairs", pair_body("links")),
+      () => ann.post("{add_theme(ann, "Dawn")}/pairs", pair_body("diffs")),
+    )
+    _ = judge(bo, _ => true)
   })
 }

@@ -73,14 +73,17 @@ pub fn State.remove_theme(edit self, key: (Text, Text)) {
   @themes.remove(key)
 }
 
+pub fn State.staircase(self, pair_id: Str, vision: Vision) -> Staircase {
+  @staircases.get((pair_id, vision.name)) else panic("every pair has a staircase for each vision")
+}
+
 // A session's answers reach its group's staircase here, all at once, when it has passed.
 pub fn State.save_session(edit self, volunteer: Str, session: Session) {
   @sessions.put(volunteer, session)
   if session.status() is not :passed { return }
 
-  key = staircase_key(session)
-  staircase = @staircases.get(key) else panic("every pair has a staircase for each vision")
-  @staircases.put(key, staircase.after(session.answers()))
+  moved = @staircase(session.pair_id, session.vision).after(session.answers())
+  @staircases.put(staircase_key(session), moved)
   @judged.insert((volunteer, session.pair_id), ())
 }
 

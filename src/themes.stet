@@ -10,7 +10,6 @@ import ./state { database, Name, Pair, Theme }
 pub fn add_routes(edit router: http.Router<Text>) {
   router.write("POST /themes", add_theme)
   router.read("GET /themes", list_themes)
-  router.read("GET /themes/:id", show_theme)
   router.write("DELETE /themes/:id", delete_theme)
   router.write("POST /themes/:id/pairs", add_pair)
   router.write("DELETE /pairs/:id", delete_pair)
@@ -38,21 +37,6 @@ fn list_themes(caller: SignedIn<Text>, request: Request) -> ThemeList {
     rows = state.themes.all().under(viewer.member()).to_list()
     themes = rows.map((((_, id), stored)) => ThemeResponse { id, name: viewer.open(stored).name })
     ThemeList { themes }
-  })
-}
-
-data ThemeReport is Json { id: Text, name: Text, pairs: List<PairResponse> }
-
-fn show_theme(caller: SignedIn<Text>, request: Request, id: Str) -> ThemeReport {
-  database.read(request, state => {
-    viewer = access.viewer_for(caller)
-    theme = viewer.theme(state, id)
-    rows = state.pairs.all_with_key(it => it.theme, viewer.key(id)).to_list()
-    pairs = rows.map(((pair_id, pair)) => {
-      PairResponse { id: pair_id, name: viewer.open(pair.name), colors: pair.colors }
-    })
-
-    ThemeReport { id, name: theme.name, pairs }
   })
 }
 
