@@ -15,9 +15,10 @@ pub fn Group.new(vision: Vision, staircase: Staircase) -> Group {
 // This is three sessions' worth, so no one volunteer speaks for a group.
 const enough_answers = 36
 
-fn Group.has_enough_answers(self) -> Bool { @answers >= enough_answers }
-
-pub fn Group.lacks_evidence(self) -> Bool { not @has_enough_answers() or @estimate is none }
+// Whether a group has the evidence that it needs.
+pub fn is_settled(answers: Int, estimate: Separation?) -> Bool {
+  answers >= enough_answers and estimate is not none
+}
 
 // The groups may be from several pairs, and then a kind of vision is listed if any pair lacks it.
 pub fn lacking_evidence(groups: [Group]) -> List<Vision> {
@@ -25,9 +26,8 @@ pub fn lacking_evidence(groups: [Group]) -> List<Vision> {
     if group.answers < 36 or group.estimate is none { result.has(group.vision) }
   }
 
-  Vision.all.filter(
-    vision => groups.any(group => group.vision == vision and group.lacks_evidence())
-  )
+  unsettled = groups.filter(group => not is_settled(group.answers, group.estimate))
+  Vision.all.filter(vision => unsettled.any(group => group.vision == vision))
 }
 
 pub data Suggestion {
@@ -65,7 +65,7 @@ pub fn suggest(submitted: ColorPair, groups: [Group]) -> Suggestion? {
       or (any group in groups { group.answers >= 36 and group.estimate is none })
   }
 
-  heard = groups.filter(group => group.has_enough_answers())
+  heard = groups.filter(group => group.answers >= enough_answers)
   strictest = try heard.max_by(group => group.demand())
   needed_separation = try strictest.estimate
   is_changed = submitted.separation() < needed_separation

@@ -2,6 +2,7 @@
 import server/private_rows { Private }
 import server/saved_state { Tx }
 import server/store
+import ./advice
 import ./color { ColorPair }
 import ./session { Session }
 import ./staircase { Staircase }
@@ -30,13 +31,17 @@ pub PairIndexes is store.Indexes<Text, Pair> {
   }
 }
 
-// Each kind of vision has a queue of its own. Pair ids sort by age, so the oldest comes first.
-pub data StaircaseIndexes { queue: store.Index<(Text, Text)> }
+// Each kind of vision has a queue of its own. The pairs that lack its evidence come first, by id,
+// which is oldest first, so that scarce volunteers settle some pairs instead of touching them all.
+// The rest follow, by how few answers they have.
+pub data StaircaseIndexes { queue: store.Index<(Text, Int, Text)> }
 
 pub StaircaseIndexes is store.Indexes<(Text, Text), Staircase> {
-  fn add_keys(edit self, key: (Text, Text), _staircase: Staircase) {
+  fn add_keys(edit self, key: (Text, Text), staircase: Staircase) {
     (pair_id, vision) = key
-    @queue.add((vision, pair_id))
+    answers = staircase.answer_count()
+    rank = if advice.is_settled(answers, staircase.estimate()) { answers } else { 0 }
+    @queue.add((vision, rank, pair_id))
   }
 }
 
