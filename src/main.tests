@@ -1,8 +1,9 @@
 // These tests run the real server on a simulated network, disk and clock.
 import json
+import tasks
 import server/access_test { Customer }
 import server/request_search
-import server/scenarios { anonymous, day, wait }
+import server/scenarios { TestClient, anonymous, day, stored_rows, wait }
 import server/two_worlds
 import ./clients {
   add_pair, add_theme, answer, judge, log_in, pair_body, session_path, sign_up, start_session,
@@ -61,12 +62,12 @@ test "a designer submits pairs, and withdraws them" with scenarios {
 
     expect ann.delete(theme).status() == 204
     expect ann.get(theme).status() == 404
-    expect scenarios.stored_rows("pairs").is_empty()
+    expect stored_rows("pairs").is_empty()
   })
 }
 
 // Runs a scene in which Ann has submitted one pair. It's given her and the path of her theme.
-fn with_pair(scene: fn(scenarios.TestClient, Str)) {
+fn with_pair(scene: fn(TestClient, Str)) {
   with_server(() => {
     ann = sign_up("ann")
     theme = add_theme(ann)
@@ -127,7 +128,7 @@ test "a withdrawn pair ends its sessions, and leaves the queue" with scenarios {
 }
 
 // The separation, to within rounding, at which the volunteer's next session would begin.
-fn first_separation(volunteer: scenarios.TestClient, vision: Str) -> Int {
+fn first_separation(volunteer: TestClient, vision: Str) -> Int {
   session = start_session(volunteer, vision)
   is_control = clients.separation_shown(session) == 100
   clients.separation_shown(if is_control { answer(volunteer, session) } else { session })
@@ -202,7 +203,7 @@ test "a volunteer's answers still count after they leave" with scenarios {
     bo = sign_up("bo")
     _ = judge(bo, _ => true)
     expect bo.delete("/me").status() == 204
-    expect scenarios.becomes_true(1m, () => scenarios.stored_rows("sessions").is_empty())
+    expect scenarios.becomes_true(1m, () => stored_rows("sessions").is_empty())
     expect ann.get(theme).int_at("pairs.0.groups.2.answers") == 12
   })
 }
@@ -217,5 +218,54 @@ test "nobody else can learn what Ann calls her theme or her pair" with scenarios
       () => ann.post("{add_theme(ann, "Dawn")}/pairs", pair_body("diffs")),
     )
     _ = judge(bo, _ => true)
+  })
+}
+
+fn deutan_answers(designer: TestClient, theme: Str) -> Int {
+  designer.get(theme).int_at("pairs.0.groups.2.answers")
+}
+
+test "sessions that end together are all counted, and a doubled answer only once" with scenarios {
+  set_time_limit(120s)
+  with_pair((ann, theme) => {
+    volunteers = [ann, sign_up("bo")]
+    sessions = volunteers.map(volunteer => judge(volunteer, count: 15, _ => true))
+    statuses = simulate(only: [], () => {
+      tasks.map_index(4, i => answer(volunteers[i % 2], sessions[i % 2]).status())
+    })
+
+    expect statuses.sorted() == [200, 200, 409, 409]
+    expect deutan_answers(ann, theme) == 24
+  })
+}
+
+test "a last answer that races a withdrawal leaves no evidence behind" with scenarios {
+  set_time_limit(120s)
+  with_pair((ann, theme) => {
+    bo = sign_up("bo")
+    session = judge(bo, count: 15, _ => true)
+    statuses = simulate(only: [], () => {
+      tasks.all(() => answer(bo, session).status(), () => ann.delete(theme).status())
+    })
+
+    was_counted = not stored_rows("judged").is_empty()
+    expect statuses == (if was_counted { 200 } else { 410 }, 204)
+    expect stored_rows("staircases").is_empty()
+  })
+}
+
+test "whatever fails, a session is counted just when it has passed" with scenarios {
+  set_time_limit(120s)
+  with_pair((ann, theme) => {
+    session = judge(ann, count: 15, _ => true)
+    reply = simulate(() => answer(ann, session))
+
+    has_passed = ann.get(session_path(session)).text_at("status") == "passed"
+    if reply.end is :status(200) { expect has_passed }
+    expect deutan_answers(ann, theme) == if has_passed { 12 } else { 0 }
+
+    // A client that got no reply sends its answer again.
+    expect answer(ann, session).status() == if has_passed { 409 } else { 200 }
+    expect deutan_answers(ann, theme) == 12
   })
 }
