@@ -34,6 +34,12 @@ fn draw_trials() -> List<Trial> {
 
 // A control is black and white, which is obvious with any kind of vision.
 fn Trial.swatches(self, pair: ColorPair, rung: Rung) -> List<Color> {
+  // The swatch that counts as right differs from the other two, which match.
+  spec other = result[(@odd_position + 1) % 3]
+  claim result.size == 3
+    and result[@odd_position] != other
+    and result[(@odd_position + 2) % 3] == other
+
   shown = pair.separated_by(if @is_control { 100 } else { staircase.separation_at(rung) })
   (odd, usual) = if @is_first_odd {
     (shown.first, shown.second)

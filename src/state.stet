@@ -159,6 +159,16 @@ pub State is saved_state.Stored {
       tx.keeps_rule("a staircase starts empty, and lasts as long as its pair", follows_pair)
     proved require kept_follows_pair
 
+    passes_count = sessions.all_changes(before.sessions, (_, old_row, new_row) => {
+      session = new_row else return true
+      if new_row == old_row or session.status() is not :passed { return true }
+      before.staircases.get(staircase_key(session)) is some(earlier)
+        and staircases.get(staircase_key(session)) == earlier.after(session.answers())
+    })
+
+    kept_passes_count = tx.keeps_rule("a session that passes is counted", passes_count)
+    proved require kept_passes_count
+
     own_record = judged.all_changes(before.judged, ((volunteer, _), _, _) => volunteer == member)
     tx.guard_rule("a volunteer can change only their own record of judged pairs", own_record)
 

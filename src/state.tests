@@ -92,6 +92,10 @@ test "a staircase moves only by the answers of a session that passed" {
   })
 }
 
+test "a session that passes is counted" {
+  expect not sample().allows("bo", state => state.sessions.put("bo", played()))
+}
+
 test "a volunteer is counted once for a pair" {
   var counted = sample()
   counted.judged.put(("bo", "ink"), ())
