@@ -92,20 +92,34 @@ pub fn ColorPair.separation(self) -> Separation {
   (@first.lightness() - @second.lightness()).abs() / point
 }
 
-// Moves the two together or apart, about the lightness that's midway between them. If black or
-// white stops one, the other moves further. The lighter one stays the lighter.
+// Moves the two together or apart in lightness. The lighter one stays the lighter.
 pub fn ColorPair.separated_by(self, separation: Separation) -> ColorPair {
   claim result.separation() >= separation
 
   gap = separation * point
-  midway = (@first.lightness() + @second.lightness()) / 2
-  low = (midway - gap / 2).clamp(0, whitest - gap)
+  (first, second) = (@first.lightness(), @second.lightness())
+  low = lower_end(gap, min(first, second), max(first, second))
   high = low + gap
 
   // Each is rounded away from the other, so that they never end up too close.
-  if @first.lightness() <= @second.lightness() {
+  if first <= second {
     ColorPair { first: @first.shades_around(low).0, second: @second.shades_around(high).1 }
   } else {
     ColorPair { first: @first.shades_around(high).1, second: @second.shades_around(low).0 }
+  }
+}
+
+// A color that's pushed this close to black or white has little of its hue left.
+const hue_margin = 10 * point
+
+// Places a gap in lightness, and returns its darker end. It's centered between the two colors,
+// unless that would push one into the margin while the other still has room.
+fn lower_end(gap: Lightness, darker: Lightness, lighter: Lightness) -> Lightness {
+  floor = min(darker, hue_margin)
+  ceiling = max(lighter, whitest - hue_margin)
+  if gap <= ceiling - floor {
+    ((darker + lighter - gap) / 2).clamp(floor, ceiling - gap)
+  } else {
+    ((floor + ceiling - gap) / 2).clamp(0, whitest - gap)
   }
 }

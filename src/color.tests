@@ -46,3 +46,11 @@ test "both colors move, unless one runs out of room" {
   expect ColorPair { first: hex("#0f0"), second: hex("#f00") }.separated_by(100)
     == ColorPair { first: white, second: black }
 }
+
+test "a very light or dark color isn't washed out while the other can move" {
+  expect ColorPair { first: hex("#ff0"), second: hex("#0f0") }.separated_by(16).first == hex("#ff0")
+  expect ColorPair { first: hex("#ffeef0"), second: hex("#e6ffed") }.separated_by(20).second
+    == hex("#e6ffed")
+  expect ColorPair { first: hex("#0d1117"), second: hex("#161b22") }.separated_by(16).first
+    == hex("#0c1016")
+}
