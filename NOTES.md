@@ -14,3 +14,20 @@
 5. A right answer brings the pair closer in lightness and a wrong one pushes it apart, for that kind of vision alone.
 6. Every session that passes is counted, and nobody is counted twice for a pair.
 7. Only I can see or change my themes, results and sessions. Volunteers see nothing but swatches.
+
+## Other rules
+- A group's first session on a pair starts at a separation of 20. Later ones start where the last to pass left off.
+- Separations run from 1 to 100 in 18 steps. An answer that would go past either end stops there.
+- Any member may both design and volunteer, even on their own pairs.
+- A volunteer names their vision for each session, but is counted for a pair under only one.
+- A volunteer whose session failed or was abandoned may get the same pair again.
+- Sessions don't expire. Starting one replaces the volunteer's last, which then gets 404.
+- A missed control isn't reported until the session ends.
+- Each group's queue has the pairs that lack its evidence first, oldest first, and then those with the fewest answers.
+- A group's answers are pooled, so its estimate is for the group and not for its weakest eyes.
+- Both colors move, keep their hues, and keep their order in lightness. If they're equally light, the first becomes the darker.
+- Neither color is pushed below a lightness of 10 or above 90 while the other has room to move.
+- If groups tie as the most demanding, the report names the first in its list.
+- A pair can't be edited, since its answers are about its colors. Deleting it deletes them, and ends its sessions.
+- A member who leaves loses their themes and session. Their counted answers stay, with no name on them.
+- A member may keep 1,000 themes and 1,000 pairs, and be counted for 10,000 pairs. Past that they get 409. A name has 1 to 200 bytes.

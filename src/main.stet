@@ -1,4 +1,9 @@
-// A judging queue for color pairs. state.stet has the data, and access.stet says who may do what.
+// A judging queue for color pairs. These are the places that enforce the rules in NOTES.md:
+// - Which sessions count, and how often: `Session.status`, and `State.rules` for every route.
+// - What's suggested, and which groups lack evidence: the claims in advice.stet.
+// - What a trial reveals: session.stet, which keeps the odd positions in private fields.
+// - How an answer moves the separation: `Answer.next_rung` in staircase.stet.
+// - Who may see and change what: access.stet, `State.rules` and the claim below.
 
 import cores
 import settings
