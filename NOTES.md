@@ -26,7 +26,7 @@
 - Each group's queue has the pairs that lack its evidence first, oldest first, and then those with the fewest answers.
 - A group's answers are pooled, so its estimate is for the group and not for its weakest eyes.
 - Both colors move, keep their hues, and keep their order in lightness. If they're equally light, the first becomes the darker.
-- Neither color is pushed below a lightness of 10 or above 90 while the other has room to move.
+- Apart from rounding, neither color is pushed below a lightness of 10 or above 90 while the other has room to move.
 - If groups tie as the most demanding, the report names the first in its list.
 - A pair can't be edited, since its answers are about its colors. Deleting it deletes them, and ends its sessions.
 - A member who leaves loses their themes and session. Their counted answers stay, with no name on them.
