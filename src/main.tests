@@ -204,6 +204,7 @@ test "a volunteer's answers still count after they leave" with scenarios {
     _ = judge(bo, _ => true)
     expect bo.delete("/me").status() == 204
     expect scenarios.becomes_true(1m, () => stored_rows("sessions").is_empty())
+    expect stored_rows("judged").is_empty()
     expect ann.get(theme).int_at("pairs.0.groups.2.answers") == 12
   })
 }
@@ -251,6 +252,18 @@ test "a last answer that races a withdrawal leaves no evidence behind" with scen
     was_counted = not stored_rows("judged").is_empty()
     expect statuses == (if was_counted { 200 } else { 410 }, 204)
     expect stored_rows("staircases").is_empty()
+  })
+}
+
+test "a new session that races a last answer can't get its volunteer counted twice" with scenarios {
+  set_time_limit(120s)
+  with_pair((ann, theme) => {
+    session = judge(ann, count: 15, _ => true)
+    statuses = simulate(only: [], () => {
+      tasks.all(() => answer(ann, session).status(), () => start_session(ann, "protan").status())
+    })
+
+    expect statuses == if deutan_answers(ann, theme) == 12 { (200, 409) } else { (404, 201) }
   })
 }
 

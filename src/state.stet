@@ -99,6 +99,8 @@ fn staircase_key(session: Session) -> (Text, Text) { (session.pair_id, session.v
 pub fn State.remove_member(edit self, edit tx: Tx, _member_id: Str) {
   // A new table won't compile until it's listed here.
   State { themes: _, pairs: _, staircases: _, sessions: _, judged: _ } = self
+  if tx.members.get(tx.user_id) is not none { panic("only a removed member's rows are deleted") }
+
   for key in @themes.keys_in(:under(tx.user_id)) { @remove_theme(key) }
   @sessions.remove(tx.user_id)
   _ = @judged.remove_range(:under(tx.user_id))
@@ -146,7 +148,18 @@ pub State is saved_state.Stored {
     kept_counted_once = tx.keeps_rule("a volunteer is counted once for a pair", counted_once)
     proved require kept_counted_once
 
-    // Without this, a change could get round those two by replacing a staircase.
+    // Without this, one change could forget a volunteer, and the next count them again.
+    record_lasts = judged.all_changes(before.judged, ((volunteer, pair_id), _, new_row) => {
+      new_row is not none or not pairs.has(pair_id) or tx.members.get(volunteer) is none
+    })
+
+    kept_record_lasts = tx.keeps_rule(
+      "a record of a judged pair lasts as long as the volunteer and the pair",
+      record_lasts,
+    )
+    proved require kept_record_lasts
+
+    // Without this, a change could get round those by replacing a staircase.
     follows_pair = staircases.all_changes(before.staircases, ((pair_id, _), old_row, new_row) => {
       match (old_row, new_row) {
         (none, some(added)) => added == Staircase() and not before.pairs.has(pair_id)

@@ -1,6 +1,8 @@
 // These tests break each rule in `State.rules` on purpose. The routes never do, so nothing else
 // would notice if a rule were weakened or removed.
 
+import server/members
+
 // Returns whether the rules let `member` make this edit.
 fn State.allows(self, member: Str, make_edit: fn(edit State)) -> Bool {
   var after = copy self, tx = saved_state.fake_tx(member, Moment.epoch())
@@ -105,6 +107,24 @@ test "a volunteer is counted once for a pair" {
     state.force_count(played())
     state.judged.remove(("bo", "ink"))
   })
+}
+
+test "a record of a judged pair lasts as long as the volunteer and the pair" {
+  (has_left, is_withdrawn) = (each(false, true), each(false, true))
+  var before = sample(), tx = saved_state.fake_tx("", Moment.epoch())
+  bo = members.add_account(edit tx, "bo", members.no_password(), database).id
+  if has_left {
+    members.remove_account(edit tx, bo, members.allowed_by_app(), database)
+  }
+
+  if is_withdrawn { before.remove_pair("ink") }
+  before.judged.put((bo, "ink"), ())
+
+  var after = copy before
+  after.judged.remove((bo, "ink"))
+  saved_state.act_as(edit tx, bo)
+  saved_state.run_rules(before, after, edit tx)
+  expect (tx.broken_rule is none) == (has_left or is_withdrawn)
 }
 
 test "a staircase starts empty, and lasts as long as its pair" {
