@@ -172,6 +172,23 @@ pub State is saved_state.Stored {
       tx.keeps_rule("a staircase starts empty, and lasts as long as its pair", follows_pair)
     proved require kept_follows_pair
 
+    is_unedited =
+      pairs.all_changes(before.pairs, (_, old_row, new_row) => old_row is none or new_row is none)
+    kept_is_unedited = tx.keeps_rule("a pair can't be edited", is_unedited)
+    proved require kept_is_unedited
+
+    // Without this, a pair could be removed and then put back with new colors and the old answers.
+    brings_staircases = pairs.all_changes(before.pairs, (id, _, new_row) => {
+      Vision.all.all(vision => {
+        row = staircases.get((id, vision.name))
+        if new_row is none { row is none } else { row == Staircase() }
+      })
+    })
+
+    kept_brings_staircases =
+      tx.keeps_rule("a pair arrives with no answers, and leaves none behind", brings_staircases)
+    proved require kept_brings_staircases
+
     passes_count = sessions.all_changes(before.sessions, (_, old_row, new_row) => {
       session = new_row else return true
       if new_row == old_row or session.status() is not :passed { return true }

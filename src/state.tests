@@ -135,6 +135,37 @@ test "a staircase starts empty, and lasts as long as its pair" {
   })
 }
 
+test "a pair can't be edited" {
+  pair = pair_of("ann")
+  edited = each(
+    Pair { ..pair, colors: ColorPair { first: color.white, second: color.white } },
+    Pair { ..pair, theme_id: "dawn" },
+  )
+  expect not sample().allows("ann", state => state.pairs.put("ink", edited))
+  expect not sample().allows("ann", state => {
+    state.remove_pair("ink")
+    state.add_pair("ink", edited)
+  })
+}
+
+test "a pair arrives with no answers, and leaves none behind" {
+  vision = each(Vision.all)
+  expect not sample().allows("ann", state => {
+    state.remove_pair("ink")
+    state.staircases.put(("ink", vision.name), Staircase())
+  })
+
+  expect not sample().allows("ann", state => {
+    state.add_pair("link", pair_of("ann"))
+    state.staircases.remove(("link", vision.name))
+  })
+
+  var left_behind = State {}
+  for other in Vision.all { left_behind.staircases.put(("ink", other.name), Staircase()) }
+  left_behind.staircases.put(("ink", vision.name), Staircase().after(played().answers()))
+  expect not left_behind.allows("ann", state => state.pairs.put("ink", pair_of("ann")))
+}
+
 test "a removed member's rows are deleted, and nobody else's are" {
   var state = sample(), tx = saved_state.fake_tx("ann", Moment.epoch())
   state.put_theme("bo", "dusk")
