@@ -22,11 +22,39 @@ fn draw_trial(is_control: Bool) -> Trial {
   Trial { is_control, odd_position: Random.below(3), is_first_odd: Random.below(2) == 0 }
 }
 
-fn draw_trials() -> List<Trial> {
+// What the calls of `Random.below(n)` returned, in order.
+spec fn draws_below(n: Int, calls: [CallOf<Random.below>]) -> [Int] {
+  calls.filter(call => call.args.n == n).map(call => call.result else -1)
+}
+
+spec fn control_count(trials: [Trial]) -> Int { trials.count(trial => trial.is_control) }
+
+fn draw_block() -> List<Trial> {
+  claim result.size == 4 and control_count(result) == 1
+  claim result.map(trial => Int(trial.odd_position)) == draws_below(3, Random.below.calls)
+
+  control_at = Random.below(trials_per_block)
   var trials = List<Trial>()
-  for _ in 0..blocks {
-    control_at = Random.below(trials_per_block)
-    for at in 0..trials_per_block { trials.push(draw_trial(at == control_at)) }
+  for at in 0..trials_per_block {
+    invariant trials.size == at and control_count(trials) == if control_at < at { 1 } else { 0 }
+    invariant trials.map(trial => Int(trial.odd_position)) == draws_below(3, Random.below.calls)
+
+    trials.push(draw_trial(at == control_at))
+  }
+
+  trials
+}
+
+fn draw_trials() -> List<Trial> {
+  claim result.size == 16 and control_count(result) == 4
+  claim result.map(trial => Int(trial.odd_position)) == draws_below(3, Random.below.calls)
+
+  var trials = List<Trial>()
+  for block in 0..blocks {
+    invariant trials.size == 4 * block and control_count(trials) == block
+    invariant trials.map(trial => Int(trial.odd_position)) == draws_below(3, Random.below.calls)
+
+    trials.append(draw_block())
   }
 
   trials
@@ -39,6 +67,11 @@ fn Trial.swatches(self, pair: ColorPair, rung: Rung) -> List<Color> {
   claim result.size == 3
     and result[@odd_position] != other
     and result[(@odd_position + 2) % 3] == other
+
+  // A control's swatches are as far apart as colors can be.
+  claim if @is_control {
+    ColorPair { first: result[@odd_position], second: other }.separation() == 100
+  }
 
   shown = pair.separated_by(if @is_control { 100 } else { staircase.separation_at(rung) })
   (odd, usual) = if @is_first_odd {
@@ -64,11 +97,18 @@ pub type Session {
   answered: List<Answered>,
   waiting: List<Trial>,
 }
+  // Every session has 16 trials, of which four are controls.
+  claim @answered.size + @waiting.size == 16
+  claim @answered.count(each => each.trial.is_control) + @waiting.count(each => each.is_control)
+    == 4
 
 pub Session is store.Row
 pub Session is Equal
 
 pub fn Session.new(id: Str, pair_id: Str, vision: Vision, rung: Rung) -> Session {
+  // Each trial's odd position is a draw of its own, used just as it came.
+  claim result.waiting.map(trial => Int(trial.odd_position)) == draws_below(3, Random.below.calls)
+
   Session { id, pair_id, vision, rung, answered: [], waiting: draw_trials() }
 }
 
@@ -80,6 +120,11 @@ pub fn Session.status(self) -> Status {
     == (@waiting.is_empty() and every each in @answered {
       if each.trial.is_control { each.choice == each.trial.odd_position }
     })
+
+  // Nobody passes without having got four controls right.
+  claim if result is :passed {
+    @answered.count(each => each.trial.is_control and each.choice == each.trial.odd_position) == 4
+  }
 
   if not @waiting.is_empty() { return :open }
   has_missed = @answered.any(each => each.trial.is_control and not each.answer().is_right)

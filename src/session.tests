@@ -18,6 +18,11 @@ test "a session has 16 trials, and a control in every four" {
   }
 }
 
+test "a control may come at any place in a session" {
+  sessions = List.filled_by(100, _ => draw_trials())
+  for at in 0..16 { expect sessions.any(trials => trials[at].is_control) }
+}
+
 test "just one swatch is odd" (trial: Trial, pair: ColorPair, rung: Rung) {
   swatches = trial.swatches(pair, rung)
   expect swatches.size == 3
