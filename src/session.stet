@@ -68,6 +68,13 @@ fn Trial.swatches(self, pair: ColorPair, rung: Rung) -> List<Color> {
     and result[@odd_position] != other
     and result[(@odd_position + 2) % 3] == other
 
+  // Any other trial shows the pair at its rung's separation.
+  spec moved = pair.separated_by(staircase.separation_at(rung))
+  claim if not @is_control {
+    (result[@odd_position], other) == (moved.first, moved.second)
+      or (result[@odd_position], other) == (moved.second, moved.first)
+  }
+
   // A control's swatches are as far apart as colors can be.
   claim if @is_control {
     ColorPair { first: result[@odd_position], second: other }.separation() == 100
@@ -106,6 +113,8 @@ pub Session is store.Row
 pub Session is Equal
 
 pub fn Session.new(id: Str, pair_id: Str, vision: Vision, rung: Rung) -> Session {
+  claim result.answers().is_empty()
+
   // Each trial's odd position is a draw of its own, used just as it came.
   claim result.waiting.map(trial => Int(trial.odd_position)) == draws_below(3, Random.below.calls)
 
@@ -133,6 +142,8 @@ pub fn Session.status(self) -> Status {
 
 // The answers that are about the pair, which leaves out the controls.
 pub fn Session.answers(self) -> List<Answer> {
+  claim if @status() is :passed { result.size == 12 }
+
   @answered.filter(each => not each.trial.is_control).map(each => each.answer())
 }
 
@@ -141,6 +152,9 @@ pub data Question { number: Int, swatches: List<Color> }
 
 pub fn Session.question(self, pair: ColorPair) -> Question? {
   claim if result is some(question) { question.number == @answered.size + 1 }
+
+  // It shows the trial that `choose` will mark, at the rung that `choose` will record.
+  claim result?.swatches == @waiting.first().map(trial => trial.swatches(pair, @rung))
 
   trial = try @waiting.first()
   Question { number: @next_number(), swatches: trial.swatches(pair, @rung) }
@@ -158,6 +172,14 @@ pub fn Session.choose(edit self, number: Int, choice: Position) {
     @waiting == (old @waiting)[1..]
       and @answered
         == old @answered + [Answered { trial: (old @waiting)[0], rung: old @rung, choice }]
+  }
+
+  // A control adds no answer. Any other trial adds one, at the rung that it was shown at.
+  claim if succeeds {
+    trial = (old @waiting)[0]
+    answer = Answer { rung: old @rung, is_right: choice == trial.odd_position }
+    @answers()
+      == if trial.is_control { (old self).answers() } else { (old self).answers() + [answer] }
   }
 
   if @waiting.is_empty() { fail Refusal.session_over }

@@ -46,11 +46,37 @@ pub type Staircase {
 pub Staircase is store.Row
 pub Staircase is Equal
 
-pub fn Staircase.new() -> Staircase { Staircase { rung: first_rung, tallies: [Tally {}; 18] } }
+pub fn Staircase.new() -> Staircase {
+  claim result.answer_count() == 0 and separation_at(result.rung) == 20
+
+  Staircase { rung: first_rung, tallies: [Tally {}; 18] }
+}
+
+// Whether `later` has each of these answers once more than `earlier`, at its own rung, and no
+// other.
+spec fn adds_just(earlier: [Tally; 18], later: [Tally; 18], answers: [Answer]) -> Bool {
+  every rung in 0..=top_rung {
+    later[rung].right
+        == earlier[rung].right + answers.count(answer => answer.rung == rung and answer.is_right)
+      and later[rung].wrong
+        == earlier[rung].wrong
+          + answers.count(answer => answer.rung == rung and not answer.is_right)
+  }
+}
 
 pub fn Staircase.after(self, answers: [Answer]) -> Staircase {
+  claim adds_just(@tallies, result.tallies, answers)
+  claim result.answer_count() == @answer_count() + answers.size
+
+  // The next session begins where these answers left off.
+  claim result.rung == if answers.last() is some(last) { last.next_rung() } else { @rung }
+
   var next = copy self
-  for answer in answers {
+  for at, answer in answers {
+    invariant adds_just(@tallies, next.tallies, answers[..at])
+    invariant next.answer_count() == @answer_count() + at
+    invariant next.rung == if at > 0 { answers[at - 1].next_rung() } else { @rung }
+
     edit tally = next.tallies[answer.rung]
     if answer.is_right { tally.right += 1 } else { tally.wrong += 1 }
     next.rung = answer.next_rung()
