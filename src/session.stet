@@ -113,12 +113,15 @@ pub Session is store.Row
 pub Session is Equal
 
 pub fn Session.new(id: Str, pair_id: Str, vision: Vision, rung: Rung) -> Session {
-  claim result.answers().is_empty()
-
-  // Each trial's odd position is a draw of its own, used just as it came.
-  claim result.waiting.map(trial => Int(trial.odd_position)) == draws_below(3, Random.below.calls)
+  claim result.is_new_at(rung) and result.answers().is_empty()
+  claim result.has_odd_positions_from(Random.below.calls)
 
   Session { id, pair_id, vision, rung, answered: [], waiting: draw_trials() }
+}
+
+// Whether each waiting trial's odd position is one of these draws, used once and just as it came.
+pub spec fn Session.has_odd_positions_from(self, calls: [CallOf<Random.below>]) -> Bool {
+  @waiting.map(trial => Int(trial.odd_position)) == draws_below(3, calls)
 }
 
 pub type Status = open | passed | failed
@@ -182,10 +185,37 @@ pub fn Session.choose(edit self, number: Int, choice: Position) {
       == if trial.is_control { (old self).answers() } else { (old self).answers() + [answer] }
   }
 
+  // Right brings the pair closer, wrong pushes it apart, and a control leaves it where it was.
+  claim if succeeds {
+    trial = (old @waiting)[0]
+    (shown, next) = (staircase.separation_at(old @rung), staircase.separation_at(@rung))
+    if trial.is_control {
+      next == shown
+    } else if choice == trial.odd_position {
+      next < shown or (next == shown == 1)
+    } else {
+      next > shown or (next == shown == 100)
+    }
+  }
+
   if @waiting.is_empty() { fail Refusal.session_over }
   if number != @next_number() { fail Refusal.not_current_trial }
 
   latest = Answered { trial: @waiting.remove(0), rung: @rung, choice }
   @answered.push(latest)
   if not latest.trial.is_control { @rung = latest.answer().next_rung() }
+}
+
+// These two are for `State.rules`, which can't see a session's fields.
+pub fn Session.is_new_at(self, rung: Rung) -> Bool { @answered.is_empty() and @rung == rung }
+
+// Whether this is `earlier`, with its current trial answered and nothing else changed.
+pub fn Session.follows(self, earlier: Session) -> Bool {
+  trial = earlier.waiting.first() else return false
+  choice = @answered.last()?.choice else return false
+  latest = Answered { trial, rung: earlier.rung, choice }
+  (@id, @pair_id, @vision) == (earlier.id, earlier.pair_id, earlier.vision)
+    and @waiting == earlier.waiting[1..]
+    and @answered == earlier.answered + [latest]
+    and @rung == if trial.is_control { earlier.rung } else { latest.answer().next_rung() }
 }

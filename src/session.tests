@@ -67,6 +67,25 @@ test "answers step the separation, and controls don't" (outcomes: [Bool; 16]) {
   expect session.answers() == expected
 }
 
+test "a session follows the one before it only if nothing but an answer changed" {
+  var earlier = new_session()
+  earlier.respond(false)
+  var later = copy earlier
+  later.respond(each(false, true))
+  expect later.follows(earlier)
+
+  var forged = copy later
+  match each(0..5) {
+    0 => forged.vision = :protan
+    1 => forged.pair_id = "q"
+    2 => forged.rung = (forged.rung + 1) % 18
+    3 => forged.answered[0].choice = forged.answered[0].trial.odd_position
+    else => forged.waiting[0].odd_position = (forged.waiting[0].odd_position + 1) % 3
+  }
+
+  expect not forged.follows(earlier)
+}
+
 test "a trial can't be skipped or answered again" {
   var session = new_session()
   session.respond(false)

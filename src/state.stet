@@ -199,6 +199,19 @@ pub State is saved_state.Stored {
     kept_passes_count = tx.keeps_rule("a session that passes is counted", passes_count)
     proved require kept_passes_count
 
+    // Without this, a change could take back a missed control, or move answers to another group.
+    steps_in_order = sessions.all_changes(before.sessions, (_, old_row, new_row) => {
+      session = new_row else return true
+      (old_row is some(earlier) and session.follows(earlier))
+        or (staircases.get(staircase_key(session)) is some(group) and session.is_new_at(group.rung))
+    })
+
+    kept_steps_in_order = tx.keeps_rule(
+      "a session starts at its group's step, and takes one answer at a time",
+      steps_in_order,
+    )
+    proved require kept_steps_in_order
+
     own_record = judged.all_changes(before.judged, ((volunteer, _), _, _) => volunteer == member)
     tx.guard_rule("a volunteer can change only their own record of judged pairs", own_record)
 

@@ -3,12 +3,16 @@
 
 import server/members
 
-// Returns whether the rules let `member` make this edit.
-fn State.allows(self, member: Str, make_edit: fn(edit State)) -> Bool {
+// Returns the first rule that `member` would break by this edit, or "" if there's none.
+fn State.objection(self, member: Str, make_edit: fn(edit State)) -> Text {
   var after = copy self, tx = saved_state.fake_tx(member, Moment.epoch())
   make_edit(edit after)
   saved_state.run_rules(self, after, edit tx)
-  tx.broken_rule is none
+  if tx.broken_rule is some(rule) { rule.text() } else { "" }
+}
+
+fn State.allows(self, member: Str, make_edit: fn(edit State)) -> Bool {
+  @objection(member, make_edit) == ""
 }
 
 fn State.put_theme(edit self, designer: Str, id: Str) {
@@ -61,10 +65,8 @@ test "a volunteer can change only their own session" {
   expect not sample().allows("ann", state => state.sessions.put("bo", started))
 }
 
-// A deutan's session on Ann's pair, with `count` trials answered, of which only controls may be
-// wrong.
-fn played(count: Int = 16, misses_controls: Bool = false) -> Session {
-  var session = Session("s", "ink", :deutan, 10)
+// Answers the next `count` trials of a session on Ann's pair. Only controls may be answered wrong.
+fn continued(take session: Session, count: Int, misses_controls: Bool = false) -> Session {
   for _ in 0..count {
     question = session.question(pair_of("ann").colors) else panic("the session is over")
     shown = question.swatches
@@ -76,6 +78,18 @@ fn played(count: Int = 16, misses_controls: Bool = false) -> Session {
   session
 }
 
+fn played(count: Int = 16, misses_controls: Bool = false) -> Session {
+  continued(Session("s", "ink", :deutan, 10), count, misses_controls)
+}
+
+// Returns a state in which Bo is about to give answer number `count`, and his session once he has.
+fn before_answer(count: Int = 16, misses_controls: Bool = false) -> (State, Session) {
+  var state = sample()
+  earlier = played(count - 1, misses_controls)
+  state.sessions.put("bo", earlier)
+  (state, continued(earlier, 1, misses_controls))
+}
+
 // Counts a session for Bo, whatever its status.
 fn State.force_count(edit self, session: Session, vision: Vision = :deutan) {
   @sessions.put("bo", session)
@@ -84,29 +98,55 @@ fn State.force_count(edit self, session: Session, vision: Vision = :deutan) {
 }
 
 test "a staircase moves only by the answers of a session that passed" {
-  expect sample().allows("bo", state => state.force_count(played()))
-  expect not sample().allows("bo", state => state.force_count(played(misses_controls: true)))
-  expect not sample().allows("bo", state => state.force_count(played(count: 15)))
-  expect not sample().allows("bo", state => state.force_count(played(), :protan))
-  expect not sample().allows("bo", state => {
-    state.force_count(played())
+  rule = "a staircase moves only by the answers of a session that passed"
+  (before, passed) = before_answer()
+  expect before.allows("bo", state => state.force_count(passed))
+  expect before.objection("bo", state => state.force_count(passed, :protan)) == rule
+  expect rule == before.objection("bo", state => {
+    state.force_count(passed)
     state.staircases.put(("ink", "deutan"), Staircase().after(played(count: 8).answers()))
   })
+
+  for (earlier, session) in [before_answer(misses_controls: true), before_answer(count: 15)] {
+    expect earlier.objection("bo", state => state.force_count(session)) == rule
+  }
 }
 
 test "a session that passes is counted" {
-  expect not sample().allows("bo", state => state.sessions.put("bo", played()))
+  (before, passed) = before_answer()
+  expect not before.allows("bo", state => state.sessions.put("bo", passed))
 }
 
 test "a volunteer is counted once for a pair" {
-  var counted = sample()
+  (before, passed) = before_answer()
+  var counted = copy before
   counted.judged.put(("bo", "ink"), ())
-  expect not counted.allows("bo", state => state.force_count(played()))
+  expect not counted.allows("bo", state => state.force_count(passed))
   expect not counted.allows("ann", state => state.judged.remove(("bo", "ink")))
-  expect not sample().allows("bo", state => {
-    state.force_count(played())
+  expect not before.allows("bo", state => {
+    state.force_count(passed)
     state.judged.remove(("bo", "ink"))
   })
+}
+
+test "a session starts at its own group's step" {
+  var before = sample()
+  before.staircases.put(("ink", "deutan"), Staircase().after(played().answers()))
+  (pair_id, vision, rung) = (each("ink", "lost"), each(Vision.deutan, :protan), each(0, 10))
+  expect before.allows("bo", state => state.sessions.put("bo", Session("s", pair_id, vision, rung)))
+    == (pair_id == "ink" and rung == if vision is :deutan { 0 } else { 10 })
+}
+
+test "a session takes one answer at a time, and none is taken back" {
+  earlier = played(count: 5)
+  later = continued(earlier, 1)
+  var before = sample()
+  before.sessions.put("bo", later)
+  expect before.allows("bo", state => state.sessions.put("bo", continued(later, 1)))
+
+  forged = each(earlier, continued(later, 2), played(count: 7))
+  expect not before.allows("bo", state => state.sessions.put("bo", forged))
+  expect not sample().allows("bo", state => state.sessions.put("bo", later))
 }
 
 test "a record of a judged pair lasts as long as the volunteer and the pair" {
