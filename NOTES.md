@@ -28,6 +28,7 @@
 - Both colors move, keep their hues, and keep their order in lightness. If they're equally light, the first becomes the darker.
 - Apart from rounding, neither color is pushed below a lightness of 10 or above 90 while the other has room to move.
 - If groups tie as the most demanding, the report names the first in its list.
+- A theme with no pairs has no `needed_separation`, and lists no group as lacking evidence.
 - A pair can't be edited, since its answers are about its colors. Deleting it deletes them, and ends its sessions.
 - A member who leaves loses their themes and session. Their counted answers stay, with no name on them.
 - A member may keep 1,000 themes and 1,000 pairs, and be counted for 10,000 pairs. Past that they get 409. A name has 1 to 200 bytes.

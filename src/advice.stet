@@ -20,10 +20,16 @@ pub fn is_settled(answers: Int, estimate: Separation?) -> Bool {
   answers >= enough_answers and estimate is not none
 }
 
-// The groups may be from several pairs, and then a kind of vision is listed if any pair lacks it.
+// Lists each kind of vision once, if any of its groups lacks evidence.
 pub fn lacking_evidence(groups: [Group]) -> List<Vision> {
   claim every group in groups {
     if group.answers < 36 or group.estimate is none { result.has(group.vision) }
+  }
+
+  claim every vision in result {
+    any group in groups {
+      group.vision == vision and (group.answers < 36 or group.estimate is none)
+    }
   }
 
   unsettled = groups.filter(group => not is_settled(group.answers, group.estimate))
@@ -37,33 +43,36 @@ pub data Suggestion {
   most_demanding: Vision,
 }
 
-// Returns none if no group has enough answers, or if one that has found no separation reliable.
-pub fn suggest(submitted: ColorPair, groups: [Group]) -> Suggestion? {
+// Whether `advice` is what these groups' answers call for.
+pub spec fn is_called_for(advice: Suggestion?, submitted: ColorPair, groups: [Group]) -> Bool {
+  suggestion = advice
+    else return (every group in groups { group.answers < 36 })
+      or (any group in groups { group.answers >= 36 and group.estimate is none })
+
   // No group with enough answers is given colors that are closer than it needs.
-  claim if result is some(suggestion) {
-    every group in groups {
-      if group.answers >= 36 {
-        group.estimate is some(needed) and needed <= suggestion.colors.separation()
-      }
+  satisfies_all = every group in groups {
+    if group.answers >= 36 {
+      group.estimate is some(needed)
+        and needed <= suggestion.needed_separation <= suggestion.colors.separation()
     }
   }
 
   // It asks for no more than one of them needs, and leaves alone a pair that has that already.
-  claim if result is some(suggestion) {
-    (any group in groups {
-      group.answers >= 36
-        and group.vision == suggestion.most_demanding
-        and group.estimate == suggestion.needed_separation
-    })
-      and if submitted.separation() >= suggestion.needed_separation {
-        suggestion.colors == submitted
-      }
+  is_needed = any group in groups {
+    group.answers >= 36
+      and group.vision == suggestion.most_demanding
+      and group.estimate == suggestion.needed_separation
   }
 
-  claim if result is none {
-    (every group in groups { group.answers < 36 })
-      or (any group in groups { group.answers >= 36 and group.estimate is none })
-  }
+  satisfies_all
+    and is_needed
+    and suggestion.is_changed == (submitted.separation() < suggestion.needed_separation)
+    and suggestion.is_changed == (suggestion.colors != submitted)
+}
+
+// Returns none if no group has enough answers, or if one that has found no separation reliable.
+pub fn suggest(submitted: ColorPair, groups: [Group]) -> Suggestion? {
+  claim is_called_for(result, submitted, groups)
 
   heard = groups.filter(group => group.answers >= enough_answers)
   strictest = try heard.max_by(group => group.demand())

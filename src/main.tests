@@ -187,6 +187,24 @@ test "a designer gets colors for the most demanding group, and the groups that a
   })
 }
 
+test "a theme needs the wider of two pairs' separations, whichever came first" with scenarios {
+  limits = each([16, 40], [40, 16])
+  with_pair((ann, theme) => {
+    _ = add_pair(ann, theme, "links")
+    volunteers = [ann, sign_up("bo"), sign_up("cy")]
+    for limit in limits {
+      expect ann.get(theme).json_at("needed_separation") == "null"
+      for volunteer in volunteers { _ = judge(volunteer, separation => separation >= limit) }
+    }
+
+    report = ann.get(theme)
+    expect report.int_at("needed_separation") == 40
+    for at, limit in limits {
+      expect report.int_at("pairs.{at}.suggestion.needed_separation") == limit
+    }
+  })
+}
+
 test "failed and unfinished sessions leave the report as it was" with scenarios {
   with_pair((ann, theme) => {
     hear_from("deutan", 16)

@@ -2,7 +2,7 @@
 import json { Json }
 import server/http { Request, SignedIn }
 import server/verbs { Verbs }
-import ./access
+import ./access { Viewer }
 import ./advice { Group, Suggestion }
 import ./color { ColorPair, Separation }
 import ./state { database, State }
@@ -33,24 +33,74 @@ data PairReport {
 PairReport is Json { writes_null = true }
 
 fn show_theme(caller: SignedIn<Text>, request: Request, id: Str) -> ThemeReport {
-  database.read(request, state => {
-    viewer = access.viewer_for(caller)
-    theme = viewer.theme(state, id)
-    rows = state.pairs.all_with_key(it => it.theme, viewer.key(id)).to_list()
-    pairs = rows.map(
-      ((pair_id, pair)) => pair_report(state, pair_id, viewer.open(pair.name), pair.colors)
-    )
-    ThemeReport {
-      id,
-      name: theme.name,
-      needed_separation: needed_by_all(pairs),
-      lacking_evidence: advice.lacking_evidence(pairs.flat_map(pair => pair.groups)),
-      pairs,
+  database.read(request, state => theme_report(state, access.viewer_for(caller), id))
+}
+
+fn theme_report(state: State, viewer: Viewer, id: Str) -> ThemeReport {
+  // Its designer gets it, and nobody else does.
+  claim succeeds == (state.themes.row(viewer.key(id))?.owner == viewer.member())
+
+  claim if succeeds { reports_each_pair(result.pairs, state, viewer.key(id)) }
+  claim if succeeds { is_widest_need(result.needed_separation, result.pairs) }
+
+  // The theme lacks just the groups that one of its pairs lacks.
+  claim if succeeds {
+    every vision: Vision {
+      result.lacking_evidence.has(vision)
+        == any pair in result.pairs { pair.lacking_evidence.has(vision) }
     }
-  })
+  }
+
+  // A designer who follows the theme's one number lets down no group that has been heard.
+  claim if succeeds and result.needed_separation is some(widest) {
+    every pair in result.pairs {
+      every vision: Vision { satisfies(widest, state, pair.id, vision) }
+    }
+  }
+
+  theme = viewer.theme(state, id)
+  pairs = pair_reports(state, viewer, id)
+  ThemeReport {
+    id,
+    name: theme.name,
+    needed_separation: needed_by_all(pairs),
+    lacking_evidence: Vision.all.filter(
+      vision => pairs.any(pair => pair.lacking_evidence.has(vision))
+    ),
+    pairs,
+  }
+}
+
+fn pair_reports(state: State, viewer: Viewer, theme_id: Str) -> List<PairReport> {
+  claim succeeds and reports_each_pair(result, state, viewer.key(theme_id))
+
+  rows = state.pairs.all_with_key(it => it.theme, viewer.key(theme_id)).to_list()
+  prove every (id, pair) in rows {
+    state.pairs.row(id) == pair and is_in_theme(state, id, viewer.key(theme_id))
+  }
+
+  prove every id: Text {
+    if is_in_theme(state, id, viewer.key(theme_id)) {
+      any row in rows { row.0 == id }
+    }
+  }
+
+  reports = rows.map(((id, pair)) => pair_report(state, id, viewer.open(pair.name), pair.colors))
+  prove every at, row in rows {
+    reports[at].id == row.0
+      and reports[at].colors == row.1.colors
+      and reports[at].follows_evidence(state)
+  }
+
+  reports
 }
 
 fn pair_report(state: State, id: Str, name: Str, colors: ColorPair) -> PairReport {
+  claim result.id == id and result.colors == colors and result.follows_evidence(state)
+  claim if result.suggestion is some(suggestion) {
+    every vision: Vision { satisfies(suggestion.needed_separation, state, id, vision) }
+  }
+
   groups = Vision.all.map(vision => Group(vision, state.staircase(id, vision)))
   PairReport {
     id,
@@ -65,6 +115,54 @@ fn pair_report(state: State, id: Str, name: Str, colors: ColorPair) -> PairRepor
 
 // The widest separation that any pair needs, which isn't known until each has a suggestion.
 fn needed_by_all(pairs: [PairReport]) -> Separation? {
+  claim is_widest_need(result, pairs)
+
   needs = pairs.filter_map(pair => pair.suggestion?.needed_separation)
   if needs.size == pairs.size { needs.max() } else { none }
+}
+
+// Whether these are all of the theme's pairs and no others, each reported as its evidence calls
+// for.
+spec fn reports_each_pair(pairs: [PairReport], state: State, theme: (Text, Text)) -> Bool {
+  (every id: Text {
+    if is_in_theme(state, id, theme) {
+      any pair in pairs { pair.id == id }
+    }
+  })
+    and every pair in pairs {
+      is_in_theme(state, pair.id, theme)
+        and state.pairs.row(pair.id)?.colors == pair.colors
+        and pair.follows_evidence(state)
+    }
+}
+
+spec fn is_in_theme(state: State, pair_id: Str, theme: (Text, Text)) -> Bool {
+  state.pairs.row(pair_id) is some(pair) and pair.name.owner == theme.0 and pair.theme_id == theme.1
+}
+
+// What a pair's report owes to the stored answers of each kind of vision.
+spec fn PairReport.follows_evidence(self, state: State) -> Bool {
+  opaque
+
+  @groups.size == 5
+    and (every at, group in @groups {
+      group.vision == Vision.all[at]
+        and state.staircases.row((@id, group.vision.name)) is some(stored)
+        and group.answers == stored.answer_count()
+        and group.estimate == stored.estimate()
+        and @lacking_evidence.has(group.vision) == (group.answers < 36 or group.estimate is none)
+    })
+    and advice.is_called_for(@suggestion, @colors, @groups)
+}
+
+spec fn is_widest_need(widest: Separation?, pairs: [PairReport]) -> Bool {
+  needed = widest else return pairs.is_empty() or any pair in pairs { pair.suggestion is none }
+  (every pair in pairs {
+    pair.suggestion is some(each) and each.needed_separation <= needed
+  }) and any pair in pairs { pair.suggestion?.needed_separation == needed }
+}
+
+spec fn satisfies(separation: Int, state: State, pair_id: Str, vision: Vision) -> Bool {
+  state.staircases.row((pair_id, vision.name)) is some(stored)
+    and (stored.answer_count() < 36 or (stored.estimate() is some(needed) and needed <= separation))
 }

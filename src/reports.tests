@@ -1,0 +1,61 @@
+import server/private_rows { Private }
+import server/saved_state
+import ./color { Color }
+import ./staircase { Answer, Staircase }
+import ./state { Name, Pair, Theme }
+
+// These are 8 apart.
+const grays = ColorPair {
+  first: Color { red: 100, green: 100, blue: 100 },
+  second: Color { red: 121, green: 121, blue: 121 },
+}
+
+// What one group has said of one pair.
+table Evidence | rung: Int | answers: Int | estimate: Separation? {
+  unheard      | 0         | 0            | none
+  too_few      | 14        | 35           | 50
+  needs_5      | 4         | 36           | 5
+  needs_16     | 9         | 36           | 16
+  needs_40     | 13        | 48           | 40
+  never_sees   | 17        | 36           | none
+}
+
+fn State.add_judged_pair(edit self, id: Str, theme_id: Str, deutans: Evidence, others: Evidence) {
+  @add_pair(id, Pair { theme_id, name: Private<Name>("ann", "links"), colors: grays })
+  for vision in Vision.all {
+    evidence = if vision is :deutan { deutans } else { others }
+    answer = Answer { rung: evidence.rung, is_right: evidence.estimate is not none }
+    @staircases.put((id, vision.name), Staircase().after(List.filled(evidence.answers, answer)))
+  }
+}
+
+fn report_on(take state: State, theme_id: Str) -> ThemeReport {
+  state.themes.put(("ann", theme_id), Private("ann", Theme { name: "Dusk" }))
+  theme_report(state, access.writer_for(saved_state.fake_tx("ann", Moment.epoch())), theme_id)
+}
+
+test "a theme needs the widest separation that any group needs in any of its pairs" {
+  (first, second, others) = (each(Evidence.all), each(Evidence.all), each(Evidence.all))
+  var state = State {}
+  state.add_judged_pair("a", "dusk", first, others)
+  state.add_judged_pair("b", "dusk", second, others)
+  state.add_judged_pair("c", "dawn", :needs_40, :never_sees)  // Another theme's pair has no say.
+  report = report_on(state, "dusk")
+  expect report.pairs.map(pair => pair.id) == ["a", "b"]
+
+  heard = [first, second, others].filter(evidence => evidence.answers >= 36)
+  is_known = (others.answers >= 36 or heard.size == 2) and not heard.has(:never_sees)
+  widest = heard.filter_map(evidence => evidence.estimate).max()
+  expect report.needed_separation == if is_known { widest } else { none }
+
+  for vision in Vision.all {
+    said = if vision is :deutan { [first, second] } else { [others, others] }
+    expect report.lacking_evidence.has(vision)
+      == said.any(evidence => evidence is :unheard | :too_few | :never_sees)
+  }
+}
+
+test "a theme with no pairs needs no separation, and lacks nothing" {
+  report = report_on(State {}, "dusk")
+  expect report.needed_separation is none and report.lacking_evidence.is_empty()
+}
