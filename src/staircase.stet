@@ -88,7 +88,11 @@ pub fn Staircase.after(self, answers: [Answer]) -> Staircase {
 pub fn Staircase.answer_count(self) -> Int { @tallies.sum(tally => Int(tally.right) + tally.wrong) }
 
 // The separation that the group needs, or none if they weren't reliable even at the widest.
-pub fn Staircase.estimate(self) -> Separation? { separation_at(try @lowest_reliable_rung()) }
+pub fn Staircase.estimate(self) -> Separation? {
+  claim result == @lowest_reliable_rung().map(rung => ladder[rung])
+
+  separation_at(try @lowest_reliable_rung())
+}
 
 // Finds the rung that best divides reliable answers, at it and above, from unreliable ones below.
 // A tie goes to the wider. Unlike the usual average of a staircase's turning points, this doesn't
@@ -97,8 +101,14 @@ fn Staircase.lowest_reliable_rung(self) -> Rung? {
   // The group really saw this separation, and was right more than four times in five.
   claim if result is some(rung) { Int(@tallies[rung].right) > 4 * Int(@tallies[rung].wrong) }
 
+  // No other cut does better, and no wider one does as well.
+  claim is_best_cut(result, @tallies, 0)
+
   var best: Rung? = none, best_score = 0, score = 0
   for rung in reverse 0..ladder.size {
+    invariant score == margin_from(@tallies, rung) and is_best_cut(best, @tallies, rung)
+    invariant best_score == if best is some(cut) { margin_from(@tallies, cut) } else { 0 }
+
     score += @tallies[rung].score()
     if score > best_score {
       best = rung
@@ -107,4 +117,18 @@ fn Staircase.lowest_reliable_rung(self) -> Rung? {
   }
 
   best
+}
+
+// This is positive if, from `rung` up, more than four answers in five were right.
+spec fn margin_from(tallies: [Tally; 18], rung: Int) -> Int {
+  range_list(rung, 18).sum(at => tallies[at].right - 4 * tallies[at].wrong)
+}
+
+// Whether `best` has the greatest margin of the rungs from `lowest` up. It's none if none has any.
+spec fn is_best_cut(best: Rung?, tallies: [Tally; 18], lowest: Int) -> Bool {
+  cut = best else return every rung in lowest..18 { margin_from(tallies, rung) <= 0 }
+  margin = margin_from(tallies, cut)
+  margin > 0
+    and (every rung in lowest..18 { margin_from(tallies, rung) <= margin })
+    and (every rung in cut + 1..18 { margin_from(tallies, rung) < margin })
 }
