@@ -22,7 +22,7 @@
 - A volunteer names their vision for each session, but is counted for a pair under only one.
 - A volunteer whose session failed or was abandoned may get the same pair again.
 - Sessions don't expire. Starting one replaces the volunteer's last, which then gets 404.
-- A missed control isn't reported until the session ends.
+- A missed control isn't reported until the session ends. Nor is any other answer, though the next swatches move as it says.
 - Each group's queue has the pairs that lack its evidence first, oldest first, and then those with the fewest answers.
 - A group's answers are pooled, so its estimate is for the group and not for its weakest eyes.
 - Both colors move, keep their hues, and keep their order in lightness. If they're equally light, the first becomes the darker.

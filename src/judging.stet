@@ -1,9 +1,10 @@
-// The routes by which a volunteer fetches trials and answers them.
+// The routes by which a volunteer fetches trials and answers them. They reply with what `show` and
+// `answer` return, and secrecy.stet proves what that hides, so keep the handlers free of logic.
 import error
 import json { Json }
 import server/http { Created, Reply, Request, Response, SignedIn }
 import server/verbs { Verbs }
-import ./access
+import ./access { Viewer }
 import ./queue
 import ./session { Position, Question, Session, Status, trial_count }
 import ./state { database, State }
@@ -15,7 +16,7 @@ pub fn add_routes(edit router: http.Router<Text>) {
   router.write("POST /sessions/:id/answers", answer_trial)
 }
 
-data SessionResponse {
+pub data SessionResponse {
   id: Text,
   vision: Vision,
   status: Status,
@@ -23,7 +24,7 @@ data SessionResponse {
   trial: Question?,
 }
 
-SessionResponse is Json { writes_null = true }
+pub SessionResponse is Json { writes_null = true }
 
 // Fails if the designer has withdrawn the pair.
 fn response_for(state: State, session: Session) -> SessionResponse {
@@ -55,28 +56,36 @@ fn start_session(caller: SignedIn<Text>, request: Request, new: NewSession) -> R
     }
 
     state.save_session(tx.user_id, session)
-    Created(response_for(state, session)).respond()
+    Created(show(state, access.writer_for(tx), id)).respond()
   })
 }
 
 fn show_session(caller: SignedIn<Text>, request: Request, id: Str) -> SessionResponse {
-  database.read(request, state => response_for(state, access.viewer_for(caller).session(state, id)))
+  database.read(request, state => show(state, access.viewer_for(caller), id))
 }
 
-data NewAnswer is Json { trial: Int, choice: Position }
+pub fn show(state: State, viewer: Viewer, id: Str) -> SessionResponse {
+  response_for(state, viewer.session(state, id))
+}
+
+pub data NewAnswer is Json { trial: Int, choice: Position }
 
 fn answer_trial(caller: SignedIn<Text>, request: Request, id: Str, new: NewAnswer) -> Response {
   database.write(request, caller, (state, tx) => {
-    var session = access.writer_for(tx).session(state, id)
-    session.choose(new.trial, new.choice) catch refusal {
-      fail match refusal {
-        :session_over => error.conflict("This session is over.", code: "{refusal}")
-        :not_current_trial => error.conflict("That isn't the current trial.", code: "{refusal}")
-      }
-    }
-
-    response = response_for(state, session)  // This comes first, to refuse a withdrawn pair.
-    state.save_session(tx.user_id, session)
-    http.json_of(200, response)
+    http.json_of(200, answer(edit state, access.writer_for(tx), id, new))
   })
+}
+
+pub fn answer(edit state: State, viewer: Viewer, id: Str, new: NewAnswer) -> SessionResponse {
+  var session = viewer.session(state, id)
+  session.choose(new.trial, new.choice) catch refusal {
+    fail match refusal {
+      :session_over => error.conflict("This session is over.", code: "{refusal}")
+      :not_current_trial => error.conflict("That isn't the current trial.", code: "{refusal}")
+    }
+  }
+
+  response = response_for(state, session)  // This comes first, to refuse a withdrawn pair.
+  state.save_session(viewer.member(), session)
+  response
 }

@@ -1,7 +1,7 @@
 // A judging queue for color pairs. These are the places that enforce the rules in NOTES.md:
 // - Which sessions count, and how often: `Session.status`, and `State.rules` for every route.
 // - What's suggested, and which groups lack evidence: the claims in advice.stet.
-// - What a trial reveals: session.stet, which keeps the odd positions in private fields.
+// - What a trial reveals: session.stet keeps it in private fields, and secrecy.stet has the proofs.
 // - How an answer moves the separation: `Answer.next_rung` in staircase.stet.
 // - Who may see and change what: access.stet, `State.rules` and the claim below.
 
@@ -18,6 +18,7 @@ import ./access
 import ./accounts
 import ./judging
 import ./reports
+import ./secrecy
 import ./state { database }
 import ./themes
 

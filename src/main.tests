@@ -3,7 +3,7 @@ import json
 import tasks
 import server/access_test { Customer }
 import server/request_search
-import server/scenarios { TestClient, anonymous, day, stored_rows, wait }
+import server/scenarios { Reply, TestClient, anonymous, day, stored_rows, wait }
 import server/two_worlds
 import ./clients {
   add_pair, add_theme, answer, judge, log_in, pair_body, session_path, sign_up, start_session,
@@ -238,6 +238,33 @@ test "nobody else can learn what Ann calls her theme or her pair" with scenarios
     )
     _ = judge(bo, _ => true)
   })
+}
+
+test "nobody, even its volunteer, can tell that an open session has missed a control"
+    with scenarios {
+  two_worlds.run(with_server, worlds => {
+    (ann, bo, cy) = (sign_up("ann"), sign_up("bo"), sign_up("cy"))
+    _ = add_pair(ann, add_theme(ann))
+    var session = start_session(bo)
+    while clients.separation_shown(session) < 100 { session = answer(bo, session) }
+
+    // Somebody has to be able to tell the two worlds apart, so Cy keeps a note of the secret.
+    _ = worlds.secretly_either(
+      owner: cy,
+      outsiders: [bo, ann, anonymous()],
+      () => note(cy, "right", answer(bo, session)),
+      () => note(cy, "wrong", answer(bo, session, is_right: false)),
+    )
+
+    // This stops halfway, so that the probes which follow don't reach the end, which does tell.
+    session = bo.get(session_path(session))
+    while session.int_at("trial.number") < 8 { session = answer(bo, session) }
+  })
+}
+
+fn note(member: TestClient, text: Str, reply: Reply) -> Reply {
+  _ = add_theme(member, text)
+  reply
 }
 
 fn deutan_answers(designer: TestClient, theme: Str) -> Int {

@@ -219,3 +219,13 @@ pub fn Session.follows(self, earlier: Session) -> Bool {
     and @answered == earlier.answered + [latest]
     and @rung == if trial.is_control { earlier.rung } else { latest.answer().next_rung() }
 }
+
+// Whether the two are at the same point, and have the same next `count` trials. They may differ in
+// all that's been answered, and in every later trial.
+pub spec fn Session.looks_like(self, other: Session, count: Int) -> Bool {
+  (@id, @pair_id, @vision, @rung) == (other.id, other.pair_id, other.vision, other.rung)
+    and count <= @waiting.size == other.waiting.size
+    and every at in 0..count { @waiting[at] == other.waiting[at] }
+}
+
+pub spec fn Session.is_at_control(self) -> Bool { @waiting.first()?.is_control == true }

@@ -1,0 +1,63 @@
+// Proves what the replies hide about a session. Each function makes a reply twice, with only a
+// secret changed, and compares the two, refusals included. Nothing calls them.
+import error
+import ./access { Viewer }
+import ./judging { NewAnswer, SessionResponse }
+import ./session { Position, Session }
+import ./state { State }
+
+type Outcome<T> = replied(T) | refused(error.Error)
+
+fn outcome<T>(reply: fn() -> T fails error.Error) -> Outcome<T> {
+  :replied(reply() catch refusal { return :refused(refusal) })
+}
+
+fn outcome_of_answer(
+  take state: State,
+  viewer: Viewer,
+  id: Str,
+  new: NewAnswer,
+) -> Outcome<SessionResponse> {
+  // allow(lost-edit): only the reply is compared.
+  :replied(judging.answer(edit state, viewer, id, new) catch refusal { return :refused(refusal) })
+}
+
+// An open session shows its current trial, and nothing of the later ones. Of the earlier answers it
+// shows only the step that they led to, which controls don't move.
+pub fn showing_hides_other_trials(
+  edit state: State,
+  viewer: Viewer,
+  id: Str,
+  other: Session,
+) -> ProofOnly<Bool> fails nothing {
+  claim result
+
+  session = state.sessions.get(viewer.member()) else return proof_only(true)
+  before = outcome(() => judging.show(state, viewer, id))
+  state.sessions.put(viewer.member(), other)
+  after = outcome(() => judging.show(state, viewer, id))
+  proof_only(if session.looks_like(other, 1) { identical(before, after) })
+}
+
+// The same goes for the reply to any answer but the last, which shows the next trial. If the answer
+// is to a control, the reply doesn't depend on the choice either.
+pub fn answering_hides_other_trials(
+  edit state: State,
+  viewer: Viewer,
+  id: Str,
+  new: NewAnswer,
+  other: Session,
+  other_choice: Position,
+) -> ProofOnly<Bool> fails nothing {
+  claim result
+
+  session = state.sessions.get(viewer.member()) else return proof_only(true)
+  before = outcome_of_answer(copy state, viewer, id, new)
+  state.sessions.put(viewer.member(), other)
+  after = outcome_of_answer(copy state, viewer, id, NewAnswer { ..new, choice: other_choice })
+  proof_only(
+    if session.looks_like(other, 2) and (other_choice == new.choice or session.is_at_control()) {
+      identical(before, after)
+    }
+  )
+}
