@@ -240,6 +240,21 @@ test "nobody else can learn what Ann calls her theme or her pair" with scenarios
   })
 }
 
+test "nobody else can tell how an unfinished or failed session went" with scenarios {
+  count = each(15, 16)
+  two_worlds.run(with_server, worlds => {
+    (ann, bo, cy) = (sign_up("ann"), sign_up("bo"), sign_up("cy"))
+    _ = add_pair(ann, add_theme(ann))
+    _ = worlds.secretly_either(
+      owner: bo,
+      outsiders: [ann, cy, anonymous()],
+      () => judge(bo, count: 15, _ => true),
+      () => judge(bo, count: count, _ => false),
+    )
+    _ = judge(cy, count: 2, _ => true)
+  })
+}
+
 test "nobody, even its volunteer, can tell that an open session has missed a control"
     with scenarios {
   two_worlds.run(with_server, worlds => {

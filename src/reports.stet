@@ -10,7 +10,7 @@ import ./vision { Vision }
 
 pub fn add_routes(edit router: http.Router<Text>) { router.read("GET /themes/:id", show_theme) }
 
-data ThemeReport {
+pub data ThemeReport {
   id: Text,
   name: Text,
   needed_separation: Separation?,
@@ -18,7 +18,7 @@ data ThemeReport {
   pairs: List<PairReport>,
 }
 
-ThemeReport is Json { writes_null = true }
+pub ThemeReport is Json { writes_null = true }
 
 data PairReport {
   id: Text,
@@ -36,7 +36,7 @@ fn show_theme(caller: SignedIn<Text>, request: Request, id: Str) -> ThemeReport 
   database.read(request, state => theme_report(state, access.viewer_for(caller), id))
 }
 
-fn theme_report(state: State, viewer: Viewer, id: Str) -> ThemeReport {
+pub fn theme_report(state: State, viewer: Viewer, id: Str) -> ThemeReport {
   // Its designer gets it, and nobody else does.
   claim succeeds == (state.themes.row(viewer.key(id))?.owner == viewer.member())
 

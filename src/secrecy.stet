@@ -3,6 +3,7 @@
 import error
 import ./access { Viewer }
 import ./judging { NewAnswer, SessionResponse }
+import ./reports
 import ./session { Position, Session }
 import ./state { State }
 
@@ -60,4 +61,48 @@ pub fn answering_hides_other_trials(
       identical(before, after)
     }
   )
+}
+
+// Nobody else's session makes any difference to what a member is told about sessions.
+pub fn sessions_are_private(
+  edit state: State,
+  viewer: Viewer,
+  id: Str,
+  new: NewAnswer,
+  volunteer: Str,
+  other: Session?,
+) -> ProofOnly<Bool> fails nothing {
+  claim result
+
+  if volunteer == viewer.member() { return proof_only(true) }
+  shown = outcome(() => judging.show(state, viewer, id))
+  answered = outcome_of_answer(copy state, viewer, id, new)
+  replace_session(edit state, volunteer, other)
+  shown_after = outcome(() => judging.show(state, viewer, id))
+  answered_after = outcome_of_answer(copy state, viewer, id, new)
+  proof_only(identical(shown, shown_after) and identical(answered, answered_after))
+}
+
+// No session shows in a report, even the designer's own. Only the answers that were counted do.
+pub fn reports_hide_sessions(
+  edit state: State,
+  viewer: Viewer,
+  id: Str,
+  volunteer: Str,
+  other: Session?,
+) -> ProofOnly<Bool> fails nothing {
+  claim result
+
+  before = outcome(() => reports.theme_report(state, viewer, id))
+  replace_session(edit state, volunteer, other)
+  after = outcome(() => reports.theme_report(state, viewer, id))
+  proof_only(identical(before, after))
+}
+
+fn replace_session(edit state: State, volunteer: Str, other: Session?) {
+  if other is some(session) {
+    state.sessions.put(volunteer, session)
+  } else {
+    state.sessions.remove(volunteer)
+  }
 }
