@@ -116,14 +116,17 @@ pub State is saved_state.Stored {
 
     own_themes = themes.all_changes(before.themes, ((designer, _), _, _) => designer == member)
       and themes.all_new_values(before.themes, row => row.owner, owner => owner == member)
-    tx.guard_rule("a designer can change only their own themes", own_themes)
+    kept_own_themes = tx.keeps_rule("a designer can change only their own themes", own_themes)
+    proved require kept_own_themes
 
     own_pairs = pairs.all_old_rows(before.pairs, pair => pair.designer() == member)
       and pairs.all_new_values(before.pairs, pair => pair.name.owner, owner => owner == member)
-    tx.guard_rule("a designer can change only their own pairs", own_pairs)
+    kept_own_pairs = tx.keeps_rule("a designer can change only their own pairs", own_pairs)
+    proved require kept_own_pairs
 
     own_session = sessions.all_changes(before.sessions, (volunteer, _, _) => volunteer == member)
-    tx.guard_rule("a volunteer can change only their own session", own_session)
+    kept_own_session = tx.keeps_rule("a volunteer can change only their own session", own_session)
+    proved require kept_own_session
 
     moved_by_passes = staircases.all_changes(before.staircases, (key, old_row, new_row) => {
       (some(earlier), some(later)) = (old_row, new_row) else return true
@@ -213,7 +216,9 @@ pub State is saved_state.Stored {
     proved require kept_steps_in_order
 
     own_record = judged.all_changes(before.judged, ((volunteer, _), _, _) => volunteer == member)
-    tx.guard_rule("a volunteer can change only their own record of judged pairs", own_record)
+    kept_own_record =
+      tx.keeps_rule("a volunteer can change only their own record of judged pairs", own_record)
+    proved require kept_own_record
 
     tx.guard_rule(
       "a designer's themes are within the quota",

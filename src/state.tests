@@ -168,8 +168,9 @@ test "a record of a judged pair lasts as long as the volunteer and the pair" {
 }
 
 test "a staircase starts empty, and lasts as long as its pair" {
-  expect not sample().allows("ann", state => state.staircases.remove(("ink", "deutan")))
-  expect not sample().allows("ann", state => {
+  rule = "a staircase starts empty, and lasts as long as its pair"
+  expect sample().objection("ann", state => state.staircases.remove(("ink", "deutan"))) == rule
+  expect rule == sample().objection("ann", state => {
     state.add_pair("link", pair_of("ann"))
     state.staircases.put(("link", "deutan"), Staircase().after(played().answers()))
   })
