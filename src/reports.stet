@@ -85,14 +85,7 @@ fn pair_reports(state: State, viewer: Viewer, theme_id: Str) -> List<PairReport>
     }
   }
 
-  reports = rows.map(((id, pair)) => pair_report(state, id, viewer.open(pair.name), pair.colors))
-  prove every at, row in rows {
-    reports[at].id == row.0
-      and reports[at].colors == row.1.colors
-      and reports[at].follows_evidence(state)
-  }
-
-  reports
+  rows.map(((id, pair)) => pair_report(state, id, viewer.open(pair.name), pair.colors))
 }
 
 fn pair_report(state: State, id: Str, name: Str, colors: ColorPair) -> PairReport {

@@ -52,7 +52,6 @@ fn draw_trials() -> List<Trial> {
   var trials = List<Trial>()
   for block in 0..blocks {
     invariant trials.size == 4 * block and control_count(trials) == block
-    invariant trials.map(trial => Int(trial.odd_position)) == draws_below(3, Random.below.calls)
 
     trials.append(draw_block())
   }

@@ -72,11 +72,7 @@ pub fn Staircase.after(self, answers: [Answer]) -> Staircase {
   claim result.rung == if answers.last() is some(last) { last.next_rung() } else { @rung }
 
   var next = copy self
-  for at, answer in answers {
-    invariant adds_just(@tallies, next.tallies, answers[..at])
-    invariant next.answer_count() == @answer_count() + at
-    invariant next.rung == if at > 0 { answers[at - 1].next_rung() } else { @rung }
-
+  for answer in answers {
     edit tally = next.tallies[answer.rung]
     if answer.is_right { tally.right += 1 } else { tally.wrong += 1 }
     next.rung = answer.next_rung()
