@@ -26,8 +26,17 @@ pub data SessionResponse {
 
 pub SessionResponse is Json { writes_null = true }
 
+// Whether this gives the session's status, and its current trial in its own pair's colors.
+spec fn SessionResponse.describes(self, session: Session, state: State) -> Bool {
+  @status == session.status()
+    and state.pairs.row(session.pair_id) is some(pair)
+    and @trial == session.question(pair.colors)
+}
+
 // Fails if the designer has withdrawn the pair.
 fn response_for(state: State, session: Session) -> SessionResponse {
+  claim if succeeds { result.describes(session, state) }
+
   pair = state.pairs.get(session.pair_id) else fail error.new(
     410,
     "This pair was withdrawn. Start another session.",
@@ -65,6 +74,10 @@ fn show_session(caller: SignedIn<Text>, request: Request, id: Str) -> SessionRes
 }
 
 pub fn show(state: State, viewer: Viewer, id: Str) -> SessionResponse {
+  claim if succeeds {
+    state.sessions.row(viewer.member()) is some(session) and result.describes(session, state)
+  }
+
   response_for(state, viewer.session(state, id))
 }
 
@@ -77,6 +90,20 @@ fn answer_trial(caller: SignedIn<Text>, request: Request, id: Str, new: NewAnswe
 }
 
 pub fn answer(edit state: State, viewer: Viewer, id: Str, new: NewAnswer) -> SessionResponse {
+  // An answer to the current trial is always taken, unless the pair has been withdrawn.
+  claim succeeds
+    == ((old state).sessions.row(viewer.member()) is some(session)
+      and session.id == id
+      and session.is_at(new.trial)
+      and (old state).pairs.has(session.pair_id))
+
+  // The choice is saved as it was sent.
+  claim if succeeds {
+    state.sessions.row(viewer.member()) is some(saved)
+      and saved.choice_at(new.trial) == new.choice
+      and result.describes(saved, state)
+  }
+
   var session = viewer.session(state, id)
   session.choose(new.trial, new.choice) catch refusal {
     fail match refusal {

@@ -228,3 +228,9 @@ pub spec fn Session.looks_like(self, other: Session, count: Int) -> Bool {
 }
 
 pub spec fn Session.is_at_control(self) -> Bool { @waiting.first()?.is_control == true }
+
+pub spec fn Session.is_at(self, number: Int) -> Bool {
+  number == @answered.size + 1 and number <= 16
+}
+
+pub spec fn Session.choice_at(self, number: Int) -> Position? { @answered.get(number - 1)?.choice }
