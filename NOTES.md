@@ -5,6 +5,7 @@
 - **How reliably must a pair be told apart?** Here it's more than four times in five, with no margin on top. Small text may need more than swatches do.
 - **Is more lightness always better?** The spec's steps suppose so, and so does the estimate. But reds look darker to protans, so a red that's a little lighter than a green can be harder for them than one that's just as light.
 - **Must it withstand cheats?** A client needs the swatches' colors to draw them, so a script can always find the odd one. Controls catch carelessness, not malice, and nothing checks a volunteer's vision or stops them from having two accounts.
+- **May a volunteer infer anything about results?** The swatches' separation shows whether their last answer about the pair was right, and a session's first step shows roughly where its group has got to. The spec's steps make that hard to avoid.
 
 ## What must always hold
 1. A session that fails a control trial, or is never finished, never moves my estimates.
