@@ -1,4 +1,7 @@
+import server/private_rows { Private }
+import ./color { ColorPair }
 import ./staircase { Answer, Staircase }
+import ./state { Name, Pair }
 
 // Each of these is a pair's id, and how many right and wrong answers deutans have given for it.
 fn queue_of(pairs: [(Str, Size, Size)]) -> State {
@@ -34,4 +37,28 @@ test "a volunteer is counted for at most 10,000 pairs" {
   expect next_session(state, "bo", :deutan, "s").pair_id == "a"
   state.judged.put(("bo", "last"), ())
   expect next_session(state, "bo", :deutan, "s") fails :over_quota
+}
+
+fn State.submit(edit self, id: Str) {
+  colors = ColorPair { first: color.black, second: color.white }
+  @add_pair(id, Pair { theme_id: "dusk", name: Private<Name>("ann", "links"), colors })
+}
+
+// Bo has been counted for 10,000 pairs, whose ids are numbers. He hasn't judged the pair "new".
+fn at_quota() -> State {
+  var state = State {}
+  state.submit("new")
+  for i in 0..10_000 {
+    state.submit("{i}")
+    state.judged.insert(("bo", "{i}"), ())
+  }
+
+  state
+}
+
+test "a withdrawn pair doesn't use up a volunteer's quota" {
+  var state = at_quota()
+  expect next_session(state, "bo", :deutan, "s") fails :over_quota
+  state.remove_pair("5000")
+  expect next_session(state, "bo", :deutan, "s").pair_id == "new"
 }
