@@ -18,13 +18,37 @@ pub fn next_session(state: State, volunteer: Str, vision: Vision, id: Str) -> Se
       and result.is_new_at(group.rung)
   }
 
+  // Only pairs that still exist use up a volunteer's quota.
+  claim if fails Refusal.over_quota {
+    state.judged.count_under(volunteer) >= 10_000 and every pair_id: Text {
+      if state.judged.has((volunteer, pair_id)) { state.pairs.has(pair_id) }
+    }
+  }
+
+  // Anyone else is turned away only once they've judged every pair.
+  claim if fails Refusal.nothing_to_judge { has_judged_all(state, volunteer, vision) }
+
   if state.judged.count_under(volunteer) >= max_judged { fail Refusal.over_quota }
+
+  pair_id = first_unjudged(state, volunteer, vision) else fail Refusal.nothing_to_judge
+  Session(id, pair_id, vision, state.staircase(pair_id, vision).rung)
+}
+
+fn first_unjudged(state: State, volunteer: Str, vision: Vision) -> Text? {
+  claim if result is none { has_judged_all(state, volunteer, vision) }
 
   for row in state.staircases.all_by(it => it.queue).under(vision.name) {
     (pair_id, _) = row.key()
-    if state.judged.has((volunteer, pair_id)) { continue }
-    return Session(id, pair_id, vision, row.value().rung)
+    if not state.judged.has((volunteer, pair_id)) { return pair_id }
   }
 
-  fail Refusal.nothing_to_judge
+  none
+}
+
+spec fn has_judged_all(state: State, volunteer: Str, vision: Vision) -> Bool {
+  every pair_id: Text {
+    if state.staircases.row((pair_id, vision.name)) is not none {
+      state.judged.row((volunteer, pair_id)) is not none
+    }
+  }
 }
