@@ -32,4 +32,4 @@
 - A theme with no pairs has no `needed_separation`, and lists no group as lacking evidence.
 - A pair can't be edited, since its answers are about its colors. Deleting it deletes them, and ends its sessions.
 - A member who leaves loses their themes and session. Their counted answers stay, with no name on them.
-- A member may keep 1,000 themes and 1,000 pairs, and be counted for 10,000 pairs. Past that they get 409. A name has 1 to 200 bytes.
+- A member may keep 1,000 themes and 1,000 pairs, and be counted for 10,000 pairs that haven't been withdrawn. Past that they get 409. A name has 1 to 200 bytes.

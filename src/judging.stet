@@ -57,7 +57,7 @@ data NewSession is Json { vision: Vision }
 fn start_session(caller: SignedIn<Text>, request: Request, new: NewSession) -> Response {
   database.write(request, caller, (state, tx) => {
     id = tx.new_id()
-    session = queue.next_session(state, tx.user_id, new.vision, id) catch refusal {
+    session = queue.next_session(edit state, tx.user_id, new.vision, id) catch refusal {
       fail match refusal {
         :nothing_to_judge => error.conflict("There's no pair for you now.", code: "{refusal}")
         :over_quota => error.conflict("You've judged too many pairs.", code: "{refusal}")

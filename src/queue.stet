@@ -6,7 +6,7 @@ import ./vision { Vision }
 pub type Refusal = nothing_to_judge | over_quota
 
 // Returns a session on the first pair in the group's queue that the volunteer hasn't judged.
-pub fn next_session(state: State, volunteer: Str, vision: Vision, id: Str) -> Session {
+pub fn next_session(edit state: State, volunteer: Str, vision: Vision, id: Str) -> Session {
   claim if succeeds { not state.judged.has((volunteer, result.pair_id)) }
   claim if succeeds {
     result.vision == vision and result.has_odd_positions_from(Random.below.calls)
@@ -28,6 +28,8 @@ pub fn next_session(state: State, volunteer: Str, vision: Vision, id: Str) -> Se
   // Anyone else is turned away only once they've judged every pair.
   claim if fails Refusal.nothing_to_judge { has_judged_all(state, volunteer, vision) }
 
+  // Reading all of a volunteer's records is slow, so it waits until they need the room.
+  if state.judged.count_under(volunteer) >= max_judged { state.forget_withdrawn(volunteer) }
   if state.judged.count_under(volunteer) >= max_judged { fail Refusal.over_quota }
 
   pair_id = first_unjudged(state, volunteer, vision) else fail Refusal.nothing_to_judge

@@ -19,7 +19,7 @@ fn queue_of(pairs: [(Str, Size, Size)]) -> State {
 fn order_for(take state: State, vision: Vision) -> Text {
   var order = ""
   loop {
-    next = next_session(state, "bo", vision, "s") catch :nothing_to_judge { return order }
+    next = next_session(edit state, "bo", vision, "s") catch :nothing_to_judge { return order }
     order += next.pair_id
     state.judged.insert(("bo", next.pair_id), ())
   }
@@ -29,14 +29,6 @@ test "pairs that lack evidence come first, oldest first, and then those with the
   state = queue_of([("a", 48, 0), ("b", 36, 0), ("c", 24, 0), ("d", 0, 60), ("e", 0, 0)])
   expect order_for(copy state, :deutan) == "cdeba"
   expect order_for(state, :protan) == "abcde"
-}
-
-test "a volunteer is counted for at most 10,000 pairs" {
-  var state = queue_of([("a", 0, 0)])
-  for i in 0..9_999 { state.judged.put(("bo", "{i}"), ()) }
-  expect next_session(state, "bo", :deutan, "s").pair_id == "a"
-  state.judged.put(("bo", "last"), ())
-  expect next_session(state, "bo", :deutan, "s") fails :over_quota
 }
 
 fn State.submit(edit self, id: Str) {
@@ -56,9 +48,17 @@ fn at_quota() -> State {
   state
 }
 
+test "a volunteer is counted for at most 10,000 pairs" {
+  var state = at_quota()
+  state.judged.remove(("bo", "5000"))
+  expect next_session(edit state, "bo", :deutan, "s").pair_id == "5000"
+  state.judged.insert(("bo", "5000"), ())
+  expect next_session(edit state, "bo", :deutan, "s") fails :over_quota
+}
+
 test "a withdrawn pair doesn't use up a volunteer's quota" {
   var state = at_quota()
-  expect next_session(state, "bo", :deutan, "s") fails :over_quota
+  expect next_session(edit state, "bo", :deutan, "s") fails :over_quota
   state.remove_pair("5000")
-  expect next_session(state, "bo", :deutan, "s").pair_id == "new"
+  expect next_session(edit state, "bo", :deutan, "s").pair_id == "new"
 }

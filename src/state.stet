@@ -92,6 +92,15 @@ pub fn State.save_session(edit self, volunteer: Str, session: Session) {
   @judged.insert((volunteer, session.pair_id), ())
 }
 
+// Removes a volunteer's records of pairs that are gone. `remove_pair` leaves those behind, since
+// they're other members' rows, and there may be any number of them.
+pub fn State.forget_withdrawn(edit self, volunteer: Str) {
+  for key in @judged.keys_in(:under(volunteer)) {
+    (_, pair_id) = key
+    if not @pairs.has(pair_id) { @judged.remove(key) }
+  }
+}
+
 fn staircase_key(session: Session) -> (Text, Text) { (session.pair_id, session.vision.name) }
 
 // Deletes what a removed member had. The library calls it as that member. Their answers stay in

@@ -167,6 +167,17 @@ test "a record of a judged pair lasts as long as the volunteer and the pair" {
   expect (tx.broken_rule is none) == (has_left or is_withdrawn)
 }
 
+test "a volunteer forgets only their own records of withdrawn pairs" {
+  var state = sample()
+  for member in ["bo", "bob"] {
+    for pair_id in ["ink", "gone"] { state.judged.put((member, pair_id), ()) }
+  }
+
+  expect state.allows("bo", after => after.forget_withdrawn("bo"))
+  state.forget_withdrawn("bo")
+  expect state.judged.all().keys() == [("bo", "ink"), ("bob", "gone"), ("bob", "ink")]
+}
+
 test "a staircase starts empty, and lasts as long as its pair" {
   rule = "a staircase starts empty, and lasts as long as its pair"
   expect sample().objection("ann", state => state.staircases.remove(("ink", "deutan"))) == rule
