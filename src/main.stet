@@ -3,7 +3,7 @@
 // - What's suggested, and which groups lack evidence: the claims in advice.stet and reports.stet.
 // - What a trial reveals: session.stet keeps it in private fields, and secrecy.stet has the proofs.
 // - How an answer moves the separation: `Answer.next_rung`, `Session.choose` and `State.rules`.
-// - Who may see and change what: access.stet, `State.rules` and the claim below.
+// - Who may see and change what: access.stet, `State.rules` and the claims below.
 
 import cores
 import settings
@@ -22,8 +22,9 @@ import ./secrecy
 import ./state { database }
 import ./themes
 
-// A private row can only be read for its owner. That takes this claim and those in access.stet.
+// A private row can only be read for its owner. That takes these claims and those in access.stet.
 claim never uses private_rows.read_as except [access.viewer_for, access.writer_for]
+claim never uses private_rows.Private.read_for_index  // Any code can search an index.
 
 fn add_routes(edit router: http.Router<Text>) {
   accounts.add_routes(edit router)
