@@ -64,8 +64,14 @@ pub spec fn is_called_for(advice: Suggestion?, submitted: ColorPair, groups: [Gr
       and group.estimate == suggestion.needed_separation
   }
 
+  // Changed colors are the ones that volunteers were shown at that separation.
+  was_shown = if suggestion.is_changed {
+    suggestion.colors == submitted.separated_by(suggestion.needed_separation)
+  }
+
   satisfies_all
     and is_needed
+    and was_shown
     and suggestion.is_changed == (submitted.separation() < suggestion.needed_separation)
     and suggestion.is_changed == (suggestion.colors != submitted)
 }

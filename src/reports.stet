@@ -90,6 +90,7 @@ fn pair_reports(state: State, viewer: Viewer, theme_id: Str) -> List<PairReport>
 
 fn pair_report(state: State, id: Str, name: Str, colors: ColorPair) -> PairReport {
   claim result.id == id and result.colors == colors and result.follows_evidence(state)
+  claim result.separation == colors.separation()
   claim if result.suggestion is some(suggestion) {
     every vision: Vision { satisfies(suggestion.needed_separation, state, id, vision) }
   }
@@ -125,6 +126,7 @@ spec fn reports_each_pair(pairs: [PairReport], state: State, theme: (Text, Text)
     and every pair in pairs {
       is_in_theme(state, pair.id, theme)
         and state.pairs.row(pair.id)?.colors == pair.colors
+        and pair.separation == pair.colors.separation()
         and pair.follows_evidence(state)
     }
 }
