@@ -1,10 +1,16 @@
 # Notes
 
 ## Open questions
-- **How many answers are enough?** The spec doesn't say. Here it's 36 for a pair and a kind of vision, which takes three volunteers.
+The figures come from simulated volunteers, and not from people.
+
+- **Should suggested colors be confirmed by trials of their own?** The spec's steps suppose that more lightness is always better, and so does the estimate. But reds look darker to protans and to many monochromes, so a group can pass the close steps and fail a wider one. With every group heard, `#f00` and `#333` were kept in 20 runs of 20, though monochromes couldn't tell them apart. They're 32 apart, and trials start at 20. Red and green pairs let protans down in 3 runs of 360. The alternative is to hold a suggestion back until each group has passed on those very colors, which takes more sessions.
+- **Should missing any black-and-white trial fail a session?** Now only the four controls do, though a pair at the widest step looks just the same. Someone who clicks at random passes one session in 81, and may keep trying. One such session erased a settled suggestion in 42 runs of 60, and its answers can't be removed. The alternative would stop nearly all of those.
+- **Is a suggestion for a group as a whole, or for its weakest eyes?** Answers are pooled. When two volunteers needed a separation of 1 and the third needed 20, the estimate was never above 4. The alternative is an estimate for each volunteer, and the widest of them, which lets one person decide.
+- **Should pairs that share a color be solved together?** Each is solved alone, so following one suggestion can spoil another pair. Where 16 is needed, `#555555` and `#808080` are kept, while `#808080` and `#888888` become `#6f6f6f` and `#999999`. That leaves the first pair 10 apart, with no warning. The alternative is for a theme to name its colors, and get one suggestion for each.
+- **Should designers take turns in the queue?** It's oldest first, so one member's 1,000 pairs take 3,000 sessions from each group before a later designer gets any.
+- **Must it withstand cheats?** A client needs the swatches' colors to draw them, so a script can always find the odd one. One volunteer who gets just the black-and-white trials right usually turns a settled suggestion into black and white. Nothing checks a volunteer's vision, or stops them from having two accounts.
+- **How many answers are enough?** The spec doesn't say. Here it's 36 for a pair and a kind of vision, which takes three volunteers. When all three had the same sharp limit, the estimate was a step too close in 6 runs of 600.
 - **How reliably must a pair be told apart?** Here it's more than four times in five, with no margin on top. Small text may need more than swatches do.
-- **Is more lightness always better?** The spec's steps suppose so, and so does the estimate. But reds look darker to protans, so a red that's a little lighter than a green can be harder for them than one that's just as light.
-- **Must it withstand cheats?** A client needs the swatches' colors to draw them, so a script can always find the odd one. Controls catch carelessness, not malice, and nothing checks a volunteer's vision or stops them from having two accounts.
 - **May a volunteer infer anything about results?** The swatches' separation shows whether their last answer about the pair was right, and a session's first step shows roughly where its group has got to. The spec's steps make that hard to avoid.
 
 ## What must always hold
