@@ -90,7 +90,6 @@ fn pair_reports(state: State, viewer: Viewer, theme_id: Str) -> List<PairReport>
 
 fn pair_report(state: State, id: Str, name: Str, colors: ColorPair) -> PairReport {
   claim result.id == id and result.colors == colors and result.follows_evidence(state)
-  claim result.separation == colors.separation()
   claim if result.suggestion is some(suggestion) {
     every vision: Vision { satisfies(suggestion.needed_separation, state, id, vision) }
   }
@@ -126,7 +125,6 @@ spec fn reports_each_pair(pairs: [PairReport], state: State, theme: (Text, Text)
     and every pair in pairs {
       is_in_theme(state, pair.id, theme)
         and state.pairs.row(pair.id)?.colors == pair.colors
-        and pair.separation == pair.colors.separation()
         and pair.follows_evidence(state)
     }
 }
@@ -135,11 +133,12 @@ spec fn is_in_theme(state: State, pair_id: Str, theme: (Text, Text)) -> Bool {
   state.pairs.row(pair_id) is some(pair) and pair.name.owner == theme.0 and pair.theme_id == theme.1
 }
 
-// What a pair's report owes to the stored answers of each kind of vision.
+// What a pair's report owes to its colors, and to the stored answers of each kind of vision.
 spec fn PairReport.follows_evidence(self, state: State) -> Bool {
   opaque
 
-  @groups.size == 5
+  @separation == @colors.separation()
+    and @groups.size == 5
     and (every at, group in @groups {
       group.vision == Vision.all[at]
         and state.staircases.row((@id, group.vision.name)) is some(stored)
