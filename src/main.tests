@@ -342,3 +342,44 @@ test "whatever fails, a session is counted just when it has passed" with scenari
     expect deutan_answers(ann, theme) == 12
   })
 }
+
+// A control looks just like the step of 100. So this starts sessions until one opens with a
+// control, and answers that. The next three trials are then about the pair.
+fn start_past_control(volunteer: TestClient) -> Reply {
+  loop {
+    session = start_session(volunteer)
+    if clients.separation_shown(session) == 100 { return answer(volunteer, session) }
+  }
+}
+
+// Answers rightly until the pair is shown at this separation, and misses that trial.
+fn miss_at(volunteer: TestClient, take session: Reply, separation: Int) -> Reply {
+  while clients.separation_shown(session) != separation { session = answer(volunteer, session) }
+  answer(volunteer, session, is_right: false)
+}
+
+// Answers the rest rightly, and expects the session to stay open until its 16th answer.
+fn finish(volunteer: TestClient, take session: Reply) -> Reply {
+  for _ in session.int_at("trial.number")..=16 {
+    expect session.text_at("status") == "open"
+    session = answer(volunteer, session)
+  }
+
+  session
+}
+
+test "a session that misses the pair in black and white fails, and may be tried again"
+    with scenarios {
+  with_pair((ann, theme) => {
+    (before, bo) = (ann.get(theme), sign_up("bo"))
+    var session = start_past_control(bo)
+    for separation in [20, 50, 100] { session = miss_at(bo, session, separation) }
+    expect finish(bo, session).text_at("status") == "failed"
+    expect deutan_answers(ann, theme) == 0 and ann.get(theme).body == before.body
+
+    session = start_past_control(bo)
+    for separation in [20, 50, 80] { session = miss_at(bo, session, separation) }
+    expect finish(bo, session).text_at("status") == "passed"
+    expect deutan_answers(ann, theme) == 12
+  })
+}
