@@ -197,12 +197,23 @@ pub fn Session.choose(edit self, number: Int, choice: Position) {
     }
   }
 
+  // The last answer passes a session just if every black-and-white trial was answered rightly.
+  claim if succeeds and @waiting.is_empty() { (@status() is :passed) == @saw_black_and_white() }
+
   if @waiting.is_empty() { fail Refusal.session_over }
   if number != @next_number() { fail Refusal.not_current_trial }
 
   latest = Answered { trial: @waiting.remove(0), rung: @rung, choice }
   @answered.push(latest)
   if not latest.trial.is_control { @rung = latest.answer().next_rung() }
+}
+
+spec fn Session.saw_black_and_white(self) -> Bool {
+  every each in @answered {
+    if each.trial.is_control or staircase.separation_at(each.rung) == 100 {
+      each.choice == each.trial.odd_position
+    }
+  }
 }
 
 // These two are for `State.rules`, which can't see a session's fields.

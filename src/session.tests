@@ -3,6 +3,8 @@ const red_and_green = ColorPair {
   second: Color { red: 51, green: 153, blue: 51 },
 }
 
+type Place = Int where 0 <= it < 16  // of a trial in its session
+
 fn new_session() -> Session { Session("s", "p", :deutan, 10) }
 
 fn Session.respond(edit self, is_right: Bool) {
@@ -47,6 +49,22 @@ test "one mistake fails a session only if it's on a control, and only at the end
 
   expect session.status() == if is_control { :failed } else { :passed }
   expect session.question(red_and_green) is none
+}
+
+test "a session fails just if it misses a trial whose swatches were black and white" (
+  pair: ColorPair,
+  rung: Rung,
+  mistakes: [Place; 3],
+) {
+  var session = Session("s", "p", :deutan, rung), has_missed = false
+  for at in 0..16 {
+    expect session.status() is :open
+    shown = session.question(pair)?.swatches else panic("the session is open")
+    if mistakes.has(at) and shown.has(color.black) and shown.has(color.white) { has_missed = true }
+    session.respond(not mistakes.has(at))
+  }
+
+  expect session.status() == if has_missed { :failed } else { :passed }
 }
 
 test "answers step the separation, and controls don't" (outcomes: [Bool; 16]) {
