@@ -4,7 +4,6 @@
 The figures come from simulated volunteers, and not from people.
 
 - **Should suggested colors be confirmed by trials of their own?** The spec's steps suppose that more lightness is always better, and so does the estimate. But reds look darker to protans and to many monochromes, so a group can pass the close steps and fail a wider one. With every group heard, `#f00` and `#333` were kept in 20 runs of 20, though monochromes couldn't tell them apart. They're 32 apart, and trials start at 20. Red and green pairs let protans down in 3 runs of 360. The alternative is to hold a suggestion back until each group has passed on those very colors, which takes more sessions.
-- **Should missing any black-and-white trial fail a session?** Now only the four controls do, though a pair at the widest step looks just the same. Someone who clicks at random passes one session in 81, and may keep trying. One such session erased a settled suggestion in 42 runs of 60, and its answers can't be removed. The alternative would stop nearly all of those.
 - **Is a suggestion for a group as a whole, or for its weakest eyes?** Answers are pooled. When two volunteers needed a separation of 1 and the third needed 20, the estimate was never above 4. The alternative is an estimate for each volunteer, and the widest of them, which lets one person decide.
 - **Should pairs that share a color be solved together?** Each is solved alone, so following one suggestion can spoil another pair. Where 16 is needed, `#555555` and `#808080` are kept, while `#808080` and `#888888` become `#6f6f6f` and `#999999`. That leaves the first pair 10 apart, with no warning. The alternative is for a theme to name its colors, and get one suggestion for each.
 - **Should designers take turns in the queue?** It's oldest first, so one member's 1,000 pairs take 3,000 sessions from each group before a later designer gets any.
@@ -14,7 +13,7 @@ The figures come from simulated volunteers, and not from people.
 - **May a volunteer infer anything about results?** The swatches' separation shows whether their last answer about the pair was right, and a session's first step shows roughly where its group has got to. The spec's steps make that hard to avoid.
 
 ## What must always hold
-1. A session that fails a control trial, or is never finished, never moves my estimates.
+1. A session that misses a black-and-white trial, or is never finished, changes nothing in my report.
 2. The colors that I'm told to use satisfy the most demanding group that has enough answers.
 3. I'm told of every group that still lacks evidence.
 4. Nothing in a trial's identifiers or ordering gives away the odd swatch.
@@ -29,7 +28,8 @@ The figures come from simulated volunteers, and not from people.
 - A volunteer names their vision for each session, but is counted for a pair under only one.
 - A volunteer whose session failed or was abandoned may get the same pair again.
 - Sessions don't expire. Starting one replaces the volunteer's last, which then gets 404.
-- A missed control isn't reported until the session ends. Nor is any other answer, though the next swatches move as it says.
+- A session that ended when only controls could fail one keeps its status, and its answers stay counted. One that was still open then fails for any black-and-white trial that it missed, even before the upgrade.
+- A missed black-and-white trial isn't reported until the session ends. Nor is any other answer, though the next swatches move as it says.
 - Each group's queue has the pairs that lack its evidence first, oldest first, and then those with the fewest answers.
 - A group's answers are pooled, so its estimate is for the group and not for its weakest eyes.
 - Both colors move, keep their hues, and keep their order in lightness. If they're equally light, the first becomes the darker.

@@ -1,5 +1,5 @@
 // One volunteer's run of trials on one pair. It climbs a staircase of its own, and keeps its
-// answers to itself until it has passed every control.
+// answers to itself until it has got every black-and-white trial right.
 import server/store
 import ./color { Color, ColorPair }
 import ./staircase { Answer, Rung }
@@ -102,6 +102,9 @@ pub type Session {
   rung: Rung,  // of the next trial that isn't a control
   answered: List<Answered>,
   waiting: List<Trial>,
+  // Every answer sets this. It's false for a session that ended when only a control could fail one,
+  // so that such a session keeps its status.
+  is_strict: Bool = false,
 }
   // Every session has 16 trials, of which four are controls.
   claim @answered.size + @waiting.size == 16
@@ -125,12 +128,18 @@ pub spec fn Session.has_odd_positions_from(self, calls: [CallOf<Random.below>]) 
 
 pub type Status = open | passed | failed
 
-// A missed control isn't reported until the end, so the status never says how one trial went.
+// A miss isn't reported until the end, so the status never says how one trial went.
 pub fn Session.status(self) -> Status {
-  claim (result is :passed)
-    == (@waiting.is_empty() and every each in @answered {
-      if each.trial.is_control { each.choice == each.trial.odd_position }
-    })
+  claim if @is_strict {
+    (result is :passed) == (@waiting.is_empty() and @saw_black_and_white())
+  }
+
+  claim if not @is_strict {
+    (result is :passed)
+      == (@waiting.is_empty() and every each in @answered {
+        if each.trial.is_control { each.choice == each.trial.odd_position }
+      })
+  }
 
   // Nobody passes without having got four controls right.
   claim if result is :passed {
@@ -138,8 +147,13 @@ pub fn Session.status(self) -> Status {
   }
 
   if not @waiting.is_empty() { return :open }
-  has_missed = @answered.any(each => each.trial.is_control and not each.answer().is_right)
+  has_missed = @answered.any(each => @must_be_right(each) and not each.answer().is_right)
   if has_missed { :failed } else { :passed }
+}
+
+// A pair that's shown in black and white looks just like a control.
+fn Session.must_be_right(self, answered: Answered) -> Bool {
+  answered.trial.is_control or (@is_strict and answered.rung == staircase.top_rung)
 }
 
 // The answers that are about the pair, which leaves out the controls.
@@ -205,6 +219,7 @@ pub fn Session.choose(edit self, number: Int, choice: Position) {
 
   latest = Answered { trial: @waiting.remove(0), rung: @rung, choice }
   @answered.push(latest)
+  @is_strict = true
   if not latest.trial.is_control { @rung = latest.answer().next_rung() }
 }
 
@@ -225,6 +240,7 @@ pub fn Session.follows(self, earlier: Session) -> Bool {
   choice = @answered.last()?.choice else return false
   latest = Answered { trial, rung: earlier.rung, choice }
   (@id, @pair_id, @vision) == (earlier.id, earlier.pair_id, earlier.vision)
+    and @is_strict
     and @waiting == earlier.waiting[1..]
     and @answered == earlier.answered + [latest]
     and @rung == if trial.is_control { earlier.rung } else { latest.answer().next_rung() }

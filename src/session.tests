@@ -67,6 +67,15 @@ test "a session fails just if it misses a trial whose swatches were black and wh
   expect session.status() == if has_missed { :failed } else { :passed }
 }
 
+test "an older session keeps its status if it had ended, and else answers for every miss" {
+  saved_after = each(15, 16)
+  var session = Session("s", "p", :deutan, staircase.top_rung)
+  for _ in 0..saved_after { session.respond(session.waiting[0].is_control) }
+  session.is_strict = false
+  if saved_after == 15 { session.respond(true) }
+  expect session.status() == if saved_after == 16 { :passed } else { :failed }
+}
+
 test "answers step the separation, and controls don't" (outcomes: [Bool; 16]) {
   var session = new_session(), rung = 10, expected = List<Answer>()
   for is_right in outcomes {
@@ -93,11 +102,12 @@ test "a session follows the one before it only if nothing but an answer changed"
   expect later.follows(earlier)
 
   var forged = copy later
-  match each(0..5) {
+  match each(0..6) {
     0 => forged.vision = :protan
     1 => forged.pair_id = "q"
     2 => forged.rung = (forged.rung + 1) % 18
     3 => forged.answered[0].choice = forged.answered[0].trial.odd_position
+    4 => forged.is_strict = false
     else => forged.waiting[0].odd_position = (forged.waiting[0].odd_position + 1) % 3
   }
 
