@@ -92,6 +92,12 @@ pub fn ColorPair.separation(self) -> Separation {
   (@first.lightness() - @second.lightness()).abs() / point
 }
 
+pub fn ColorPair.is_black_and_white(self) -> Bool {
+  claim result == ([@first, @second].has(black) and [@first, @second].has(white))
+
+  (@first, @second) == (black, white) or (@first, @second) == (white, black)
+}
+
 // Moves the two together or apart in lightness. The lighter one stays the lighter.
 pub fn ColorPair.separated_by(self, separation: Separation) -> ColorPair {
   claim result.separation() >= separation

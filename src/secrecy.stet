@@ -41,7 +41,7 @@ pub fn showing_hides_other_trials(
 }
 
 // The same goes for the reply to any answer but the last, which shows the next trial. If the answer
-// is to a control, the reply doesn't depend on the choice either.
+// is to a control or in a check, the reply doesn't depend on the choice either.
 pub fn answering_hides_other_trials(
   edit state: State,
   viewer: Viewer,
@@ -57,7 +57,10 @@ pub fn answering_hides_other_trials(
   state.sessions.put(viewer.member(), other)
   after = outcome_of_answer(copy state, viewer, id, NewAnswer { ..new, choice: other_choice })
   proof_only(
-    if session.looks_like(other, 2) and (other_choice == new.choice or session.is_at_control()) {
+    if session.looks_like(other, 2)
+        and (other_choice == new.choice
+          or session.is_at_control()
+          or session.checked_colors is not none) {
       identical(before, after)
     }
   )

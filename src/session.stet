@@ -1,5 +1,6 @@
-// One volunteer's run of trials on one pair. It climbs a staircase of its own, and keeps its
-// answers to itself until it has got every black-and-white trial right.
+// One volunteer's run of trials on one pair. An ordinary session climbs a staircase of its own, and
+// a check shows the same two colors throughout. Either keeps its answers to itself until it has got
+// every black-and-white trial right.
 import server/store
 import ./color { Color, ColorPair }
 import ./staircase { Answer, Rung }
@@ -59,19 +60,21 @@ fn draw_trials() -> List<Trial> {
   trials
 }
 
+// Two colors that can make a trial, since one of three swatches has to be odd.
+pub type Contrast = ColorPair where it.first != it.second
+
 // A control is black and white, which is obvious with any kind of vision.
-fn Trial.swatches(self, pair: ColorPair, rung: Rung) -> List<Color> {
+fn Trial.swatches(self, colors: Contrast) -> List<Color> {
   // The swatch that counts as right differs from the other two, which match.
   spec other = result[(@odd_position + 1) % 3]
   claim result.size == 3
     and result[@odd_position] != other
     and result[(@odd_position + 2) % 3] == other
 
-  // Any other trial shows the pair at its rung's separation.
-  spec moved = pair.separated_by(staircase.separation_at(rung))
+  // Any other trial shows just the colors that it's given.
   claim if not @is_control {
-    (result[@odd_position], other) == (moved.first, moved.second)
-      or (result[@odd_position], other) == (moved.second, moved.first)
+    (result[@odd_position], other) == (colors.first, colors.second)
+      or (result[@odd_position], other) == (colors.second, colors.first)
   }
 
   // A control's swatches are as far apart as colors can be.
@@ -79,7 +82,7 @@ fn Trial.swatches(self, pair: ColorPair, rung: Rung) -> List<Color> {
     ColorPair { first: result[@odd_position], second: other }.separation() == 100
   }
 
-  shown = pair.separated_by(if @is_control { 100 } else { staircase.separation_at(rung) })
+  shown: ColorPair = if @is_control { colors.separated_by(100) } else { colors }
   (odd, usual) = if @is_first_odd {
     (shown.first, shown.second)
   } else {
@@ -99,7 +102,8 @@ pub type Session {
   pub readonly id: Text,
   pub readonly pair_id: Text,
   pub readonly vision: Vision,
-  rung: Rung,  // of the next trial that isn't a control
+  pub readonly checked_colors: Contrast? = none,  // This is none unless the session is a check.
+  rung: Rung,  // of the next trial that isn't a control. A check makes no use of it.
   answered: List<Answered>,
   waiting: List<Trial>,
   // Every answer sets this. It's false for a session that ended when only a control could fail one,
@@ -119,6 +123,14 @@ pub fn Session.new(id: Str, pair_id: Str, vision: Vision, rung: Rung) -> Session
   claim result.has_odd_positions_from(Random.below.calls)
 
   Session { id, pair_id, vision, rung, answered: [], waiting: draw_trials() }
+}
+
+pub fn Session.new_check(id: Str, pair_id: Str, vision: Vision, colors: Contrast) -> Session {
+  claim result.is_new_check_of(colors) and result.answers().is_empty()
+  claim result.has_odd_positions_from(Random.below.calls)
+
+  waiting = draw_trials()
+  Session { id, pair_id, vision, checked_colors: colors, rung: 0, answered: [], waiting }
 }
 
 // Whether each waiting trial's odd position is one of these draws, used once and just as it came.
@@ -153,7 +165,13 @@ pub fn Session.status(self) -> Status {
 
 // A pair that's shown in black and white looks just like a control.
 fn Session.must_be_right(self, answered: Answered) -> Bool {
-  answered.trial.is_control or (@is_strict and answered.rung == staircase.top_rung)
+  is_black_and_white = if @checked_colors is some(colors) {
+    colors.is_black_and_white()
+  } else {
+    answered.rung == staircase.top_rung
+  }
+
+  answered.trial.is_control or (@is_strict and is_black_and_white)
 }
 
 // The answers that are about the pair, which leaves out the controls.
@@ -169,11 +187,24 @@ pub data Question { number: Int, swatches: List<Color> }
 pub fn Session.question(self, pair: ColorPair) -> Question? {
   claim if result is some(question) { question.number == @answered.size + 1 }
 
-  // It shows the trial that `choose` will mark, at the rung that `choose` will record.
-  claim result?.swatches == @waiting.first().map(trial => trial.swatches(pair, @rung))
+  // It shows the trial that `choose` will mark.
+  claim result?.swatches == @waiting.first().map(trial => trial.swatches(@current_colors(pair)))
 
   trial = try @waiting.first()
-  Question { number: @next_number(), swatches: trial.swatches(pair, @rung) }
+  Question { number: @next_number(), swatches: trial.swatches(@current_colors(pair)) }
+}
+
+fn Session.current_colors(self, pair: ColorPair) -> Contrast {
+  // A check shows just its own colors. Any other session shows the pair at the rung that `choose`
+  // will record.
+  claim if @checked_colors is some(checked) {
+    result == checked
+  } else {
+    result == pair.separated_by(staircase.separation_at(@rung))
+  }
+
+  if @checked_colors is some(checked) { return checked }
+  pair.separated_by(staircase.separation_at(@rung))
 }
 
 fn Session.next_number(self) -> Int { @answered.size + 1 }
@@ -198,11 +229,12 @@ pub fn Session.choose(edit self, number: Int, choice: Position) {
       == if trial.is_control { (old self).answers() } else { (old self).answers() + [answer] }
   }
 
-  // Right brings the pair closer, wrong pushes it apart, and a control leaves it where it was.
+  // Right brings the pair closer and wrong pushes it apart, except in a control or a check.
+  claim @checked_colors == old @checked_colors
   claim if succeeds {
     trial = (old @waiting)[0]
     (shown, next) = (staircase.separation_at(old @rung), staircase.separation_at(@rung))
-    if trial.is_control {
+    if trial.is_control or @checked_colors is not none {
       next == shown
     } else if choice == trial.odd_position {
       next < shown or (next == shown == 1)
@@ -220,19 +252,30 @@ pub fn Session.choose(edit self, number: Int, choice: Position) {
   latest = Answered { trial: @waiting.remove(0), rung: @rung, choice }
   @answered.push(latest)
   @is_strict = true
-  if not latest.trial.is_control { @rung = latest.answer().next_rung() }
+  @rung = @rung_after(latest)
+}
+
+fn Session.rung_after(self, latest: Answered) -> Rung {
+  is_step = @checked_colors is none and not latest.trial.is_control
+  if is_step { latest.answer().next_rung() } else { latest.rung }
 }
 
 spec fn Session.saw_black_and_white(self) -> Bool {
   every each in @answered {
-    if each.trial.is_control or staircase.separation_at(each.rung) == 100 {
-      each.choice == each.trial.odd_position
-    }
+    is_widest = @checked_colors is none and staircase.separation_at(each.rung) == 100
+    is_checked = @checked_colors is some(colors) and colors.is_black_and_white()
+    if each.trial.is_control or is_widest or is_checked { each.choice == each.trial.odd_position }
   }
 }
 
-// These two are for `State.rules`, which can't see a session's fields.
-pub fn Session.is_new_at(self, rung: Rung) -> Bool { @answered.is_empty() and @rung == rung }
+// These three are for `State.rules`, which can't see a session's fields.
+pub fn Session.is_new_at(self, rung: Rung) -> Bool {
+  @answered.is_empty() and @checked_colors is none and @rung == rung
+}
+
+pub fn Session.is_new_check_of(self, colors: ColorPair) -> Bool {
+  @answered.is_empty() and @checked_colors is some(checked) and checked == colors
+}
 
 // Whether this is `earlier`, with its current trial answered and nothing else changed.
 pub fn Session.follows(self, earlier: Session) -> Bool {
@@ -240,16 +283,18 @@ pub fn Session.follows(self, earlier: Session) -> Bool {
   choice = @answered.last()?.choice else return false
   latest = Answered { trial, rung: earlier.rung, choice }
   (@id, @pair_id, @vision) == (earlier.id, earlier.pair_id, earlier.vision)
+    and @checked_colors == earlier.checked_colors
     and @is_strict
     and @waiting == earlier.waiting[1..]
     and @answered == earlier.answered + [latest]
-    and @rung == if trial.is_control { earlier.rung } else { latest.answer().next_rung() }
+    and @rung == earlier.rung_after(latest)
 }
 
 // Whether the two are at the same point, and have the same next `count` trials. They may differ in
 // all that's been answered, and in every later trial.
 pub spec fn Session.looks_like(self, other: Session, count: Int) -> Bool {
   (@id, @pair_id, @vision, @rung) == (other.id, other.pair_id, other.vision, other.rung)
+    and @checked_colors == other.checked_colors
     and count <= @waiting.size == other.waiting.size
     and every at in 0..count { @waiting[at] == other.waiting[at] }
 }

@@ -26,7 +26,7 @@ test "a control may come at any place in a session" {
 }
 
 test "just one swatch is odd" (trial: Trial, pair: ColorPair, rung: Rung) {
-  swatches = trial.swatches(pair, rung)
+  swatches = trial.swatches(pair.separated_by(staircase.separation_at(rung)))
   expect swatches.size == 3
   for position, swatch in swatches {
     expect swatches.count(other => other == swatch)
@@ -56,7 +56,25 @@ test "a session fails just if it misses a trial whose swatches were black and wh
   rung: Rung,
   mistakes: [Place; 3],
 ) {
-  var session = Session("s", "p", :deutan, rung), has_missed = false
+  expect_black_and_white_decides(Session("s", "p", :deutan, rung), pair, mistakes)
+}
+
+test "so does a check, even of black and white or the nearest colors to them" (
+  mistakes: [Place; 3],
+) {
+  (first, second) = each(
+    (red_and_green.first, red_and_green.second),
+    (color.black, color.white),
+    (color.white, color.black),
+    (Color { ..color.black, blue: 1 }, color.white),
+    (color.black, Color { ..color.white, blue: 254 }),
+  )
+  check = Session.new_check("s", "p", :deutan, ColorPair { first, second })
+  expect_black_and_white_decides(check, red_and_green, mistakes)
+}
+
+fn expect_black_and_white_decides(take session: Session, pair: ColorPair, mistakes: [Place]) {
+  var has_missed = false
   for at in 0..16 {
     expect session.status() is :open
     shown = session.question(pair)?.swatches else panic("the session is open")
@@ -94,6 +112,24 @@ test "answers step the separation, and controls don't" (outcomes: [Bool; 16]) {
   expect session.answers() == expected
 }
 
+test "a check shows its own colors twelve times, whatever the answers" (outcomes: [Bool; 16]) {
+  colors = red_and_green.separated_by(40)
+  var check = Session.new_check("s", "p", :deutan, colors), expected = List<Bool>()
+  for is_right in outcomes {
+    shown = check.question(red_and_green)?.swatches else panic("the check is open")
+    if check.waiting[0].is_control {
+      expect shown.has(color.black) and shown.has(color.white)
+    } else {
+      expect shown.has(colors.first) and shown.has(colors.second)
+      expected.push(is_right)
+    }
+
+    check.respond(is_right)
+  }
+
+  expect expected.size == 12 and check.answers().map(answer => answer.is_right) == expected
+}
+
 test "a session follows the one before it only if nothing but an answer changed" {
   var earlier = new_session()
   earlier.respond(false)
@@ -102,12 +138,13 @@ test "a session follows the one before it only if nothing but an answer changed"
   expect later.follows(earlier)
 
   var forged = copy later
-  match each(0..6) {
+  match each(0..7) {
     0 => forged.vision = :protan
     1 => forged.pair_id = "q"
     2 => forged.rung = (forged.rung + 1) % 18
     3 => forged.answered[0].choice = forged.answered[0].trial.odd_position
     4 => forged.is_strict = false
+    5 => forged.checked_colors = red_and_green
     else => forged.waiting[0].odd_position = (forged.waiting[0].odd_position + 1) % 3
   }
 
