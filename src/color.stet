@@ -13,6 +13,8 @@ type Lightness = Int where 0 <= it <= whitest
 // An opaque sRGB color.
 pub data Color { red: u8, green: u8, blue: u8 }
 
+pub Color is Ordered
+
 pub const black = Color { red: 0, green: 0, blue: 0 }
 pub const white = Color { red: 255, green: 255, blue: 255 }
 
@@ -86,6 +88,7 @@ fn Color.shades_around(self, target: Lightness) -> (Color, Color) {
 
 pub data ColorPair { first: Color, second: Color }
 pub ColorPair is Json
+pub ColorPair is Ordered  // so that it can be part of a table's key
 
 // How far apart the two are in lightness, rounded down.
 pub fn ColorPair.separation(self) -> Separation {

@@ -1,4 +1,5 @@
 // Which pair a volunteer is asked about next.
+import ./color { ColorPair }
 import ./session { Session }
 import ./state { max_judged, State }
 import ./vision { Vision }
@@ -20,17 +21,20 @@ pub fn next_session(edit state: State, volunteer: Str, vision: Vision, id: Str) 
 
   // Only pairs that still exist use up a volunteer's quota.
   claim if fails Refusal.over_quota {
-    state.judged.count_under(volunteer) >= 10_000 and every pair_id: Text {
-      if state.judged.has((volunteer, pair_id)) { state.pairs.has(pair_id) }
-    }
+    state.judged.count_under(volunteer) + state.checked.count_under(volunteer) >= 10_000
+      and every pair_id: Text {
+        state.pairs.has(pair_id)
+          or (not state.judged.has((volunteer, pair_id))
+            and every colors: ColorPair { not state.checked.has((volunteer, pair_id, colors)) })
+      }
   }
 
   // Anyone else is turned away only once they've judged every pair.
   claim if fails Refusal.nothing_to_judge { has_judged_all(state, volunteer, vision) }
 
   // Reading all of a volunteer's records is slow, so it waits until they need the room.
-  if state.judged.count_under(volunteer) >= max_judged { state.forget_withdrawn(volunteer) }
-  if state.judged.count_under(volunteer) >= max_judged { fail Refusal.over_quota }
+  if state.quota_used(volunteer) >= max_judged { state.forget_withdrawn(volunteer) }
+  if state.quota_used(volunteer) >= max_judged { fail Refusal.over_quota }
 
   pair_id = first_unjudged(state, volunteer, vision) else fail Refusal.nothing_to_judge
   Session(id, pair_id, vision, state.staircase(pair_id, vision).rung)

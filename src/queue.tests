@@ -1,5 +1,4 @@
 import server/private_rows { Private }
-import ./color { ColorPair }
 import ./staircase { Answer, Staircase }
 import ./state { Name, Pair }
 
@@ -31,9 +30,10 @@ test "pairs that lack evidence come first, oldest first, and then those with the
   expect order_for(state, :protan) == "abcde"
 }
 
+const ink = ColorPair { first: color.black, second: color.white }
+
 fn State.submit(edit self, id: Str) {
-  colors = ColorPair { first: color.black, second: color.white }
-  @add_pair(id, Pair { theme_id: "dusk", name: Private<Name>("ann", "links"), colors })
+  @add_pair(id, Pair { theme_id: "dusk", name: Private<Name>("ann", "links"), colors: ink })
 }
 
 // Bo has been counted for 10,000 pairs, whose ids are numbers. He hasn't judged the pair "new".
@@ -58,6 +58,15 @@ test "a volunteer is counted for at most 10,000 pairs" {
 
 test "a withdrawn pair doesn't use up a volunteer's quota" {
   var state = at_quota()
+  expect next_session(edit state, "bo", :deutan, "s") fails :over_quota
+  state.remove_pair("5000")
+  expect next_session(edit state, "bo", :deutan, "s").pair_id == "new"
+}
+
+test "a check uses up the quota as a judged pair does, until its pair is withdrawn" {
+  var state = at_quota()
+  state.judged.remove(("bo", "5000"))
+  state.checked.insert(("bo", "5000", ink), ())
   expect next_session(edit state, "bo", :deutan, "s") fails :over_quota
   state.remove_pair("5000")
   expect next_session(edit state, "bo", :deutan, "s").pair_id == "new"

@@ -12,7 +12,7 @@ pub type Rung = Int where 0 <= it <= top_rung
 const first_rung: Rung = 10
 
 // One wrong answer undoes four right ones, so the search settles where four in five are right.
-const wrong_weight = 4
+pub const wrong_weight = 4
 
 pub fn separation_at(rung: Rung) -> Separation {
   claim result >= 1  // At 0, two grays would make three identical swatches.

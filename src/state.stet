@@ -3,6 +3,7 @@ import server/private_rows { Private }
 import server/saved_state { Tx }
 import server/store
 import ./advice
+import ./checks { Checks }
 import ./color { ColorPair }
 import ./session { Session }
 import ./staircase { Staircase }
@@ -11,7 +12,7 @@ import ./vision { Vision }
 // Each member's quotas. They also keep a member's rows few enough to delete in one change.
 const max_themes = 1_000
 const max_pairs = 1_000
-pub const max_judged = 10_000
+pub const max_judged = 10_000  // pairs and checks together
 
 pub type Name = Text where 1 <= it.size <= 200
 
@@ -57,6 +58,10 @@ pub type State {
   pub sessions: store.Table<Text, Session> = store.Table(),
   // The pairs for which a volunteer has been counted, by volunteer and pair id.
   pub judged: store.Table<(Text, Text), ()> = store.Table(),
+  // By pair id. A pair has no row until its first check is counted.
+  pub checks: store.Table<Text, Checks> = store.Table(),
+  // The checks for which a volunteer has been counted, by volunteer, pair id and colors.
+  pub checked: store.Table<(Text, Text, ColorPair), ()> = store.Table(),
 }
 
 pub State is store.Tables
@@ -71,6 +76,7 @@ pub fn State.add_pair(edit self, id: Str, take pair: Pair) {
 pub fn State.remove_pair(edit self, id: Str) {
   @pairs.remove(id)
   _ = @staircases.remove_range(:under(id))
+  @checks.remove(id)
 }
 
 pub fn State.remove_theme(edit self, key: (Text, Text)) {
@@ -82,14 +88,26 @@ pub fn State.staircase(self, pair_id: Str, vision: Vision) -> Staircase {
   @staircases.get((pair_id, vision.name)) else panic("every pair has a staircase for each vision")
 }
 
-// A session's answers reach its group's staircase here, all at once, when it has passed.
+pub fn State.checks_of(self, pair_id: Str) -> Checks { @checks.get(pair_id) else Checks() }
+
+// A session's answers are counted here, all at once, when it has passed.
 pub fn State.save_session(edit self, volunteer: Str, session: Session) {
   @sessions.put(volunteer, session)
   if session.status() is not :passed { return }
 
-  moved = @staircase(session.pair_id, session.vision).after(session.answers())
-  @staircases.put(staircase_key(session), moved)
-  @judged.insert((volunteer, session.pair_id), ())
+  pair_id = session.pair_id
+  if session.checked_colors is some(colors) {
+    @checks.put(pair_id, @checks_of(pair_id).after(session.vision, colors, session.answers()))
+    @checked.insert((volunteer, pair_id, colors), ())
+  } else {
+    moved = @staircase(pair_id, session.vision).after(session.answers())
+    @staircases.put(staircase_key(session), moved)
+    @judged.insert((volunteer, pair_id), ())
+  }
+}
+
+pub fn State.quota_used(self, volunteer: Str) -> Int {
+  @judged.count_under(volunteer) + @checked.count_under(volunteer)
 }
 
 // Removes a volunteer's records of pairs that are gone. `remove_pair` leaves those behind, since
@@ -99,6 +117,11 @@ pub fn State.forget_withdrawn(edit self, volunteer: Str) {
     (_, pair_id) = key
     if not @pairs.has(pair_id) { @judged.remove(key) }
   }
+
+  for key in @checked.keys_in(:under(volunteer)) {
+    (_, pair_id, _) = key
+    if not @pairs.has(pair_id) { @checked.remove(key) }
+  }
 }
 
 fn staircase_key(session: Session) -> (Text, Text) { (session.pair_id, session.vision.name) }
@@ -107,12 +130,13 @@ fn staircase_key(session: Session) -> (Text, Text) { (session.pair_id, session.v
 // other designers' tallies, which name nobody.
 pub fn State.remove_member(edit self, edit tx: Tx, _member_id: Str) {
   // A new table won't compile until it's listed here.
-  State { themes: _, pairs: _, staircases: _, sessions: _, judged: _ } = self
+  State { themes: _, pairs: _, staircases: _, sessions: _, judged: _, checks: _, checked: _ } = self
   if tx.members.get(tx.user_id) is not none { panic("only a removed member's rows are deleted") }
 
   for key in @themes.keys_in(:under(tx.user_id)) { @remove_theme(key) }
   @sessions.remove(tx.user_id)
   _ = @judged.remove_range(:under(tx.user_id))
+  _ = @checked.remove_range(:under(tx.user_id))
 }
 
 pub State is saved_state.Stored {
@@ -120,7 +144,7 @@ pub State is saved_state.Stored {
 
   fn rules(before: State, after: State, edit tx: Tx) {
     // A new table won't compile until it's listed here.
-    State { themes, pairs, staircases, sessions, judged } = after
+    State { themes, pairs, staircases, sessions, judged, checks, checked } = after
     member = tx.user_id
 
     own_themes = themes.all_changes(before.themes, ((designer, _), _, _) => designer == member)
@@ -141,6 +165,7 @@ pub State is saved_state.Stored {
       (some(earlier), some(later)) = (old_row, new_row) else return true
       sessions.get(member) is some(session)
         and session.status() is :passed
+        and session.checked_colors is none
         and key == staircase_key(session)
         and later == earlier.after(session.answers())
     })
@@ -164,9 +189,12 @@ pub State is saved_state.Stored {
     record_lasts = judged.all_changes(before.judged, ((volunteer, pair_id), _, new_row) => {
       new_row is not none or not pairs.has(pair_id) or tx.members.get(volunteer) is none
     })
+      and checked.all_changes(before.checked, ((volunteer, pair_id, _), _, new_row) => {
+        new_row is not none or not pairs.has(pair_id) or tx.members.get(volunteer) is none
+      })
 
     kept_record_lasts = tx.keeps_rule(
-      "a record of a judged pair lasts as long as the volunteer and the pair",
+      "a record of a judged pair or a check lasts as long as the volunteer and the pair",
       record_lasts,
     )
     proved require kept_record_lasts
@@ -201,9 +229,44 @@ pub State is saved_state.Stored {
       tx.keeps_rule("a pair arrives with no answers, and leaves none behind", brings_staircases)
     proved require kept_brings_staircases
 
+    checked_by_passes = checks.all_changes(before.checks, (pair_id, _, new_row) => {
+      later = new_row else return true
+      sessions.get(member) is some(session)
+        and session.status() is :passed
+        and session.checked_colors is some(colors)
+        and session.pair_id == pair_id
+        and later == before.checks_of(pair_id).after(session.vision, colors, session.answers())
+        and checked.has((member, pair_id, colors))
+        and not before.checked.has((member, pair_id, colors))
+    })
+
+    kept_checked_by_passes = tx.keeps_rule(
+      "only a check that passed is counted, and a volunteer once for its colors",
+      checked_by_passes,
+    )
+    proved require kept_checked_by_passes
+
+    // Without this, a change could undo a rejection, or hand a pair's checks on to a new one.
+    checks_follow_pair = checks.all_changes(
+      before.checks,
+      (id, _, new_row) => (new_row is not none) == pairs.has(id),
+    )
+      and pairs.all_changes(
+        before.pairs,
+        (id, _, new_row) => new_row is not none or not checks.has(id),
+      )
+    kept_checks_follow_pair =
+      tx.keeps_rule("counted checks last just as long as their pair", checks_follow_pair)
+    proved require kept_checks_follow_pair
+
     passes_count = sessions.all_changes(before.sessions, (_, old_row, new_row) => {
       session = new_row else return true
       if new_row == old_row or session.status() is not :passed { return true }
+      if session.checked_colors is some(colors) {
+        return after.checks_of(session.pair_id)
+          == before.checks_of(session.pair_id).after(session.vision, colors, session.answers())
+      }
+
       before.staircases.get(staircase_key(session)) is some(earlier)
         and staircases.get(staircase_key(session)) == earlier.after(session.answers())
     })
@@ -225,8 +288,9 @@ pub State is saved_state.Stored {
     proved require kept_steps_in_order
 
     own_record = judged.all_changes(before.judged, ((volunteer, _), _, _) => volunteer == member)
+      and checked.all_changes(before.checked, ((volunteer, _, _), _, _) => volunteer == member)
     kept_own_record =
-      tx.keeps_rule("a volunteer can change only their own record of judged pairs", own_record)
+      tx.keeps_rule("a volunteer can change only their own record of pairs and checks", own_record)
     proved require kept_own_record
 
     tx.guard_rule(

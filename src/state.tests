@@ -19,9 +19,10 @@ fn State.put_theme(edit self, designer: Str, id: Str) {
   @themes.put((designer, id), Private(designer, Theme { name: "Dusk" }))
 }
 
+const ink = ColorPair { first: color.black, second: color.white }
+
 fn pair_of(designer: Str) -> Pair {
-  colors = ColorPair { first: color.black, second: color.white }
-  Pair { theme_id: "dusk", name: Private<Name>(designer, "ink and paper"), colors }
+  Pair { theme_id: "dusk", name: Private<Name>(designer, "ink and paper"), colors: ink }
 }
 
 // Ann has a theme, with one pair.
@@ -129,6 +130,88 @@ test "a volunteer is counted once for a pair" {
   })
 }
 
+// Returns a state in which Bo is about to give a check's answer number `count`, and the check once
+// he has.
+fn before_check_answer(count: Int = 16, misses_controls: Bool = false) -> (State, Session) {
+  var state = sample()
+  earlier = continued(Session.new_check("s", "ink", :deutan, ink), count - 1, misses_controls)
+  state.sessions.put("bo", earlier)
+  (state, continued(earlier, 1, misses_controls))
+}
+
+// Counts a session for Bo as a check, whatever it is.
+fn State.force_check(
+  edit self,
+  session: Session,
+  vision: Vision = :deutan,
+  colors: ColorPair = ink,
+) {
+  @sessions.put("bo", session)
+  @checks.put("ink", Checks().after(vision, colors, session.answers()))
+  @checked.put(("bo", "ink", colors), ())
+}
+
+const check_rule = "only a check that passed is counted, and a volunteer once for its colors"
+
+test "a check counts only if it passed, and only for its own group and colors" {
+  (before, passed) = before_check_answer()
+  expect before.allows("bo", state => state.force_check(passed))
+  expect before.objection("bo", state => state.force_check(passed, :protan)) == check_rule
+  expect check_rule
+    == before.objection("bo", state => state.force_check(passed, colors: ink.separated_by(20)))
+
+  others = [
+    before_check_answer(misses_controls: true),
+    before_check_answer(count: 15),
+    before_answer(),
+  ]
+  for (earlier, session) in others {
+    expect earlier.objection("bo", state => state.force_check(session)) == check_rule
+  }
+}
+
+test "a check that passes is counted, and moves no staircase" {
+  (before, passed) = before_check_answer()
+  expect before.allows("bo", state => state.save_session("bo", passed))
+  expect not before.allows("bo", state => state.sessions.put("bo", passed))
+  expect not before.allows("bo", state => {
+    state.force_check(passed)
+    state.force_count(passed)
+  })
+}
+
+test "a volunteer is counted once for a pair's colors, even if they've judged the pair" {
+  (before, passed) = before_check_answer()
+  expect not before.allows("bo", state => {
+    state.force_check(passed)
+    state.checked.remove(("bo", "ink", ink))
+  })
+
+  var counted = copy before
+  counted.judged.put(("bo", "ink"), ())
+  counted.checked.put(("bo", "ink", ink.separated_by(20)), ())
+  expect counted.allows("bo", state => state.force_check(passed))
+  counted.checked.put(("bo", "ink", ink), ())
+  expect counted.objection("bo", state => state.force_check(passed)) == check_rule
+  expect not before.allows("ann", state => state.checked.put(("bo", "ink", ink), ()))
+}
+
+test "counted checks last just as long as their pair" {
+  rule = "counted checks last just as long as their pair"
+  (before, passed) = before_check_answer()
+  var counted = copy before, withdrawn = copy before
+  counted.save_session("bo", passed)
+  expect counted.allows("ann", state => state.remove_pair("ink"))
+  expect counted.objection("ann", state => state.checks.remove("ink")) == rule
+  expect rule == counted.objection("ann", state => {
+    state.remove_pair("ink")
+    state.checks.put("ink", counted.checks_of("ink"))
+  })
+
+  withdrawn.remove_pair("ink")
+  expect withdrawn.objection("bo", state => state.force_check(passed)) == rule
+}
+
 test "a session starts at its own group's step" {
   var before = sample()
   before.staircases.put(("ink", "deutan"), Staircase().after(played().answers()))
@@ -149,7 +232,7 @@ test "a session takes one answer at a time, and none is taken back" {
   expect not sample().allows("bo", state => state.sessions.put("bo", later))
 }
 
-test "a record of a judged pair lasts as long as the volunteer and the pair" {
+test "a record of a judged pair or a check lasts as long as the volunteer and the pair" {
   (has_left, is_withdrawn) = (each(false, true), each(false, true))
   var before = sample(), tx = saved_state.fake_tx("", Moment.epoch())
   bo = members.add_account(edit tx, "bo", members.no_password(), database).id
@@ -159,9 +242,15 @@ test "a record of a judged pair lasts as long as the volunteer and the pair" {
 
   if is_withdrawn { before.remove_pair("ink") }
   before.judged.put((bo, "ink"), ())
+  before.checked.put((bo, "ink", ink), ())
 
   var after = copy before
-  after.judged.remove((bo, "ink"))
+  if each(false, true) {
+    after.judged.remove((bo, "ink"))
+  } else {
+    after.checked.remove((bo, "ink", ink))
+  }
+
   saved_state.act_as(edit tx, bo)
   saved_state.run_rules(before, after, edit tx)
   expect (tx.broken_rule is none) == (has_left or is_withdrawn)
@@ -170,12 +259,16 @@ test "a record of a judged pair lasts as long as the volunteer and the pair" {
 test "a volunteer forgets only their own records of withdrawn pairs" {
   var state = sample()
   for member in ["bo", "bob"] {
-    for pair_id in ["ink", "gone"] { state.judged.put((member, pair_id), ()) }
+    for pair_id in ["ink", "gone"] {
+      state.judged.put((member, pair_id), ())
+      state.checked.put((member, pair_id, ink), ())
+    }
   }
 
   expect state.allows("bo", after => after.forget_withdrawn("bo"))
   state.forget_withdrawn("bo")
   expect state.judged.all().keys() == [("bo", "ink"), ("bob", "gone"), ("bob", "ink")]
+  expect state.checked.all().keys().map(key => (key.0, key.1)) == state.judged.all().keys()
 }
 
 test "a staircase starts empty, and lasts as long as its pair" {
@@ -225,6 +318,7 @@ test "a removed member's rows are deleted, and nobody else's are" {
   for member in ["ann", "bo"] {
     state.sessions.put(member, Session("s", "link", :deutan, 10))
     state.judged.put((member, "ink"), ())
+    state.checked.put((member, "ink", ink), ())
   }
 
   state.remove_member(edit tx, "ann")
@@ -233,4 +327,5 @@ test "a removed member's rows are deleted, and nobody else's are" {
   expect state.staircases.size() == 5 and state.staircases.count_under("link") == 5
   expect state.sessions.all().keys() == ["bo"]
   expect state.judged.all().keys() == [("bo", "ink")]
+  expect state.checked.all().keys() == [("bo", "ink", ink)]
 }

@@ -11,6 +11,8 @@ pub fn add_routes(edit router: http.Router<Text>) {
   router.write("POST /themes", add_theme)
   router.read("GET /themes", list_themes)
   router.write("DELETE /themes/:id", delete_theme)
+
+  // allow(mass-assignment): the designer chooses both of a pair's colors, which is all that it has.
   router.write("POST /themes/:id/pairs", add_pair)
   router.write("DELETE /pairs/:id", delete_pair)
 }
