@@ -149,11 +149,14 @@ test "a session carries on from the last one of its group that passed" with scen
 }
 
 // Signs up three volunteers, who each pass a session with eyes that need `limit`.
-fn hear_from(vision: Str, limit: Int) {
-  for number in 1..=3 {
-    session = judge(sign_up("{vision}{number}"), vision, separation => separation >= limit)
+fn hear_from(vision: Str, limit: Int) -> List<TestClient> {
+  volunteers = List.filled_by(3, number => sign_up("{vision}{number}"))
+  for volunteer in volunteers {
+    session = judge(volunteer, vision, separation => separation >= limit)
     expect session.text_at("status") == "passed"
   }
+
+  volunteers
 }
 
 test "a designer gets colors for the most demanding group, and the groups that are missing"
@@ -166,11 +169,11 @@ test "a designer gets colors for the most demanding group, and the groups that a
     expect early.json_at("pairs.0.groups.3") == `{"vision":"tritan","answers":12,"estimate":50}`
     expect early.int_at("lacking_evidence.size") == 5
 
-    hear_from("typical", 1)
+    _ = hear_from("typical", 1)
     expect ann.get(theme).json_at("pairs.0.suggestion.colors") == early.json_at("pairs.0.colors")
 
-    hear_from("deutan", 16)
-    hear_from("protan", 10)
+    _ = hear_from("deutan", 16)
+    _ = hear_from("protan", 10)
     report = ann.get(theme)
     expect report.int_at("needed_separation") == 16
     expect report.json_at("lacking_evidence") == `["tritan","monochrome"]`
@@ -207,7 +210,7 @@ test "a theme needs the wider of two pairs' separations, whichever came first" w
 
 test "failed and unfinished sessions leave the report as it was" with scenarios {
   with_pair((ann, theme) => {
-    hear_from("deutan", 16)
+    _ = hear_from("deutan", 16)
     (before, bo) = (ann.get(theme), sign_up("bo"))
     expect judge(bo, separation => separation < 100).text_at("status") == "failed"
     expect judge(bo, _ => false).text_at("status") == "failed"
@@ -381,5 +384,40 @@ test "a session that misses the pair in black and white fails, and may be tried 
     for separation in [20, 50, 80] { session = miss_at(bo, session, separation) }
     expect finish(bo, session).text_at("status") == "passed"
     expect deutan_answers(ann, theme) == 12
+  })
+}
+
+// Runs a scene in which Ann has submitted red and dark gray, and three monochromes have each got a
+// session all right. It's given her, the path of her theme, and them.
+fn with_red_and_gray(scene: fn(TestClient, Str, [TestClient])) {
+  with_server(() => {
+    ann = sign_up("ann")
+    theme = add_theme(ann)
+    _ = ann.post("{theme}/pairs", pair_body("alert", "#ff0000", "#333333"))
+    scene(ann, theme, hear_from("monochrome", 1))
+  })
+}
+
+const red_and_gray = `{"first":"#ff0000","second":"#333333"}`
+const all_groups = `["typical","protan","deutan","tritan","monochrome"]`
+
+fn expect_suggestion(report: Reply, colors: Str, is_changed: Bool, needed: Int, group: Str) {
+  expect report.json_at("pairs.0.suggestion.colors") == colors
+  expect report.json_at("pairs.0.suggestion.is_changed") == "{is_changed}"
+  expect report.int_at("pairs.0.suggestion.needed_separation") == needed
+  expect report.text_at("pairs.0.suggestion.most_demanding") == group
+  expect report.int_at("needed_separation") == needed
+}
+
+fn expect_lacking(report: Reply, groups: Str) {
+  expect report.json_at("pairs.0.lacking_evidence") == groups
+  expect report.json_at("lacking_evidence") == groups
+}
+
+test "a group that never saw the suggested colors lacks evidence" with scenarios {
+  with_red_and_gray((ann, theme, _) => {
+    report = ann.get(theme)
+    expect_suggestion(report, red_and_gray, false, 1, "monochrome")
+    expect_lacking(report, all_groups)
   })
 }
