@@ -147,6 +147,16 @@ spec fn PairReport.follows_evidence(self, state: State) -> Bool {
         and @lacking_evidence.has(group.vision) == (group.answers < 36 or group.estimate is none)
     })
     and advice.is_called_for(@suggestion, @colors, @groups)
+    and @heeds_checks(state)
+}
+
+// No group rejects the suggested colors, and each has confirmed them or is listed as lacking.
+spec fn PairReport.heeds_checks(self, state: State) -> Bool {
+  suggestion = @suggestion else return true
+  every vision: Vision {
+    verdict = state.checks_of(@id).verdict(vision, suggestion.colors)
+    verdict is not :rejects and (verdict is :confirms or @lacking_evidence.has(vision))
+  }
 }
 
 spec fn is_widest_need(widest: Separation?, pairs: [PairReport]) -> Bool {

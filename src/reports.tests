@@ -1,6 +1,7 @@
 import server/private_rows { Private }
 import server/saved_state
 import ./color { Color }
+import ./queue
 import ./staircase { Answer, Staircase }
 import ./state { Name, Pair, Theme }
 
@@ -58,4 +59,52 @@ test "a theme needs the widest separation that any group needs in any of its pai
 test "a theme with no pairs needs no separation, and lacks nothing" {
   report = report_on(State {}, "dusk")
   expect report.needed_separation is none and report.lacking_evidence.is_empty()
+}
+
+// Eyes that can't tell two colors apart if their separation is below a limit, or in a band that may
+// lie anywhere. They always see black and white.
+data Eyes { limit: Separation, band_start: Separation, band_width: Separation }
+
+fn Eyes.sees(self, colors: ColorPair) -> Bool {
+  separation = colors.separation()
+  is_in_band = @band_start <= separation < Int(@band_start) + @band_width
+  separation == 100 or (separation >= @limit and not is_in_band)
+}
+
+// A new volunteer with these eyes does whatever the queue gives them.
+fn State.hear(edit self, volunteer: Str, vision: Vision, eyes: Eyes, submitted: ColorPair) {
+  var session = queue.next_session(edit self, volunteer, vision, "s")
+  while session.question(submitted) is some(question) {
+    shown = question.swatches
+    odd = if shown[1] == shown[2] { 0 } else if shown[0] == shown[2] { 1 } else { 2 }
+    sees = eyes.sees(ColorPair { first: shown[odd], second: shown[(odd + 1) % 3] })
+    session.choose(question.number, if sees { odd } else { (odd + 1) % 3 })
+  }
+
+  @save_session(volunteer, session)
+}
+
+test "a group that lacks no evidence can tell the suggested colors apart" (
+  submitted: ColorPair,
+  eyes: [Eyes; 5],
+) {
+  var state = State {}
+  state.add_pair("a", Pair {
+    theme_id: "dusk",
+    name: Private<Name>("ann", "links"),
+    colors: submitted,
+  })
+
+  for round in 0..50 {
+    report = report_on(copy state, "dusk").pairs[0]
+    for at, vision in Vision.all {
+      if report.lacking_evidence.has(vision) {
+        state.hear("{vision}{round}", vision, eyes[at], submitted)
+      } else if report.suggestion is some(suggestion) {
+        expect eyes[at].sees(suggestion.colors)
+      }
+    }
+
+    if report.lacking_evidence.is_empty() { return }
+  }
 }
