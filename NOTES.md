@@ -3,7 +3,6 @@
 ## Open questions
 The figures come from simulated volunteers, and not from people.
 
-- **Should suggested colors be confirmed by trials of their own?** The spec's steps suppose that more lightness is always better, and so does the estimate. But reds look darker to protans and to many monochromes, so a group can pass the close steps and fail a wider one. With every group heard, `#f00` and `#333` were kept in 20 runs of 20, though monochromes couldn't tell them apart. They're 32 apart, and trials start at 20. Red and green pairs let protans down in 3 runs of 360. The alternative is to hold a suggestion back until each group has passed on those very colors, which takes more sessions.
 - **Is a suggestion for a group as a whole, or for its weakest eyes?** Answers are pooled. When two volunteers needed a separation of 1 and the third needed 20, the estimate was never above 4. The alternative is an estimate for each volunteer, and the widest of them, which lets one person decide.
 - **Should pairs that share a color be solved together?** Each is solved alone, so following one suggestion can spoil another pair. Where 16 is needed, `#555555` and `#808080` are kept, while `#808080` and `#888888` become `#6f6f6f` and `#999999`. That leaves the first pair 10 apart, with no warning. The alternative is for a theme to name its colors, and get one suggestion for each.
 - **Should designers take turns in the queue?** It's oldest first, so one member's 1,000 pairs take 3,000 sessions from each group before a later designer gets any.
@@ -14,8 +13,8 @@ The figures come from simulated volunteers, and not from people.
 
 ## What must always hold
 1. A session that misses a black-and-white trial, or is never finished, changes nothing in my report.
-2. The colors that I'm told to use satisfy the most demanding group that has enough answers.
-3. I'm told of every group that still lacks evidence.
+2. I'm never told to use colors that a group rejects, or that are closer than a group with enough answers needs.
+3. I'm told of every group that still lacks evidence. When I have a suggestion, that includes every group that hasn't confirmed those very colors.
 4. Nothing in a trial's identifiers or ordering gives away the odd swatch.
 5. A right answer brings the pair closer in lightness and a wrong one pushes it apart, for that kind of vision alone.
 6. Every session that passes is counted, and nobody is counted twice for a pair.

@@ -1,12 +1,11 @@
 // What the groups' answers say about one pair.
-import json { Json }
+import ./checks { Checks }
 import ./color { ColorPair, Separation }
 import ./staircase { Staircase }
 import ./vision { Vision }
 
 // What's known about one kind of vision. The estimate is provisional until it has enough answers.
 pub data Group { vision: Vision, answers: Int, estimate: Separation? }
-pub Group is Json { writes_null = true }
 
 pub fn Group.new(vision: Vision, staircase: Staircase) -> Group {
   Group { vision, answers: staircase.answer_count(), estimate: staircase.estimate() }
@@ -15,25 +14,42 @@ pub fn Group.new(vision: Vision, staircase: Staircase) -> Group {
 // This is three sessions' worth, so no one volunteer speaks for a group.
 const enough_answers = 36
 
-// Whether a group has the evidence that it needs.
+// Whether a group has the ordinary sessions that it needs.
 pub fn is_settled(answers: Int, estimate: Separation?) -> Bool {
   answers >= enough_answers and estimate is not none
 }
 
 // Lists each kind of vision once, if any of its groups lacks evidence.
-pub fn lacking_evidence(groups: [Group]) -> List<Vision> {
+pub fn lacking_evidence(groups: [Group], advice: Suggestion?, checks: Checks) -> List<Vision> {
   claim every group in groups {
-    if group.answers < 36 or group.estimate is none { result.has(group.vision) }
+    if group.lacks_evidence(advice, checks) { result.has(group.vision) }
   }
 
   claim every vision in result {
     any group in groups {
-      group.vision == vision and (group.answers < 36 or group.estimate is none)
+      group.vision == vision and group.lacks_evidence(advice, checks)
     }
   }
 
-  unsettled = groups.filter(group => not is_settled(group.answers, group.estimate))
-  Vision.all.filter(vision => unsettled.any(group => group.vision == vision))
+  lacking = groups.filter(group => {
+    not is_settled(group.answers, group.estimate)
+      or group.colors_to_check(advice, checks) is not none
+  })
+
+  Vision.all.filter(vision => lacking.any(group => group.vision == vision))
+}
+
+pub spec fn Group.lacks_evidence(self, advice: Suggestion?, checks: Checks) -> Bool {
+  @answers < 36
+    or @estimate is none
+    or (advice is some(suggestion) and checks.verdict(@vision, suggestion.colors) is not :confirms)
+}
+
+// The suggested colors, if this group is ready to check them and hasn't yet confirmed them.
+pub fn Group.colors_to_check(self, advice: Suggestion?, checks: Checks) -> ColorPair? {
+  colors = try advice?.colors
+  is_due = is_settled(@answers, @estimate) and checks.verdict(@vision, colors) is not :confirms
+  if is_due { colors } else { none }
 }
 
 pub data Suggestion {
@@ -43,49 +59,88 @@ pub data Suggestion {
   most_demanding: Vision,
 }
 
-// Whether `advice` is what these groups' answers call for.
-pub spec fn is_called_for(advice: Suggestion?, submitted: ColorPair, groups: [Group]) -> Bool {
+// Whether `advice` is what these groups' answers and checks call for.
+pub spec fn is_called_for(
+  advice: Suggestion?,
+  submitted: ColorPair,
+  groups: [Group],
+  checks: Checks,
+) -> Bool {
   suggestion = advice
     else return (every group in groups { group.answers < 36 })
       or (any group in groups { group.answers >= 36 and group.estimate is none })
+      or checks.is_rejected(colors_for(submitted, 100))
+  needed = suggestion.needed_separation
 
-  // No group with enough answers is given colors that are closer than it needs.
-  satisfies_all = every group in groups {
-    if group.answers >= 36 {
-      group.estimate is some(needed)
-        and needed <= suggestion.needed_separation <= suggestion.colors.separation()
-    }
+  // No group is given colors that it rejects, or that are closer than its estimate.
+  satisfies_all = meets_estimates(needed, groups)
+    and needed <= suggestion.colors.separation()
+    and not checks.is_rejected(suggestion.colors)
+
+  // It asks for what one group needs, or for the step after colors that it rejected.
+  is_estimated = any group in groups {
+    group.answers >= 36 and group.vision == suggestion.most_demanding and group.estimate == needed
   }
 
-  // It asks for no more than one of them needs, and leaves alone a pair that has that already.
-  is_needed = any group in groups {
-    group.answers >= 36
-      and group.vision == suggestion.most_demanding
-      and group.estimate == suggestion.needed_separation
-  }
-
-  // Changed colors are the ones that volunteers were shown at that separation.
-  was_shown = if suggestion.is_changed {
-    suggestion.colors == submitted.separated_by(suggestion.needed_separation)
+  is_pushed = any closer: Separation {
+    staircase.step_above(closer) == needed
+      and meets_estimates(closer, groups)
+      and checks.verdict(suggestion.most_demanding, colors_for(submitted, closer)) is :rejects
   }
 
   satisfies_all
-    and is_needed
-    and was_shown
-    and suggestion.is_changed == (submitted.separation() < suggestion.needed_separation)
+    and (is_estimated or is_pushed)
+    and has_no_closer_step(needed, submitted, groups, checks)
+    and suggestion.colors == colors_for(submitted, needed)
+    and suggestion.is_changed == (submitted.separation() < needed)
     and suggestion.is_changed == (suggestion.colors != submitted)
 }
 
+spec fn meets_estimates(separation: Int, groups: [Group]) -> Bool {
+  every group in groups {
+    if group.answers >= 36 { group.estimate is some(needed) and needed <= separation }
+  }
+}
+
+// Whether each closer step is below some group's estimate, or has colors that a group rejects.
+spec fn has_no_closer_step(
+  needed: Int,
+  submitted: ColorPair,
+  groups: [Group],
+  checks: Checks,
+) -> Bool {
+  every step: Separation {
+    if staircase.is_step(step) and step < needed and meets_estimates(step, groups) {
+      checks.is_rejected(colors_for(submitted, step))
+    }
+  }
+}
+
+// A pair that's far enough apart is kept, and any other gets the colors that trials show.
+fn colors_for(submitted: ColorPair, needed: Separation) -> ColorPair {
+  claim if submitted.separation() >= needed { result == submitted }
+  claim if submitted.separation() < needed { result == submitted.separated_by(needed) }
+
+  if submitted.separation() < needed { submitted.separated_by(needed) } else { submitted }
+}
+
+// Starts from the widest estimate, and widens a step at a time until no group rejects the colors.
 // Returns none if no group has enough answers, or if one that has found no separation reliable.
-pub fn suggest(submitted: ColorPair, groups: [Group]) -> Suggestion? {
-  claim is_called_for(result, submitted, groups)
+pub fn suggest(submitted: ColorPair, groups: [Group], checks: Checks) -> Suggestion? {
+  claim is_called_for(result, submitted, groups, checks)
 
   heard = groups.filter(group => group.answers >= enough_answers)
   strictest = try heard.max_by(group => group.demand())
-  needed_separation = try strictest.estimate
-  is_changed = submitted.separation() < needed_separation
-  colors = if is_changed { submitted.separated_by(needed_separation) } else { submitted }
-  Suggestion { colors, is_changed, needed_separation, most_demanding: strictest.vision }
+  var needed_separation = try strictest.estimate, most_demanding = strictest.vision
+  loop {
+    colors = colors_for(submitted, needed_separation)
+    is_changed = colors != submitted
+    most_demanding = checks.first_to_reject(colors)
+      else return Suggestion { colors, is_changed, needed_separation, most_demanding }
+
+    // The last step is black and white. A check that misses those fails, so nobody rejects them.
+    needed_separation = try staircase.step_above(needed_separation)
+  }
 }
 
 // A group that no separation satisfies is the most demanding of all.

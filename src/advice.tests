@@ -1,4 +1,5 @@
 import ./color { Color }
+import ./staircase { Answer }
 
 // These are 8 apart.
 const grays = ColorPair {
@@ -12,35 +13,36 @@ fn group(vision: Vision, answers: Int, estimate: Separation?) -> Group {
 
 test "the most demanding group with enough answers decides" {
   groups = [group(:typical, 360, 2), group(:protan, 36, 13), group(:deutan, 35, 50)]
-  expect suggest(grays, groups) == Suggestion {
+  expect suggest(grays, groups, Checks()) == Suggestion {
     colors: grays.separated_by(13),
     is_changed: true,
     needed_separation: 13,
     most_demanding: :protan,
   }
 
-  expect lacking_evidence(groups) == [:deutan]
+  expect lacking_evidence(groups, none, Checks()) == [:deutan]
 }
 
 test "a pair that's far enough apart is kept" {
-  expect suggest(grays, [group(:tritan, 36, each(1, 8))]) is some(suggestion)
+  expect suggest(grays, [group(:tritan, 36, each(1, 8))], Checks()) is some(suggestion)
     and suggestion.colors == grays
     and not suggestion.is_changed
 }
 
 test "a tie names the first group" {
-  expect suggest(grays, [group(:protan, 36, 10), group(:deutan, 48, 10)])?.most_demanding == :protan
+  expect suggest(grays, [group(:protan, 36, 10), group(:deutan, 48, 10)], Checks())?.most_demanding
+    == :protan
 }
 
 test "there's no suggestion before a group has enough answers" {
-  expect suggest(grays, []) is none
-  expect suggest(grays, [group(:typical, 0, none), group(:protan, 35, 10)]) is none
+  expect suggest(grays, [], Checks()) is none
+  expect suggest(grays, [group(:typical, 0, none), group(:protan, 35, 10)], Checks()) is none
 }
 
 test "there's no suggestion while nothing satisfies a group with enough answers" {
   groups = [group(:typical, 36, 100), group(:monochrome, 36, none)]
-  expect suggest(grays, groups) is none
-  expect lacking_evidence(groups) == [:monochrome]
+  expect suggest(grays, groups, Checks()) is none
+  expect lacking_evidence(groups, none, Checks()) == [:monochrome]
 }
 
 test "a kind of vision is listed once, if any pair lacks it" {
@@ -50,5 +52,63 @@ test "a kind of vision is listed once, if any pair lacks it" {
     group(:tritan, 12, 5),
     group(:protan, 24, 5),
   ]
-  expect lacking_evidence(groups) == [:protan, :tritan]
+  expect lacking_evidence(groups, none, Checks()) == [:protan, :tritan]
+}
+
+// Adds two checks, which are all right or all wrong.
+fn Checks.decide(edit self, vision: Vision, colors: ColorPair, is_right: Bool) {
+  for _ in 0..2 {
+    self = @after(vision, colors, List.filled(12, Answer { rung: 0, is_right }))
+  }
+}
+
+test "a group lacks evidence until it confirms the very colors that are suggested" {
+  groups = [group(:protan, 36, 13), group(:deutan, 36, 5), group(:tritan, 24, 5)]
+  var checks = Checks()
+  checks.decide(:protan, grays.separated_by(13), true)
+  checks.decide(:deutan, each(grays, grays.separated_by(16)), true)
+  checks.decide(:tritan, grays.separated_by(13), true)
+  expect lacking_evidence(groups, suggest(grays, groups, checks), checks) == [:deutan, :tritan]
+}
+
+test "rejected colors move to the next wider step, and name the first group that rejected them" {
+  groups = [group(:monochrome, 36, each(1, 8))]
+  var checks = Checks()
+  checks.decide(:monochrome, grays, false)
+  expect suggest(grays, groups, checks) == Suggestion {
+    colors: grays.separated_by(10),
+    is_changed: true,
+    needed_separation: 10,
+    most_demanding: :monochrome,
+  }
+
+  checks.decide(:tritan, grays.separated_by(10), false)
+  checks.decide(:protan, grays.separated_by(10), false)
+  checks.decide(:typical, grays.separated_by(10), true)
+  checks.decide(:typical, grays.separated_by(16), false)
+  expect suggest(grays, groups, checks) == Suggestion {
+    colors: grays.separated_by(13),
+    is_changed: true,
+    needed_separation: 13,
+    most_demanding: :protan,
+  }
+}
+
+test "rejecting closer colors than the widest estimate changes nothing" {
+  groups = [group(:protan, 36, 13)]
+  var checks = Checks()
+  checks.decide(:deutan, each(grays, grays.separated_by(10)), false)
+  expect suggest(grays, groups, checks) == suggest(grays, groups, Checks())
+}
+
+test "a pair that's rejected at every other step becomes black and white" (submitted: ColorPair) {
+  groups = [group(:protan, 36, 1)]
+  var checks = Checks(), last_needed = 0
+  loop {
+    suggestion = suggest(submitted, groups, checks) else panic("a group has enough answers")
+    expect suggestion.needed_separation > last_needed
+    if suggestion.colors.is_black_and_white() { return }
+    last_needed = suggestion.needed_separation
+    checks.decide(:protan, suggestion.colors, false)
+  }
 }

@@ -56,3 +56,14 @@ pub fn Checks.verdict(self, vision: Vision, colors: ColorPair) -> Verdict {
   if tally.checks < enough_checks { return :undecided }
   if tally.right > staircase.wrong_weight * Int(tally.wrong) { :confirms } else { :rejects }
 }
+
+pub fn Checks.first_to_reject(self, colors: ColorPair) -> Vision? {
+  claim (result is not none) == @is_rejected(colors)
+  claim if result is some(vision) { @verdict(vision, colors) is :rejects }
+
+  Vision.all.first_where(vision => @verdict(vision, colors) is :rejects)
+}
+
+pub spec fn Checks.is_rejected(self, colors: ColorPair) -> Bool {
+  any vision in Vision.all { @verdict(vision, colors) is :rejects }
+}

@@ -165,8 +165,10 @@ test "a designer gets colors for the most demanding group, and the groups that a
     _ = judge(ann, "tritan", separation => separation >= 50)
     early = ann.get(theme)
     expect early.json_at("pairs.0.suggestion") == "null"
-    expect early.json_at("pairs.0.groups.0") == `{"vision":"typical","answers":0,"estimate":null}`
-    expect early.json_at("pairs.0.groups.3") == `{"vision":"tritan","answers":12,"estimate":50}`
+    expect early.json_at("pairs.0.groups.0")
+      == `{"vision":"typical","answers":0,"estimate":null,"checks":0}`
+    expect early.json_at("pairs.0.groups.3")
+      == `{"vision":"tritan","answers":12,"estimate":50,"checks":0}`
     expect early.int_at("lacking_evidence.size") == 5
 
     _ = hear_from("typical", 1)
@@ -176,7 +178,7 @@ test "a designer gets colors for the most demanding group, and the groups that a
     _ = hear_from("protan", 10)
     report = ann.get(theme)
     expect report.int_at("needed_separation") == 16
-    expect report.json_at("lacking_evidence") == `["tritan","monochrome"]`
+    expect_lacking(report, all_groups)
     expect report.text_at("pairs.0.suggestion.most_demanding") == "deutan"
     expect json.decode<color.ColorPair>(report.json_at("pairs.0.suggestion.colors")).separation()
       == 16

@@ -4,6 +4,7 @@ import server/http { Request, SignedIn }
 import server/verbs { Verbs }
 import ./access { Viewer }
 import ./advice { Group, Suggestion }
+import ./checks { Checks }
 import ./color { ColorPair, Separation }
 import ./state { database, State }
 import ./vision { Vision }
@@ -27,10 +28,14 @@ data PairReport {
   separation: Separation,
   suggestion: Suggestion?,
   lacking_evidence: List<Vision>,
-  groups: List<Group>,
+  groups: List<GroupReport>,
 }
 
 PairReport is Json { writes_null = true }
+
+// `checks` counts only those of the suggested colors.
+data GroupReport { vision: Vision, answers: Int, estimate: Separation?, checks: Int }
+GroupReport is Json { writes_null = true }
 
 fn show_theme(caller: SignedIn<Text>, request: Request, id: Str) -> ThemeReport {
   database.read(request, state => theme_report(state, access.viewer_for(caller), id))
@@ -94,15 +99,29 @@ fn pair_report(state: State, id: Str, name: Str, colors: ColorPair) -> PairRepor
     every vision: Vision { satisfies(suggestion.needed_separation, state, id, vision) }
   }
 
-  groups = Vision.all.map(vision => Group(vision, state.staircase(id, vision)))
+  (groups, checks) = (state.groups(id), state.checks_of(id))
+  suggestion = advice.suggest(colors, groups, checks)
   PairReport {
     id,
     name,
     colors,
     separation: colors.separation(),
-    suggestion: advice.suggest(colors, groups),
-    lacking_evidence: advice.lacking_evidence(groups),
-    groups,
+    suggestion,
+    lacking_evidence: advice.lacking_evidence(groups, suggestion, checks),
+    groups: groups.map(group => group_report(group, suggestion, checks)),
+  }
+}
+
+fn group_report(group: Group, suggestion: Suggestion?, checks: Checks) -> GroupReport {
+  GroupReport {
+    vision: group.vision,
+    answers: group.answers,
+    estimate: group.estimate,
+    checks: if suggestion is some(advised) {
+      checks.tally(group.vision, advised.colors).checks
+    } else {
+      0
+    },
   }
 }
 
@@ -137,6 +156,7 @@ spec fn is_in_theme(state: State, pair_id: Str, theme: (Text, Text)) -> Bool {
 spec fn PairReport.follows_evidence(self, state: State) -> Bool {
   opaque
 
+  (groups, checks) = (state.groups(@id), state.checks_of(@id))
   @separation == @colors.separation()
     and @groups.size == 5
     and (every at, group in @groups {
@@ -144,9 +164,15 @@ spec fn PairReport.follows_evidence(self, state: State) -> Bool {
         and state.staircases.row((@id, group.vision.name)) is some(stored)
         and group.answers == stored.answer_count()
         and group.estimate == stored.estimate()
-        and @lacking_evidence.has(group.vision) == (group.answers < 36 or group.estimate is none)
+        and group.checks
+          == (if @suggestion is some(advised) {
+            checks.tally(group.vision, advised.colors).checks
+          } else {
+            0
+          })
+        and @lacking_evidence.has(group.vision) == groups[at].lacks_evidence(@suggestion, checks)
     })
-    and advice.is_called_for(@suggestion, @colors, @groups)
+    and advice.is_called_for(@suggestion, @colors, groups, checks)
     and @heeds_checks(state)
 }
 

@@ -30,6 +30,15 @@ fn State.add_judged_pair(edit self, id: Str, theme_id: Str, deutans: Evidence, o
   }
 }
 
+fn State.confirm(edit self, id: Str, colors: ColorPair) {
+  answers = List.filled(12, Answer { rung: 0, is_right: true })
+  for vision in Vision.all {
+    for _ in 0..2 {
+      @checks.put(id, @checks_of(id).after(vision, colors, answers))
+    }
+  }
+}
+
 fn report_on(take state: State, theme_id: Str) -> ThemeReport {
   state.themes.put(("ann", theme_id), Private("ann", Theme { name: "Dusk" }))
   theme_report(state, access.writer_for(saved_state.fake_tx("ann", Moment.epoch())), theme_id)
@@ -41,7 +50,7 @@ test "a theme needs the widest separation that any group needs in any of its pai
   state.add_judged_pair("a", "dusk", first, others)
   state.add_judged_pair("b", "dusk", second, others)
   state.add_judged_pair("c", "dawn", :needs_40, :never_sees)  // Another theme's pair has no say.
-  report = report_on(state, "dusk")
+  report = report_on(copy state, "dusk")
   expect report.pairs.map(pair => pair.id) == ["a", "b"]
 
   heard = [first, second, others].filter(evidence => evidence.answers >= 36)
@@ -49,9 +58,16 @@ test "a theme needs the widest separation that any group needs in any of its pai
   widest = heard.filter_map(evidence => evidence.estimate).max()
   expect report.needed_separation == if is_known { widest } else { none }
 
+  // Once every suggestion is confirmed, only the groups' answers can be lacking.
+  expect report.pairs.all(pair => pair.suggestion is none or pair.lacking_evidence.size == 5)
+  for pair in report.pairs {
+    if pair.suggestion is some(suggestion) { state.confirm(pair.id, suggestion.colors) }
+  }
+
+  confirmed = report_on(state, "dusk")
   for vision in Vision.all {
     said = if vision is :deutan { [first, second] } else { [others, others] }
-    expect report.lacking_evidence.has(vision)
+    expect confirmed.lacking_evidence.has(vision)
       == said.any(evidence => evidence is :unheard | :too_few | :never_sees)
   }
 }

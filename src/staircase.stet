@@ -20,6 +20,20 @@ pub fn separation_at(rung: Rung) -> Separation {
   ladder[rung]
 }
 
+// The next wider separation that trials show, or none after the widest.
+pub fn step_above(separation: Separation) -> Separation? {
+  claim if result is some(step) { step > separation and is_step(step) }
+  claim every step: Separation {
+    if is_step(step) and step > separation { result is some(next) and next <= step }
+  }
+
+  separation_at(try ladder.find_where(step => step > separation))
+}
+
+pub spec fn is_step(separation: Int) -> Bool {
+  any step in ladder { step == separation }
+}
+
 pub data Answer { rung: Rung, is_right: Bool }
 
 pub fn Answer.next_rung(self) -> Rung {

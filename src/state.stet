@@ -2,7 +2,7 @@
 import server/private_rows { Private }
 import server/saved_state { Tx }
 import server/store
-import ./advice
+import ./advice { Group }
 import ./checks { Checks }
 import ./color { ColorPair }
 import ./session { Session }
@@ -86,6 +86,10 @@ pub fn State.remove_theme(edit self, key: (Text, Text)) {
 
 pub fn State.staircase(self, pair_id: Str, vision: Vision) -> Staircase {
   @staircases.get((pair_id, vision.name)) else panic("every pair has a staircase for each vision")
+}
+
+pub fn State.groups(self, pair_id: Str) -> List<Group> {
+  Vision.all.map(vision => Group(vision, @staircase(pair_id, vision)))
 }
 
 pub fn State.checks_of(self, pair_id: Str) -> Checks { @checks.get(pair_id) else Checks() }
