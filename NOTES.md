@@ -16,20 +16,22 @@ The figures come from simulated volunteers, and not from people.
 2. I'm never told to use colors that a group rejects, or that are closer than a group with enough answers needs.
 3. I'm told of every group that still lacks evidence. When I have a suggestion, that includes every group that hasn't confirmed those very colors.
 4. Nothing in a trial's identifiers or ordering gives away the odd swatch.
-5. A right answer brings the pair closer in lightness and a wrong one pushes it apart, for that kind of vision alone.
-6. Every session that passes is counted, and nobody is counted twice for a pair.
+5. A right answer brings the pair closer in lightness and a wrong one pushes it apart, for that kind of vision alone. A check shows the same colors whatever the answers, and never moves a group's answers, estimate or step.
+6. Every session that passes is counted, and nobody is counted for two ordinary sessions on a pair, or for two checks of the same colors of it.
 7. Only I can see or change my themes, results and sessions. Volunteers see nothing but swatches.
 
 ## Other rules
 - A group's first session on a pair starts at a separation of 20. Later ones start where the last to pass left off.
 - Separations run from 1 to 100 in 18 steps. An answer that would go past either end stops there.
 - Any member may both design and volunteer, even on their own pairs.
-- A volunteer names their vision for each session, but is counted for a pair under only one.
+- A volunteer names their vision for each session, and may name another for a check than they did for the pair. That never gets them counted twice.
 - A volunteer whose session failed or was abandoned may get the same pair again.
 - Sessions don't expire. Starting one replaces the volunteer's last, which then gets 404.
 - A session that ended when only controls could fail one keeps its status, and its answers stay counted. One that was still open then fails for any black-and-white trial that it missed, even before the upgrade.
 - A missed black-and-white trial isn't reported until the session ends. Nor is any other answer, though the next swatches move as it says.
-- Each group's queue has the pairs that lack its evidence first, oldest first, and then those with the fewest answers.
+- Each group's queue has its checks and the pairs for which it has too few answers or no estimate, oldest pair first over all designers. Ordinary sessions on the other pairs follow, fewest answers first.
+- A volunteer skips a check that they're counted for, and may then get an ordinary session on the same pair.
+- A check that passes counts for the colors that it showed, even if the suggestion has changed. So a late one can undo a rejection or a confirmation.
 - A group's answers are pooled, so its estimate is for the group and not for its weakest eyes.
 - Both colors move, keep their hues, and keep their order in lightness. If they're equally light, the first becomes the darker.
 - Apart from rounding, neither color is pushed below a lightness of 10 or above 90 while the other has room to move.
@@ -37,4 +39,4 @@ The figures come from simulated volunteers, and not from people.
 - A theme with no pairs has no `needed_separation`, and lists no group as lacking evidence.
 - A pair can't be edited, since its answers are about its colors. Deleting it deletes them, and ends its sessions.
 - A member who leaves loses their themes and session. Their counted answers stay, with no name on them.
-- A member may keep 1,000 themes and 1,000 pairs, and be counted for 10,000 pairs that haven't been withdrawn. Past that they get 409. A name has 1 to 200 bytes.
+- A member may keep 1,000 themes and 1,000 pairs, and be counted for 10,000 sessions and checks, on pairs that haven't been withdrawn. Past that they get 409. A name has 1 to 200 bytes.

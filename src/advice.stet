@@ -33,7 +33,7 @@ pub fn lacking_evidence(groups: [Group], advice: Suggestion?, checks: Checks) ->
 
   lacking = groups.filter(group => {
     not is_settled(group.answers, group.estimate)
-      or group.colors_to_check(advice, checks) is not none
+      or (advice is some(suggestion) and group.is_due_to_check(suggestion.colors, checks))
   })
 
   Vision.all.filter(vision => lacking.any(group => group.vision == vision))
@@ -45,11 +45,19 @@ pub spec fn Group.lacks_evidence(self, advice: Suggestion?, checks: Checks) -> B
     or (advice is some(suggestion) and checks.verdict(@vision, suggestion.colors) is not :confirms)
 }
 
-// The suggested colors, if this group is ready to check them and hasn't yet confirmed them.
-pub fn Group.colors_to_check(self, advice: Suggestion?, checks: Checks) -> ColorPair? {
-  colors = try advice?.colors
-  is_due = is_settled(@answers, @estimate) and checks.verdict(@vision, colors) is not :confirms
-  if is_due { colors } else { none }
+fn Group.is_due_to_check(self, suggested: ColorPair, checks: Checks) -> Bool {
+  is_settled(@answers, @estimate) and checks.verdict(@vision, suggested) is not :confirms
+}
+
+// A check of the suggested colors, and the groups that it's offered to.
+pub data Offer { colors: ColorPair, visions: List<Vision> }
+
+// Returns none unless there's a suggestion that some group is ready to check.
+pub fn offer(submitted: ColorPair, groups: [Group], checks: Checks) -> Offer? {
+  colors = try suggest(submitted, groups, checks)?.colors
+  ready = groups.filter(group => group.is_due_to_check(colors, checks))
+  if ready.is_empty() { return none }
+  Offer { colors, visions: ready.map(group => group.vision) }
 }
 
 pub data Suggestion {

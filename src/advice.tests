@@ -71,6 +71,18 @@ test "a group lacks evidence until it confirms the very colors that are suggeste
   expect lacking_evidence(groups, suggest(grays, groups, checks), checks) == [:deutan, :tritan]
 }
 
+test "a check is offered to the settled groups that haven't confirmed the suggestion" {
+  groups = [group(:typical, 36, 1), group(:protan, 36, 13), group(:deutan, 35, 5)]
+  colors = grays.separated_by(13)
+  var checks = Checks()
+  expect offer(grays, groups, checks) == Offer { colors, visions: [:typical, :protan] }
+  expect offer(grays, groups + [group(:tritan, 36, none)], checks) is none
+  checks.decide(:protan, colors, true)
+  expect offer(grays, groups, checks) == Offer { colors, visions: [:typical] }
+  checks.decide(:typical, colors, true)
+  expect offer(grays, groups, checks) is none
+}
+
 test "rejected colors move to the next wider step, and name the first group that rejected them" {
   groups = [group(:monochrome, 36, each(1, 8))]
   var checks = Checks()

@@ -69,3 +69,27 @@ pub fn judge(
 
   session
 }
+
+// Answers a new session, and expects it to be a check of these colors, which are JSON. The first
+// `wrong` trials about them are missed.
+pub fn answer_check(
+  volunteer: TestClient,
+  take session: Reply,
+  colors: Str,
+  wrong: Int = 0,
+) -> Reply {
+  expected = json.try_decode<ColorPair>(colors) else panic("those aren't colors")
+  var seen = 0
+  for _ in 0..16 {
+    is_control = separation_shown(session) == 100
+    if not is_control {
+      expect swatches(session).has(expected.first) and swatches(session).has(expected.second)
+      seen += 1
+    }
+
+    session = answer(volunteer, session, is_control or seen > wrong)
+  }
+
+  expect seen == 12
+  session
+}

@@ -6,7 +6,8 @@ import server/request_search
 import server/scenarios { Reply, TestClient, anonymous, day, stored_rows, wait }
 import server/two_worlds
 import ./clients {
-  add_pair, add_theme, answer, judge, log_in, pair_body, session_path, sign_up, start_session,
+  add_pair, add_theme, answer, answer_check, judge, log_in, pair_body, session_path, sign_up,
+  start_session,
 }
 import ./color
 
@@ -159,6 +160,13 @@ fn hear_from(vision: Str, limit: Int) -> List<TestClient> {
   volunteers
 }
 
+// Two of the volunteers pass the check that they're offered, with every answer right.
+fn confirm(volunteers: [TestClient], vision: Str) {
+  for volunteer in volunteers[..2] {
+    expect judge(volunteer, vision, _ => true).text_at("status") == "passed"
+  }
+}
+
 test "a designer gets colors for the most demanding group, and the groups that are missing"
     with scenarios {
   with_pair((ann, theme) => {
@@ -171,14 +179,16 @@ test "a designer gets colors for the most demanding group, and the groups that a
       == `{"vision":"tritan","answers":12,"estimate":50,"checks":0}`
     expect early.int_at("lacking_evidence.size") == 5
 
-    _ = hear_from("typical", 1)
+    typicals = hear_from("typical", 1)
     expect ann.get(theme).json_at("pairs.0.suggestion.colors") == early.json_at("pairs.0.colors")
 
-    _ = hear_from("deutan", 16)
-    _ = hear_from("protan", 10)
+    (deutans, protans) = (hear_from("deutan", 16), hear_from("protan", 10))
+    confirm(typicals, "typical")
+    confirm(deutans, "deutan")
+    confirm(protans, "protan")
     report = ann.get(theme)
     expect report.int_at("needed_separation") == 16
-    expect_lacking(report, all_groups)
+    expect_lacking(report, `["tritan","monochrome"]`)
     expect report.text_at("pairs.0.suggestion.most_demanding") == "deutan"
     expect json.decode<color.ColorPair>(report.json_at("pairs.0.suggestion.colors")).separation()
       == 16
@@ -200,6 +210,7 @@ test "a theme needs the wider of two pairs' separations, whichever came first" w
     for limit in limits {
       expect ann.get(theme).json_at("needed_separation") == "null"
       for volunteer in volunteers { _ = judge(volunteer, separation => separation >= limit) }
+      confirm(volunteers, "deutan")
     }
 
     report = ann.get(theme)
@@ -401,7 +412,14 @@ fn with_red_and_gray(scene: fn(TestClient, Str, [TestClient])) {
 }
 
 const red_and_gray = `{"first":"#ff0000","second":"#333333"}`
+const at_32 = `{"first":"#ff0101","second":"#323232"}`
+const at_40 = `{"first":"#ff3f3f","second":"#2a2a2a"}`
+const all_but_monochrome = `["typical","protan","deutan","tritan"]`
 const all_groups = `["typical","protan","deutan","tritan","monochrome"]`
+
+fn check(monochrome: TestClient, colors: Str, wrong: Int = 0) -> Reply {
+  answer_check(monochrome, start_session(monochrome, "monochrome"), colors, wrong)
+}
 
 fn expect_suggestion(report: Reply, colors: Str, is_changed: Bool, needed: Int, group: Str) {
   expect report.json_at("pairs.0.suggestion.colors") == colors
@@ -421,5 +439,151 @@ test "a group that never saw the suggested colors lacks evidence" with scenarios
     report = ann.get(theme)
     expect_suggestion(report, red_and_gray, false, 1, "monochrome")
     expect_lacking(report, all_groups)
+    expect_monochromes(report, checks: 0)
+  })
+}
+
+// Checks never move the answers or the estimate.
+fn expect_monochromes(report: Reply, checks: Int) {
+  expect report.json_at("pairs.0.groups.4")
+    == "\{\"vision\":\"monochrome\",\"answers\":36,\"estimate\":1,\"checks\":{checks}}"
+}
+
+test "a group with enough answers gets a check, and another an ordinary session" with scenarios {
+  with_red_and_gray((ann, _, monochromes) => {
+    expect check(monochromes[0], red_and_gray, wrong: each(0, 5)).text_at("status") == "passed"
+    expect first_separation(ann, "protan") == 20
+  })
+}
+
+test "two checks that are more than four in five right confirm a suggestion" with scenarios {
+  with_red_and_gray((ann, theme, monochromes) => {
+    for volunteer in monochromes[..2] { _ = check(volunteer, red_and_gray, wrong: 2) }
+    report = ann.get(theme)
+    expect_suggestion(report, red_and_gray, false, 1, "monochrome")
+    expect_monochromes(report, checks: 2)
+    expect_lacking(report, all_but_monochrome)
+    expect_nothing_to_judge(monochromes[2])
+
+    // The group's step is where its last ordinary session left it.
+    expect first_separation(ann, "monochrome") == 1
+  })
+}
+
+fn expect_nothing_to_judge(volunteer: TestClient) {
+  refusal = start_session(volunteer, "monochrome")
+  expect refusal.status() == 409 and refusal.text_at("error") == "nothing_to_judge"
+}
+
+// The first two monochromes check these colors, and get 19 of 24 right.
+fn reject(monochromes: [TestClient], colors: Str) {
+  _ = check(monochromes[0], colors, wrong: 2)
+  _ = check(monochromes[1], colors, wrong: 3)
+}
+
+test "each rejection moves the suggestion a step wider, and outlasts a restart" with scenarios {
+  with_red_and_gray((ann, theme, monochromes) => {
+    reject(monochromes, red_and_gray)
+    first = ann.get(theme)
+    expect_suggestion(first, at_32, true, 32, "monochrome")
+    expect_monochromes(first, checks: 0)
+    expect_lacking(first, all_groups)
+
+    reject(monochromes, at_32)
+    second = ann.get(theme)
+    expect_suggestion(second, at_40, true, 40, "monochrome")
+
+    scenarios.kill()
+    scenarios.start([])
+    expect ann.get(theme).body == second.body
+    _ = check(monochromes[0], at_40)
+  })
+}
+
+test "one check decides nothing, and one that misses a control may be tried again" with scenarios {
+  with_red_and_gray((ann, theme, monochromes) => {
+    expect check(monochromes[0], red_and_gray, wrong: 12).text_at("status") == "passed"
+    report = ann.get(theme)
+    expect_suggestion(report, red_and_gray, false, 1, "monochrome")
+    expect_monochromes(report, checks: 1)
+    expect_nothing_to_judge(monochromes[0])
+
+    bo = monochromes[1]
+    missed = finish(bo, miss_at(bo, start_session(bo, "monochrome"), 100))
+    expect missed.text_at("status") == "failed"
+    expect ann.get(theme).body == report.body
+    expect check(bo, red_and_gray).text_at("status") == "passed"
+  })
+}
+
+test "a check counts for the colors that it showed, though the suggestion has moved"
+    with scenarios {
+  with_red_and_gray((ann, theme, monochromes) => {
+    started = monochromes.map(volunteer => start_session(volunteer, "monochrome"))
+    _ = answer_check(monochromes[0], started[0], red_and_gray, wrong: 2)
+    _ = answer_check(monochromes[1], started[1], red_and_gray, wrong: 3)
+    expect_suggestion(ann.get(theme), at_32, true, 32, "monochrome")
+
+    _ = answer_check(monochromes[2], started[2], red_and_gray)
+    report = ann.get(theme)
+    expect_suggestion(report, red_and_gray, false, 1, "monochrome")
+    expect_monochromes(report, checks: 3)
+    expect_lacking(report, all_but_monochrome)
+    expect_nothing_to_judge(monochromes[0])
+  })
+}
+
+test "a group has to check again when another group moves the suggestion" with scenarios {
+  with_server(() => {
+    ann = sign_up("ann")
+    theme = add_theme(ann)
+    _ = ann.post("{theme}/pairs", pair_body("grays", "#808080", "#858585"))
+    deutans = hear_from("deutan", 1)
+    confirm(deutans, "deutan")
+    expect_lacking(ann.get(theme), `["typical","protan","tritan","monochrome"]`)
+
+    _ = hear_from("protan", 8)
+    (report, wider) = (ann.get(theme), `{"first":"#787878","second":"#8d8d8d"}`)
+    expect_suggestion(report, wider, true, 8, "protan")
+    expect_lacking(report, all_groups)
+    expect report.int_at("pairs.0.groups.2.checks") == 0
+    started = deutans.map(deutan => start_session(deutan))
+    for at, deutan in deutans { _ = answer_check(deutan, started[at], wider) }
+  })
+}
+
+test "a volunteer who hasn't judged a pair gets its check, and then an ordinary session"
+    with scenarios {
+  with_red_and_gray((ann, theme, _) => {
+    _ = check(ann, red_and_gray)
+    expect first_separation(ann, "monochrome") == 1
+    _ = judge(ann, "monochrome", _ => true)
+    expect ann.get(theme).int_at("pairs.0.groups.4.answers") == 48
+    expect_nothing_to_judge(ann)
+  })
+}
+
+test "a withdrawn pair ends its checks, and leaves none behind" with scenarios {
+  with_red_and_gray((ann, theme, monochromes) => {
+    _ = check(monochromes[0], red_and_gray)
+    open = judge(monochromes[1], "monochrome", 15, _ => true)
+    expect ann.delete(theme).status() == 204
+    expect answer(monochromes[1], open).status() == 410
+    expect stored_rows("checks").is_empty() and stored_rows("offers").is_empty()
+    expect_nothing_to_judge(monochromes[2])
+  })
+}
+
+test "checks that end together are all counted, and a doubled answer only once" with scenarios {
+  set_time_limit(120s)
+  with_red_and_gray((ann, theme, monochromes) => {
+    open = monochromes[..2].map(volunteer => judge(volunteer, "monochrome", 15, _ => true))
+    statuses = simulate(only: [], () => {
+      tasks.map_index(4, i => answer(monochromes[i % 2], open[i % 2]).status())
+    })
+
+    expect statuses.sorted() == [200, 200, 409, 409]
+    expect_monochromes(ann.get(theme), checks: 2)
+    expect_nothing_to_judge(monochromes[2])
   })
 }

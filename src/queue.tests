@@ -14,13 +14,18 @@ fn queue_of(pairs: [(Str, Size, Size)]) -> State {
   state
 }
 
-// The pairs that Bo is given, if he passes every session.
+// The pairs that Bo is given, if he passes every session. A check is shown by a capital letter.
 fn order_for(take state: State, vision: Vision) -> Text {
   var order = ""
   loop {
     next = next_session(edit state, "bo", vision, "s") catch :nothing_to_judge { return order }
-    order += next.pair_id
-    state.judged.insert(("bo", next.pair_id), ())
+    if next.checked_colors is some(colors) {
+      order += next.pair_id.upper_ascii()
+      state.checked.insert(("bo", next.pair_id, colors), ())
+    } else {
+      order += next.pair_id
+      state.judged.insert(("bo", next.pair_id), ())
+    }
   }
 }
 
@@ -31,6 +36,23 @@ test "pairs that lack evidence come first, oldest first, and then those with the
 }
 
 const ink = ColorPair { first: color.black, second: color.white }
+
+test "checks join the pairs that lack evidence, oldest first, and settled pairs still come last" {
+  var state =
+    queue_of([("a", 48, 0), ("b", 24, 0), ("c", 36, 0), ("d", 0, 60), ("e", 60, 0), ("f", 36, 0)])
+  for id in ["a", "c", "e"] {
+    state.offers.put(id, advice.Offer { colors: ink, visions: [:deutan] })
+  }
+
+  expect order_for(copy state, :deutan) == "AbCdEcfae"
+  expect order_for(copy state, :protan) == "abcdef"
+
+  // Bo skips only the colors that he's counted for.
+  state.checked.insert(("bo", "a", ink), ())
+  state.checked.insert(("bo", "c", ink.separated_by(20)), ())
+  state.judged.insert(("bo", "e"), ())
+  expect order_for(state, :deutan) == "bCdEcfa"
+}
 
 fn State.submit(edit self, id: Str) {
   @add_pair(id, Pair { theme_id: "dusk", name: Private<Name>("ann", "links"), colors: ink })

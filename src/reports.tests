@@ -100,7 +100,7 @@ fn State.hear(edit self, volunteer: Str, vision: Vision, eyes: Eyes, submitted: 
   @save_session(volunteer, session)
 }
 
-test "a group that lacks no evidence can tell the suggested colors apart" (
+test "the queue settles every pair, and a group that lacks no evidence can tell the suggested colors apart" (
   submitted: ColorPair,
   eyes: [Eyes; 5],
 ) {
@@ -123,4 +123,6 @@ test "a group that lacks no evidence can tell the suggested colors apart" (
 
     if report.lacking_evidence.is_empty() { return }
   }
+
+  panic("a group still lacks evidence")
 }

@@ -2,7 +2,7 @@
 import server/private_rows { Private }
 import server/saved_state { Tx }
 import server/store
-import ./advice { Group }
+import ./advice { Group, Offer }
 import ./checks { Checks }
 import ./color { ColorPair }
 import ./session { Session }
@@ -32,9 +32,9 @@ pub PairIndexes is store.Indexes<Text, Pair> {
   }
 }
 
-// Each kind of vision has a queue of its own. The pairs that lack its evidence come first, by id,
-// which is oldest first, so that scarce volunteers settle some pairs instead of touching them all.
-// The rest follow, by how few answers they have.
+// Each kind of vision has a queue of its own. The pairs that aren't settled for it come first, by
+// id, which is oldest first, so that scarce volunteers settle some pairs instead of touching them
+// all. The rest follow, by how few answers they have. queue.stet merges the checks in.
 pub data StaircaseIndexes { queue: store.Index<(Text, Int, Text)> }
 
 pub StaircaseIndexes is store.Indexes<(Text, Text), Staircase> {
@@ -43,6 +43,14 @@ pub StaircaseIndexes is store.Indexes<(Text, Text), Staircase> {
     answers = staircase.answer_count()
     rank = if advice.is_settled(answers, staircase.estimate()) { answers } else { 0 }
     @queue.add((vision, rank, pair_id))
+  }
+}
+
+pub data OfferIndexes { vision: store.Index<Text> }
+
+pub OfferIndexes is store.Indexes<Text, Offer> {
+  fn add_keys(edit self, _pair_id: Text, offer: Offer) {
+    for vision in offer.visions { @vision.add(vision.name) }
   }
 }
 
@@ -62,6 +70,8 @@ pub type State {
   pub checks: store.Table<Text, Checks> = store.Table(),
   // The checks for which a volunteer has been counted, by volunteer, pair id and colors.
   pub checked: store.Table<(Text, Text, ColorPair), ()> = store.Table(),
+  // What `offer_due` gives for each pair id, so that the queue needn't work through every pair.
+  pub offers: store.Table<Text, Offer, store.InMemory, OfferIndexes> = store.Table(),
 }
 
 pub State is store.Tables
@@ -77,6 +87,7 @@ pub fn State.remove_pair(edit self, id: Str) {
   @pairs.remove(id)
   _ = @staircases.remove_range(:under(id))
   @checks.remove(id)
+  @offers.remove(id)
 }
 
 pub fn State.remove_theme(edit self, key: (Text, Text)) {
@@ -108,6 +119,21 @@ pub fn State.save_session(edit self, volunteer: Str, session: Session) {
     @staircases.put(staircase_key(session), moved)
     @judged.insert((volunteer, pair_id), ())
   }
+
+  @update_offer(pair_id)
+}
+
+fn State.offer_due(self, pair_id: Str) -> Offer? {
+  pair = try @pairs.get(pair_id)
+  advice.offer(pair.colors, @groups(pair_id), @checks_of(pair_id))
+}
+
+pub fn State.update_offer(edit self, pair_id: Str) {
+  if @offer_due(pair_id) is some(offer) {
+    @offers.put(pair_id, offer)
+  } else {
+    @offers.remove(pair_id)
+  }
 }
 
 pub fn State.quota_used(self, volunteer: Str) -> Int {
@@ -134,7 +160,17 @@ fn staircase_key(session: Session) -> (Text, Text) { (session.pair_id, session.v
 // other designers' tallies, which name nobody.
 pub fn State.remove_member(edit self, edit tx: Tx, _member_id: Str) {
   // A new table won't compile until it's listed here.
-  State { themes: _, pairs: _, staircases: _, sessions: _, judged: _, checks: _, checked: _ } = self
+  State {
+    themes: _,
+    pairs: _,
+    staircases: _,
+    sessions: _,
+    judged: _,
+    checks: _,
+    checked: _,
+    offers: _,
+  } = self
+
   if tx.members.get(tx.user_id) is not none { panic("only a removed member's rows are deleted") }
 
   for key in @themes.keys_in(:under(tx.user_id)) { @remove_theme(key) }
@@ -148,7 +184,7 @@ pub State is saved_state.Stored {
 
   fn rules(before: State, after: State, edit tx: Tx) {
     // A new table won't compile until it's listed here.
-    State { themes, pairs, staircases, sessions, judged, checks, checked } = after
+    State { themes, pairs, staircases, sessions, judged, checks, checked, offers } = after
     member = tx.user_id
 
     own_themes = themes.all_changes(before.themes, ((designer, _), _, _) => designer == member)
@@ -283,13 +319,33 @@ pub State is saved_state.Stored {
       session = new_row else return true
       (old_row is some(earlier) and session.follows(earlier))
         or (staircases.get(staircase_key(session)) is some(group) and session.is_new_at(group.rung))
+        or (offers.get(session.pair_id) is some(offer)
+          and offer.visions.has(session.vision)
+          and session.is_new_check_of(offer.colors))
     })
 
     kept_steps_in_order = tx.keeps_rule(
-      "a session starts at its group's step, and takes one answer at a time",
+      "a session starts at its group's step or on its offer, and takes one answer at a time",
       steps_in_order,
     )
     proved require kept_steps_in_order
+
+    offers_are_current = offers.all_changes(
+      before.offers,
+      (id, _, new_row) => new_row == after.offer_due(id),
+    )
+      and checks.all_changes(before.checks, (id, _, _) => offers.get(id) == after.offer_due(id))
+      and staircases.all_changes(before.staircases, ((id, _), old_row, new_row) => {
+        old_row is none or new_row is none or offers.get(id) == after.offer_due(id)
+      })
+      and pairs.all_changes(
+        before.pairs,
+        (id, _, new_row) => new_row is not none or not offers.has(id),
+      )
+
+    kept_offers_are_current =
+      tx.keeps_rule("a pair's offer of a check follows its evidence", offers_are_current)
+    proved require kept_offers_are_current
 
     own_record = judged.all_changes(before.judged, ((volunteer, _), _, _) => volunteer == member)
       and checked.all_changes(before.checked, ((volunteer, _, _), _, _) => volunteer == member)

@@ -220,6 +220,59 @@ test "a session starts at its own group's step" {
     == (pair_id == "ink" and rung == if vision is :deutan { 0 } else { 10 })
 }
 
+// Deutans have two sessions on Ann's pair, and Bo is about to end a third, which is returned too.
+fn before_settling() -> (State, Session) {
+  (earlier, passed) = before_answer()
+  var before = copy earlier
+  before.staircases.put(("ink", "deutan"), Staircase().after(passed.answers() + passed.answers()))
+  (before, passed)
+}
+
+fn settled() -> State {
+  (before, passed) = before_settling()
+  var after = copy before
+  after.save_session("bo", passed)
+  after
+}
+
+test "a check starts only on the colors that are offered to its group" {
+  (vision, colors) = (each(Vision.deutan, :protan), each(ink, ink.separated_by(20)))
+  check = Session.new_check("s", "ink", vision, colors)
+  expect settled().allows("cy", state => state.sessions.put("cy", check))
+    == (vision is :deutan and colors == ink)
+  expect not sample().allows("cy", state => state.sessions.put("cy", check))
+}
+
+test "a pair's offer of a check follows its evidence" {
+  rule = "a pair's offer of a check follows its evidence"
+  offer = Offer { colors: ink, visions: [:deutan] }
+  expect sample().objection("bo", state => state.offers.put("ink", offer)) == rule
+  expect settled().objection("bo", state => state.offers.remove("ink")) == rule
+  expect settled().allows("ann", state => state.remove_pair("ink"))
+  expect rule == settled().objection("ann", state => {
+    state.remove_pair("ink")
+    state.offers.put("ink", offer)
+  })
+
+  (before, passed) = before_settling()
+  expect before.allows("bo", state => state.save_session("bo", passed))
+  expect rule == before.objection("bo", state => {
+    state.save_session("bo", passed)
+    state.offers.remove("ink")
+  })
+
+  // A second check confirms the colors, which ends the offer.
+  var checking = settled()
+  earlier = continued(Session.new_check("s", "ink", :deutan, ink), 15)
+  checking.save_session("cy", continued(earlier, 1))
+  checking.sessions.put("bo", earlier)
+  expect checking.allows("bo", state => state.save_session("bo", continued(earlier, 1)))
+  expect rule == checking.objection("bo", state => {
+    state.save_session("bo", continued(earlier, 1))
+    state.offers.put("ink", offer)
+  })
+}
+
 test "a session takes one answer at a time, and none is taken back" {
   earlier = played(count: 5)
   later = continued(earlier, 1)
