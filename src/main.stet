@@ -13,6 +13,7 @@ import server/config
 import server/http
 import server/members
 import server/private_rows
+import server/rules
 import server/saved_state
 import ./access
 import ./accounts
@@ -38,6 +39,18 @@ fn sign_in(request: http.SignInRequest) -> auth.SignIn<Text> {
   members.identify_caller(request, database.members())
 }
 
+// Pairs that were settled before there were checks aren't yet in the queue for one. If this is
+// interrupted, the next start does it again.
+fn make_missing_offers() {
+  if database.state().has_offers { return }
+
+  for pair_ids in database.state().pairs.all().keys().chunks(1_000) {
+    database.change(rules.no_caller(), (state, _) => for id in pair_ids { state.update_offer(id) })
+  }
+
+  database.change(rules.no_caller(), (state, _) => state.has_offers = true)
+}
+
 // HOSTS lists the names that the server answers to, and DATA is the folder for its data.
 fn main() {
   system.private_file_modes()  // so that this machine's other users can't read what it saves
@@ -52,6 +65,8 @@ fn main() {
   // Check the settings first, since opening the data may upgrade it, and that can't be undone.
   http_config.validate(host)
   with saved_state.Store = database.open() {
+    make_missing_offers()
+
     // Up to four cores serve requests. They share what's provided above, and each has its own
     // copy of anything that's created inside this call.
     cores.each(config.core_count(port), _ => {

@@ -72,6 +72,8 @@ pub type State {
   pub checked: store.Table<(Text, Text, ColorPair), ()> = store.Table(),
   // What `offer_due` gives for each pair id, so that the queue needn't work through every pair.
   pub offers: store.Table<Text, Offer, store.InMemory, OfferIndexes> = store.Table(),
+  // False for data that was saved before there were checks, until main has made its offers.
+  pub has_offers: Bool = false,
 }
 
 pub State is store.Tables
@@ -169,6 +171,7 @@ pub fn State.remove_member(edit self, edit tx: Tx, _member_id: Str) {
     checks: _,
     checked: _,
     offers: _,
+    has_offers: _,
   } = self
 
   if tx.members.get(tx.user_id) is not none { panic("only a removed member's rows are deleted") }
@@ -184,7 +187,8 @@ pub State is saved_state.Stored {
 
   fn rules(before: State, after: State, edit tx: Tx) {
     // A new table won't compile until it's listed here.
-    State { themes, pairs, staircases, sessions, judged, checks, checked, offers } = after
+    State { themes, pairs, staircases, sessions, judged, checks, checked, offers, has_offers: _ } =
+      after
     member = tx.user_id
 
     own_themes = themes.all_changes(before.themes, ((designer, _), _, _) => designer == member)

@@ -1,0 +1,2 @@
+
+1672507589 34537 97 2 4110

@@ -1,0 +1,2 @@
+ֹZ-~VY;h;ש•ײקָ-#.ˆ®b•ֱ׀_
+ûU_סח×

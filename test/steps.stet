@@ -1,0 +1,58 @@
+// The steps that scripts take with the built server. A script runs in an empty folder, with the
+// program's path in PROGRAM, a free port in PORT, and that port's address in URL.
+import exec
+import json { Json }
+import settings
+import web
+
+data Login is Json { name: Text, password: Text }
+data Joined is Json { token: Text }
+pub data Trial { number: Int, swatches: List<Text> }
+pub data Session { id: Text, status: Text, trial: Trial? }
+pub Session is Json
+
+// Starts the server, and waits until it says that it's ready.
+pub fn start() -> exec.Child {
+  program = settings.program("PROGRAM") else panic("PROGRAM isn't set")
+  options = exec.Start { output: :pipe, error: :inherit, overrides: exec.any_environment() }
+  :started(server) = exec.start(program, options) else panic("the server didn't start")
+  if Exec.stream(server, :output)?.next() is none { panic("the server didn't start") }
+  server
+}
+
+pub fn join(name: Str) -> web.Client { enter("/join", name) }
+
+pub fn log_in(name: Str) -> web.Client { enter("/login", name) }
+
+fn enter(path: Url, name: Str) -> web.Client {
+  url = settings.url("URL") else panic("URL isn't set")
+  var api = web.Client { site: web.site(url) }
+  login = Login { name, password: "{name} password" }
+  token = api.post_json<Joined>(path, json.encode(login)).token
+  api.auth = web.bearer_from_secret(copy token, url)
+  api
+}
+
+// Answers the rest of a session right, and returns its status.
+pub fn finish(volunteer: web.Client, take session: Session) -> Text {
+  while session.trial is some(trial) {
+    choice = if trial.swatches[1] == trial.swatches[2] {
+      0
+    } else if trial.swatches[0] == trial.swatches[2] {
+      1
+    } else {
+      2
+    }
+
+    answer = json.object().put("trial", trial.number).put("choice", choice).finish()
+    session = volunteer.post_json<Session>("/sessions/{session.id}/answers", answer)
+  }
+
+  session.status
+}
+
+// Answers a whole session or check right.
+pub fn judge(volunteer: web.Client, vision: Str) {
+  session = volunteer.post_json<Session>("/sessions", json.object().put("vision", vision).finish())
+  if finish(volunteer, session) != "passed" { panic("a perfect session didn't pass") }
+}
