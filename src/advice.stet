@@ -54,6 +54,19 @@ pub data Offer { colors: ColorPair, visions: List<Vision> }
 
 // Returns none unless there's a suggestion that some group is ready to check.
 pub fn offer(submitted: ColorPair, groups: [Group], checks: Checks) -> Offer? {
+  spec suggested = suggest(submitted, groups, checks)?.colors
+  claim if result is some(offered) { suggested == offered.colors }
+
+  // It goes to just the groups that have enough answers and an estimate, and haven't confirmed it.
+  claim every vision: Vision {
+    (result is some(offered) and offered.visions.has(vision))
+      == (suggested is some(unconfirmed)
+        and checks.verdict(vision, unconfirmed) is not :confirms
+        and any group in groups {
+          group.vision == vision and group.answers >= 36 and group.estimate is not none
+        })
+  }
+
   colors = try suggest(submitted, groups, checks)?.colors
   ready = groups.filter(group => group.is_due_to_check(colors, checks))
   if ready.is_empty() { return none }
@@ -85,19 +98,8 @@ pub spec fn is_called_for(
     and needed <= suggestion.colors.separation()
     and not checks.is_rejected(suggestion.colors)
 
-  // It asks for what one group needs, or for the step after colors that it rejected.
-  is_estimated = any group in groups {
-    group.answers >= 36 and group.vision == suggestion.most_demanding and group.estimate == needed
-  }
-
-  is_pushed = any closer: Separation {
-    staircase.step_above(closer) == needed
-      and meets_estimates(closer, groups)
-      and checks.verdict(suggestion.most_demanding, colors_for(submitted, closer)) is :rejects
-  }
-
   satisfies_all
-    and (is_estimated or is_pushed)
+    and is_asked_by(suggestion.most_demanding, needed, submitted, groups, checks)
     and has_no_closer_step(needed, submitted, groups, checks)
     and suggestion.colors == colors_for(submitted, needed)
     and suggestion.is_changed == (submitted.separation() < needed)
@@ -108,6 +110,24 @@ spec fn meets_estimates(separation: Int, groups: [Group]) -> Bool {
   every group in groups {
     if group.answers >= 36 { group.estimate is some(needed) and needed <= separation }
   }
+}
+
+// Whether `needed` is this group's estimate, or the step after colors that it rejects.
+spec fn is_asked_by(
+  vision: Vision,
+  needed: Separation,
+  submitted: ColorPair,
+  groups: [Group],
+  checks: Checks,
+) -> Bool {
+  (any group in groups {
+    group.answers >= 36 and group.vision == vision and group.estimate == needed
+  })
+    or any closer: Separation {
+      staircase.step_above(closer) == needed
+        and meets_estimates(closer, groups)
+        and checks.verdict(vision, colors_for(submitted, closer)) is :rejects
+    }
 }
 
 // Whether each closer step is below some group's estimate, or has colors that a group rejects.
@@ -141,6 +161,10 @@ pub fn suggest(submitted: ColorPair, groups: [Group], checks: Checks) -> Suggest
   strictest = try heard.max_by(group => group.demand())
   var needed_separation = try strictest.estimate, most_demanding = strictest.vision
   loop {
+    invariant meets_estimates(needed_separation, groups)
+    invariant is_asked_by(most_demanding, needed_separation, submitted, groups, checks)
+    invariant has_no_closer_step(needed_separation, submitted, groups, checks)
+
     colors = colors_for(submitted, needed_separation)
     is_changed = colors != submitted
     most_demanding = checks.first_to_reject(colors)

@@ -64,6 +64,7 @@ fn goes_before_check(state: State, vision: Vision, pair_id: Str, checked_id: Str
 
 fn first_unjudged(state: State, volunteer: Str, vision: Vision) -> Text? {
   claim if result is none { has_judged_all(state, volunteer, vision) }
+  claim if result is some(pair_id) { not state.judged.has((volunteer, pair_id)) }
 
   for row in state.staircases.all_by(it => it.queue).under(vision.name) {
     (pair_id, _) = row.key()

@@ -65,6 +65,12 @@ pub fn theme_report(state: State, viewer: Viewer, id: Str) -> ThemeReport {
 
   theme = viewer.theme(state, id)
   pairs = pair_reports(state, viewer, id)
+  prove every pair in pairs {
+    if pair.suggestion is some(advised) {
+      every vision: Vision { satisfies(advised.needed_separation, state, pair.id, vision) }
+    }
+  }
+
   ThemeReport {
     id,
     name: theme.name,
@@ -90,14 +96,18 @@ fn pair_reports(state: State, viewer: Viewer, theme_id: Str) -> List<PairReport>
     }
   }
 
-  rows.map(((id, pair)) => pair_report(state, id, viewer.open(pair.name), pair.colors))
+  reports = rows.map(((id, pair)) => pair_report(state, id, viewer.open(pair.name), pair.colors))
+  prove reports.size == rows.size
+  prove every at, report in reports {
+    report.id == rows[at].0 and report.colors == rows[at].1.colors
+  }
+
+  prove every report in reports { report.follows_evidence(state) }
+  reports
 }
 
 fn pair_report(state: State, id: Str, name: Str, colors: ColorPair) -> PairReport {
   claim result.id == id and result.colors == colors and result.follows_evidence(state)
-  claim if result.suggestion is some(suggestion) {
-    every vision: Vision { satisfies(suggestion.needed_separation, state, id, vision) }
-  }
 
   (groups, checks) = (state.groups(id), state.checks_of(id))
   suggestion = advice.suggest(colors, groups, checks)
@@ -156,7 +166,7 @@ spec fn is_in_theme(state: State, pair_id: Str, theme: (Text, Text)) -> Bool {
 spec fn PairReport.follows_evidence(self, state: State) -> Bool {
   opaque
 
-  (groups, checks) = (state.groups(@id), state.checks_of(@id))
+  (groups, checks) = (state.stored_groups(@id), state.checks_of(@id))
   @separation == @colors.separation()
     and @groups.size == 5
     and (every at, group in @groups {
@@ -174,6 +184,9 @@ spec fn PairReport.follows_evidence(self, state: State) -> Bool {
     })
     and advice.is_called_for(@suggestion, @colors, groups, checks)
     and @heeds_checks(state)
+    and if @suggestion is some(advised) {
+      every vision: Vision { satisfies(advised.needed_separation, state, @id, vision) }
+    }
 }
 
 // No group rejects the suggested colors, and each has confirmed them or is listed as lacking.

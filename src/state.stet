@@ -50,6 +50,11 @@ pub data OfferIndexes { vision: store.Index<Text> }
 
 pub OfferIndexes is store.Indexes<Text, Offer> {
   fn add_keys(edit self, _pair_id: Text, offer: Offer) {
+    claim every name: Text {
+      @vision.has(name)
+        == ((old @vision).has(name) or any vision in offer.visions { vision.name == name })
+    }
+
     for vision in offer.visions { @vision.add(vision.name) }
   }
 }
@@ -93,8 +98,33 @@ pub fn State.remove_pair(edit self, id: Str) {
 }
 
 pub fn State.remove_theme(edit self, key: (Text, Text)) {
-  for id in @pairs.all_with_key(it => it.theme, key).keys() { @remove_pair(id) }
+  claim @has_only_lost_pairs(old self)
+
+  for id in @pairs.all_with_key(it => it.theme, key).keys() {
+    invariant @has_only_lost_pairs(old self)
+
+    @remove_pair(id)
+  }
+
   @themes.remove(key)
+}
+
+// Whether no pair or evidence has been added since `earlier`, and an offer is gone only if its pair
+// is.
+spec fn State.has_only_lost_pairs(self, earlier: State) -> Bool {
+  (every id: Text {
+    identical(@offers.row(id), earlier.offers.row(id))
+      or (@offers.row(id) is none and @pairs.row(id) is none)
+  })
+    and (every id: Text {
+      @checks.row(id) is none or identical(@checks.row(id), earlier.checks.row(id))
+    })
+    and (every id: Text {
+      if earlier.pairs.row(id) is none { @pairs.row(id) is none }
+    })
+    and every key: (Text, Text) {
+      @staircases.row(key) is none or identical(@staircases.row(key), earlier.staircases.row(key))
+    }
 }
 
 pub fn State.staircase(self, pair_id: Str, vision: Vision) -> Staircase {
@@ -102,7 +132,14 @@ pub fn State.staircase(self, pair_id: Str, vision: Vision) -> Staircase {
 }
 
 pub fn State.groups(self, pair_id: Str) -> List<Group> {
+  claim result == @stored_groups(pair_id)
+
   Vision.all.map(vision => Group(vision, @staircase(pair_id, vision)))
+}
+
+// This is for claims, which can't call `groups`, since it panics if a staircase is missing.
+pub spec fn State.stored_groups(self, pair_id: Str) -> [Group] {
+  Vision.all.map(vision => Group(vision, @staircases.row((pair_id, vision.name)) else Staircase()))
 }
 
 pub fn State.checks_of(self, pair_id: Str) -> Checks { @checks.get(pair_id) else Checks() }
@@ -145,6 +182,16 @@ pub fn State.quota_used(self, volunteer: Str) -> Int {
 // Removes a volunteer's records of pairs that are gone. `remove_pair` leaves those behind, since
 // they're other members' rows, and there may be any number of them.
 pub fn State.forget_withdrawn(edit self, volunteer: Str) {
+  claim every pair_id: Text {
+    if @judged.has((volunteer, pair_id)) { @pairs.has(pair_id) }
+  }
+
+  claim every pair_id: Text {
+    every colors: ColorPair {
+      if @checked.has((volunteer, pair_id, colors)) { @pairs.has(pair_id) }
+    }
+  }
+
   for key in @judged.keys_in(:under(volunteer)) {
     (_, pair_id) = key
     if not @pairs.has(pair_id) { @judged.remove(key) }
@@ -161,6 +208,8 @@ fn staircase_key(session: Session) -> (Text, Text) { (session.pair_id, session.v
 // Deletes what a removed member had. The library calls it as that member. Their answers stay in
 // other designers' tallies, which name nobody.
 pub fn State.remove_member(edit self, edit tx: Tx, _member_id: Str) {
+  claim @has_only_lost_pairs(old self)
+
   // A new table won't compile until it's listed here.
   State {
     themes: _,
@@ -176,7 +225,12 @@ pub fn State.remove_member(edit self, edit tx: Tx, _member_id: Str) {
 
   if tx.members.get(tx.user_id) is not none { panic("only a removed member's rows are deleted") }
 
-  for key in @themes.keys_in(:under(tx.user_id)) { @remove_theme(key) }
+  for key in @themes.keys_in(:under(tx.user_id)) {
+    invariant @has_only_lost_pairs(old self)
+
+    @remove_theme(key)
+  }
+
   @sessions.remove(tx.user_id)
   _ = @judged.remove_range(:under(tx.user_id))
   _ = @checked.remove_range(:under(tx.user_id))
@@ -334,22 +388,34 @@ pub State is saved_state.Stored {
     )
     proved require kept_steps_in_order
 
-    offers_are_current = offers.all_changes(
+    offers_follow_pair = offers.all_changes(
       before.offers,
-      (id, _, new_row) => new_row == after.offer_due(id),
+      (id, _, new_row) => new_row is none or pairs.has(id),
     )
-      and checks.all_changes(before.checks, (id, _, _) => offers.get(id) == after.offer_due(id))
-      and staircases.all_changes(before.staircases, ((id, _), old_row, new_row) => {
-        old_row is none or new_row is none or offers.get(id) == after.offer_due(id)
-      })
       and pairs.all_changes(
         before.pairs,
         (id, _, new_row) => new_row is not none or not offers.has(id),
       )
+    kept_offers_follow_pair =
+      tx.keeps_rule("an offer of a check ends with its pair", offers_follow_pair)
+    proved require kept_offers_follow_pair
 
-    kept_offers_are_current =
-      tx.keeps_rule("a pair's offer of a check follows its evidence", offers_are_current)
-    proved require kept_offers_are_current
+    offers_are_due = offers.all_changes(before.offers, (id, _, new_row) => {
+      not pairs.has(id) or new_row == after.offer_due(id)
+    })
+
+    kept_offers_are_due = tx.keeps_rule("only the check that's due is offered", offers_are_due)
+    proved require kept_offers_are_due
+
+    offers_keep_up = checks.all_changes(before.checks, (id, _, new_row) => {
+      new_row is none or offers.get(id) == after.offer_due(id)
+    })
+      and staircases.all_changes(before.staircases, ((id, _), old_row, new_row) => {
+        old_row is none or new_row is none or offers.get(id) == after.offer_due(id)
+      })
+
+    kept_offers_keep_up = tx.keeps_rule("new evidence updates its pair's offer", offers_keep_up)
+    proved require kept_offers_keep_up
 
     own_record = judged.all_changes(before.judged, ((volunteer, _), _, _) => volunteer == member)
       and checked.all_changes(before.checked, ((volunteer, _, _), _, _) => volunteer == member)

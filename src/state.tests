@@ -244,19 +244,20 @@ test "a check starts only on the colors that are offered to its group" {
 }
 
 test "a pair's offer of a check follows its evidence" {
-  rule = "a pair's offer of a check follows its evidence"
+  (due_rule, update_rule) =
+    ("only the check that's due is offered", "new evidence updates its pair's offer")
   offer = Offer { colors: ink, visions: [:deutan] }
-  expect sample().objection("bo", state => state.offers.put("ink", offer)) == rule
-  expect settled().objection("bo", state => state.offers.remove("ink")) == rule
+  expect sample().objection("bo", state => state.offers.put("ink", offer)) == due_rule
+  expect settled().objection("bo", state => state.offers.remove("ink")) == due_rule
   expect settled().allows("ann", state => state.remove_pair("ink"))
-  expect rule == settled().objection("ann", state => {
+  expect "an offer of a check ends with its pair" == settled().objection("ann", state => {
     state.remove_pair("ink")
     state.offers.put("ink", offer)
   })
 
   (before, passed) = before_settling()
   expect before.allows("bo", state => state.save_session("bo", passed))
-  expect rule == before.objection("bo", state => {
+  expect update_rule == before.objection("bo", state => {
     state.save_session("bo", passed)
     state.offers.remove("ink")
   })
@@ -267,7 +268,7 @@ test "a pair's offer of a check follows its evidence" {
   checking.save_session("cy", continued(earlier, 1))
   checking.sessions.put("bo", earlier)
   expect checking.allows("bo", state => state.save_session("bo", continued(earlier, 1)))
-  expect rule == checking.objection("bo", state => {
+  expect update_rule == checking.objection("bo", state => {
     state.save_session("bo", continued(earlier, 1))
     state.offers.put("ink", offer)
   })
