@@ -161,8 +161,9 @@ pub fn suggest(submitted: ColorPair, groups: [Group], checks: Checks) -> Suggest
   strictest = try heard.max_by(group => group.demand())
   var needed_separation = try strictest.estimate, most_demanding = strictest.vision
   loop {
+    // The step suits every estimate, and the group that's named is the reason for it.
     invariant meets_estimates(needed_separation, groups)
-    invariant is_asked_by(most_demanding, needed_separation, submitted, groups, checks)
+      and is_asked_by(most_demanding, needed_separation, submitted, groups, checks)
     invariant has_no_closer_step(needed_separation, submitted, groups, checks)
 
     colors = colors_for(submitted, needed_separation)

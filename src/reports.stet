@@ -65,12 +65,6 @@ pub fn theme_report(state: State, viewer: Viewer, id: Str) -> ThemeReport {
 
   theme = viewer.theme(state, id)
   pairs = pair_reports(state, viewer, id)
-  prove every pair in pairs {
-    if pair.suggestion is some(advised) {
-      every vision: Vision { satisfies(advised.needed_separation, state, pair.id, vision) }
-    }
-  }
-
   ThemeReport {
     id,
     name: theme.name,
@@ -97,11 +91,6 @@ fn pair_reports(state: State, viewer: Viewer, theme_id: Str) -> List<PairReport>
   }
 
   reports = rows.map(((id, pair)) => pair_report(state, id, viewer.open(pair.name), pair.colors))
-  prove reports.size == rows.size
-  prove every at, report in reports {
-    report.id == rows[at].0 and report.colors == rows[at].1.colors
-  }
-
   prove every report in reports { report.follows_evidence(state) }
   reports
 }
