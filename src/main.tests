@@ -587,3 +587,20 @@ test "checks that end together are all counted, and a doubled answer only once" 
     expect_nothing_to_judge(monochromes[2])
   })
 }
+
+test "whatever fails, a rejection and its new offer are saved just when the check has passed"
+    with scenarios {
+  set_time_limit(120s)
+  with_red_and_gray((ann, theme, monochromes) => {
+    _ = check(monochromes[0], red_and_gray, wrong: 12)
+    open = judge(monochromes[1], "monochrome", 15, _ => true)
+    reply = simulate(() => answer(monochromes[1], open))
+
+    has_passed = monochromes[1].get(session_path(open)).text_at("status") == "passed"
+    if reply.end is :status(200) { expect has_passed }
+    report = ann.get(theme)
+    expect report.int_at("needed_separation") == if has_passed { 32 } else { 1 }
+    expect_monochromes(report, checks: if has_passed { 0 } else { 1 })
+    _ = check(monochromes[2], if has_passed { at_32 } else { red_and_gray })
+  })
+}
