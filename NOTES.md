@@ -1,7 +1,8 @@
 # Notes
 
 ## Open questions
-- **Should a volunteer be held to one kind of vision for a pair?** Someone who judged a pair as a deutan may check its colors as a protan, and counts for protans. They're still counted only once for those colors. Holding them to one would mean storing each volunteer's vision, which old data doesn't have.
+- **When a palette can't stay within lightness 10 to 90, should as many colors as possible still do so?** The ticket's first rule is about every color at once, so it's then dropped for them all, and only the size of the moves counts. One demanding pair can thus let another pair's color go near black or white.
+- **Should both colors of an easy pair share its move?** The ticket fixes only a palette's largest move. Where a pair has room to spare within that, its darker color moves first.
 
 ## What must always hold
 1. A session that misses a black-and-white trial, or is never finished, changes nothing in my report.
@@ -10,13 +11,15 @@
 4. Nothing in a trial's identifiers or ordering gives away the odd swatch.
 5. A right answer brings the pair closer in lightness and a wrong one pushes it apart, for that kind of vision alone. A check shows the same colors whatever the answers, and never moves a group's answers, estimate or step.
 6. Every session that passes is counted, and nobody is counted for two ordinary sessions on a pair, or for two checks of the same colors of it.
-7. Only I can see or change my themes, results and sessions. Volunteers see nothing but swatches.
+7. Only I can see or change my themes, palettes, results and sessions. Volunteers see nothing but swatches.
+8. A palette's color is suggested as the same color everywhere, and together the suggestions give every one of its pairs its need.
+9. I'm told that nothing fits a palette only when no choice of shades does.
 
 ## Other rules
 - A group's first session on a pair starts at a separation of 20. Later ones start where the last to pass left off.
 - Separations run from 1 to 100 in 18 steps. An answer that would go past either end stops there.
 - Any member may both design and volunteer, even on their own pairs.
-- A volunteer names their vision for each session, but naming another never gets them counted twice.
+- A volunteer may name any vision for each session, but naming another never gets them counted twice.
 - A volunteer whose session failed or was abandoned may get the same pair again.
 - Sessions don't expire. Starting one replaces the volunteer's last, which then gets 404.
 - A session that ended when only controls could fail one keeps its status, and its answers stay counted. One that was still open then fails for any black-and-white trial that it missed, even before the upgrade.
@@ -25,9 +28,13 @@
 - A volunteer skips a check that they're counted for, and may then get an ordinary session on the same pair.
 - A check that passes counts for the colors that it showed, even if the suggestion has changed. So a late one can undo a rejection or a confirmation.
 - A group's answers are pooled, so its estimate is for the group and not for its weakest eyes.
-- Each pair is solved alone, so following one suggestion can spoil another pair that shares a color.
-- Both colors move, keep their hues, and keep their order in lightness. If they're equally light, the first becomes the darker.
-- Apart from rounding, neither color is pushed below a lightness of 10 or above 90 while the other has room to move.
+- A pair that's submitted singly is solved alone, even beside a palette, so following its suggestion can spoil another pair that shares a color.
+- Both of its colors move, keep their hues, and keep their order in lightness. If they're equally light, the first becomes the darker.
+- Apart from rounding, neither of them is pushed below a lightness of 10 or above 90 while the other has room to move.
+- In a palette, "no farther outside than it was" holds at each end apart. A color of lightness 5 may go from 5 to 90.
+- The chain that blocks a palette can't be met even with no other pairs. It needn't be the shortest such chain, or the only one.
+- A palette outlasts its pairs. A color that's left in none is suggested as it was submitted, and a withdrawn pair can't be put back.
+- Names in a palette are compared byte for byte. A bad palette gets 400 before any 404 or 409, and `palette_exists` comes before the quota.
 - If groups tie as the most demanding, or reject the same colors, the report names the first in its list.
 - A theme with no pairs has no `needed_separation`, and lists no group as lacking evidence.
 - A pair can't be edited, since its answers are about its colors. Deleting it deletes them and its checks, and ends its sessions.
