@@ -27,6 +27,24 @@ pub fn add_pair(designer: TestClient, theme: Str, name: Str = "error and success
   "/pairs/{designer.post("{theme}/pairs", pair_body(name)).text_at("id")}"
 }
 
+// Each color is a name and its hex, and each pair is two names.
+pub fn palette_body(colors: [(Text, Text)], pairs: List<(Text, Text)>? = none) -> Text {
+  json.encode(PaletteBody {
+    colors: colors.map(((name, color)) => NamedColor { name, color }),
+    pairs: pairs.map(all => all.map(((first, second)) => NamedPair { first, second })),
+  })
+}
+
+data NamedColor { name: Text, color: Text }
+data NamedPair { first: Text, second: Text }
+data PaletteBody is json.Json { colors: List<NamedColor>, pairs: List<NamedPair>? }
+
+pub const grays: List<(Text, Text)> = [("dim", "#555555"), ("text", "#808080"), ("note", "#888888")]
+
+pub fn add_grays(designer: TestClient, theme: Str) -> Reply {
+  designer.post("{theme}/palette", palette_body(grays, [("dim", "text"), ("text", "note")]))
+}
+
 pub fn start_session(volunteer: TestClient, vision: Str = "deutan") -> Reply {
   volunteer.post("/sessions", json.object().put("vision", vision).finish())
 }

@@ -6,8 +6,8 @@ import server/request_search
 import server/scenarios { Reply, TestClient, anonymous, day, stored_rows, wait }
 import server/two_worlds
 import ./clients {
-  add_pair, add_theme, answer, answer_check, judge, log_in, pair_body, session_path, sign_up,
-  start_session,
+  add_pair, add_theme, answer, answer_check, judge, log_in, pair_body, palette_body, session_path,
+  sign_up, start_session,
 }
 import ./color
 
@@ -15,7 +15,11 @@ fn with_server(scenario: fn()) { scenarios.run(main, scenario) }
 
 fn set_up_customer(name: Str) -> Customer {
   (owner, spare) = (sign_up(name), log_in(name))
-  _ = add_pair(owner, add_theme(owner, "{name}'s theme"), "{name}'s pair")
+  theme = add_theme(owner, "{name}'s theme")
+  _ = add_pair(owner, theme, "{name}'s pair")
+  (ink, paper) = ("{name}'s ink", "{name}'s paper")
+  colors: List<(Text, Text)> = [(ink, "#555"), (paper, "#888"), ("edge", "#aaa")]
+  _ = owner.post("{theme}/palette", palette_body(colors, [(ink, paper), (paper, "edge")]))
   _ = judge(owner, count: 1, _ => true)
   Customer { people: [owner], leavers: [(spare, spare.new_request("POST", "/logout", ""))] }
 }
@@ -243,6 +247,9 @@ test "a volunteer's answers still count after they leave" with scenarios {
   })
 }
 
+// two_worlds can't make up a palette, so this gives it one to copy.
+fn try_palette(outsider: TestClient) { _ = clients.add_grays(outsider, add_theme(outsider)) }
+
 test "nobody else can learn what Ann calls her theme or her pair" with scenarios {
   two_worlds.run(with_server, worlds => {
     (ann, bo) = (sign_up("ann"), sign_up("bo"))
@@ -253,6 +260,7 @@ test "nobody else can learn what Ann calls her theme or her pair" with scenarios
       () => ann.post("{add_theme(ann, "Dawn")}/pairs", pair_body("diffs")),
     )
     _ = judge(bo, _ => true)
+    try_palette(bo)
   })
 }
 
@@ -268,6 +276,7 @@ test "nobody else can tell how an unfinished or failed session went" with scenar
       () => judge(bo, count: count, _ => false),
     )
     _ = judge(cy, count: 2, _ => true)
+    try_palette(cy)
   })
 }
 
@@ -290,6 +299,7 @@ test "nobody, even its volunteer, can tell that an open session has missed a con
     // This stops halfway, so that the probes which follow don't reach the end, which does tell.
     session = bo.get(session_path(session))
     while session.int_at("trial.number") < 8 { session = answer(bo, session) }
+    try_palette(bo)
   })
 }
 

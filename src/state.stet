@@ -5,6 +5,7 @@ import server/store
 import ./advice { Group, Offer }
 import ./checks { Checks }
 import ./color { ColorPair }
+import ./palette { Palette, Places }
 import ./session { Session }
 import ./staircase { Staircase }
 import ./vision { Vision }
@@ -19,16 +20,28 @@ pub type Name = Text where 1 <= it.size <= 200
 pub data Theme { name: Name }
 
 // Volunteers are shown shades of the colors, but the name is for the designer, who is its owner.
-pub data Pair { theme_id: Text, name: Private<Name>, colors: ColorPair }
+pub data Pair {
+  theme_id: Text,
+  name: Private<Name>,
+  colors: ColorPair,
+  places: Places? = none,  // This is none unless the pair is one of its theme's palette.
+}
 
 pub fn Pair.designer(self) -> Str { @name.owner }
 
-pub data PairIndexes { designer: store.Index<Text>, theme: store.Index<(Text, Text)> }
+pub fn Pair.theme_key(self) -> (Text, Text) { (@designer(), @theme_id) }
+
+pub data PairIndexes {
+  designer: store.Index<Text>,
+  theme: store.Index<(Text, Text)>,
+  palette: store.Index<(Text, Text)>,
+}
 
 pub PairIndexes is store.Indexes<Text, Pair> {
   fn add_keys(edit self, _id: Text, pair: Pair) {
     @designer.add(pair.designer())
-    @theme.add((pair.designer(), pair.theme_id))
+    @theme.add(pair.theme_key())
+    if pair.places is not none { @palette.add(pair.theme_key()) }
   }
 }
 
@@ -62,6 +75,8 @@ pub OfferIndexes is store.Indexes<Text, Offer> {
 pub type State {
   // By designer and theme id.
   pub themes: store.Table<(Text, Text), Private<Theme>> = store.Table(),
+  // By the key of its theme.
+  pub palettes: store.Table<(Text, Text), Palette> = store.Table(),
   // By pair id.
   pub pairs: store.Table<Text, Pair, store.InMemory, PairIndexes> = store.Table(),
   // By pair id and the name of a Vision. Every pair has one for each.
@@ -97,6 +112,18 @@ pub fn State.remove_pair(edit self, id: Str) {
   @offers.remove(id)
 }
 
+pub fn State.remove_palette(edit self, key: (Text, Text)) {
+  claim @has_only_lost_pairs(old self)
+
+  for id in @pairs.all_with_key(it => it.palette, key).keys() {
+    invariant @has_only_lost_pairs(old self)
+
+    @remove_pair(id)
+  }
+
+  @palettes.remove(key)
+}
+
 pub fn State.remove_theme(edit self, key: (Text, Text)) {
   claim @has_only_lost_pairs(old self)
 
@@ -106,6 +133,7 @@ pub fn State.remove_theme(edit self, key: (Text, Text)) {
     @remove_pair(id)
   }
 
+  @palettes.remove(key)
   @themes.remove(key)
 }
 
@@ -213,6 +241,7 @@ pub fn State.remove_member(edit self, edit tx: Tx, _member_id: Str) {
   // A new table won't compile until it's listed here.
   State {
     themes: _,
+    palettes: _,
     pairs: _,
     staircases: _,
     sessions: _,
@@ -241,8 +270,19 @@ pub State is saved_state.Stored {
 
   fn rules(before: State, after: State, edit tx: Tx) {
     // A new table won't compile until it's listed here.
-    State { themes, pairs, staircases, sessions, judged, checks, checked, offers, has_offers: _ } =
-      after
+    State {
+      themes,
+      palettes,
+      pairs,
+      staircases,
+      sessions,
+      judged,
+      checks,
+      checked,
+      offers,
+      has_offers: _,
+    } = after
+
     member = tx.user_id
 
     own_themes = themes.all_changes(before.themes, ((designer, _), _, _) => designer == member)
@@ -254,6 +294,35 @@ pub State is saved_state.Stored {
       and pairs.all_new_values(before.pairs, pair => pair.name.owner, owner => owner == member)
     kept_own_pairs = tx.keeps_rule("a designer can change only their own pairs", own_pairs)
     proved require kept_own_pairs
+
+    own_palettes = palettes.all_changes(before.palettes, ((designer, _), old_row, new_row) => {
+      designer == member
+        and (new_row is none or (old_row is none and new_row?.names.owner == member))
+    })
+
+    kept_own_palettes = tx.keeps_rule(
+      "a designer can add or delete only their own palettes, and edit none",
+      own_palettes,
+    )
+    proved require kept_own_palettes
+
+    // Without this, a palette could be solved for answers that were about other colors.
+    pairs_follow_palette = pairs.all_changes(before.pairs, (_, _, new_row) => {
+      pair = new_row else return true
+      places = pair.places else return true
+      not before.palettes.has(pair.theme_key())
+        and palettes.get(pair.theme_key()) is some(palette)
+        and palette.colors.get(places.first) == pair.colors.first
+        and palette.colors.get(places.second) == pair.colors.second
+    })
+      and palettes.all_changes(before.palettes, (key, _, new_row) => {
+        new_row is not none or pairs.count_by(it => it.palette, key) == 0
+      })
+
+    tx.guard_rule(
+      "a palette's pairs have its colors, and arrive and leave with it",
+      pairs_follow_palette,
+    )
 
     own_session = sessions.all_changes(before.sessions, (volunteer, _, _) => volunteer == member)
     kept_own_session = tx.keeps_rule("a volunteer can change only their own session", own_session)

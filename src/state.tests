@@ -60,6 +60,53 @@ test "a designer has at most 1,000 pairs" {
   expect not sample().allows("ann", state => for i in 0..1_000 { state.add_pair("{i}", pair) })
 }
 
+const dusk: (Text, Text) = ("ann", "dusk")
+
+fn palette_of(designer: Str) -> Palette {
+  Palette {
+    names: Private<List<palette.ColorName>>(designer, ["ink", "paper", "edge"]),
+    colors: [color.black, color.white, color.black],
+  }
+}
+
+// Gives Ann's theme a palette, with a pair that has the id "text" and is ink on paper.
+fn State.put_palette(edit self, places: Places = Places { first: 0, second: 1 }) {
+  @palettes.put(dusk, palette_of("ann"))
+  @add_pair("text", Pair { ..pair_of("ann"), places })
+}
+
+fn with_palette() -> State {
+  var state = sample()
+  state.put_palette()
+  state
+}
+
+test "a designer can add or delete only their own palettes, and edit none" {
+  expect sample().allows("ann", state => state.put_palette())
+  expect with_palette().allows("ann", state => state.remove_palette(dusk))
+
+  (owner, member) = each(("ann", "bo"), ("bo", "bo"), ("bo", "ann"))
+  expect not sample().allows(member, state => state.palettes.put(dusk, palette_of(owner)))
+
+  var bare = with_palette()
+  bare.remove_pair("text")
+  expect not bare.allows("bo", state => state.remove_palette(dusk))
+  expect not bare.allows("ann", state => {
+    state.palettes.put(dusk, Palette { ..palette_of("ann"), colors: [] })
+  })
+}
+
+test "a palette's pairs have its colors, and arrive and leave with it" {
+  rule = "a palette's pairs have its colors, and arrive and leave with it"
+  (first, second) = each((1, 1), (0, 2), (0, 3))
+  expect sample().objection("ann", state => state.put_palette(Places { first, second })) == rule
+  expect with_palette().objection("ann", state => state.palettes.remove(dusk)) == rule
+
+  late = Pair { ..pair_of("ann"), places: Places { first: 2, second: 1 } }
+  expect each(sample(), with_palette()).objection("ann", state => state.add_pair("late", late))
+    == rule
+}
+
 test "a volunteer can change only their own session" {
   started = Session("s", "ink", :deutan, 10)
   expect sample().allows("bo", state => state.sessions.put("bo", started))
@@ -366,8 +413,9 @@ test "a pair arrives with no answers, and leaves none behind" {
 }
 
 test "a removed member's rows are deleted, and nobody else's are" {
-  var state = sample(), tx = saved_state.fake_tx("ann", Moment.epoch())
+  var state = with_palette(), tx = saved_state.fake_tx("ann", Moment.epoch())
   state.put_theme("bo", "dusk")
+  state.palettes.put(("bo", "dusk"), palette_of("bo"))
   state.add_pair("link", pair_of("bo"))
   for member in ["ann", "bo"] {
     state.sessions.put(member, Session("s", "link", :deutan, 10))
@@ -377,6 +425,7 @@ test "a removed member's rows are deleted, and nobody else's are" {
 
   state.remove_member(edit tx, "ann")
   expect state.themes.all().keys() == [("bo", "dusk")]
+  expect state.palettes.all().keys() == [("bo", "dusk")]
   expect state.pairs.all().keys() == ["link"]
   expect state.staircases.size() == 5 and state.staircases.count_under("link") == 5
   expect state.sessions.all().keys() == ["bo"]

@@ -52,7 +52,7 @@ fn delete_theme(caller: SignedIn<Text>, request: Request, id: Str) -> Response {
 }
 
 data NewPair is Json { name: Name, colors: ColorPair }
-data PairResponse is Json { id: Text, name: Text, colors: ColorPair }
+pub data PairResponse is Json { id: Text, name: Text, colors: ColorPair }
 
 fn add_pair(caller: SignedIn<Text>, request: Request, id: Str, new: NewPair) -> Response {
   database.write(request, caller, (state, tx) => {
