@@ -180,3 +180,49 @@ pub fn suggest(submitted: ColorPair, groups: [Group], checks: Checks) -> Suggest
 fn Group.demand(self) -> Int {
   if @estimate is some(needed) { needed } else { Int.max_value() }
 }
+
+// How far apart a palette's pair has to be, and the group that asks for that.
+pub data Need { separation: Separation, most_demanding: Vision }
+
+// A palette's colors also move for other pairs, so a rejection rules out all that's as close.
+pub fn need(groups: [Group], checks: Checks) -> Need? {
+  claim is_need(result, groups, checks)
+
+  if groups.all(group => group.answers < enough_answers) { return none }
+  strictest = try groups.max_by(group => group.ask(checks))
+  Need { separation: try Separation.of(strictest.ask(checks)), most_demanding: strictest.vision }
+}
+
+// This is below every separation if the group asks for none, and above them all if none would do.
+fn Group.ask(self, checks: Checks) -> Int {
+  estimated = if @answers >= enough_answers { @demand() } else { Int.min_value() }
+  rejected = checks.widest_rejected(@vision) else return estimated
+  if staircase.step_above(rejected) is some(step) { max(estimated, step) } else { Int.max_value() }
+}
+
+// Whether this is the most that any group asks for.
+pub spec fn is_need(found: Need?, groups: [Group], checks: Checks) -> Bool {
+  needed = found
+    else return (every group in groups { group.answers < 36 }) or any group in groups {
+      (group.answers >= 36 and group.estimate is none)
+        or checks.widest_rejected(group.vision) == 100
+    }
+
+  meets_estimates(needed.separation, groups)
+    and (any group in groups { group.answers >= 36 })
+    and (every group in groups {
+      if checks.widest_rejected(group.vision) is some(rejected) {
+        staircase.step_above(rejected) is some(step) and step <= needed.separation
+      }
+    })
+    and any group in groups {
+      group.vision == needed.most_demanding and group.asks_for(needed.separation, checks)
+    }
+}
+
+spec fn Group.asks_for(self, separation: Int, checks: Checks) -> Bool {
+  (@answers >= 36 and @estimate is some(estimate) and estimate == separation)
+    or (checks.widest_rejected(@vision) is some(rejected)
+      and staircase.step_above(rejected) is some(step)
+      and step == separation)
+}

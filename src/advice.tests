@@ -124,3 +124,35 @@ test "a pair that's rejected at every other step becomes black and white" (submi
     checks.decide(:protan, suggestion.colors, false)
   }
 }
+
+fn need_of(separation: Separation, most_demanding: Vision) -> Need {
+  Need { separation, most_demanding }
+}
+
+test "a palette's pair needs the widest estimate of the groups with enough answers" {
+  groups = [group(:typical, 360, 2), group(:protan, 36, 13), group(:deutan, 35, 50)]
+  expect need(groups, Checks()) == need_of(13, :protan)
+  expect need(groups[2..], Checks()) is none and need([], Checks()) is none
+  expect need(groups + [group(:tritan, 36, none)], Checks()) is none
+}
+
+test "it needs the first step above any rejected colors, whatever was confirmed" {
+  groups = [group(:protan, 36, 5), group(:deutan, 36, 1)]
+  var checks = Checks()
+  checks.decide(:deutan, grays.separated_by(2), false)
+  expect need(groups, checks) == need_of(5, :protan)
+
+  checks.decide(:deutan, grays.separated_by(each(20, 23)), false)
+  checks.decide(:deutan, grays.separated_by(10), false)
+  checks.decide(:deutan, grays.separated_by(16), true)
+  checks.decide(:protan, grays.separated_by(40), true)
+  expect need(groups, checks) == need_of(25, :deutan)
+}
+
+test "a tie for a need names the first group, whether it asks by an estimate or a rejection" {
+  var checks = Checks()
+  checks.decide(:deutan, grays, false)
+  (protan, deutan, tritan) = (group(:protan, 36, 10), group(:deutan, 36, 1), group(:tritan, 36, 10))
+  expect need([protan, deutan, tritan], checks) == need_of(10, :protan)
+  expect need([deutan, tritan], checks) == need_of(10, :deutan)
+}

@@ -1,7 +1,7 @@
 // What the groups found when they were shown some colors exactly. More lightness isn't always
 // easier, so a staircase can't vouch for colors that it never showed.
 import server/store
-import ./color { ColorPair }
+import ./color { ColorPair, Separation }
 import ./staircase { Answer }
 import ./vision { Vision }
 
@@ -62,6 +62,24 @@ pub fn Checks.first_to_reject(self, colors: ColorPair) -> Vision? {
   claim if result is some(vision) { @verdict(vision, colors) is :rejects }
 
   Vision.all.first_where(vision => @verdict(vision, colors) is :rejects)
+}
+
+// The greatest separation of any colors that this group rejects.
+pub fn Checks.widest_rejected(self, vision: Vision) -> Separation? {
+  claim every colors: ColorPair {
+    if @verdict(vision, colors) is :rejects {
+      result is some(widest) and colors.separation() <= widest
+    }
+  }
+
+  claim if result is some(widest) {
+    any colors: ColorPair {
+      @verdict(vision, colors) is :rejects and colors.separation() == widest
+    }
+  }
+
+  rejected = @tallies.keys().filter(((_, colors)) => @verdict(vision, colors) is :rejects)
+  rejected.map(((_, colors)) => colors.separation()).max()
 }
 
 pub spec fn Checks.is_rejected(self, colors: ColorPair) -> Bool {
