@@ -7,8 +7,8 @@ pub type Separation = Int where 0 <= it <= 100
 
 // Lightness is worked out in hundredths of a point of L*.
 const point = 100
-const whitest = 100 * point
-type Lightness = Int where 0 <= it <= whitest
+pub const whitest = 100 * point
+pub type Lightness = Int where 0 <= it <= whitest
 
 // An opaque sRGB color.
 pub data Color { red: u8, green: u8, blue: u8 }
@@ -119,7 +119,7 @@ pub fn ColorPair.separated_by(self, separation: Separation) -> ColorPair {
 }
 
 // A color that's pushed this close to black or white has little of its hue left.
-const hue_margin = 10 * point
+pub const hue_margin = 10 * point
 
 // Places a gap in lightness, and returns its darker end. It's centered between the two colors,
 // unless that would push one into the margin while the other still has room.
