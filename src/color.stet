@@ -6,7 +6,7 @@ import json { Json }
 pub type Separation = Int where 0 <= it <= 100
 
 // Lightness is worked out in hundredths of a point of L*.
-const point = 100
+pub const point = 100
 pub const whitest = 100 * point
 pub type Lightness = Int where 0 <= it <= whitest
 
@@ -33,7 +33,7 @@ pub Color is FromText {
   }
 }
 
-fn Color.lightness(self) -> Lightness {
+pub fn Color.lightness(self) -> Lightness {
   if self == black { return 0 }
   if self == white { return whitest }
 
@@ -61,6 +61,12 @@ fn Color.shade(self, shade: Shade) -> Color {
     green: channel_at(shade, @green, strongest),
     blue: channel_at(shade, @blue, strongest),
   }
+}
+
+pub fn Color.shades(self) -> List<Color> {
+  claim result.has(self)
+
+  List.filled_by(last_shade + 1, shade => @shade(shade))
 }
 
 fn channel_at(shade: Shade, channel: u8, strongest: u8) -> u8 {

@@ -17,8 +17,8 @@ const no_limits = Limits { reach: whitest, keeps_hue: false }
 // Returns the best choice of shades that meets every gap, or else a chain of gaps that none meets.
 pub fn choose(scales: [Scale], gaps: [Gap]) -> Fit {
   require every gap in gaps { gap.darker < scales.size and gap.lighter < scales.size }
-  claim if result is :blocked(chain) { is_chain(chain, gaps) and blocks(chain, scales, no_limits) }
-  claim if result is :fits(levels) { obeys(levels, scales, no_limits) and meets(levels, gaps) }
+  claim if result is :blocked(chain) { is_chain(chain, gaps) and cannot_be_met(chain, scales) }
+  claim if result is :fits(levels) { is_choice(levels, scales) and meets(levels, gaps) }
 
   // It obeys any limits that some choice could, unless that choice gives up hues that this keeps.
   claim if result is :fits(levels) {
@@ -164,6 +164,14 @@ pub spec fn meets(levels: [Lightness], gaps: [Gap]) -> Bool {
       and gap.lighter < levels.size
       and levels[gap.darker] + gap.width <= levels[gap.lighter]
   }
+}
+
+pub spec fn is_choice(levels: [Lightness], scales: [Scale]) -> Bool {
+  levels.size == scales.size and every at in 0..scales.size { scales[at].shades.has(levels[at]) }
+}
+
+pub spec fn cannot_be_met(gaps: [Gap], scales: [Scale]) -> Bool {
+  every choice: List<Lightness> { not (is_choice(choice, scales) and meets(choice, gaps)) }
 }
 
 spec fn Scale.allows(self, level: Lightness, limits: Limits) -> Bool {

@@ -1,6 +1,7 @@
-// A theme's named colors, which its pairs share.
+// A theme's named colors, which its pairs share, and solving those pairs together.
 import server/private_rows { Private }
-import ./color { Color, ColorPair }
+import ./color { Color, ColorPair, Lightness, point, Separation }
+import ./fit { Gap, Scale }
 
 pub type ColorName = Text where 1 <= it.size <= 40
 
@@ -12,4 +13,108 @@ pub data Places { first: Size, second: Size }
 
 pub fn Places.pick(self, colors: [Color]) -> ColorPair {
   ColorPair { first: colors[@first], second: colors[@second] }
+}
+
+// One of a palette's pairs, and how far apart it has to be, if that's known.
+pub data Link { pair_id: Text, places: Places, need: Separation? }
+
+// The first two hold the ids of the pairs that are in the way.
+pub type Solution = waiting(List<Text>) | no_fit(List<Text>) | suggested(List<Color>)
+
+pub fn solve(colors: [Color], links: [Link]) -> Solution {
+  claim result.solves(colors, links)
+
+  waiting = links.filter(link => link.need is none).map(link => link.pair_id)
+  if not waiting.is_empty() { return :waiting(waiting) }
+
+  scales = colors.map(color => scale_of(color))
+  gaps = links.map(link => link.gap(colors))
+  match fit.choose(scales, gaps.sorted_by(gap => (scales[gap.darker].own, gap.darker))) {
+    :blocked(chain) => {
+      pair_ids = chain.map(gap => gap.pair_id)
+      prove every gap in chain {
+        any link in links { gap == link.gap(colors) }
+      }
+
+      prove every shades: List<Color> {
+        if are_shades_of(shades, colors) {
+          any link in links {
+            pair_ids.has(link.pair_id) and not link.is_met(shades, colors)
+          }
+        }
+      } by {
+        if are_shades_of(shades, colors) {
+          levels = shades.map(shade => shade.lightness())
+          prove fit.is_choice(levels, scales)
+          prove not fit.meets(levels, chain)
+        }
+      }
+
+      :no_fit(pair_ids)
+    }
+    :fits(levels) => :suggested(List.filled_by(colors.size, at => shade_at(colors[at], levels[at])))
+  }
+}
+
+fn scale_of(color: Color) -> Scale {
+  Scale { own: color.lightness(), shades: color.shades().map(shade => shade.lightness()) }
+}
+
+fn Link.gap(self, colors: [Color]) -> Gap {
+  need = @need else panic("a palette is solved once all its pairs have needs")
+  (first, second) = (@places.first, @places.second)
+  is_in_order = (colors[first].lightness(), first) < (colors[second].lightness(), second)
+  (darker, lighter) = if is_in_order { (first, second) } else { (second, first) }
+  Gap { pair_id: @pair_id, darker, lighter, width: need * point }
+}
+
+// Neighboring shades may be equally light, and a color that needn't move isn't swapped for one.
+fn shade_at(color: Color, level: Lightness) -> Color {
+  claim color.shades().has(result) and result.lightness() == level
+  claim if color.lightness() == level { result == color }
+
+  if color.lightness() == level { return color }
+  color.shades().first_where(shade => shade.lightness() == level)
+    else panic("the level is that of a shade")
+}
+
+pub spec fn Solution.solves(self, colors: [Color], links: [Link]) -> Bool {
+  match self {
+    :waiting(pair_ids) => not pair_ids.is_empty()
+      and pair_ids == links.filter(link => link.need is none).map(link => link.pair_id)
+    :suggested(shades) => are_shades_of(shades, colors)
+      and every link in links { link.is_met(shades, colors) }
+
+    // No choice of shades meets even those pairs.
+    :no_fit(pair_ids) => (every link in links { link.need is not none })
+      and (every pair_id in pair_ids {
+        any link in links { link.pair_id == pair_id }
+      })
+      and every shades: List<Color> {
+        if are_shades_of(shades, colors) {
+          any link in links {
+            pair_ids.has(link.pair_id) and not link.is_met(shades, colors)
+          }
+        }
+      }
+  }
+}
+
+spec fn are_shades_of(shades: [Color], colors: [Color]) -> Bool {
+  shades.size == colors.size and every at, color in colors { color.shades().has(shades[at]) }
+}
+
+// Whether these shades of the colors give the pair its need, and keep its order in lightness.
+pub spec fn Link.is_met(self, shades: [Color], colors: [Color]) -> Bool {
+  (first, second) = (@places.first, @places.second)
+  if not (max(first, second) < shades.size == colors.size) { return false }
+
+  rise = shades[second].lightness() - shades[first].lightness()
+  own_rise = colors[second].lightness() - colors[first].lightness()
+  @need is some(need)
+    and if own_rise > 0 or (own_rise == 0 and first < second) {
+      rise >= 100 * need
+    } else {
+      -rise >= 100 * need
+    }
 }

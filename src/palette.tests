@@ -1,0 +1,92 @@
+fn colors_of(hexes: Str) -> List<Color> {
+  hexes.words().map(hex => Color.read(hex) else panic("that isn't a color"))
+}
+
+// Each pair is two positions and a need, and its id is those positions.
+fn solution(hexes: Str, pairs: [(Size, Size, Separation?)]) -> Text {
+  links = pairs.map(((first, second, need)) => Link {
+    pair_id: "{first}{second}",
+    places: Places { first, second },
+    need,
+  })
+
+  match solve(colors_of(hexes), links) {
+    :waiting(pair_ids) => "waiting {pair_ids.join(" ")}"
+    :no_fit(pair_ids) => "no_fit {pair_ids.join(" ")}"
+    :suggested(colors) => colors.map(color => "{color}").join(" ")
+  }
+}
+
+const grays = "#555555 #808080 #888888"
+
+test "each color gets one shade, for all of its pairs" {
+  expect solution(grays, [(0, 1, 16), (1, 2, 16)]) == "#484848 #6f6f6f #989898"
+  expect solution(grays, [(2, 1, 20), (1, 0, 16)]) == "#434343 #6a6a6a #9e9e9e"
+  expect solution(grays, [(0, 1, 20), (1, 2, 16)]) == "#434343 #737373 #9d9d9d"
+  expect solution("#d33 #393 #36c", [(0, 1, 8), (0, 2, 8), (1, 2, 8)]) == "#e13333 #35a135 #2f5fbf"
+}
+
+test "a color that's in no pair stays as it is" {
+  expect solution(grays, [(1, 2, 16)]) == "#555555 #6f6f6f #989898"
+  expect solution(grays, [(0, 1, 64)]) == "#212121 #bebebe #888888"
+  expect solution(grays, []) == grays
+}
+
+test "of equally light colors, the earlier listed becomes darker, however they're paired" {
+  pairs: List<(Size, Size, Separation?)> =
+    each([(0, 1, 8), (0, 2, 8), (1, 2, 8)], [(1, 0, 8), (2, 1, 8), (0, 2, 8)])
+  expect solution("#777 #777 #777", pairs) == "#636363 #777777 #8c8c8c"
+}
+
+test "a color goes near black or white only if nothing else fits" {
+  expect solution("#202020 #282828", [(0, 1, 16)]) == "#1c1c1c #3f3f3f"
+  expect solution("#d33 #393", [(0, 1, 100)]) == "#000000 #ffffff"
+}
+
+test "a palette waits for every need, and names a chain that can't be met from dark to light" {
+  expect solution(grays, [(1, 2, none), (0, 2, 100), (0, 1, none)]) == "waiting 12 01"
+  expect solution(grays, [(2, 1, 64), (0, 2, 1), (0, 1, 64)]) == "no_fit 01 21"
+}
+
+test "needs that add up to 100 fit only if a shade lies just between" {
+  expect solution(grays, [(0, 1, 50), (1, 2, 50)]) == "no_fit 01 12"
+  expect solution("#000 #167c99 #fff", [(0, 1, 50), (1, 2, 50)]) == "#000000 #1781a0 #ffffff"
+}
+
+test "a pair that's far enough apart is kept, even if its colors have equally light shades" {
+  for blue in 0..=40 {
+    hexes = "#000000 #ffff{u8(blue).hex(2)}"
+    expect solution(hexes, [(0, 1, 80)]) == hexes
+  }
+}
+
+// This tries every two shades, so it shares only the shades and their lightness with the code.
+test "two colors move no further than they have to" (
+  first: Color,
+  second: Color,
+  need: Separation,
+) {
+  :suggested(shades) = solve(
+    [first, second],
+    [Link { pair_id: "", places: Places { first: 0, second: 1 }, need }],
+  ) else panic("black and white would fit")
+
+  is_in_order = first.lightness() <= second.lightness()
+  (darker, lighter) = if is_in_order { (first, second) } else { (second, first) }
+  (low, high) = if is_in_order { (shades[0], shades[1]) } else { (shades[1], shades[0]) }
+  expect high.lightness() - low.lightness() >= 100 * need
+
+  (dark, light) = (darker.lightness(), lighter.lightness())
+  found = cost(dark, low.lightness(), light, high.lightness())
+  highs = lighter.shades().map(shade => shade.lightness())
+  for from in darker.shades().map(shade => shade.lightness()) {
+    expect highs.all(to => to - from < 100 * need or cost(dark, from, light, to) >= found)
+  }
+}
+
+// Whether either color strays into a margin, and then the larger move. Less is better.
+fn cost(dark: Int, low: Int, light: Int, high: Int) -> (Bool, Int) {
+  (strays(dark, low) or strays(light, high), max((low - dark).abs(), (high - light).abs()))
+}
+
+fn strays(own: Int, level: Int) -> Bool { level < min(own, 1_000) or level > max(own, 9_000) }
