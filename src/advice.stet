@@ -200,6 +200,16 @@ fn Group.ask(self, checks: Checks) -> Int {
   if staircase.step_above(rejected) is some(step) { max(estimated, step) } else { Int.max_value() }
 }
 
+// The suggestion for a pair to which its palette has given these colors.
+pub fn Need.suggestion(self, colors: ColorPair, submitted: ColorPair) -> Suggestion {
+  Suggestion {
+    colors,
+    is_changed: colors != submitted,
+    needed_separation: @separation,
+    most_demanding: @most_demanding,
+  }
+}
+
 // Whether this is the most that any group asks for.
 pub spec fn is_need(found: Need?, groups: [Group], checks: Checks) -> Bool {
   needed = found

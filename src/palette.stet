@@ -21,6 +21,10 @@ pub data Link { pair_id: Text, places: Places, need: Separation? }
 // The first two hold the ids of the pairs that are in the way.
 pub type Solution = waiting(List<Text>) | no_fit(List<Text>) | suggested(List<Color>)
 
+pub fn Solution.colors(self) -> List<Color>? {
+  if self is :suggested(colors) { colors } else { none }
+}
+
 pub fn solve(colors: [Color], links: [Link]) -> Solution {
   claim result.solves(colors, links)
 

@@ -1,4 +1,5 @@
 // These tests run the real server, on themes that have a palette.
+import json
 import tasks
 import server/scenarios { Reply, TestClient, anonymous, stored_rows }
 import server/two_worlds
@@ -133,5 +134,97 @@ test "nobody else can learn what Ann calls her colors" {
     // two_worlds can't make these up, so this gives it some to copy.
     own = add_theme(bo)
     _ = (add_grays(bo, own), add_pair(bo, own))
+  })
+}
+
+fn sign_up_three(vision: Str) -> List<TestClient> {
+  List.filled_by(3, number => sign_up("{vision}{number}"))
+}
+
+// Each volunteer passes their next session, and is right just at steps of `limit` or more.
+fn hear(volunteers: [TestClient], limit: Int, vision: Str = "deutan") {
+  for volunteer in volunteers {
+    expect judge(volunteer, vision, separation => separation >= limit).text_at("status") == "passed"
+  }
+}
+
+// Runs a scene in which Ann has submitted the grays, and three deutans need `limit` in both pairs.
+// It's given her, the path of her theme, and them.
+fn with_grays(limit: Int, scene: fn(TestClient, Str, [TestClient])) {
+  with_theme((ann, theme) => {
+    _ = add_grays(ann, theme)
+    deutans = sign_up_three("deutan")
+    for _ in 0..2 { hear(deutans, limit) }
+    scene(ann, theme, deutans)
+  })
+}
+
+fn colors_json(first: Str, second: Str) -> Text {
+  json.object().put("first", first).put("second", second).finish()
+}
+
+fn expect_suggested(report: Reply, colors: Str) {
+  expect report.text_at("palette.status") == "suggested"
+  expect report.json_at("palette.blocking") == "[]"
+  expect texts_at(report, "palette.colors", ".suggested").join(" ") == colors
+}
+
+// Expects the pairs at these positions to be in the way, and nothing to be suggested.
+fn expect_blocked(report: Reply, status: Str, positions: [Int]) {
+  expect report.text_at("palette.status") == status
+  expect texts_at(report, "palette.blocking", "")
+    == positions.map(at => report.text_at("pairs.{at}.id"))
+  for at in 0..3 {
+    expect report.json_at("palette.colors.{at}.suggested") == "null"
+  }
+
+  for at in 0..2 { expect report.json_at("pairs.{at}.suggestion") == "null" }
+  expect report.json_at("needed_separation") == "null"
+}
+
+fn expect_changed(report: Reply, at: Int, colors: (Str, Str), need: Int, group: Str = "deutan") {
+  expect report.json_at("pairs.{at}.suggestion.colors") == colors_json(colors.0, colors.1)
+  expect report.json_at("pairs.{at}.suggestion.is_changed") == "true"
+  expect report.int_at("pairs.{at}.suggestion.needed_separation") == need
+  expect report.text_at("pairs.{at}.suggestion.most_demanding") == group
+}
+
+fn withdraw(designer: TestClient, theme: Str, at: Int) {
+  expect designer.delete("/pairs/{designer.get(theme).text_at("pairs.{at}.id")}").status() == 204
+}
+
+test "a palette waits until every pair has a need, and then has one suggestion for each color" {
+  with_theme((ann, theme) => {
+    expect ann.get(theme).json_at("palette") == "null"
+    expect texts_at(add_grays(ann, theme), "pairs", ".name") == ["dim / text", "text / note"]
+    expect_blocked(ann.get(theme), "waiting", [0, 1])
+    expect ann.get(theme).json_at("palette.colors.0")
+      == `{"name":"dim","color":"#555555","suggested":null}`
+
+    deutans = sign_up_three("deutan")
+    hear(deutans, 16)
+    expect_blocked(ann.get(theme), "waiting", [1])
+
+    hear(deutans, 16)
+    report = ann.get(theme)
+    expect report.int_at("pairs.1.groups.2.answers") == 36
+    expect texts_at(report, "palette.colors", ".name") == ["dim", "text", "note"]
+    expect_suggested(report, "#484848 #6f6f6f #989898")
+    expect_changed(report, 0, ("#484848", "#6f6f6f"), 16)
+    expect_changed(report, 1, ("#6f6f6f", "#989898"), 16)
+    expect report.int_at("needed_separation") == 16
+  })
+}
+
+test "a palette that nothing fits says which pairs block it, until one is withdrawn" {
+  with_grays(64, (ann, theme, _) => {
+    expect_blocked(ann.get(theme), "no_fit", [0, 1])
+
+    withdraw(ann, theme, 1)
+    expect_suggested(ann.get(theme), "#212121 #bebebe #888888")
+
+    withdraw(ann, theme, 0)
+    expect_suggested(ann.get(theme), "#555555 #808080 #888888")
+    expect add_grays(ann, theme).text_at("error") == "palette_exists"
   })
 }

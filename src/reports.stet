@@ -3,10 +3,11 @@ import json { Json }
 import server/http { Request, SignedIn }
 import server/verbs { Verbs }
 import ./access { Viewer }
-import ./advice { Group, Suggestion }
+import ./advice { Group, Need, Suggestion }
 import ./checks { Checks }
-import ./color { ColorPair, Separation }
-import ./state { database, State }
+import ./color { Color, ColorPair, Separation }
+import ./palette { Places, Solution }
+import ./state { database, Pair, State }
 import ./vision { Vision }
 
 pub fn add_routes(edit router: http.Router<Text>) { router.read("GET /themes/:id", show_theme) }
@@ -17,6 +18,7 @@ pub data ThemeReport {
   needed_separation: Separation?,
   lacking_evidence: List<Vision>,
   pairs: List<PairReport>,
+  palette: PaletteReport?,
 }
 
 pub ThemeReport is Json { writes_null = true }
@@ -37,6 +39,14 @@ PairReport is Json { writes_null = true }
 data GroupReport { vision: Vision, answers: Int, estimate: Separation?, checks: Int }
 GroupReport is Json { writes_null = true }
 
+type PaletteStatus = waiting | no_fit | suggested
+
+// `blocking` holds the ids of pairs.
+data PaletteReport { colors: List<ColorReport>, status: PaletteStatus, blocking: List<Text> }
+
+data ColorReport { name: Text, color: Color, suggested: Color? }
+ColorReport is Json { writes_null = true }
+
 fn show_theme(caller: SignedIn<Text>, request: Request, id: Str) -> ThemeReport {
   database.read(request, state => theme_report(state, access.viewer_for(caller), id))
 }
@@ -45,7 +55,16 @@ pub fn theme_report(state: State, viewer: Viewer, id: Str) -> ThemeReport {
   // Its designer gets it, and nobody else does.
   claim succeeds == (state.themes.row(viewer.key(id))?.owner == viewer.member())
 
-  claim if succeeds { reports_each_pair(result.pairs, state, viewer.key(id)) }
+  // The palette and all its pairs are reported from one solution.
+  spec solved = state.solution(viewer.key(id))
+  claim if succeeds {
+    reports_palette(result.palette, solved, state, viewer.key(id))
+  }
+
+  claim if succeeds {
+    reports_each_pair(result.pairs, solved?.colors(), state, viewer.key(id))
+  }
+
   claim if succeeds { is_widest_need(result.needed_separation, result.pairs) }
 
   // The theme lacks just the groups that one of its pairs lacks.
@@ -64,7 +83,8 @@ pub fn theme_report(state: State, viewer: Viewer, id: Str) -> ThemeReport {
   }
 
   theme = viewer.theme(state, id)
-  pairs = pair_reports(state, viewer, id)
+  solution = state.solution(viewer.key(id))
+  pairs = pair_reports(state, viewer, id, solution?.colors())
   ThemeReport {
     id,
     name: theme.name,
@@ -73,11 +93,43 @@ pub fn theme_report(state: State, viewer: Viewer, id: Str) -> ThemeReport {
       vision => pairs.any(pair => pair.lacking_evidence.has(vision))
     ),
     pairs,
+    palette: solution.map(each => palette_report(state, viewer, id, each)),
   }
 }
 
-fn pair_reports(state: State, viewer: Viewer, theme_id: Str) -> List<PairReport> {
-  claim succeeds and reports_each_pair(result, state, viewer.key(theme_id))
+fn palette_report(
+  state: State,
+  viewer: Viewer,
+  theme_id: Str,
+  solution: Solution,
+) -> PaletteReport {
+  claim reports_palette(result, solution, state, viewer.key(theme_id))
+
+  stored = state.palettes.get(viewer.key(theme_id)) else panic("only a palette has a solution")
+  names = viewer.open(stored.names) catch _ { panic("a palette belongs to its theme's designer") }
+  suggested = solution.colors()
+  colors = List.filled_by(stored.colors.size, at => ColorReport {
+    name: names[at],
+    color: stored.colors[at],
+    suggested: suggested.map(shades => shades[at]),
+  })
+
+  match solution {
+    :waiting(blocking) => PaletteReport { colors, status: :waiting, blocking }
+    :no_fit(blocking) => PaletteReport { colors, status: :no_fit, blocking }
+    :suggested(_) => PaletteReport { colors, status: :suggested, blocking: [] }
+  }
+}
+
+// `shades` are the colors that are suggested for the theme's palette, if any are.
+fn pair_reports(
+  state: State,
+  viewer: Viewer,
+  theme_id: Str,
+  shades: List<Color>?,
+) -> List<PairReport> {
+  proved require if shades is some(all) { state.gives_needs(all, viewer.key(theme_id)) }
+  claim succeeds and reports_each_pair(result, shades, state, viewer.key(theme_id))
 
   rows = state.pairs.all_with_key(it => it.theme, viewer.key(theme_id)).to_list()
   prove every (id, pair) in rows {
@@ -90,16 +142,26 @@ fn pair_reports(state: State, viewer: Viewer, theme_id: Str) -> List<PairReport>
     }
   }
 
-  reports = rows.map(((id, pair)) => pair_report(state, id, viewer.open(pair.name), pair.colors))
-  prove every report in reports { report.follows_evidence(state) }
+  reports = rows.map(((id, pair)) => pair_report(state, id, viewer.open(pair.name), pair, shades))
+  prove every report in reports { report.follows_evidence(shades, state) }
   reports
 }
 
-fn pair_report(state: State, id: Str, name: Str, colors: ColorPair) -> PairReport {
-  claim result.id == id and result.colors == colors and result.follows_evidence(state)
+fn pair_report(state: State, id: Str, name: Str, pair: Pair, shades: List<Color>?) -> PairReport {
+  proved require state.pairs.row(id) == pair
+  proved require if shades is some(all) { state.gives_needs(all, pair.theme_key()) }
+  claim result.id == id and result.colors == pair.colors and result.follows_evidence(shades, state)
 
-  (groups, checks) = (state.groups(id), state.checks_of(id))
-  suggestion = advice.suggest(colors, groups, checks)
+  (colors, groups, checks) = (pair.colors, state.groups(id), state.checks_of(id))
+  suggestion = match (pair.places, shades) {
+    (none, _) => advice.suggest(colors, groups, checks)
+    (some(_), none) => none
+    (some(places), some(all)) => {
+      need = advice.need(groups, checks) else panic("a palette waits until each pair has a need")
+      need.suggestion(places.pick(all), colors)
+    }
+  }
+
   PairReport {
     id,
     name,
@@ -132,9 +194,41 @@ fn needed_by_all(pairs: [PairReport]) -> Separation? {
   if needs.size == pairs.size { needs.max() } else { none }
 }
 
+spec fn reports_palette(
+  report: PaletteReport?,
+  solution: Solution?,
+  state: State,
+  theme: (Text, Text),
+) -> Bool {
+  (some(reported), some(solved)) =
+    (report, solution) else return report is none and solution is none
+  has_status = match solved {
+    :waiting(pair_ids) => reported.status is :waiting and reported.blocking == pair_ids
+    :no_fit(pair_ids) => reported.status is :no_fit and reported.blocking == pair_ids
+    :suggested(_) => reported.status is :suggested and reported.blocking.is_empty()
+  }
+
+  has_status
+    and state.palettes.row(theme) is some(stored)
+    and reported.colors.size == stored.colors.size
+    and every at, each in reported.colors {
+      each.color == stored.colors[at]
+        and if solved is :suggested(shades) {
+          each.suggested == shades.get(at)
+        } else {
+          each.suggested is none
+        }
+    }
+}
+
 // Whether these are all of the theme's pairs and no others, each reported as its evidence calls
 // for.
-spec fn reports_each_pair(pairs: [PairReport], state: State, theme: (Text, Text)) -> Bool {
+spec fn reports_each_pair(
+  pairs: [PairReport],
+  shades: List<Color>?,
+  state: State,
+  theme: (Text, Text),
+) -> Bool {
   (every id: Text {
     if is_in_theme(state, id, theme) {
       any pair in pairs { pair.id == id }
@@ -143,7 +237,7 @@ spec fn reports_each_pair(pairs: [PairReport], state: State, theme: (Text, Text)
     and every pair in pairs {
       is_in_theme(state, pair.id, theme)
         and state.pairs.row(pair.id)?.colors == pair.colors
-        and pair.follows_evidence(state)
+        and pair.follows_evidence(shades, state)
     }
 }
 
@@ -152,7 +246,7 @@ spec fn is_in_theme(state: State, pair_id: Str, theme: (Text, Text)) -> Bool {
 }
 
 // What a pair's report owes to its colors, and to the stored answers of each kind of vision.
-spec fn PairReport.follows_evidence(self, state: State) -> Bool {
+spec fn PairReport.follows_evidence(self, shades: List<Color>?, state: State) -> Bool {
   opaque
 
   (groups, checks) = (state.stored_groups(@id), state.checks_of(@id))
@@ -171,11 +265,35 @@ spec fn PairReport.follows_evidence(self, state: State) -> Bool {
           })
         and @lacking_evidence.has(group.vision) == groups[at].lacks_evidence(@suggestion, checks)
     })
-    and advice.is_called_for(@suggestion, @colors, groups, checks)
+    and state.pairs.row(@id) is some(pair)
+    and (if pair.places is some(places) {
+      @follows_palette(places, shades, groups, checks)
+    } else {
+      advice.is_called_for(@suggestion, @colors, groups, checks)
+    })
     and @heeds_checks(state)
     and if @suggestion is some(advised) {
       every vision: Vision { satisfies(advised.needed_separation, state, @id, vision) }
     }
+}
+
+// A palette's pair has a suggestion just when the palette has. It's the palette's colors, and they
+// give the pair its need.
+spec fn PairReport.follows_palette(
+  self,
+  places: Places,
+  shades: List<Color>?,
+  groups: [Group],
+  checks: Checks,
+) -> Bool {
+  (some(advised), some(all)) =
+    (@suggestion, shades) else return @suggestion is none and shades is none
+  need = Need { separation: advised.needed_separation, most_demanding: advised.most_demanding }
+  all.get(places.first) == advised.colors.first
+    and all.get(places.second) == advised.colors.second
+    and advised.is_changed == (advised.colors != @colors)
+    and advice.is_need(need, groups, checks)
+    and need.separation <= advised.colors.separation()
 }
 
 // No group rejects the suggested colors, and each has confirmed them or is listed as lacking.

@@ -4,8 +4,8 @@ import server/saved_state { Tx }
 import server/store
 import ./advice { Group, Offer }
 import ./checks { Checks }
-import ./color { ColorPair }
-import ./palette { Palette, Places }
+import ./color { Color, ColorPair }
+import ./palette { Link, Palette, Places, Solution }
 import ./session { Session }
 import ./staircase { Staircase }
 import ./vision { Vision }
@@ -172,6 +172,53 @@ pub spec fn State.stored_groups(self, pair_id: Str) -> [Group] {
 
 pub fn State.checks_of(self, pair_id: Str) -> Checks { @checks.get(pair_id) else Checks() }
 
+// Returns none if the theme has no palette.
+pub fn State.solution(self, theme: (Text, Text)) -> Solution? {
+  claim (result is none) == (@palettes.row(theme) is none)
+  claim if result is some(solution) {
+    @palettes.row(theme) is some(stored) and solution.solves(stored.colors, @links(theme))
+  }
+
+  claim if result is some(:suggested(shades)) { @gives_needs(shades, theme) }
+
+  stored = try @palettes.get(theme)
+  palette.solve(stored.colors, @links(theme))
+}
+
+// The pairs that are left in a theme's palette, oldest first.
+pub fn State.links(self, theme: (Text, Text)) -> List<Link> {
+  claim every link in result { @is_link(link, theme) }
+  claim every id: Text {
+    if @pairs.row(id) is some(pair) and pair.theme_key() == theme and pair.places is not none {
+      any link in result { link.pair_id == id }
+    }
+  }
+
+  @pairs.all_with_key(it => it.palette, theme).to_list().map(((pair_id, pair)) => Link {
+    pair_id,
+    places: pair.places else panic("only a palette's pairs are in this index"),
+    need: advice.need(@groups(pair_id), @checks_of(pair_id))?.separation,
+  })
+}
+
+// Whether these colors put each pair of the theme's palette at least as far apart as it needs.
+pub spec fn State.gives_needs(self, shades: [Color], theme: (Text, Text)) -> Bool {
+  every id: Text {
+    if @pairs.row(id) is some(pair) and pair.theme_key() == theme and pair.places is some(places) {
+      advice.need(@stored_groups(id), @checks_of(id)) is some(need)
+        and max(places.first, places.second) < shades.size
+        and need.separation <= places.pick(shades).separation()
+    }
+  }
+}
+
+spec fn State.is_link(self, link: Link, theme: (Text, Text)) -> Bool {
+  @pairs.row(link.pair_id) is some(pair)
+    and pair.theme_key() == theme
+    and pair.places == link.places
+    and link.need == advice.need(@stored_groups(link.pair_id), @checks_of(link.pair_id))?.separation
+}
+
 // A session's answers are counted here, all at once, when it has passed.
 pub fn State.save_session(edit self, volunteer: Str, session: Session) {
   @sessions.put(volunteer, session)
@@ -192,6 +239,7 @@ pub fn State.save_session(edit self, volunteer: Str, session: Session) {
 
 fn State.offer_due(self, pair_id: Str) -> Offer? {
   pair = try @pairs.get(pair_id)
+  if pair.places is not none { return none }
   advice.offer(pair.colors, @groups(pair_id), @checks_of(pair_id))
 }
 
