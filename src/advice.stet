@@ -67,7 +67,19 @@ pub fn offer(submitted: ColorPair, groups: [Group], checks: Checks) -> Offer? {
         })
   }
 
-  colors = try suggest(submitted, groups, checks)?.colors
+  offer_of(try suggest(submitted, groups, checks)?.colors, groups, checks)
+}
+
+// The same, for colors that a palette suggests.
+pub fn offer_of(colors: ColorPair, groups: [Group], checks: Checks) -> Offer? {
+  claim if result is some(offered) { offered.colors == colors }
+  claim every vision: Vision {
+    (result is some(offered) and offered.visions.has(vision))
+      == (checks.verdict(vision, colors) is not :confirms and any group in groups {
+        group.vision == vision and group.answers >= 36 and group.estimate is not none
+      })
+  }
+
   ready = groups.filter(group => group.is_due_to_check(colors, checks))
   if ready.is_empty() { return none }
   Offer { colors, visions: ready.map(group => group.vision) }

@@ -4,8 +4,8 @@ import tasks
 import server/scenarios { Reply, TestClient, anonymous, stored_rows }
 import server/two_worlds
 import ./clients {
-  add_grays, add_pair, add_theme, answer, grays, judge, pair_body, palette_body, sign_up,
-  start_session,
+  add_grays, add_pair, add_theme, answer, answer_check, grays, judge, pair_body, palette_body,
+  sign_up, start_session,
 }
 import ./main
 
@@ -189,6 +189,12 @@ fn expect_changed(report: Reply, at: Int, colors: (Str, Str), need: Int, group: 
   expect report.text_at("pairs.{at}.suggestion.most_demanding") == group
 }
 
+// The deutan's next session is a check of these colors, which they pass.
+fn check(deutan: TestClient, first: Str, second: Str, wrong: Int = 0) {
+  ended = answer_check(deutan, start_session(deutan), colors_json(first, second), wrong)
+  expect ended.text_at("status") == "passed"
+}
+
 fn withdraw(designer: TestClient, theme: Str, at: Int) {
   expect designer.delete("/pairs/{designer.get(theme).text_at("pairs.{at}.id")}").status() == 204
 }
@@ -213,12 +219,15 @@ test "a palette waits until every pair has a need, and then has one suggestion f
     expect_changed(report, 0, ("#484848", "#6f6f6f"), 16)
     expect_changed(report, 1, ("#6f6f6f", "#989898"), 16)
     expect report.int_at("needed_separation") == 16
+    check(deutans[0], "#484848", "#6f6f6f")
   })
 }
 
 test "a palette that nothing fits says which pairs block it, until one is withdrawn" {
-  with_grays(64, (ann, theme, _) => {
+  with_grays(64, (ann, theme, deutans) => {
     expect_blocked(ann.get(theme), "no_fit", [0, 1])
+    refusal = start_session(deutans[0])
+    expect refusal.status() == 409 and refusal.text_at("error") == "nothing_to_judge"
 
     withdraw(ann, theme, 1)
     expect_suggested(ann.get(theme), "#212121 #bebebe #888888")
@@ -226,5 +235,96 @@ test "a palette that nothing fits says which pairs block it, until one is withdr
     withdraw(ann, theme, 0)
     expect_suggested(ann.get(theme), "#555555 #808080 #888888")
     expect add_grays(ann, theme).text_at("error") == "palette_exists"
+  })
+}
+
+fn deutans_lack(report: Reply, at: Int) -> Bool {
+  texts_at(report, "pairs.{at}.lacking_evidence", "").has("deutan")
+}
+
+test "a rejection on one pair moves another's colors, which then have to be checked again" {
+  with_grays(16, (ann, theme, deutans) => {
+    for deutan in deutans[..2] { check(deutan, "#484848", "#6f6f6f") }
+    expect not deutans_lack(ann.get(theme), 0) and deutans_lack(ann.get(theme), 1)
+
+    for deutan in deutans[..2] { check(deutan, "#6f6f6f", "#989898", wrong: 3) }
+    report = ann.get(theme)
+    expect_suggested(report, "#434343 #6a6a6a #9e9e9e")
+    expect_changed(report, 0, ("#434343", "#6a6a6a"), 16)
+    expect_changed(report, 1, ("#6a6a6a", "#9e9e9e"), 20)
+    expect report.int_at("pairs.0.groups.2.checks") == 0 and deutans_lack(report, 0)
+
+    scenarios.kill()
+    scenarios.start([])
+    expect ann.get(theme).body == report.body
+    check(deutans[0], "#434343", "#6a6a6a")
+  })
+}
+
+test "another group's need moves the palette, and withdrawing its pair moves it back" {
+  with_grays(16, (ann, theme, deutans) => {
+    hear(sign_up_three("protan"), 20, "protan")
+    report = ann.get(theme)
+    expect_suggested(report, "#434343 #737373 #9d9d9d")
+    expect_changed(report, 0, ("#434343", "#737373"), 20, "protan")
+    expect_changed(report, 1, ("#737373", "#9d9d9d"), 16)
+
+    withdraw(ann, theme, 0)
+    expect_suggested(ann.get(theme), "#555555 #6f6f6f #989898")
+    check(deutans[0], "#6f6f6f", "#989898")
+  })
+}
+
+test "a palette that stops fitting offers no checks, but an open one still counts" {
+  with_grays(16, (ann, theme, deutans) => {
+    open = start_session(deutans[0])
+    protans = sign_up_three("protan")
+    hear(protans, 100, "protan")
+    expect_blocked(ann.get(theme), "no_fit", [0, 1])
+    expect start_session(deutans[1]).text_at("error") == "nothing_to_judge"
+
+    _ = answer_check(deutans[0], open, colors_json("#484848", "#6f6f6f"))
+    expect stored_rows("checks").size == 1 and stored_rows("offers").is_empty()
+  })
+}
+
+test "a late check can undo a rejection, and so move the whole palette back" {
+  with_grays(16, (ann, theme, deutans) => {
+    (open, shown) =
+      (deutans.map(deutan => start_session(deutan)), colors_json("#484848", "#6f6f6f"))
+    for at in 0..2 { _ = answer_check(deutans[at], open[at], shown, wrong: 3) }
+    expect_suggested(ann.get(theme), "#434343 #737373 #9d9d9d")
+
+    _ = answer_check(deutans[2], open[2], shown)
+    expect_suggested(ann.get(theme), "#484848 #6f6f6f #989898")
+    expect not deutans_lack(ann.get(theme), 0)
+    check(deutans[0], "#6f6f6f", "#989898")
+  })
+}
+
+test "a single pair is solved alone, beside a palette and after it" {
+  with_theme((ann, theme) => {
+    _ = ann.post("{theme}/pairs", pair_body("single", "#808080", "#888888"))
+    deutans = sign_up_three("deutan")
+    hear(deutans, 16)
+    alone = ann.get(theme)
+    expect alone.json_at("palette") == "null"
+
+    _ = add_grays(ann, theme)
+    expect ann.get(theme).text_at("palette.status") == "waiting"
+    expect_changed(ann.get(theme), 0, ("#6f6f6f", "#999999"), 16)
+    open = start_session(deutans[0])
+
+    expect ann.delete("{theme}/palette").status() == 204
+    expect ann.get(theme).body == alone.body
+    _ = answer_check(deutans[0], open, colors_json("#6f6f6f", "#999999"))
+  })
+}
+
+test "a solved palette leaves nothing behind when it, its theme or its designer is deleted" {
+  with_grays(16, (ann, theme, _) => {
+    expect ann.delete(each("{theme}/palette", "{theme}", "/me")).status() == 204
+    expect scenarios.becomes_true(1m, () => stored_rows("palettes").is_empty())
+    expect ["shades", "pairs", "offers"].all(rows => stored_rows(rows).is_empty())
   })
 }

@@ -92,6 +92,8 @@ pub type State {
   pub checked: store.Table<(Text, Text, ColorPair), ()> = store.Table(),
   // What `offer_due` gives for each pair id, so that the queue needn't work through every pair.
   pub offers: store.Table<Text, Offer, store.InMemory, OfferIndexes> = store.Table(),
+  // What `shades_due` gives for each palette, so that an offer needn't solve its palette again.
+  pub shades: store.Table<(Text, Text), List<Color>> = store.Table(),
   // False for data that was saved before there were checks, until main has made its offers.
   pub has_offers: Bool = false,
 }
@@ -122,6 +124,7 @@ pub fn State.remove_palette(edit self, key: (Text, Text)) {
   }
 
   @palettes.remove(key)
+  @shades.remove(key)
 }
 
 pub fn State.remove_theme(edit self, key: (Text, Text)) {
@@ -134,6 +137,7 @@ pub fn State.remove_theme(edit self, key: (Text, Text)) {
   }
 
   @palettes.remove(key)
+  @shades.remove(key)
   @themes.remove(key)
 }
 
@@ -234,13 +238,35 @@ pub fn State.save_session(edit self, volunteer: Str, session: Session) {
     @judged.insert((volunteer, pair_id), ())
   }
 
+  if @pairs.get(pair_id) is some(pair) { @update_shades(pair) }
   @update_offer(pair_id)
+}
+
+fn State.shades_due(self, theme: (Text, Text)) -> List<Color>? { @solution(theme)?.colors() }
+
+// Solves the pair's palette again, if it has one. A color that moves takes its offers with it.
+pub fn State.update_shades(edit self, pair: Pair) {
+  if pair.places is none { return }
+
+  theme = pair.theme_key()
+  due = @shades_due(theme)
+  if due == @shades.get(theme) { return }
+  if due is some(shades) { @shades.put(theme, shades) } else { @shades.remove(theme) }
+
+  for id in @pairs.all_with_key(it => it.palette, theme).keys() { @update_offer(id) }
+}
+
+fn State.has_due_shades(self, pair: Pair?) -> Bool {
+  of_palette = pair else return true
+  of_palette.places is none
+    or @shades.get(of_palette.theme_key()) == @shades_due(of_palette.theme_key())
 }
 
 fn State.offer_due(self, pair_id: Str) -> Offer? {
   pair = try @pairs.get(pair_id)
-  if pair.places is not none { return none }
-  advice.offer(pair.colors, @groups(pair_id), @checks_of(pair_id))
+  (groups, checks) = (@groups(pair_id), @checks_of(pair_id))
+  places = pair.places else return advice.offer(pair.colors, groups, checks)
+  advice.offer_of(places.pick(try @shades.get(pair.theme_key())), groups, checks)
 }
 
 pub fn State.update_offer(edit self, pair_id: Str) {
@@ -297,6 +323,7 @@ pub fn State.remove_member(edit self, edit tx: Tx, _member_id: Str) {
     checks: _,
     checked: _,
     offers: _,
+    shades: _,
     has_offers: _,
   } = self
 
@@ -328,6 +355,7 @@ pub State is saved_state.Stored {
       checks,
       checked,
       offers,
+      shades,
       has_offers: _,
     } = after
 
@@ -533,6 +561,30 @@ pub State is saved_state.Stored {
 
     kept_offers_keep_up = tx.keeps_rule("new evidence updates its pair's offer", offers_keep_up)
     proved require kept_offers_keep_up
+
+    shades_are_due = shades.all_changes(before.shades, (theme, _, new_row) => {
+      new_row == after.shades_due(theme)
+        and pairs
+          .all_with_key(it => it.palette, theme)
+          .keys()
+          .all(id => offers.get(id) == after.offer_due(id))
+    })
+
+    tx.guard_rule(
+      "a palette's stored colors are its solution, and its offers follow them",
+      shades_are_due,
+    )
+
+    shades_keep_up = checks.all_changes(before.checks, (id, _, new_row) => {
+      new_row is none or after.has_due_shades(pairs.get(id))
+    })
+      and staircases.all_changes(before.staircases, ((id, _), old_row, new_row) => {
+        old_row is none or new_row is none or after.has_due_shades(pairs.get(id))
+      })
+      and pairs.all_old_rows(before.pairs, pair => after.has_due_shades(pair))
+      and palettes.all_changes(before.palettes, (theme, _, _) => not shades.has(theme))
+
+    tx.guard_rule("new evidence or a withdrawal updates its palette's colors", shades_keep_up)
 
     own_record = judged.all_changes(before.judged, ((volunteer, _), _, _) => volunteer == member)
       and checked.all_changes(before.checked, ((volunteer, _, _), _, _) => volunteer == member)

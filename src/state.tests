@@ -321,6 +321,67 @@ test "a pair's offer of a check follows its evidence" {
   })
 }
 
+// Deutans have settled the pair "ink", which is in a palette with "text". Bo is about to end the
+// session that settles that too, which is also returned.
+fn before_solving() -> (State, Session) {
+  var state = State {}
+  state.put_palette()
+  state.add_pair("ink", Pair { ..pair_of("ann"), places: Places { first: 2, second: 1 } })
+  answers = played().answers()
+  state.staircases.put(("ink", "deutan"), Staircase().after(answers + answers + answers))
+  state.staircases.put(("text", "deutan"), Staircase().after(answers + answers))
+  earlier = continued(Session("s", "text", :deutan, 10), 15)
+  state.sessions.put("bo", earlier)
+  (state, continued(earlier, 1))
+}
+
+const shades_rule = "a palette's stored colors are its solution, and its offers follow them"
+const keep_up_rule = "new evidence or a withdrawal updates its palette's colors"
+
+test "a palette's stored colors and all its offers follow its evidence" {
+  (before, passed) = before_solving()
+  expect before.allows("bo", state => state.save_session("bo", passed))
+  expect shades_rule == before.objection("bo", state => {
+    state.save_session("bo", passed)
+    state.offers.remove("ink")
+  })
+
+  expect keep_up_rule == before.objection("bo", state => {
+    state.save_session("bo", passed)
+    state.shades.remove(dusk)
+    for id in ["ink", "text"] { state.update_offer(id) }
+  })
+
+  var checking = copy before
+  checking.save_session("bo", passed)
+  expect shades_rule == checking.objection("bo", state => {
+    state.shades.put(dusk, [color.black, color.white, color.white])
+    for id in ["ink", "text"] { state.update_offer(id) }
+  })
+
+  // A check has to bring the colors up to date too.
+  checking.shades.remove(dusk)
+  earlier = continued(Session.new_check("s", "ink", :deutan, ink), 15)
+  checking.sessions.put("bo", earlier)
+  checking.offers.remove("ink")
+  expect checking.objection("bo", state => state.force_check(continued(earlier, 1))) == keep_up_rule
+}
+
+test "a palette's stored colors follow a withdrawal, and end with it" {
+  (before, passed) = before_solving()
+  expect before.objection("ann", state => state.remove_pair("text")) == keep_up_rule
+  expect before.allows("ann", state => {
+    state.remove_pair("text")
+    state.update_shades(Pair { ..pair_of("ann"), places: Places { first: 0, second: 1 } })
+  })
+
+  var solved = copy before
+  solved.save_session("bo", passed)
+  expect solved.allows("ann", state => state.remove_palette(dusk))
+  for id in ["ink", "text"] { solved.remove_pair(id) }
+  expect solved.objection("ann", state => state.palettes.remove(dusk)) == keep_up_rule
+}
+
 test "a session takes one answer at a time, and none is taken back" {
   earlier = played(count: 5)
   later = continued(earlier, 1)

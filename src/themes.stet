@@ -66,8 +66,9 @@ fn add_pair(caller: SignedIn<Text>, request: Request, id: Str, new: NewPair) -> 
 
 fn delete_pair(caller: SignedIn<Text>, request: Request, id: Str) -> Response {
   database.write(request, caller, (state, tx) => {
-    _ = access.writer_for(tx).pair(state, id)
+    pair = access.writer_for(tx).pair(state, id)
     state.remove_pair(id)
+    state.update_shades(pair)
     http.empty(204)
   })
 }
