@@ -33,9 +33,9 @@ fn enter(path: Url, name: Str) -> web.Client {
   api
 }
 
-// Answers the rest of a session right, and returns its status.
-pub fn finish(volunteer: web.Client, take session: Session) -> Text {
-  while session.trial is some(trial) {
+// Answers a session right, until it has had `count` answers.
+pub fn answer(volunteer: web.Client, take session: Session, count: Int) -> Session {
+  while session.trial is some(trial) and trial.number <= count {
     choice = if trial.swatches[1] == trial.swatches[2] {
       0
     } else if trial.swatches[0] == trial.swatches[2] {
@@ -44,11 +44,16 @@ pub fn finish(volunteer: web.Client, take session: Session) -> Text {
       2
     }
 
-    answer = json.object().put("trial", trial.number).put("choice", choice).finish()
-    session = volunteer.post_json<Session>("/sessions/{session.id}/answers", answer)
+    body = json.object().put("trial", trial.number).put("choice", choice).finish()
+    session = volunteer.post_json<Session>("/sessions/{session.id}/answers", body)
   }
 
-  session.status
+  session
+}
+
+// Answers the rest of a session right, and returns its status.
+pub fn finish(volunteer: web.Client, take session: Session) -> Text {
+  answer(volunteer, session, 16).status
 }
 
 // Answers a whole session or check right.
