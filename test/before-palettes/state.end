@@ -1,0 +1,2 @@
+
+1791370767 30152 80 2 4705

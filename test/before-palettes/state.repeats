@@ -1,0 +1,1 @@
+k5Á4{N<‚£‹vVØò¥î;ÄIàë–#Ë"ÀMmK
