@@ -328,3 +328,55 @@ test "a solved palette leaves nothing behind when it, its theme or its designer 
     expect ["shades", "pairs", "offers"].all(rows => stored_rows(rows).is_empty())
   })
 }
+
+test "three colors with no list of pairs are solved for all three pairs" {
+  (colors, suggested) =
+    each((primaries, "#e13333 #35a135 #2f5fbf"), (numbered_grays(3), "#636363 #777777 #8c8c8c"))
+  with_theme((ann, theme) => {
+    _ = ann.post("{theme}/palette", palette_body(colors))
+    deutans = sign_up_three("deutan")
+    for _ in 0..3 { hear(deutans, 8) }
+    expect_suggested(ann.get(theme), suggested)
+  })
+}
+
+// Runs a scene in which the grays need 16, and a deutan has one right answer left to give in the
+// check that rejects dim and text. It's given Ann, her theme, the deutans and that check.
+fn before_rejection(scene: fn(TestClient, Str, [TestClient], Reply)) {
+  with_grays(16, (ann, theme, deutans) => {
+    check(deutans[1], "#484848", "#6f6f6f", wrong: 12)
+    scene(ann, theme, deutans, judge(deutans[0], count: 15, _ => true))
+  })
+}
+
+test "whatever fails, the palette and its offers move just when the rejection has passed" {
+  set_time_limit(120s)
+  before_rejection((ann, theme, deutans, open) => {
+    reply = simulate(() => answer(deutans[0], open))
+
+    has_passed = deutans[0].get(clients.session_path(open)).text_at("status") == "passed"
+    if reply.end is :status(200) { expect has_passed }
+    if has_passed {
+      expect_suggested(ann.get(theme), "#434343 #737373 #9d9d9d")
+      check(deutans[1], "#434343", "#737373")
+      check(deutans[1], "#737373", "#9d9d9d")
+    } else {
+      expect_suggested(ann.get(theme), "#484848 #6f6f6f #989898")
+      check(deutans[1], "#6f6f6f", "#989898")
+    }
+  })
+}
+
+test "a rejection that races the other pair's withdrawal leaves the offer on the right colors" {
+  set_time_limit(120s)
+  before_rejection((ann, theme, deutans, open) => {
+    other = "/pairs/{ann.get(theme).text_at("pairs.1.id")}"
+    statuses = simulate(only: [], () => {
+      tasks.all(() => answer(deutans[0], open).status(), () => ann.delete(other).status())
+    })
+
+    expect statuses == (200, 204)
+    expect_suggested(ann.get(theme), "#525252 #848484 #888888")
+    check(deutans[2], "#525252", "#848484")
+  })
+}

@@ -1,6 +1,7 @@
 import server/private_rows { Private }
 import server/saved_state
 import ./color { Color }
+import ./palette { ColorName, Palette }
 import ./queue
 import ./staircase { Answer, Staircase }
 import ./state { Name, Pair, Theme }
@@ -125,4 +126,92 @@ test "the queue settles every pair, and a group that lacks no evidence can tell 
   }
 
   panic("a group still lacks evidence")
+}
+
+type Slot = Int where 0 <= it <= 5
+
+// Two passed checks are of the colors that were suggested `age` events ago.
+type Event =
+  | sessions(Slot, Vision, Evidence)
+  | checks(Slot, Vision, is_right: Bool, age: Slot)
+  | withdrawal(Slot)
+
+const pair_places: [(Size, Size); 6] = [(0, 1), (2, 0), (0, 3), (1, 2), (3, 1), (2, 3)]
+
+// Gives Ann's theme these colors, and all six of their pairs, in each of which deutans need 5.
+fn with_palette(colors: [Color]) -> State {
+  var state = State {}
+  names = Private<List<ColorName>>("ann", ["a", "b", "c", "d"])
+  state.palettes.put(("ann", "dusk"), Palette { names, colors })
+  for at, (first, second) in pair_places {
+    places = Places { first, second }
+    name = Private<Name>("ann", "links")
+    state.add_pair("{at}", Pair { theme_id: "dusk", name, colors: places.pick(colors), places })
+    state.take_in(:sessions(at, :deutan, :needs_5), [])
+  }
+
+  state
+}
+
+// Stores the evidence directly, and then brings the offers up to date as the routes do.
+fn State.take_in(edit self, event: Event, earlier: [ThemeReport]) {
+  id = match event {
+    :sessions(at, _, _) | :checks(at, _, _, _) | :withdrawal(at) => "{at}"
+  }
+
+  pair = @pairs.get(id) else return
+  match event {
+    :sessions(_, vision, evidence) => {
+      answer = Answer { rung: evidence.rung, is_right: evidence.estimate is not none }
+      @staircases.put((id, vision.name), Staircase().after(List.filled(evidence.answers, answer)))
+    }
+    :checks(_, vision, is_right, age) => {
+      report = earlier.get(earlier.size - 1 - age) else return
+      colors = report.pairs.first_where(each => each.id == id)?.suggestion?.colors else return
+      answers = List.filled(12, Answer { rung: 0, is_right })
+      for _ in 0..2 {
+        @checks.put(id, @checks_of(id).after(vision, colors, answers))
+      }
+    }
+    :withdrawal(_) => @remove_pair(id)
+  }
+
+  @update_shades(pair)
+  @update_offer(id)
+}
+
+type Events = List<Event> where it.size <= 12
+
+test "whatever is heard or withdrawn, a palette's pairs and offers all have its colors" (
+  colors: [Color; 4],
+  events: Events,
+) {
+  var state = with_palette(colors)
+  var reports: List<ThemeReport> = [report_on(copy state, "dusk")]
+  for event in events {
+    state.take_in(event, reports)
+    report = report_on(copy state, "dusk")
+    shades = (report.palette else panic("it has one")).colors.filter_map(each => each.suggested)
+    for pair in report.pairs {
+      offer = state.offers.get(pair.id)
+      advised = pair.suggestion else {
+        expect shades.is_empty() and offer is none
+        continue
+      }
+
+      (first, second) = pair_places[pair.id.to_int() else panic("an id is a position")]
+      expect (advised.colors.first, advised.colors.second) == (shades[first], shades[second])
+      expect advised.colors.separation() >= advised.needed_separation
+      expect offer is none or offer?.colors == advised.colors
+      for group in pair.groups {
+        verdict = state.checks_of(pair.id).verdict(group.vision, advised.colors)
+        expect verdict is not :rejects
+        expect verdict is :confirms or pair.lacking_evidence.has(group.vision)
+        expect (offer is some(open) and open.visions.has(group.vision))
+          == (group.answers >= 36 and verdict is :undecided)
+      }
+    }
+
+    reports.push(report)
+  }
 }
