@@ -66,11 +66,14 @@ fn Color.shade(self, shade: Shade) -> Color {
 pub fn Color.shades(self) -> List<Color> {
   claim result.has(self)
 
-  List.filled_by(last_shade + 1, shade => @shade(shade))
+  shades = List.filled_by(last_shade + 1, shade => @shade(shade))
+  prove shades[max(@red, max(@green, @blue))] == self
+  shades
 }
 
 fn channel_at(shade: Shade, channel: u8, strongest: u8) -> u8 {
   require channel <= strongest
+  claim if shade == strongest { result == channel }
 
   if strongest == 0 { return u8(min(shade, full_shade)) }  // Black's shades are grays.
   scaled = Int(channel) * min(shade, full_shade) / strongest

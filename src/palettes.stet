@@ -72,7 +72,10 @@ fn add_palette(caller: SignedIn<Text>, request: Request, id: Str, new: NewPalett
 
     state.palettes.insert(viewer.key(id), Palette { names: Private(tx.user_id, names), colors })
     var pairs = List<PairResponse>()
+    spec earlier = state
     for places in all_places {
+      invariant state.has_only_gained_pairs(earlier)
+
       pair_id = tx.new_id()
       name: Name = "{names[places.first]} / {names[places.second]}"
       pair = Pair {

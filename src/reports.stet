@@ -158,6 +158,10 @@ fn pair_report(state: State, id: Str, name: Str, pair: Pair, shades: List<Color>
     (some(_), none) => none
     (some(places), some(all)) => {
       need = advice.need(groups, checks) else panic("a palette waits until each pair has a need")
+      prove need.separation <= places.pick(all).separation()
+      prove every vision: Vision { groups[Int(vision)].vision == vision }
+      prove every vision: Vision { satisfies(need.separation, state, id, vision) }
+      prove every vision: Vision { checks.verdict(vision, places.pick(all)) is not :rejects }
       need.suggestion(places.pick(all), colors)
     }
   }

@@ -107,6 +107,17 @@ pub fn State.add_pair(edit self, id: Str, take pair: Pair) {
   for vision in Vision.all { @staircases.insert((id, vision.name), Staircase()) }
 }
 
+// Whether `earlier` has lost no pair or answer, and any new staircase is a new pair's, and empty.
+pub spec fn State.has_only_gained_pairs(self, earlier: State) -> Bool {
+  (every id: Text { earlier.pairs.row(id) is none or @pairs.row(id) is not none })
+    and every key: (Text, Text) {
+      identical(@staircases.row(key), earlier.staircases.row(key))
+        or (earlier.staircases.row(key) is none
+          and earlier.pairs.row(key.0) is none
+          and @staircases.row(key) == Staircase())
+    }
+}
+
 pub fn State.remove_pair(edit self, id: Str) {
   @pairs.remove(id)
   _ = @staircases.remove_range(:under(id))
