@@ -109,7 +109,9 @@ pub fn State.add_pair(edit self, id: Str, take pair: Pair) {
 
 // Whether `earlier` has lost no pair or answer, and any new staircase is a new pair's, and empty.
 pub spec fn State.has_only_gained_pairs(self, earlier: State) -> Bool {
-  (every id: Text { earlier.pairs.row(id) is none or @pairs.row(id) is not none })
+  (every id: Text {
+    earlier.pairs.row(id) is none or identical(@pairs.row(id), earlier.pairs.row(id))
+  })
     and every key: (Text, Text) {
       identical(@staircases.row(key), earlier.staircases.row(key))
         or (earlier.staircases.row(key) is none
@@ -128,32 +130,31 @@ pub fn State.remove_pair(edit self, id: Str) {
 pub fn State.remove_palette(edit self, key: (Text, Text)) {
   claim @has_only_lost_pairs(old self)
 
+  @palettes.remove(key)
+  @shades.remove(key)
   for id in @pairs.all_with_key(it => it.palette, key).keys() {
     invariant @has_only_lost_pairs(old self)
 
     @remove_pair(id)
   }
-
-  @palettes.remove(key)
-  @shades.remove(key)
 }
 
 pub fn State.remove_theme(edit self, key: (Text, Text)) {
   claim @has_only_lost_pairs(old self)
 
+  @palettes.remove(key)
+  @shades.remove(key)
   for id in @pairs.all_with_key(it => it.theme, key).keys() {
     invariant @has_only_lost_pairs(old self)
 
     @remove_pair(id)
   }
 
-  @palettes.remove(key)
-  @shades.remove(key)
   @themes.remove(key)
 }
 
-// Whether no pair or evidence has been added since `earlier`, and an offer is gone only if its pair
-// is.
+// Whether no pair or evidence has been added since `earlier`, an offer is gone only if its pair is,
+// and a pair or a palette's stored colors only if its theme has no palette left.
 spec fn State.has_only_lost_pairs(self, earlier: State) -> Bool {
   (every id: Text {
     identical(@offers.row(id), earlier.offers.row(id))
@@ -163,11 +164,23 @@ spec fn State.has_only_lost_pairs(self, earlier: State) -> Bool {
       @checks.row(id) is none or identical(@checks.row(id), earlier.checks.row(id))
     })
     and (every id: Text {
-      if earlier.pairs.row(id) is none { @pairs.row(id) is none }
+      identical(@pairs.row(id), earlier.pairs.row(id))
+        or (@pairs.row(id) is none
+          and earlier.pairs.row(id) is some(pair)
+          and @has_no_palette(pair.theme_key()))
+    })
+    and (every theme: (Text, Text) {
+      @has_no_palette(theme)
+        or (identical(@palettes.row(theme), earlier.palettes.row(theme))
+          and identical(@shades.row(theme), earlier.shades.row(theme)))
     })
     and every key: (Text, Text) {
       @staircases.row(key) is none or identical(@staircases.row(key), earlier.staircases.row(key))
     }
+}
+
+spec fn State.has_no_palette(self, theme: (Text, Text)) -> Bool {
+  @palettes.row(theme) is none and @shades.row(theme) is none
 }
 
 pub fn State.staircase(self, pair_id: Str, vision: Vision) -> Staircase {
@@ -257,6 +270,13 @@ fn State.shades_due(self, theme: (Text, Text)) -> List<Color>? { @solution(theme
 
 // Solves the pair's palette again, if it has one. A color that moves takes its offers with it.
 pub fn State.update_shades(edit self, pair: Pair) {
+  claim @has_due_shades(pair)
+  claim @shades.differs_only_at(old @shades, pair.theme_key())
+  claim if pair.places is none { identical(self, old self) }
+  claim if @has_due_offers(pair.theme_key()) returns are_due {
+    are_due or identical(@shades, old @shades)
+  }
+
   if pair.places is none { return }
 
   theme = pair.theme_key()
@@ -264,7 +284,16 @@ pub fn State.update_shades(edit self, pair: Pair) {
   if due == @shades.get(theme) { return }
   if due is some(shades) { @shades.put(theme, shades) } else { @shades.remove(theme) }
 
-  for id in @pairs.all_with_key(it => it.palette, theme).keys() { @update_offer(id) }
+  ids = @pairs.all_with_key(it => it.palette, theme).keys()
+  for done, id in ids {
+    invariant every at in 0..done { @offers.row(ids[at]) == @offer_due(ids[at]) }
+
+    @update_offer(id)
+  }
+}
+
+fn State.has_due_offers(self, theme: (Text, Text)) -> Bool {
+  @pairs.all_with_key(it => it.palette, theme).keys().all(id => @offers.get(id) == @offer_due(id))
 }
 
 fn State.has_due_shades(self, pair: Pair?) -> Bool {
@@ -575,16 +604,14 @@ pub State is saved_state.Stored {
 
     shades_are_due = shades.all_changes(before.shades, (theme, _, new_row) => {
       new_row == after.shades_due(theme)
-        and pairs
-          .all_with_key(it => it.palette, theme)
-          .keys()
-          .all(id => offers.get(id) == after.offer_due(id))
+        and (not palettes.has(theme) or after.has_due_offers(theme))
     })
 
-    tx.guard_rule(
+    kept_shades_are_due = tx.keeps_rule(
       "a palette's stored colors are its solution, and its offers follow them",
       shades_are_due,
     )
+    proved require kept_shades_are_due
 
     shades_keep_up = checks.all_changes(before.checks, (id, _, new_row) => {
       new_row is none or after.has_due_shades(pairs.get(id))
@@ -593,9 +620,14 @@ pub State is saved_state.Stored {
         old_row is none or new_row is none or after.has_due_shades(pairs.get(id))
       })
       and pairs.all_old_rows(before.pairs, pair => after.has_due_shades(pair))
-      and palettes.all_changes(before.palettes, (theme, _, _) => not shades.has(theme))
+      and palettes.all_changes(
+        before.palettes,
+        (theme, _, new_row) => new_row is not none or not shades.has(theme),
+      )
 
-    tx.guard_rule("new evidence or a withdrawal updates its palette's colors", shades_keep_up)
+    kept_shades_keep_up =
+      tx.keeps_rule("new evidence or a withdrawal updates its palette's colors", shades_keep_up)
+    proved require kept_shades_keep_up
 
     own_record = judged.all_changes(before.judged, ((volunteer, _), _, _) => volunteer == member)
       and checked.all_changes(before.checked, ((volunteer, _, _), _, _) => volunteer == member)
