@@ -2,6 +2,7 @@
 // - Which sessions count, and how often: `Session.status`, and `State.rules` for every route.
 // - What's suggested, and which groups lack evidence: the claims in advice.stet, checks.stet and
 //   reports.stet.
+// - That a palette has one answer, which is the best that fits: those in palette.stet and fit.stet.
 // - What a trial reveals: session.stet keeps it in private fields, and secrecy.stet has the proofs.
 // - How an answer moves the separation: `Answer.next_rung`, `Session.choose` and `State.rules`.
 // - Who may see and change what: access.stet, `State.rules` and the claims below.
