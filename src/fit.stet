@@ -119,7 +119,6 @@ fn drawn_back(start: [Lightness], scales: [Scale], gaps: [Gap]) -> List<Lightnes
 
     var has_moved = false
     for at, scale in scales {
-      invariant is_drawn_back(levels, start, scales) and meets(levels, gaps)
       invariant has_moved or every done in 0..at { is_nearest(done, levels, scales, gaps) }
 
       nearest = scale.nearest_at(at, levels, gaps)

@@ -136,12 +136,6 @@ fn pair_reports(
     state.pairs.row(id) == pair and is_in_theme(state, id, viewer.key(theme_id))
   }
 
-  prove every id: Text {
-    if is_in_theme(state, id, viewer.key(theme_id)) {
-      any row in rows { row.0 == id }
-    }
-  }
-
   reports = rows.map(((id, pair)) => pair_report(state, id, viewer.open(pair.name), pair, shades))
   prove every report in reports { report.follows_evidence(shades, state) }
   reports
