@@ -26,6 +26,7 @@ pub fn Solution.colors(self) -> List<Color>? {
 }
 
 pub fn solve(colors: [Color], links: [Link]) -> Solution {
+  require every link in links { max(link.places.first, link.places.second) < colors.size }
   claim result.solves(colors, links)
 
   waiting = links.filter(link => link.need is none).map(link => link.pair_id)
