@@ -1,8 +1,8 @@
 # Notes
 
 ## Open questions
-- **When a palette can't stay within lightness 10 to 90, should as many colors as possible still do so?** The ticket's first rule is about every color at once, so it's then dropped for them all, and only the size of the moves counts. One demanding pair can thus let another pair's color go near black or white.
-- **Should both colors of an easy pair share its move?** The ticket fixes only a palette's largest move. Where a pair has room to spare within that, its darker color moves first.
+- **What should I be told when two fixed colors are closer than their pair needs?** The ticket says that such a pair "is suggested as submitted", but rules 2 and 8 forbid suggesting colors that are too close or rejected. The rules win, so the palette is `no_fit`, and nothing is suggested until I free a color or withdraw the pair, or its need falls.
+- **Should fixing a color also hold it still in a pair that was submitted singly?** I fix a palette's color by its name, and a single pair's colors have none. So a single pair is still solved alone, and both its colors may move, even if one has a fixed color's value.
 
 ## What must always hold
 1. A session that misses a black-and-white trial, or is never finished, changes nothing in my report.
@@ -13,7 +13,9 @@
 6. Every session that passes is counted, and nobody is counted for two ordinary sessions on a pair, or for two checks of the same colors of it.
 7. Only I can see or change my themes, palettes, results and sessions. Volunteers see nothing but swatches.
 8. A palette's color is suggested as the same color everywhere, and together the suggestions give every one of its pairs its need.
-9. I'm told that nothing fits a palette only when no choice of shades does.
+9. I'm told that nothing fits a palette only when no choice of shades does. A fixed color's only shade is itself.
+10. I'm never told to change a fixed color.
+11. Fixing or freeing a color loses no evidence, so going back to an earlier list, with the same evidence, gives the same report.
 
 ## Other rules
 - A group's first session on a pair starts at a separation of 20. Later ones start where the last to pass left off.
@@ -32,9 +34,13 @@
 - Both of its colors move, keep their hues, and keep their order in lightness. If they're equally light, the first becomes the darker.
 - Apart from rounding, neither of them is pushed below a lightness of 10 or above 90 while the other has room to move.
 - In a palette, "no farther outside than it was" holds at each end apart. A color of lightness 5 may go from 5 to 90.
+- If a palette can't stay within 10 to 90, those limits are dropped for all its colors at once.
+- Where a pair has room to spare within its palette's largest move, its darker color may move first.
+- A free color never passes a fixed one that it's paired with. If there's no room on its own side, nothing fits.
 - The chain that blocks a palette can't be met even with no other pairs. It needn't be the shortest such chain, or the only one.
 - A palette outlasts its pairs. A color that's left in none is suggested as it was submitted, and a withdrawn pair can't be put back.
 - Names in a palette are compared byte for byte. A bad palette gets 400 before any 404 or 409, and `palette_exists` comes before the quota.
+- A list of fixed colors whose body can't be read gets 400 before any 404. A repeated or unknown name gets 400 only from the palette's designer.
 - If groups tie as the most demanding, or reject the same colors, the report names the first in its list.
 - A theme with no pairs has no `needed_separation`, and lists no group as lacking evidence.
 - A pair can't be edited, since its answers are about its colors. Deleting it deletes them and its checks, and ends its sessions.
