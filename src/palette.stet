@@ -25,14 +25,15 @@ pub fn Solution.colors(self) -> List<Color>? {
   if self is :suggested(colors) { colors } else { none }
 }
 
-pub fn solve(colors: [Color], links: [Link]) -> Solution {
+// `fixed` holds the positions of the colors that mustn't move.
+pub fn solve(colors: [Color], fixed: [Size], links: [Link]) -> Solution {
   require every link in links { max(link.places.first, link.places.second) < colors.size }
-  claim result.solves(colors, links)
+  claim result.solves(colors, fixed, links)
 
   waiting = links.filter(link => link.need is none).map(link => link.pair_id)
   if not waiting.is_empty() { return :waiting(waiting) }
 
-  scales = colors.map(color => scale_of(color))
+  scales = List.filled_by(colors.size, at => scale_of(colors[at], is_fixed: fixed.has(at)))
   gaps = links.map(link => link.gap(colors))
   match fit.choose(scales, gaps.sorted_by(gap => (scales[gap.darker].own, gap.darker))) {
     :blocked(chain) => {
@@ -42,13 +43,13 @@ pub fn solve(colors: [Color], links: [Link]) -> Solution {
       }
 
       prove every shades: List<Color> {
-        if are_shades_of(shades, colors) {
+        if are_shades_of(shades, colors, fixed) {
           any link in links {
             pair_ids.has(link.pair_id) and not link.is_met(shades, colors)
           }
         }
       } by {
-        if are_shades_of(shades, colors) {
+        if are_shades_of(shades, colors, fixed) {
           levels = shades.map(shade => shade.lightness())
           prove fit.is_choice(levels, scales)
           prove not fit.meets(levels, chain)
@@ -61,8 +62,12 @@ pub fn solve(colors: [Color], links: [Link]) -> Solution {
   }
 }
 
-fn scale_of(color: Color) -> Scale {
-  Scale { own: color.lightness(), shades: color.shades().map(shade => shade.lightness()) }
+fn scale_of(color: Color, is_fixed: Bool) -> Scale {
+  own = color.lightness()
+  Scale {
+    own,
+    shades: if is_fixed { [own] } else { color.shades().map(shade => shade.lightness()) },
+  }
 }
 
 fn Link.gap(self, colors: [Color]) -> Gap {
@@ -83,11 +88,11 @@ fn shade_at(color: Color, level: Lightness) -> Color {
     else panic("the level is that of a shade")
 }
 
-pub spec fn Solution.solves(self, colors: [Color], links: [Link]) -> Bool {
+pub spec fn Solution.solves(self, colors: [Color], fixed: [Size], links: [Link]) -> Bool {
   match self {
     :waiting(pair_ids) => not pair_ids.is_empty()
       and pair_ids == links.filter(link => link.need is none).map(link => link.pair_id)
-    :suggested(shades) => are_shades_of(shades, colors)
+    :suggested(shades) => are_shades_of(shades, colors, fixed)
       and every link in links { link.is_met(shades, colors) }
 
     // No choice of shades meets even those pairs.
@@ -96,7 +101,7 @@ pub spec fn Solution.solves(self, colors: [Color], links: [Link]) -> Bool {
         any link in links { link.pair_id == pair_id }
       })
       and every shades: List<Color> {
-        if are_shades_of(shades, colors) {
+        if are_shades_of(shades, colors, fixed) {
           any link in links {
             pair_ids.has(link.pair_id) and not link.is_met(shades, colors)
           }
@@ -105,8 +110,11 @@ pub spec fn Solution.solves(self, colors: [Color], links: [Link]) -> Bool {
   }
 }
 
-spec fn are_shades_of(shades: [Color], colors: [Color]) -> Bool {
-  shades.size == colors.size and every at, color in colors { color.shades().has(shades[at]) }
+// A fixed color's only shade is itself.
+spec fn are_shades_of(shades: [Color], colors: [Color], fixed: [Size]) -> Bool {
+  shades.size == colors.size and every at, color in colors {
+    color.shades().has(shades[at]) and if fixed.has(at) { shades[at] == color }
+  }
 }
 
 // Whether these shades of the colors give the pair its need, and keep its order in lightness.

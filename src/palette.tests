@@ -3,14 +3,14 @@ fn colors_of(hexes: Str) -> List<Color> {
 }
 
 // Each pair is two positions and a need, and its id is those positions.
-fn solution(hexes: Str, pairs: [(Size, Size, Separation?)]) -> Text {
+fn solution(hexes: Str, pairs: [(Size, Size, Separation?)], fixed: [Size] = []) -> Text {
   links = pairs.map(((first, second, need)) => Link {
     pair_id: "{first}{second}",
     places: Places { first, second },
     need,
   })
 
-  match solve(colors_of(hexes), links) {
+  match solve(colors_of(hexes), fixed, links) {
     :waiting(pair_ids) => "waiting {pair_ids.join(" ")}"
     :no_fit(pair_ids) => "no_fit {pair_ids.join(" ")}"
     :suggested(colors) => colors.map(color => "{color}").join(" ")
@@ -60,6 +60,48 @@ test "a pair that's far enough apart is kept, even if its colors have equally li
   }
 }
 
+test "the free colors make room for the fixed ones" {
+  pairs: List<(Size, Size, Separation?)> = [(0, 1, 16), (1, 2, 16)]
+  expect solution(grays, pairs, fixed: [0]) == "#555555 #7d7d7d #a7a7a7"
+  expect solution(grays, pairs, fixed: [1]) == "#555555 #808080 #aaaaaa"
+  expect solution(grays, pairs, fixed: [2]) == "#393939 #5f5f5f #888888"
+  expect solution(grays, pairs, fixed: [1, 0]) == "#555555 #808080 #aaaaaa"
+}
+
+test "two fixed colors are suggested as submitted, unless they're closer than they need" {
+  expect solution(grays, [(0, 1, 16), (1, 2, 3)], fixed: [0, 1, 2]) == grays
+  expect solution(grays, [(0, 1, 16), (1, 2, 4)], fixed: [0, 1, 2]) == "no_fit 12"
+  expect solution(grays, [(0, 1, none), (1, 2, 4)], fixed: [0, 1, 2]) == "waiting 01"
+}
+
+test "a free color has only the room on its own side of a fixed one" {
+  expect solution(grays, [(0, 1, 8), (1, 2, 10)], fixed: [0, 2]) == "#555555 #6e6e6e #888888"
+  expect solution(grays, [(0, 1, 16), (1, 2, 16)], fixed: [0, 2]) == "no_fit 01 12"
+  expect solution("#202020 #282828", [(0, 1, 16)], fixed: [1]) == "#000000 #282828"
+  expect solution("#202020 #282828", [(0, 1, 20)], fixed: [1]) == "no_fit 01"
+  expect solution("#000 #000", [(0, 1, 1)], fixed: [0]) == "#000000 #040404"
+  expect solution("#000 #000", [(0, 1, 1)], fixed: [1]) == "no_fit 01"
+}
+
+test "beside a fixed color, a free one takes its nearest shade that's far enough away" (
+  colors: [Color; 2],
+  need: Separation,
+  is_first_fixed: Bool,
+) {
+  (fixed, free): (Size, Size) = if is_first_fixed { (0, 1) } else { (1, 0) }
+  (anchor, own) = (colors[fixed].lightness(), colors[free].lightness())
+  side = if own > anchor or (own == anchor and is_first_fixed) { 1 } else { -1 }
+  levels = colors[free].shades().map(shade => shade.lightness())
+  nearest = levels
+    .filter(level => side * (level - anchor) >= 100 * need)
+    .min_by(level => (level - own).abs())
+
+  link = Link { pair_id: "", places: Places { first: 0, second: 1 }, need }
+  shades = solve(colors, [fixed], [link]).colors()
+  expect shades.map(all => all[free].lightness()) == nearest
+  if shades is some(all) { expect all[fixed] == colors[fixed] }
+}
+
 // This tries every two shades, so it shares only the shades and their lightness with the code.
 test "two colors move no further than they have to" (
   first: Color,
@@ -68,6 +110,7 @@ test "two colors move no further than they have to" (
 ) {
   :suggested(shades) = solve(
     [first, second],
+    [],
     [Link { pair_id: "", places: Places { first: 0, second: 1 }, need }],
   ) else panic("black and white would fit")
 

@@ -204,13 +204,13 @@ pub fn State.checks_of(self, pair_id: Str) -> Checks { @checks.get(pair_id) else
 pub fn State.solution(self, theme: (Text, Text)) -> Solution? {
   claim (result is none) == (@palettes.row(theme) is none)
   claim if result is some(solution) {
-    @palettes.row(theme) is some(stored) and solution.solves(stored.colors, @links(theme))
+    @palettes.row(theme) is some(stored) and solution.solves(stored.colors, [], @links(theme))
   }
 
   claim if result is some(:suggested(shades)) { @gives_needs(shades, theme) }
 
   stored = try @palettes.get(theme)
-  palette.solve(stored.colors, @links(theme))
+  palette.solve(stored.colors, [], @links(theme))
 }
 
 // The pairs that are left in a theme's palette, oldest first.
