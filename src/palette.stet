@@ -6,7 +6,11 @@ import ./fit { Gap, Scale }
 pub type ColorName = Text where 1 <= it.size <= 40
 
 // Volunteers' answers move the colors, but the names are for the designer, who is their owner.
-pub data Palette { names: Private<List<ColorName>>, colors: List<Color> }
+pub data Palette {
+  names: Private<List<ColorName>>,
+  colors: List<Color>,
+  fixed: List<Size> = [],  // the positions of the colors that mustn't move
+}
 
 // Where a pair's two colors are in its palette.
 pub data Places { first: Size, second: Size }
@@ -25,7 +29,6 @@ pub fn Solution.colors(self) -> List<Color>? {
   if self is :suggested(colors) { colors } else { none }
 }
 
-// `fixed` holds the positions of the colors that mustn't move.
 pub fn solve(colors: [Color], fixed: [Size], links: [Link]) -> Solution {
   require every link in links { max(link.places.first, link.places.second) < colors.size }
   claim result.solves(colors, fixed, links)

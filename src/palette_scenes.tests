@@ -205,7 +205,7 @@ test "a palette waits until every pair has a need, and then has one suggestion f
     expect texts_at(add_grays(ann, theme), "pairs", ".name") == ["dim / text", "text / note"]
     expect_blocked(ann.get(theme), "waiting", [0, 1])
     expect ann.get(theme).json_at("palette.colors.0")
-      == `{"name":"dim","color":"#555555","suggested":null}`
+      == `{"name":"dim","color":"#555555","suggested":null,"is_fixed":false}`
 
     deutans = sign_up_three("deutan")
     hear(deutans, 16)

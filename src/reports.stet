@@ -44,7 +44,7 @@ type PaletteStatus = waiting | no_fit | suggested
 // `blocking` holds the ids of pairs.
 data PaletteReport { colors: List<ColorReport>, status: PaletteStatus, blocking: List<Text> }
 
-data ColorReport { name: Text, color: Color, suggested: Color? }
+data ColorReport { name: Text, color: Color, suggested: Color?, is_fixed: Bool }
 ColorReport is Json { writes_null = true }
 
 fn show_theme(caller: SignedIn<Text>, request: Request, id: Str) -> ThemeReport {
@@ -112,6 +112,7 @@ fn palette_report(
     name: names[at],
     color: stored.colors[at],
     suggested: suggested.map(shades => shades[at]),
+    is_fixed: stored.fixed.has(at),
   })
 
   match solution {
@@ -211,6 +212,7 @@ spec fn reports_palette(
     and reported.colors.size == stored.colors.size
     and every at, each in reported.colors {
       each.color == stored.colors[at]
+        and each.is_fixed == stored.fixed.has(at)
         and if solved is :suggested(shades) {
           each.suggested == shades.get(at)
         } else {

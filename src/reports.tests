@@ -135,6 +135,7 @@ type Event =
   | sessions(Slot, Vision, Evidence)
   | checks(Slot, Vision, is_right: Bool, age: Slot)
   | withdrawal(Slot)
+  | fixing([Bool; 4])
 
 const pair_places: [(Size, Size); 6] = [(0, 1), (2, 0), (0, 3), (1, 2), (3, 1), (2, 3)]
 
@@ -157,6 +158,7 @@ fn with_palette(colors: [Color]) -> State {
 fn State.take_in(edit self, event: Event, earlier: [ThemeReport]) {
   id = match event {
     :sessions(at, _, _) | :checks(at, _, _, _) | :withdrawal(at) => "{at}"
+    :fixing(are_fixed) => return @fix_colors(("ann", "dusk"), positions_of(are_fixed))
   }
 
   pair = @pairs.get(id) else return
@@ -174,24 +176,35 @@ fn State.take_in(edit self, event: Event, earlier: [ThemeReport]) {
       }
     }
     :withdrawal(_) => @remove_pair(id)
+    :fixing(_) => {}
   }
 
   @update_shades(pair)
   @update_offer(id)
 }
 
+fn positions_of(are_fixed: [Bool]) -> List<Size> {
+  List.filled_by(are_fixed.size, at => Size(at)).filter(at => are_fixed[at])
+}
+
 type Events = List<Event> where it.size <= 12
 
-test "whatever is heard or withdrawn, a palette's pairs and offers all have its colors" (
+test "whatever is heard, withdrawn or fixed, a palette's pairs and offers all have its colors" (
   colors: [Color; 4],
   events: Events,
 ) {
   var state = with_palette(colors)
   var reports: List<ThemeReport> = [report_on(copy state, "dusk")]
+  var are_fixed = [false; 4]
   for event in events {
     state.take_in(event, reports)
+    if event is :fixing(latest) { are_fixed = latest }
     report = report_on(copy state, "dusk")
-    shades = (report.palette else panic("it has one")).colors.filter_map(each => each.suggested)
+    reported = (report.palette else panic("it has one")).colors
+    shades = reported.filter_map(each => each.suggested)
+    expect reported.map(each => each.is_fixed) == are_fixed[..]
+    for at, shade in shades { expect shade == colors[at] or not are_fixed[at] }
+
     for pair in report.pairs {
       offer = state.offers.get(pair.id)
       advised = pair.suggestion else {
@@ -214,4 +227,24 @@ test "whatever is heard or withdrawn, a palette's pairs and offers all have its 
 
     reports.push(report)
   }
+}
+
+test "going back to an earlier list of fixed colors gives the same report and offers" (
+  colors: [Color; 4],
+  events: Events,
+  other: [Bool; 4],
+) {
+  var state = with_palette(colors)
+  var reports: List<ThemeReport> = [report_on(copy state, "dusk")]
+  for event in events {
+    state.take_in(event, reports)
+    reports.push(report_on(copy state, "dusk"))
+  }
+
+  offers = state.offers.all().to_list()
+  earlier = (state.palettes.get(("ann", "dusk")) else panic("it has one")).fixed
+  state.take_in(:fixing(other), [])
+  state.fix_colors(("ann", "dusk"), earlier.reversed())
+  expect report_on(copy state, "dusk") == reports.last()
+  expect state.offers.all().to_list() == offers
 }

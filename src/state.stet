@@ -204,13 +204,14 @@ pub fn State.checks_of(self, pair_id: Str) -> Checks { @checks.get(pair_id) else
 pub fn State.solution(self, theme: (Text, Text)) -> Solution? {
   claim (result is none) == (@palettes.row(theme) is none)
   claim if result is some(solution) {
-    @palettes.row(theme) is some(stored) and solution.solves(stored.colors, [], @links(theme))
+    @palettes.row(theme) is some(stored)
+      and solution.solves(stored.colors, stored.fixed, @links(theme))
   }
 
   claim if result is some(:suggested(shades)) { @gives_needs(shades, theme) }
 
   stored = try @palettes.get(theme)
-  palette.solve(stored.colors, [], @links(theme))
+  palette.solve(stored.colors, stored.fixed, @links(theme))
 }
 
 // The pairs that are left in a theme's palette, oldest first.
@@ -268,18 +269,27 @@ pub fn State.save_session(edit self, volunteer: Str, session: Session) {
 
 fn State.shades_due(self, theme: (Text, Text)) -> List<Color>? { @solution(theme)?.colors() }
 
-// Solves the pair's palette again, if it has one. A color that moves takes its offers with it.
+// Replaces the palette's list of the colors that mustn't move.
+pub fn State.fix_colors(edit self, theme: (Text, Text), fixed: [Size]) {
+  stored = @palettes.get(theme) else panic("only a palette has colors to fix")
+  @palettes.put(theme, Palette { ..stored, fixed })
+  @solve_again(theme)
+}
+
+// Solves the pair's palette again, if it has one.
 pub fn State.update_shades(edit self, pair: Pair) {
   claim @has_due_shades(pair)
-  claim @shades.differs_only_at(old @shades, pair.theme_key())
   claim if pair.places is none { identical(self, old self) }
-  claim if @has_due_offers(pair.theme_key()) returns are_due {
-    are_due or identical(@shades, old @shades)
-  }
 
-  if pair.places is none { return }
+  if pair.places is not none { @solve_again(pair.theme_key()) }
+}
 
-  theme = pair.theme_key()
+// A color that moves takes its offers with it.
+fn State.solve_again(edit self, theme: (Text, Text)) {
+  claim @shades.get(theme) == @shades_due(theme)
+  claim @shades.differs_only_at(old @shades, theme)
+  claim if @has_due_offers(theme) returns are_due { are_due or identical(@shades, old @shades) }
+
   due = @shades_due(theme)
   if due == @shades.get(theme) { return }
   if due is some(shades) { @shades.put(theme, shades) } else { @shades.remove(theme) }
@@ -412,12 +422,15 @@ pub State is saved_state.Stored {
     proved require kept_own_pairs
 
     own_palettes = palettes.all_changes(before.palettes, ((designer, _), old_row, new_row) => {
-      designer == member
-        and (new_row is none or (old_row is none and new_row?.names.owner == member))
+      designer == member and match (old_row, new_row) {
+        (_, none) => true
+        (none, some(added)) => added.names.owner == member and added.fixed.is_empty()
+        (some(earlier), some(later)) => later == Palette { ..earlier, fixed: later.fixed }
+      }
     })
 
     kept_own_palettes = tx.keeps_rule(
-      "a designer can add or delete only their own palettes, and edit none",
+      "a designer can change only their own palettes, and edit only which colors are fixed",
       own_palettes,
     )
     proved require kept_own_palettes
@@ -620,13 +633,15 @@ pub State is saved_state.Stored {
         old_row is none or new_row is none or after.has_due_shades(pairs.get(id))
       })
       and pairs.all_old_rows(before.pairs, pair => after.has_due_shades(pair))
-      and palettes.all_changes(
-        before.palettes,
-        (theme, _, new_row) => new_row is not none or not shades.has(theme),
-      )
+      and palettes.all_changes(before.palettes, (theme, old_row, new_row) => {
+        if new_row is none { return not shades.has(theme) }
+        old_row is none or shades.get(theme) == after.shades_due(theme)
+      })
 
-    kept_shades_keep_up =
-      tx.keeps_rule("new evidence or a withdrawal updates its palette's colors", shades_keep_up)
+    kept_shades_keep_up = tx.keeps_rule(
+      "new evidence, a withdrawal or a fixed color updates its palette's colors",
+      shades_keep_up,
+    )
     proved require kept_shades_keep_up
 
     own_record = judged.all_changes(before.judged, ((volunteer, _), _, _) => volunteer == member)

@@ -81,7 +81,7 @@ fn with_palette() -> State {
   state
 }
 
-test "a designer can add or delete only their own palettes, and edit none" {
+test "a designer can change only their own palettes, and edit only which colors are fixed" {
   expect sample().allows("ann", state => state.put_palette())
   expect with_palette().allows("ann", state => state.remove_palette(dusk))
 
@@ -94,6 +94,14 @@ test "a designer can add or delete only their own palettes, and edit none" {
   expect not bare.allows("ann", state => {
     state.palettes.put(dusk, Palette { ..palette_of("ann"), colors: [] })
   })
+
+  expect with_palette().allows("ann", state => state.fix_colors(dusk, [1]))
+  expect not with_palette().allows("bo", state => state.fix_colors(dusk, [1]))
+
+  fixed = Palette { ..palette_of("ann"), fixed: [1] }
+  renamed = Palette { ..fixed, names: Private<List<palette.ColorName>>("ann", ["a", "b", "c"]) }
+  expect not with_palette().allows("ann", state => state.palettes.put(dusk, renamed))
+  expect not sample().allows("ann", state => state.palettes.put(dusk, fixed))
 }
 
 test "a palette's pairs have its colors, and arrive and leave with it" {
@@ -336,7 +344,7 @@ fn before_solving() -> (State, Session) {
 }
 
 const shades_rule = "a palette's stored colors are its solution, and its offers follow them"
-const keep_up_rule = "new evidence or a withdrawal updates its palette's colors"
+const keep_up_rule = "new evidence, a withdrawal or a fixed color updates its palette's colors"
 
 test "a palette's stored colors and all its offers follow its evidence" {
   (before, passed) = before_solving()
@@ -380,6 +388,29 @@ test "a palette's stored colors follow a withdrawal, and end with it" {
   expect solved.allows("ann", state => state.remove_palette(dusk))
   for id in ["ink", "text"] { solved.remove_pair(id) }
   expect solved.objection("ann", state => state.palettes.remove(dusk)) == keep_up_rule
+}
+
+test "a palette's stored colors and offers follow its fixed colors" {
+  (before, passed) = before_solving()
+  var solved = copy before
+  solved.save_session("bo", passed)
+
+  // Only black and white meet this need, so it moves the gray unless that's fixed.
+  gray = Color { red: 9, green: 9, blue: 9 }
+  grayer = Palette { ..palette_of("ann"), colors: [gray, color.white, color.black] }
+  solved.palettes.put(dusk, grayer)
+  answers = List.filled(36, staircase.Answer { rung: 17, is_right: true })
+  solved.staircases.put(("text", "deutan"), Staircase().after(answers))
+  solved.solve_again(dusk)
+  expect solved.offers.size() == 2
+
+  expect solved.allows("ann", state => state.fix_colors(dusk, [0]))
+  expect keep_up_rule
+    == solved.objection("ann", state => state.palettes.put(dusk, Palette { ..grayer, fixed: [0] }))
+  expect shades_rule == solved.objection("ann", state => {
+    state.palettes.put(dusk, Palette { ..grayer, fixed: [0] })
+    state.shades.remove(dusk)
+  })
 }
 
 test "a session takes one answer at a time, and none is taken back" {
