@@ -45,6 +45,10 @@ pub fn add_grays(designer: TestClient, theme: Str) -> Reply {
   designer.post("{theme}/palette", palette_body(grays, [("dim", "text"), ("text", "note")]))
 }
 
+pub fn fix(designer: TestClient, theme: Str, names: [Text]) -> Reply {
+  designer.put("{theme}/palette/fixed", json.object().put("names", copy names).finish())
+}
+
 pub fn start_session(volunteer: TestClient, vision: Str = "deutan") -> Reply {
   volunteer.post("/sessions", json.object().put("vision", vision).finish())
 }

@@ -20,6 +20,7 @@ fn set_up_customer(name: Str) -> Customer {
   (ink, paper) = ("{name}'s ink", "{name}'s paper")
   colors: List<(Text, Text)> = [(ink, "#555"), (paper, "#888"), ("edge", "#aaa")]
   _ = owner.post("{theme}/palette", palette_body(colors, [(ink, paper), (paper, "edge")]))
+  _ = clients.fix(owner, theme, [paper])
   _ = judge(owner, count: 1, _ => true)
   Customer { people: [owner], leavers: [(spare, spare.new_request("POST", "/logout", ""))] }
 }

@@ -4,7 +4,7 @@ import tasks
 import server/scenarios { Reply, TestClient, anonymous, stored_rows }
 import server/two_worlds
 import ./clients {
-  add_grays, add_pair, add_theme, answer, answer_check, grays, judge, pair_body, palette_body,
+  add_grays, add_pair, add_theme, answer, answer_check, fix, grays, judge, pair_body, palette_body,
   sign_up, start_session,
 }
 import ./main
@@ -378,5 +378,157 @@ test "a rejection that races the other pair's withdrawal leaves the offer on the
     expect statuses == (200, 204)
     expect_suggested(ann.get(theme), "#525252 #848484 #888888")
     check(deutans[2], "#525252", "#848484")
+  })
+}
+
+// Ann fixes just these colors. Returns her report, which has to say so.
+fn report_after_fixing(ann: TestClient, theme: Str, names: [Text]) -> Reply {
+  expect fix(ann, theme, names).status() == 204
+  report = ann.get(theme)
+  expect fixed_names(report).sorted() == names.sorted()
+  report
+}
+
+fn fixed_names(report: Reply) -> List<Text> {
+  var names = List<Text>()
+  for at, name in texts_at(report, "palette.colors", ".name") {
+    if report.json_at("palette.colors.{at}.is_fixed") == "true" { names.push(name) }
+  }
+
+  names
+}
+
+test "a fixed color is suggested as it was submitted, and the checks follow at once" {
+  with_grays(16, (ann, theme, deutans) => {
+    expect_suggested(ann.get(theme), "#484848 #6f6f6f #989898")
+    expect fixed_names(ann.get(theme)).is_empty()
+
+    report = report_after_fixing(ann, theme, ["text"])
+    expect_suggested(report, "#555555 #808080 #aaaaaa")
+    expect report.json_at("pairs.0.suggestion.colors") == colors_json("#555555", "#808080")
+    expect report.json_at("pairs.0.suggestion.is_changed") == "false"
+    expect report.int_at("pairs.0.suggestion.needed_separation") == 16
+    expect_changed(report, 1, ("#808080", "#aaaaaa"), 16)
+    open = start_session(deutans[0])
+
+    scenarios.kill()
+    scenarios.start([])
+    expect ann.get(theme).body == report.body
+    _ = answer_check(deutans[0], open, colors_json("#555555", "#808080"))
+    check(deutans[0], "#808080", "#aaaaaa")
+  })
+}
+
+test "each list of fixed colors replaces the last" {
+  with_grays(16, (ann, theme, _) => {
+    first = report_after_fixing(ann, theme, ["text"])
+    expect_suggested(report_after_fixing(ann, theme, ["note"]), "#393939 #5f5f5f #888888")
+    expect_suggested(report_after_fixing(ann, theme, ["dim"]), "#555555 #7d7d7d #a7a7a7")
+    expect_suggested(report_after_fixing(ann, theme, ["text", "dim"]), "#555555 #808080 #aaaaaa")
+    expect report_after_fixing(ann, theme, ["text"]).body == first.body
+  })
+}
+
+test "fixing and freeing a color keeps the counted checks and the open ones" {
+  with_grays(16, (ann, theme, deutans) => {
+    for deutan in deutans[..2] { check(deutan, "#484848", "#6f6f6f") }
+    open = start_session(deutans[2])
+
+    fixed = report_after_fixing(ann, theme, ["text"])
+    expect fixed.int_at("pairs.0.groups.2.checks") == 0 and deutans_lack(fixed, 0)
+    expect deutans[2].get(clients.session_path(open)).body == open.body
+    ended = answer_check(deutans[2], open, colors_json("#6f6f6f", "#989898"))
+    expect ended.text_at("status") == "passed"
+
+    freed = report_after_fixing(ann, theme, [])
+    expect_suggested(freed, "#484848 #6f6f6f #989898")
+    expect freed.int_at("pairs.0.groups.2.checks") == 2 and not deutans_lack(freed, 0)
+    expect freed.int_at("pairs.1.groups.2.checks") == 1
+    check(deutans[0], "#6f6f6f", "#989898")
+  })
+}
+
+test "a rejection moves only the free color" {
+  with_grays(16, (ann, theme, deutans) => {
+    _ = fix(ann, theme, ["text"])
+    for deutan in deutans[..2] { check(deutan, "#555555", "#808080") }
+    for deutan in deutans[..2] { check(deutan, "#808080", "#aaaaaa", wrong: 3) }
+    report = ann.get(theme)
+    expect_suggested(report, "#555555 #808080 #b5b5b5")
+    expect_changed(report, 1, ("#808080", "#b5b5b5"), 20)
+    expect not deutans_lack(report, 0)
+  })
+}
+
+test "a color can be fixed before any session, and ordinary sessions still move it" {
+  with_theme((ann, theme) => {
+    _ = ann.post("{theme}/palette", palette_body([("bg", "#282c34"), ("line", "#2c313c")]))
+    waiting = report_after_fixing(ann, theme, ["bg"])
+    expect waiting.text_at("palette.status") == "waiting"
+    for at in 0..2 {
+      expect waiting.json_at("palette.colors.{at}.suggested") == "null"
+    }
+
+    deutans = sign_up_three("deutan")
+    var session = start_session(deutans[0])
+    while clients.separation_shown(session) == 100 { session = answer(deutans[0], session) }
+    expect clients.swatches(session).all(shown => "{shown}" is not "#282c34" | "#2c313c")
+
+    hear(deutans, 8)
+    expect_suggested(ann.get(theme), "#282c34 #373e4c")
+    expect_suggested(report_after_fixing(ann, theme, []), "#23262e #323845")
+  })
+}
+
+test "the free colors keep their hues as they make room" {
+  with_theme((ann, theme) => {
+    _ = ann.post("{theme}/palette", palette_body(primaries))
+    deutans = sign_up_three("deutan")
+    for _ in 0..3 { hear(deutans, 8) }
+    expect_suggested(report_after_fixing(ann, theme, ["blue"]), "#ee3636 #38a938 #3366cc")
+    expect_suggested(report_after_fixing(ann, theme, ["green"]), "#d53131 #339933 #2c59b3")
+  })
+}
+
+test "a bad list of fixed colors changes nothing, and only a palette's designer can send one" {
+  with_grays(16, (ann, theme, deutans) => {
+    report = report_after_fixing(ann, theme, ["text"])
+    lists: List<List<Text>> = [["dim", "link"], ["dim", "dim"], ["Dim"], [""], ["n".repeat(41)]]
+    for names in lists { expect fix(ann, theme, names).status() == 400 }
+    for body in [`{}`, `{"names":null}`, `{"names":"dim"}`] {
+      expect ann.put("{theme}/palette/fixed", body).status() == 400
+    }
+
+    for names in lists + [["dim"], ["link"], []] {
+      expect fix(deutans[0], theme, names).status() == 404
+    }
+
+    expect ann.get(theme).body == report.body
+
+    _ = ann.delete("{theme}/palette")
+    expect fix(ann, theme, ["text"]).status() == 404 and fix(ann, theme, []).status() == 404
+    _ = add_grays(ann, theme)
+    expect fixed_names(ann.get(theme)).is_empty()
+  })
+}
+
+test "nothing fits while two fixed colors are closer than their pair needs" {
+  with_grays(16, (ann, theme, deutans) => {
+    expect_blocked(report_after_fixing(ann, theme, ["text", "note"]), "no_fit", [1])
+    expect start_session(deutans[0]).text_at("error") == "nothing_to_judge"
+    expect_blocked(report_after_fixing(ann, theme, ["dim", "note"]), "no_fit", [0, 1])
+
+    _ = fix(ann, theme, ["dim", "text", "note"])
+    withdraw(ann, theme, 1)
+    expect_suggested(ann.get(theme), "#555555 #808080 #888888")
+  })
+}
+
+test "two fixed colors are checked like any others, and aren't suggested once they're rejected" {
+  with_grays(16, (ann, theme, deutans) => {
+    _ = fix(ann, theme, ["dim", "text"])
+    for deutan in deutans[..2] { check(deutan, "#555555", "#808080", wrong: 3) }
+    expect_blocked(ann.get(theme), "no_fit", [0])
+    expect_suggested(report_after_fixing(ann, theme, ["text"]), "#4e4e4e #808080 #aaaaaa")
   })
 }

@@ -1,4 +1,4 @@
-// The routes by which a designer submits a theme's palette, and deletes it.
+// The routes by which a designer submits a theme's palette, fixes its colors, and deletes it.
 import error
 import json { Json }
 import server/http { Created, Reply, Request, Response, SignedIn }
@@ -16,6 +16,7 @@ pub fn add_routes(edit router: http.Router<Text>) {
     group.write("POST /themes/:id/palette", add_palette)
   })
 
+  router.write("PUT /themes/:id/palette/fixed", fix_colors)
   router.write("DELETE /themes/:id/palette", delete_palette)
 }
 
@@ -90,6 +91,30 @@ fn add_palette(caller: SignedIn<Text>, request: Request, id: Str, new: NewPalett
     }
 
     Created(PaletteResponse { pairs }).respond()
+  })
+}
+
+data FixedColors is Json { names: List<Text> }
+
+// Fails with 400 unless the names differ, and are all among the palette's.
+fn FixedColors.positions(self, known: [ColorName]) -> List<Size> {
+  var found = List<Size>()
+  for name in @names {
+    at = known.find_where(each => each == name)
+      else fail error.bad_request("A name isn't in the palette.")
+    if found.has(at) { fail error.bad_request("A name is repeated.") }
+    found.push(at)
+  }
+
+  found
+}
+
+fn fix_colors(caller: SignedIn<Text>, request: Request, id: Str, fixed: FixedColors) -> Response {
+  database.write(request, caller, (state, tx) => {
+    viewer = access.writer_for(tx)
+    names = viewer.open(error.found(state.palettes.get(viewer.key(id))).names)
+    state.fix_colors(viewer.key(id), fixed.positions(names))
+    http.empty(204)
   })
 }
 
