@@ -532,3 +532,56 @@ test "two fixed colors are checked like any others, and aren't suggested once th
     expect_suggested(report_after_fixing(ann, theme, ["text"]), "#4e4e4e #808080 #aaaaaa")
   })
 }
+
+test "whatever fails, the palette and its offers move just when the list is saved" {
+  set_time_limit(120s)
+  with_grays(16, (ann, theme, deutans) => {
+    reply = simulate(() => fix(ann, theme, ["text"]))
+
+    report = ann.get(theme)
+    if reply.end is :status(204) { expect fixed_names(report) == ["text"] }
+    if fixed_names(report).is_empty() {
+      expect_suggested(report, "#484848 #6f6f6f #989898")
+      check(deutans[0], "#484848", "#6f6f6f")
+    } else {
+      expect_suggested(report, "#555555 #808080 #aaaaaa")
+      check(deutans[0], "#555555", "#808080")
+    }
+  })
+}
+
+test "a rejection that races two lists is counted, and the offers follow the list that's kept" {
+  set_time_limit(120s)
+  before_rejection((ann, theme, deutans, open) => {
+    statuses = simulate(only: [], () => {
+      tasks.all(
+        () => answer(deutans[0], open).status(),
+        () => fix(ann, theme, ["text"]).status(),
+        () => fix(ann, theme, ["dim"]).status(),
+      )
+    })
+
+    expect statuses == (200, 204, 204)
+    report = ann.get(theme)
+    if fixed_names(report) == ["text"] {
+      expect_suggested(report, "#4e4e4e #808080 #aaaaaa")
+      check(deutans[2], "#4e4e4e", "#808080")
+    } else {
+      expect fixed_names(report) == ["dim"]
+      expect_suggested(report, "#555555 #878787 #b2b2b2")
+      check(deutans[2], "#555555", "#878787")
+    }
+  })
+}
+
+test "a list that races its palette's deletion leaves nothing behind" {
+  set_time_limit(120s)
+  with_grays(16, (ann, theme, _) => {
+    (fixing, deleting) = simulate(only: [], () => {
+      tasks.all(() => fix(ann, theme, ["text"]), () => ann.delete("{theme}/palette"))
+    })
+
+    expect fixing.status() is 204 | 404 and deleting.status() == 204
+    expect ["palettes", "shades", "pairs", "offers"].all(rows => stored_rows(rows).is_empty())
+  })
+}
