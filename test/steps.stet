@@ -33,6 +33,14 @@ fn enter(path: Url, name: Str) -> web.Client {
   api
 }
 
+pub fn fix(designer: web.Client, theme: Str, names: [Text]) {
+  body = json.object().put("names", copy names).finish()
+  _ = designer.request("/themes/{theme}/palette/fixed", web.Request {
+    method: "PUT",
+    body: :json(body),
+  })
+}
+
 // Answers a session right, until it has had `count` answers.
 pub fn answer(volunteer: web.Client, take session: Session, count: Int) -> Session {
   while session.trial is some(trial) and trial.number <= count {

@@ -1,0 +1,2 @@
+
+2650004470 30612 80 2 4991

@@ -1,0 +1,1 @@
+·™ƒC¢}Sóä{æR€VÛ´Ž„ûBÂdþÎæì»õâŽ±
