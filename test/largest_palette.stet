@@ -5,7 +5,7 @@ import tasks
 import web
 import ./steps { Session, join, judge, start }
 
-data NamedColor { name: Text, color: Text, suggested: Text? = none }
+data NamedColor { name: Text, color: Text, suggested: Text? = none, is_fixed: Bool? = none }
 data NamedPair { first: Text, second: Text }
 data NewPalette is Json { colors: List<NamedColor>, pairs: List<NamedPair>? = none }
 data Created { id: Text }
@@ -36,6 +36,13 @@ fn submit(designer: web.Client, palette: NewPalette) -> Text {
   theme
 }
 
+fn check_unchanged(designer: web.Client, theme: Str, colors: [NamedColor], is_fixed: Bool) {
+  report = within_a_second("the report", () => designer.get_json<Report>("/themes/{theme}"))
+  if report.palette.status != "suggested" { panic("the palette isn't solved") }
+  expected = colors.map(each => NamedColor { ..each, suggested: each.color, is_fixed })
+  if report.palette.colors != expected { panic("a color has changed") }
+}
+
 fn main() {
   server = start()
   ann = join("ann")
@@ -55,11 +62,9 @@ fn main() {
     _ = within_a_second("an answer", () => steps.finish(volunteer, last))
   }
 
-  palette = within_a_second("the report", () => ann.get_json<Report>("/themes/{theme}")).palette
-  if palette.status != "suggested" { panic("the palette isn't solved") }
-  if palette.colors != colors.map(each => NamedColor { ..each, suggested: each.color }) {
-    panic("a color has changed")
-  }
+  check_unchanged(ann, theme, colors, is_fixed: false)
+  within_a_second("fixing", () => steps.fix(ann, theme, colors.map(each => each.name)))
+  check_unchanged(ann, theme, colors, is_fixed: true)
 
   // The largest body names every pair.
   var pairs = List<NamedPair>()
