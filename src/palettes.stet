@@ -98,6 +98,10 @@ data FixedColors is Json { names: List<Text> }
 
 // Fails with 400 unless the names differ, and are all among the palette's.
 fn FixedColors.positions(self, known: [ColorName]) -> List<Size> {
+  claim if succeeds {
+    result.size == @names.size and every done, at in result { known.get(at) == @names[done] }
+  }
+
   var found = List<Size>()
   for name in @names {
     at = known.find_where(each => each == name)

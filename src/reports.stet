@@ -82,6 +82,15 @@ pub fn theme_report(state: State, viewer: Viewer, id: Str) -> ThemeReport {
     }
   }
 
+  // She's never told to change a fixed color, by the palette or by one of its pairs.
+  claim if succeeds and result.palette is some(reported) {
+    every each in reported.colors { each.allows(each.suggested) }
+  }
+
+  claim if succeeds and result.palette is some(reported) {
+    every pair in result.pairs { pair.keeps_fixed(reported.colors, state) }
+  }
+
   theme = viewer.theme(state, id)
   solution = state.solution(viewer.key(id))
   pairs = pair_reports(state, viewer, id, solution?.colors())
@@ -95,6 +104,29 @@ pub fn theme_report(state: State, viewer: Viewer, id: Str) -> ThemeReport {
     pairs,
     palette: solution.map(each => palette_report(state, viewer, id, each)),
   }
+}
+
+// Fixing other colors, and then going back to the earlier list, gives the same report. Nothing
+// calls this.
+pub fn going_back_restores_report(
+  edit state: State,
+  viewer: Viewer,
+  id: Str,
+  other: [Size],
+) -> ProofOnly<Bool> {
+  claim if succeeds { result }
+
+  earlier = state.palettes.get(viewer.key(id)) else return proof_only(true)
+  before = theme_report(state, viewer, id)
+  state.fix_colors(viewer.key(id), other)
+  state.fix_colors(viewer.key(id), earlier.fixed)
+  prove identical(state.palettes.row(viewer.key(id)), some(earlier))
+  prove identical(state.links(viewer.key(id)), (old state).links(viewer.key(id)))
+  prove identical(state.solution(viewer.key(id)), (old state).solution(viewer.key(id)))
+  after = theme_report(state, viewer, id)
+  prove identical(before.pairs, after.pairs)
+  prove identical(before.palette, after.palette)
+  proof_only(identical(before, after))
 }
 
 fn palette_report(
@@ -219,6 +251,17 @@ spec fn reports_palette(
           each.suggested is none
         }
     }
+}
+
+spec fn ColorReport.allows(self, suggested: Color?) -> Bool {
+  not @is_fixed or suggested is none or suggested == @color
+}
+
+spec fn PairReport.keeps_fixed(self, colors: [ColorReport], state: State) -> Bool {
+  (some(advised), some(places)) = (@suggestion, state.pairs.row(@id)?.places) else return true
+  max(places.first, places.second) < colors.size
+    and colors[places.first].allows(advised.colors.first)
+    and colors[places.second].allows(advised.colors.second)
 }
 
 // Whether these are all of the theme's pairs and no others, each reported as its evidence calls

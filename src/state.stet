@@ -271,6 +271,11 @@ fn State.shades_due(self, theme: (Text, Text)) -> List<Color>? { @solution(theme
 
 // Replaces the palette's list of the colors that mustn't move.
 pub fn State.fix_colors(edit self, theme: (Text, Text), fixed: [Size]) {
+  claim @palettes.row(theme) is some(later) and later.fixed == fixed
+
+  // No pair, answer, check or session is touched.
+  claim identical(self, State { ..old self, palettes: @palettes, shades: @shades, offers: @offers })
+
   stored = @palettes.get(theme) else panic("only a palette has colors to fix")
   @palettes.put(theme, Palette { ..stored, fixed })
   @solve_again(theme)
