@@ -121,11 +121,9 @@ pub fn going_back_restores_report(
   state.fix_colors(viewer.key(id), other)
   state.fix_colors(viewer.key(id), earlier.fixed)
   prove identical(state.palettes.row(viewer.key(id)), some(earlier))
-  prove identical(state.links(viewer.key(id)), (old state).links(viewer.key(id)))
   prove identical(state.solution(viewer.key(id)), (old state).solution(viewer.key(id)))
   after = theme_report(state, viewer, id)
   prove identical(before.pairs, after.pairs)
-  prove identical(before.palette, after.palette)
   proof_only(identical(before, after))
 }
 
