@@ -3,6 +3,7 @@
 // - What's suggested, and which groups lack evidence: the claims in advice.stet, checks.stet and
 //   reports.stet.
 // - That a palette has one answer, which is the best that fits: those in palette.stet and fit.stet.
+// - That a fixed color stays, and costs no evidence: those in reports.stet and `State.fix_colors`.
 // - What a trial reveals: session.stet keeps it in private fields, and secrecy.stet has the proofs.
 // - How an answer moves the separation: `Answer.next_rung`, `Session.choose` and `State.rules`.
 // - Who may see and change what: access.stet, `State.rules` and the claims below.
