@@ -615,3 +615,29 @@ test "whatever fails, a rejection and its new offer are saved just when the chec
     _ = check(monochromes[2], if has_passed { at_32 } else { red_and_gray })
   })
 }
+
+// The first two deutans each check the suggested colors, and miss `wrong` of their twelve trials.
+fn check_suggestion(designer: TestClient, theme: Str, deutans: [TestClient], wrong: Int) {
+  colors = designer.get(theme).json_at("pairs.0.suggestion.colors")
+  for deutan in deutans[..2] {
+    _ = answer_check(deutan, start_session(deutan), colors, wrong)
+  }
+}
+
+test "a pair stays wider than its rejected colors when its estimate falls" with scenarios {
+  with_server(() => {
+    ann = sign_up("ann")
+    theme = add_theme(ann)
+    _ = ann.post("{theme}/pairs", pair_body("grays", "#808080", "#888888"))
+    deutans = hear_from("deutan", 16)
+    for wrong in [3, 3, 3, 0] { check_suggestion(ann, theme, deutans, wrong) }
+    confirmed = `{"first":"#5c5c5c","second":"#afafaf"}`
+    expect_suggestion(ann.get(theme), confirmed, true, 32, "deutan")
+
+    for name in ["di", "ed", "flo"] { _ = judge(sign_up(name), _ => true) }
+    report = ann.get(theme)
+    expect report.int_at("pairs.0.groups.2.estimate") == 1
+    expect_suggestion(report, confirmed, true, 32, "deutan")
+    expect_lacking(report, `["typical","protan","tritan","monochrome"]`)
+  })
+}
