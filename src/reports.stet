@@ -82,6 +82,11 @@ pub fn theme_report(state: State, viewer: Viewer, id: Str) -> ThemeReport {
     }
   }
 
+  // She's never told to use colors that are as close as any that a group rejects.
+  claim if succeeds {
+    every pair in result.pairs { pair.clears_rejections(state) }
+  }
+
   // She's never told to change a fixed color, by the palette or by one of its pairs.
   claim if succeeds and result.palette is some(reported) {
     every each in reported.colors { each.allows(each.suggested) }
@@ -313,6 +318,7 @@ spec fn PairReport.follows_evidence(self, shades: List<Color>?, state: State) ->
       advice.is_called_for(@suggestion, @colors, groups, checks)
     })
     and @heeds_checks(state)
+    and @clears_rejections(state)
     and if @suggestion is some(advised) {
       every vision: Vision { satisfies(advised.needed_separation, state, @id, vision) }
     }
@@ -343,6 +349,18 @@ spec fn PairReport.heeds_checks(self, state: State) -> Bool {
   every vision: Vision {
     verdict = state.checks_of(@id).verdict(vision, suggestion.colors)
     verdict is not :rejects and (verdict is :confirms or @lacking_evidence.has(vision))
+  }
+}
+
+// The suggested colors are farther apart than any that a group rejects for the pair.
+spec fn PairReport.clears_rejections(self, state: State) -> Bool {
+  suggestion = @suggestion else return true
+  every vision: Vision {
+    every colors: ColorPair {
+      if state.checks_of(@id).verdict(vision, colors) is :rejects {
+        colors.separation() < suggestion.colors.separation()
+      }
+    }
   }
 }
 
