@@ -1,12 +1,8 @@
 # Notes
 
-## Open questions
-- **What should I be told when two fixed colors are closer than their pair needs?** The ticket says that such a pair "is suggested as submitted", but rules 2 and 8 forbid suggesting colors that are too close or rejected. The rules win, so the palette is `no_fit`, and nothing is suggested until I free a color or withdraw the pair, or its need falls.
-- **Should fixing a color also hold it still in a pair that was submitted singly?** I fix a palette's color by its name, and a single pair's colors have none. So a single pair is still solved alone, and both its colors may move, even if one has a fixed color's value.
-
 ## What must always hold
 1. A session that misses a black-and-white trial, or is never finished, changes nothing in my report.
-2. I'm never told to use colors that a group rejects, or that are closer than a group with enough answers needs.
+2. While a pair has a suggestion, its colors are farther apart than any that a group rejects for it, and no closer than a group with enough answers needs.
 3. I'm told of every group that still lacks evidence. When I have a suggestion, that includes every group that hasn't confirmed those very colors.
 4. Nothing in a trial's identifiers or ordering gives away the odd swatch.
 5. A right answer brings the pair closer in lightness and a wrong one pushes it apart, for that kind of vision alone. A check shows the same colors whatever the answers, and never moves a group's answers, estimate or step.
@@ -41,7 +37,7 @@
 - A palette outlasts its pairs. A color that's left in none is suggested as it was submitted, and a withdrawn pair can't be put back.
 - Names in a palette are compared byte for byte. A bad palette gets 400 before any 404 or 409, and `palette_exists` comes before the quota.
 - A list of fixed colors whose body can't be read gets 400 before any 404. A repeated or unknown name gets 400 only from the palette's designer.
-- If groups tie as the most demanding, or reject the same colors, the report names the first in its list.
+- If groups tie as the most demanding, the report names the first in its list.
 - A theme with no pairs has no `needed_separation`, and lists no group as lacking evidence.
 - A pair can't be edited, since its answers are about its colors. Deleting it deletes them and its checks, and ends its sessions.
 - A member who leaves loses their themes and session. Their counted answers and checks stay, with no name on them.

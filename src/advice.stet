@@ -99,20 +99,10 @@ pub spec fn is_called_for(
   groups: [Group],
   checks: Checks,
 ) -> Bool {
-  suggestion = advice
-    else return (every group in groups { group.answers < 36 })
-      or (any group in groups { group.answers >= 36 and group.estimate is none })
-      or checks.is_rejected(colors_for(submitted, 100))
+  suggestion = advice else return is_need(none, groups, checks)
   needed = suggestion.needed_separation
-
-  // No group is given colors that it rejects, or that are closer than its estimate.
-  satisfies_all = meets_estimates(needed, groups)
+  is_need(Need { separation: needed, most_demanding: suggestion.most_demanding }, groups, checks)
     and needed <= suggestion.colors.separation()
-    and not checks.is_rejected(suggestion.colors)
-
-  satisfies_all
-    and is_asked_by(suggestion.most_demanding, needed, submitted, groups, checks)
-    and has_no_closer_step(needed, submitted, groups, checks)
     and suggestion.colors == colors_for(submitted, needed)
     and suggestion.is_changed == (submitted.separation() < needed)
     and suggestion.is_changed == (suggestion.colors != submitted)
@@ -124,38 +114,6 @@ spec fn meets_estimates(separation: Int, groups: [Group]) -> Bool {
   }
 }
 
-// Whether `needed` is this group's estimate, or the step after colors that it rejects.
-spec fn is_asked_by(
-  vision: Vision,
-  needed: Separation,
-  submitted: ColorPair,
-  groups: [Group],
-  checks: Checks,
-) -> Bool {
-  (any group in groups {
-    group.answers >= 36 and group.vision == vision and group.estimate == needed
-  })
-    or any closer: Separation {
-      staircase.step_above(closer) == needed
-        and meets_estimates(closer, groups)
-        and checks.verdict(vision, colors_for(submitted, closer)) is :rejects
-    }
-}
-
-// Whether each closer step is below some group's estimate, or has colors that a group rejects.
-spec fn has_no_closer_step(
-  needed: Int,
-  submitted: ColorPair,
-  groups: [Group],
-  checks: Checks,
-) -> Bool {
-  every step: Separation {
-    if staircase.is_step(step) and step < needed and meets_estimates(step, groups) {
-      checks.is_rejected(colors_for(submitted, step))
-    }
-  }
-}
-
 // A pair that's far enough apart is kept, and any other gets the colors that trials show.
 fn colors_for(submitted: ColorPair, needed: Separation) -> ColorPair {
   claim if submitted.separation() >= needed { result == submitted }
@@ -164,28 +122,12 @@ fn colors_for(submitted: ColorPair, needed: Separation) -> ColorPair {
   if submitted.separation() < needed { submitted.separated_by(needed) } else { submitted }
 }
 
-// Starts from the widest estimate, and widens a step at a time until no group rejects the colors.
-// Returns none if no group has enough answers, or if one that has found no separation reliable.
+// The suggestion for a pair that was submitted singly, or none while it has no need.
 pub fn suggest(submitted: ColorPair, groups: [Group], checks: Checks) -> Suggestion? {
   claim is_called_for(result, submitted, groups, checks)
 
-  heard = groups.filter(group => group.answers >= enough_answers)
-  strictest = try heard.max_by(group => group.demand())
-  var needed_separation = try strictest.estimate, most_demanding = strictest.vision
-  loop {
-    // The step suits every estimate, and the group that's named is the reason for it.
-    invariant meets_estimates(needed_separation, groups)
-      and is_asked_by(most_demanding, needed_separation, submitted, groups, checks)
-    invariant has_no_closer_step(needed_separation, submitted, groups, checks)
-
-    colors = colors_for(submitted, needed_separation)
-    is_changed = colors != submitted
-    most_demanding = checks.first_to_reject(colors)
-      else return Suggestion { colors, is_changed, needed_separation, most_demanding }
-
-    // The last step is black and white. A check that misses those fails, so nobody rejects them.
-    needed_separation = try staircase.step_above(needed_separation)
-  }
+  needed = try need(groups, checks)
+  needed.suggestion(colors_for(submitted, needed.separation), submitted)
 }
 
 // A group that no separation satisfies is the most demanding of all.
@@ -193,10 +135,11 @@ fn Group.demand(self) -> Int {
   if @estimate is some(needed) { needed } else { Int.max_value() }
 }
 
-// How far apart a palette's pair has to be, and the group that asks for that.
+// How far apart a pair has to be, and the group that asks for that.
 pub data Need { separation: Separation, most_demanding: Vision }
 
-// A palette's colors also move for other pairs, so a rejection rules out all that's as close.
+// A rejection rules out all colors that are as close, however far the estimates fall. Returns none
+// if no group has enough answers, or if one that has found no separation reliable.
 pub fn need(groups: [Group], checks: Checks) -> Need? {
   claim is_need(result, groups, checks)
 
@@ -212,7 +155,7 @@ fn Group.ask(self, checks: Checks) -> Int {
   if staircase.step_above(rejected) is some(step) { max(estimated, step) } else { Int.max_value() }
 }
 
-// The suggestion for a pair to which its palette has given these colors.
+// The suggestion for a pair that has this need, and has been given these colors.
 pub fn Need.suggestion(self, colors: ColorPair, submitted: ColorPair) -> Suggestion {
   Suggestion {
     colors,

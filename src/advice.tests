@@ -84,7 +84,7 @@ test "a check is offered to the settled groups that haven't confirmed the sugges
 }
 
 test "rejected colors move to the next wider step, and name the first group that rejected them" {
-  groups = [group(:monochrome, 36, each(1, 8))]
+  groups = [group(:protan, 36, 1), group(:tritan, 36, 1), group(:monochrome, 36, each(1, 8))]
   var checks = Checks()
   checks.decide(:monochrome, grays, false)
   expect suggest(grays, groups, checks) == Suggestion {
@@ -96,18 +96,26 @@ test "rejected colors move to the next wider step, and name the first group that
 
   checks.decide(:tritan, grays.separated_by(10), false)
   checks.decide(:protan, grays.separated_by(10), false)
-  checks.decide(:typical, grays.separated_by(10), true)
-  checks.decide(:typical, grays.separated_by(16), false)
+  checks.decide(:monochrome, grays.separated_by(10), true)
   expect suggest(grays, groups, checks) == Suggestion {
     colors: grays.separated_by(13),
     is_changed: true,
     needed_separation: 13,
     most_demanding: :protan,
   }
+
+  // A rejection of wider colors rules out the steps below them too.
+  checks.decide(:tritan, grays.separated_by(16), false)
+  expect suggest(grays, groups, checks) == Suggestion {
+    colors: grays.separated_by(20),
+    is_changed: true,
+    needed_separation: 20,
+    most_demanding: :tritan,
+  }
 }
 
 test "rejecting closer colors than the widest estimate changes nothing" {
-  groups = [group(:protan, 36, 13)]
+  groups = [group(:protan, 36, 13), group(:deutan, 36, 1)]
   var checks = Checks()
   checks.decide(:deutan, each(grays, grays.separated_by(10)), false)
   expect suggest(grays, groups, checks) == suggest(grays, groups, Checks())
@@ -129,7 +137,7 @@ fn need_of(separation: Separation, most_demanding: Vision) -> Need {
   Need { separation, most_demanding }
 }
 
-test "a palette's pair needs the widest estimate of the groups with enough answers" {
+test "a pair needs the widest estimate of the groups with enough answers" {
   groups = [group(:typical, 360, 2), group(:protan, 36, 13), group(:deutan, 35, 50)]
   expect need(groups, Checks()) == need_of(13, :protan)
   expect need(groups[2..], Checks()) is none and need([], Checks()) is none

@@ -57,13 +57,6 @@ pub fn Checks.verdict(self, vision: Vision, colors: ColorPair) -> Verdict {
   if tally.right > staircase.wrong_weight * Int(tally.wrong) { :confirms } else { :rejects }
 }
 
-pub fn Checks.first_to_reject(self, colors: ColorPair) -> Vision? {
-  claim (result is not none) == @is_rejected(colors)
-  claim if result is some(vision) { @verdict(vision, colors) is :rejects }
-
-  Vision.all.first_where(vision => @verdict(vision, colors) is :rejects)
-}
-
 // The greatest separation of any colors that this group rejects.
 pub fn Checks.widest_rejected(self, vision: Vision) -> Separation? {
   claim every colors: ColorPair {
@@ -80,8 +73,4 @@ pub fn Checks.widest_rejected(self, vision: Vision) -> Separation? {
 
   rejected = @tallies.keys().filter(((_, colors)) => @verdict(vision, colors) is :rejects)
   rejected.map(((_, colors)) => colors.separation()).max()
-}
-
-pub spec fn Checks.is_rejected(self, colors: ColorPair) -> Bool {
-  any vision in Vision.all { @verdict(vision, colors) is :rejects }
 }
