@@ -38,6 +38,7 @@
 - Names in a palette are compared byte for byte. A bad palette gets 400 before any 404 or 409, and `palette_exists` comes before the quota.
 - A list of fixed colors whose body can't be read gets 400 before any 404. A repeated or unknown name gets 400 only from the palette's designer.
 - If groups tie as the most demanding, the report names the first in its list.
+- Of rejected colors with the same separation, the last in hex order count as the widest.
 - A theme with no pairs has no `needed_separation`, and lists no group as lacking evidence.
 - A pair can't be edited, since its answers are about its colors. Deleting it deletes them and its checks, and ends its sessions.
 - A member who leaves loses their themes and session. Their counted answers and checks stay, with no name on them.

@@ -151,7 +151,7 @@ pub fn need(groups: [Group], checks: Checks) -> Need? {
 // This is below every separation if the group asks for none, and above them all if none would do.
 fn Group.ask(self, checks: Checks) -> Int {
   estimated = if @answers >= enough_answers { @demand() } else { Int.min_value() }
-  rejected = checks.widest_rejected(@vision) else return estimated
+  rejected = checks.widest_rejected(@vision)?.separation() else return estimated
   if staircase.step_above(rejected) is some(step) { max(estimated, step) } else { Int.max_value() }
 }
 
@@ -170,14 +170,14 @@ pub spec fn is_need(found: Need?, groups: [Group], checks: Checks) -> Bool {
   needed = found
     else return (every group in groups { group.answers < 36 }) or any group in groups {
       (group.answers >= 36 and group.estimate is none)
-        or checks.widest_rejected(group.vision) == 100
+        or checks.widest_rejected(group.vision)?.separation() == 100
     }
 
   meets_estimates(needed.separation, groups)
     and (any group in groups { group.answers >= 36 })
     and (every group in groups {
       if checks.widest_rejected(group.vision) is some(rejected) {
-        staircase.step_above(rejected) is some(step) and step <= needed.separation
+        staircase.step_above(rejected.separation()) is some(step) and step <= needed.separation
       }
     })
     and any group in groups {
@@ -188,6 +188,6 @@ pub spec fn is_need(found: Need?, groups: [Group], checks: Checks) -> Bool {
 spec fn Group.asks_for(self, separation: Int, checks: Checks) -> Bool {
   (@answers >= 36 and @estimate is some(estimate) and estimate == separation)
     or (checks.widest_rejected(@vision) is some(rejected)
-      and staircase.step_above(rejected) is some(step)
+      and staircase.step_above(rejected.separation()) is some(step)
       and step == separation)
 }

@@ -57,20 +57,21 @@ pub fn Checks.verdict(self, vision: Vision, colors: ColorPair) -> Verdict {
   if tally.right > staircase.wrong_weight * Int(tally.wrong) { :confirms } else { :rejects }
 }
 
-// The greatest separation of any colors that this group rejects.
-pub fn Checks.widest_rejected(self, vision: Vision) -> Separation? {
-  claim every colors: ColorPair {
-    if @verdict(vision, colors) is :rejects {
-      result is some(widest) and colors.separation() <= widest
-    }
-  }
-
-  claim if result is some(widest) {
-    any colors: ColorPair {
-      @verdict(vision, colors) is :rejects and colors.separation() == widest
-    }
-  }
+// The widest colors that this group rejects.
+pub fn Checks.widest_rejected(self, vision: Vision) -> ColorPair? {
+  claim @is_widest_rejected(result, vision)
 
   rejected = @tallies.keys().filter(((_, colors)) => @verdict(vision, colors) is :rejects)
-  rejected.map(((_, colors)) => colors.separation()).max()
+  widest(rejected.map(((_, colors)) => colors))
 }
+
+pub spec fn Checks.is_widest_rejected(self, found: ColorPair?, vision: Vision) -> Bool {
+  (if found is some(colors) { @verdict(vision, colors) is :rejects }) and every other: ColorPair {
+    if @verdict(vision, other) is :rejects {
+      found is some(colors) and other.separation() <= colors.separation()
+    }
+  }
+}
+
+// A tie goes to the last in hex order, so that groups who reject the same colors agree on it.
+fn widest(all: [ColorPair]) -> ColorPair? { all.max_by(colors => (colors.separation(), colors)) }

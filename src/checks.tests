@@ -31,3 +31,15 @@ test "checks count only for their own group and colors" {
   expect checks.tally(:deutan, ink) == Tally { checks: 2, right: 21, wrong: 3 }
   expect checks.tally(:protan, ink) == Tally {} and checks.tally(:deutan, chalk) == Tally {}
 }
+
+test "of equally wide rejections, the same one is named whichever came first" {
+  (first, second) = each((ink, chalk), (chalk, ink))
+  var checks = Checks()
+  for colors in [first, second, chalk.separated_by(20)] {
+    for _ in 0..2 {
+      checks = checks.after(:deutan, colors, List.filled(12, Answer { rung: 0, is_right: false }))
+    }
+  }
+
+  expect checks.widest_rejected(:deutan) == chalk and checks.widest_rejected(:protan) is none
+}

@@ -179,9 +179,9 @@ test "a designer gets colors for the most demanding group, and the groups that a
     early = ann.get(theme)
     expect early.json_at("pairs.0.suggestion") == "null"
     expect early.json_at("pairs.0.groups.0")
-      == `{"vision":"typical","answers":0,"estimate":null,"checks":0}`
+      == `{"vision":"typical","answers":0,"estimate":null,"checks":0,"rejected":null}`
     expect early.json_at("pairs.0.groups.3")
-      == `{"vision":"tritan","answers":12,"estimate":50,"checks":0}`
+      == `{"vision":"tritan","answers":12,"estimate":50,"checks":0,"rejected":null}`
     expect early.int_at("lacking_evidence.size") == 5
 
     typicals = hear_from("typical", 1)
@@ -455,9 +455,10 @@ test "a group that never saw the suggested colors lacks evidence" with scenarios
 }
 
 // Checks never move the answers or the estimate.
-fn expect_monochromes(report: Reply, checks: Int) {
+fn expect_monochromes(report: Reply, checks: Int, rejected: Str = "null") {
   expect report.json_at("pairs.0.groups.4")
-    == "\{\"vision\":\"monochrome\",\"answers\":36,\"estimate\":1,\"checks\":{checks}}"
+    == `{"vision":"monochrome","answers":36,"estimate":1,`
+      + "\"checks\":{checks},\"rejected\":{rejected}}"
 }
 
 test "a group with enough answers gets a check, and another an ordinary session" with scenarios {
@@ -497,12 +498,13 @@ test "each rejection moves the suggestion a step wider, and outlasts a restart" 
     reject(monochromes, red_and_gray)
     first = ann.get(theme)
     expect_suggestion(first, at_32, true, 32, "monochrome")
-    expect_monochromes(first, checks: 0)
+    expect_monochromes(first, checks: 0, rejected: red_and_gray)
     expect_lacking(first, all_groups)
 
     reject(monochromes, at_32)
     second = ann.get(theme)
     expect_suggestion(second, at_40, true, 40, "monochrome")
+    expect_monochromes(second, checks: 0, rejected: at_32)
 
     scenarios.kill()
     scenarios.start([])
@@ -611,7 +613,12 @@ test "whatever fails, a rejection and its new offer are saved just when the chec
     if reply.end is :status(200) { expect has_passed }
     report = ann.get(theme)
     expect report.int_at("needed_separation") == if has_passed { 32 } else { 1 }
-    expect_monochromes(report, checks: if has_passed { 0 } else { 1 })
+    if has_passed {
+      expect_monochromes(report, checks: 0, rejected: red_and_gray)
+    } else {
+      expect_monochromes(report, checks: 1)
+    }
+
     _ = check(monochromes[2], if has_passed { at_32 } else { red_and_gray })
   })
 }
@@ -633,6 +640,8 @@ test "a pair stays wider than its rejected colors when its estimate falls" with 
     for wrong in [3, 3, 3, 0] { check_suggestion(ann, theme, deutans, wrong) }
     confirmed = `{"first":"#5c5c5c","second":"#afafaf"}`
     expect_suggestion(ann.get(theme), confirmed, true, 32, "deutan")
+    expect ann.get(theme).json_at("pairs.0.groups.2.rejected")
+      == `{"first":"#646464","second":"#a5a5a5"}`
 
     for name in ["di", "ed", "flo"] { _ = judge(sign_up(name), _ => true) }
     report = ann.get(theme)

@@ -36,7 +36,14 @@ data PairReport {
 PairReport is Json { writes_null = true }
 
 // `checks` counts only those of the suggested colors.
-data GroupReport { vision: Vision, answers: Int, estimate: Separation?, checks: Int }
+data GroupReport {
+  vision: Vision,
+  answers: Int,
+  estimate: Separation?,
+  checks: Int,
+  rejected: ColorPair?,
+}
+
 GroupReport is Json { writes_null = true }
 
 type PaletteStatus = waiting | no_fit | suggested
@@ -217,6 +224,7 @@ fn group_report(group: Group, suggestion: Suggestion?, checks: Checks) -> GroupR
     } else {
       0
     },
+    rejected: checks.widest_rejected(group.vision),
   }
 }
 
@@ -309,6 +317,7 @@ spec fn PairReport.follows_evidence(self, shades: List<Color>?, state: State) ->
           } else {
             0
           })
+        and checks.is_widest_rejected(group.rejected, group.vision)
         and @lacking_evidence.has(group.vision) == groups[at].lacks_evidence(@suggestion, checks)
     })
     and state.pairs.row(@id) is some(pair)
