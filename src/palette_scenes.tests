@@ -585,3 +585,95 @@ test "a list that races its palette's deletion leaves nothing behind" {
     expect ["palettes", "shades", "pairs", "offers"].all(rows => stored_rows(rows).is_empty())
   })
 }
+
+const bg = "#282a36"
+const text = "#f8f8f2"
+
+// Runs a scene in which two of three deutans have rejected bg and text, with 12 and 7 right. Since
+// bg is fixed, nothing fits. It's given Ann, the path of her theme, and the three.
+fn with_blocked(scene: fn(TestClient, Str, [TestClient])) {
+  with_theme((ann, theme) => {
+    colors: List<(Text, Text)> = [("bg", bg), ("text", text), ("comment", "#6272a4")]
+    _ = ann.post("{theme}/palette", palette_body(colors, [("bg", "text"), ("bg", "comment")]))
+    _ = fix(ann, theme, ["bg"])
+    deutans = sign_up_three("deutan")
+    for _ in 0..2 { hear(deutans, 1) }
+    check(deutans[0], bg, text)
+    check(deutans[1], bg, text, wrong: 5)
+    scene(ann, theme, deutans)
+  })
+}
+
+fn deutans_rejected(report: Reply, at: Int) -> Text {
+  report.json_at("pairs.{at}.groups.2.rejected")
+}
+
+fn expect_nothing_to_judge(deutan: TestClient) {
+  refusal = start_session(deutan)
+  expect refusal.status() == 409 and refusal.text_at("error") == "nothing_to_judge"
+}
+
+test "while nothing fits, another volunteer checks the rejected colors, and can undo that" {
+  with_blocked((ann, theme, deutans) => {
+    blocked = ann.get(theme)
+    expect_blocked(blocked, "no_fit", [0])
+    expect deutans_rejected(blocked, 0) == colors_json(bg, text) and deutans_lack(blocked, 0)
+    expect deutans_rejected(blocked, 1) == "null" and not deutans_lack(blocked, 1)
+    expect texts_at(blocked, "lacking_evidence", "").has("deutan")
+    expect_nothing_to_judge(deutans[0])
+
+    check(deutans[2], bg, text)
+    report = ann.get(theme)
+    expect_suggested(report, "{bg} {text} #6272a4")
+    expect report.int_at("pairs.0.groups.2.checks") == 3
+    expect deutans_rejected(report, 0) == "null" and not deutans_lack(report, 0)
+  })
+}
+
+test "a rejection that six have checked stands" {
+  with_blocked((ann, theme, deutans) => {
+    for deutan in [deutans[2], sign_up("di"), sign_up("ed"), sign_up("flo")] {
+      check(deutan, bg, text, wrong: 5)
+    }
+
+    report = ann.get(theme)
+    expect_blocked(report, "no_fit", [0])
+    expect deutans_rejected(report, 0) == colors_json(bg, text) and not deutans_lack(report, 0)
+
+    hear([sign_up("gus")], 1)
+    expect ann.get(theme).int_at("pairs.0.groups.2.answers") == 48
+  })
+}
+
+test "rejected colors are offered just while nothing fits, even after a restart" {
+  with_blocked((ann, theme, deutans) => {
+    expect_suggested(report_after_fixing(ann, theme, []), "#000000 #ffffff #6272a4")
+    _ = judge(deutans[2], count: 15, separation => {
+      expect separation == 100
+      true
+    })
+
+    _ = fix(ann, theme, ["bg"])
+    if each(false, true) {
+      scenarios.kill()
+      scenarios.start([])
+    }
+
+    check(deutans[2], bg, text)
+  })
+}
+
+test "a palette that nothing fits offers no check if no colors are rejected" {
+  with_theme((ann, theme) => {
+    _ = ann.post("{theme}/palette", palette_body(grays[1..]))
+    deutans = sign_up_three("deutan")
+    hear(deutans, 16)
+    report = report_after_fixing(ann, theme, ["text", "note"])
+    expect report.text_at("palette.status") == "no_fit"
+    for at in 0..5 {
+      expect report.json_at("pairs.0.groups.{at}.rejected") == "null"
+    }
+
+    expect_nothing_to_judge(deutans[0])
+  })
+}
