@@ -31,13 +31,15 @@ fn State.add_judged_pair(edit self, id: Str, theme_id: Str, deutans: Evidence, o
   }
 }
 
-fn State.confirm(edit self, id: Str, colors: ColorPair) {
-  answers = List.filled(12, Answer { rung: 0, is_right: true })
-  for vision in Vision.all {
-    for _ in 0..2 {
-      @checks.put(id, @checks_of(id).after(vision, colors, answers))
-    }
+fn State.check_twice(edit self, id: Str, vision: Vision, colors: ColorPair, is_right: Bool) {
+  answers = List.filled(12, Answer { rung: 0, is_right })
+  for _ in 0..2 {
+    @checks.put(id, @checks_of(id).after(vision, colors, answers))
   }
+}
+
+fn State.confirm(edit self, id: Str, colors: ColorPair) {
+  for vision in Vision.all { @check_twice(id, vision, colors, true) }
 }
 
 fn report_on(take state: State, theme_id: Str) -> ThemeReport {
@@ -130,10 +132,11 @@ test "the queue settles every pair, and a group that lacks no evidence can tell 
 
 type Slot = Int where 0 <= it <= 5
 
-// Two passed checks are of the colors that were suggested `age` events ago.
+// Two passed checks are of the colors that were suggested `age` events ago, or of those on offer.
 type Event =
   | sessions(Slot, Vision, Evidence)
   | checks(Slot, Vision, is_right: Bool, age: Slot)
+  | offered_checks(Slot, is_right: Bool)
   | withdrawal(Slot)
   | fixing([Bool; 4])
 
@@ -157,7 +160,7 @@ fn with_palette(colors: [Color]) -> State {
 // Stores the evidence directly, and then brings the offers up to date as the routes do.
 fn State.take_in(edit self, event: Event, earlier: [ThemeReport]) {
   id = match event {
-    :sessions(at, _, _) | :checks(at, _, _, _) | :withdrawal(at) => "{at}"
+    :sessions(at, _, _) | :checks(at, _, _, _) | :offered_checks(at, _) | :withdrawal(at) => "{at}"
     :fixing(are_fixed) => return @fix_colors(("ann", "dusk"), positions_of(are_fixed))
   }
 
@@ -170,10 +173,11 @@ fn State.take_in(edit self, event: Event, earlier: [ThemeReport]) {
     :checks(_, vision, is_right, age) => {
       report = earlier.get(earlier.size - 1 - age) else return
       colors = report.pairs.first_where(each => each.id == id)?.suggestion?.colors else return
-      answers = List.filled(12, Answer { rung: 0, is_right })
-      for _ in 0..2 {
-        @checks.put(id, @checks_of(id).after(vision, colors, answers))
-      }
+      @check_twice(id, vision, colors, is_right)
+    }
+    :offered_checks(_, is_right) => {
+      offer = @offers.get(id) else return
+      @check_twice(id, offer.visions[0], offer.colors, is_right)
     }
     :withdrawal(_) => @remove_pair(id)
     :fixing(_) => {}
@@ -181,6 +185,17 @@ fn State.take_in(edit self, event: Event, earlier: [ThemeReport]) {
 
   @update_shades(pair)
   @update_offer(id)
+}
+
+// Returns the report from before the events, and the one after each.
+fn State.take_in_all(edit self, events: [Event]) -> List<ThemeReport> {
+  var reports: List<ThemeReport> = [report_on(copy self, "dusk")]
+  for event in events {
+    @take_in(event, reports)
+    reports.push(report_on(copy self, "dusk"))
+  }
+
+  reports
 }
 
 fn positions_of(are_fixed: [Bool]) -> List<Size> {
@@ -235,16 +250,57 @@ test "going back to an earlier list of fixed colors gives the same report and of
   other: [Bool; 4],
 ) {
   var state = with_palette(colors)
-  var reports: List<ThemeReport> = [report_on(copy state, "dusk")]
-  for event in events {
-    state.take_in(event, reports)
-    reports.push(report_on(copy state, "dusk"))
-  }
-
+  _ = state.take_in_all(events)
+  before = report_on(copy state, "dusk")
   offers = state.offers.all().to_list()
   earlier = (state.palettes.get(("ann", "dusk")) else panic("it has one")).fixed
   state.take_in(:fixing(other), [])
   state.fix_colors(("ann", "dusk"), earlier.reversed())
-  expect report_on(copy state, "dusk") == reports.last()
+  expect report_on(copy state, "dusk") == before
   expect state.offers.all().to_list() == offers
+}
+
+// All the colors that these reports suggest for the pair, of which its checks are some.
+fn ever_suggested(reports: [ThemeReport], id: Str) -> List<ColorPair> {
+  reports.filter_map(report => report.pairs.first_where(pair => pair.id == id)?.suggestion?.colors)
+}
+
+test "while nothing fits, each pair's widest rejection is open until six have checked it" (
+  colors: [Color; 4],
+  first: Slot,
+  events: Events,
+) {
+  var state = with_palette(colors)
+  var reports: List<ThemeReport> = [report_on(copy state, "dusk")]
+
+  // Drawn events seldom block a palette, so these come first.
+  blocking: List<Event> = [:checks(first, :deutan, false, 0), :fixing([true; 4])]
+  for event in blocking + events {
+    state.take_in(event, reports)
+    report = report_on(copy state, "dusk")
+    reports.push(report)
+    if report.palette?.status != :no_fit { continue }
+
+    for pair in report.pairs {
+      (checks, offer) = (state.checks_of(pair.id), state.offers.get(pair.id))
+      rejected = ever_suggested(reports, pair.id)
+        .filter(shown => Vision.all.any(vision => checks.verdict(vision, shown) is :rejects))
+      widest =
+        rejected.filter(shown => rejected.all(other => other.separation() <= shown.separation()))
+      calls = widest.map(shown => {
+        visions = Vision.all.filter(vision => {
+          checks.verdict(vision, shown) is :rejects and checks.tally(vision, shown).checks < 6
+        })
+
+        if visions.is_empty() { none } else { some(advice.Offer { colors: shown, visions }) }
+      })
+
+      expect calls.has(offer) or (rejected.is_empty() and offer is none)
+      for group in pair.groups {
+        is_asked = offer is some(open) and open.visions.has(group.vision)
+        if is_asked { expect group.rejected == offer?.colors }
+        expect pair.lacking_evidence.has(group.vision) == (is_asked or group.answers < 36)
+      }
+    }
+  }
 }
