@@ -12,6 +12,7 @@
 9. I'm told that nothing fits a palette only when no choice of shades does. A fixed color's only shade is itself.
 10. I'm never told to change a fixed color.
 11. Fixing or freeing a color loses no evidence, so going back to an earlier list, with the same evidence, gives the same report.
+12. While nothing fits, the widest rejection on each of my palette's pairs stays open to that group's other volunteers, until it's undone or six have checked it.
 
 ## Other rules
 - A group's first session on a pair starts at a separation of 20. Later ones start where the last to pass left off.

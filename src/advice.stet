@@ -19,37 +19,50 @@ pub fn is_settled(answers: Int, estimate: Separation?) -> Bool {
   answers >= enough_answers and estimate is not none
 }
 
-// Lists each kind of vision once, if any of its groups lacks evidence.
-pub fn lacking_evidence(groups: [Group], advice: Suggestion?, checks: Checks) -> List<Vision> {
+// Lists each kind of vision once, if any of its groups lacks evidence. `rechecking` are those who
+// are asked to check rejected colors again.
+pub fn lacking_evidence(
+  groups: [Group],
+  advice: Suggestion?,
+  checks: Checks,
+  rechecking: [Vision] = [],
+) -> List<Vision> {
   claim every group in groups {
-    if group.lacks_evidence(advice, checks) { result.has(group.vision) }
+    if group.lacks_evidence(advice, checks, rechecking) { result.has(group.vision) }
   }
 
   claim every vision in result {
     any group in groups {
-      group.vision == vision and group.lacks_evidence(advice, checks)
+      group.vision == vision and group.lacks_evidence(advice, checks, rechecking)
     }
   }
 
   lacking = groups.filter(group => {
     not is_settled(group.answers, group.estimate)
       or (advice is some(suggestion) and group.is_due_to_check(suggestion.colors, checks))
+      or rechecking.has(group.vision)
   })
 
   Vision.all.filter(vision => lacking.any(group => group.vision == vision))
 }
 
-pub spec fn Group.lacks_evidence(self, advice: Suggestion?, checks: Checks) -> Bool {
+pub spec fn Group.lacks_evidence(
+  self,
+  advice: Suggestion?,
+  checks: Checks,
+  rechecking: [Vision],
+) -> Bool {
   @answers < 36
     or @estimate is none
     or (advice is some(suggestion) and checks.verdict(@vision, suggestion.colors) is not :confirms)
+    or rechecking.has(@vision)
 }
 
 fn Group.is_due_to_check(self, suggested: ColorPair, checks: Checks) -> Bool {
   is_settled(@answers, @estimate) and checks.verdict(@vision, suggested) is not :confirms
 }
 
-// A check of the suggested colors, and the groups that it's offered to.
+// A check of some colors, and the groups that it's offered to.
 pub data Offer { colors: ColorPair, visions: List<Vision> }
 
 // Returns none unless there's a suggestion that some group is ready to check.
@@ -83,6 +96,31 @@ pub fn offer_of(colors: ColorPair, groups: [Group], checks: Checks) -> Offer? {
   ready = groups.filter(group => group.is_due_to_check(colors, checks))
   if ready.is_empty() { return none }
   Offer { colors, visions: ready.map(group => group.vision) }
+}
+
+// A group isn't asked again about colors that it still rejects after this many checks.
+const conclusive_checks = 6
+
+// What a pair offers while nothing fits its palette. A rejection may be all that's in the way, and
+// only more checks of the same colors can undo it.
+pub fn recheck(checks: Checks) -> Offer? {
+  spec widest = checks.widest_rejected_by_any()
+  claim if result is some(offered) { widest == offered.colors }
+  claim every vision: Vision {
+    (result is some(offered) and offered.visions.has(vision))
+      == (widest is some(rejected)
+        and checks.verdict(vision, rejected) is :rejects
+        and checks.tally(vision, rejected).checks < 6)
+  }
+
+  colors = try checks.widest_rejected_by_any()
+  visions = Vision.all.filter(vision => {
+    checks.verdict(vision, colors) is :rejects
+      and checks.tally(vision, colors).checks < conclusive_checks
+  })
+
+  if visions.is_empty() { return none }
+  Offer { colors, visions }
 }
 
 pub data Suggestion {

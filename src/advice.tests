@@ -164,3 +164,21 @@ test "a tie for a need names the first group, whether it asks by an estimate or 
   expect need([protan, deutan, tritan], checks) == need_of(10, :protan)
   expect need([deutan, tritan], checks) == need_of(10, :deutan)
 }
+
+test "a recheck is of the widest rejected colors, for each group that rejects them, up to six checks" {
+  colors = grays.separated_by(20)
+  var checks = Checks()
+  checks.decide(:typical, grays.separated_by(25), true)
+  expect recheck(checks) is none
+
+  checks.decide(:typical, grays, false)
+  checks.decide(:monochrome, colors, true)
+  for vision in [Vision.protan, :deutan, :deutan] { checks.decide(vision, colors, false) }
+  expect recheck(checks) == Offer { colors, visions: [:protan, :deutan] }
+  checks.decide(:deutan, colors, false)
+  expect recheck(checks) == Offer { colors, visions: [:protan] }
+
+  // Undoing the closer rejection couldn't lower the need, so it isn't offered.
+  for _ in 0..2 { checks.decide(:protan, colors, false) }
+  expect recheck(checks) is none
+}

@@ -73,5 +73,23 @@ pub spec fn Checks.is_widest_rejected(self, found: ColorPair?, vision: Vision) -
   }
 }
 
+// The widest colors that any group rejects.
+pub fn Checks.widest_rejected_by_any(self) -> ColorPair? {
+  claim if result is some(colors) {
+    any vision in Vision.all { @verdict(vision, colors) is :rejects }
+  }
+
+  claim every vision: Vision {
+    every other: ColorPair {
+      if @verdict(vision, other) is :rejects {
+        result is some(colors) and other.separation() <= colors.separation()
+      }
+    }
+  }
+
+  rejected = @tallies.keys().filter(((vision, colors)) => @verdict(vision, colors) is :rejects)
+  widest(rejected.map(((_, colors)) => colors))
+}
+
 // A tie goes to the last in hex order, so that groups who reject the same colors agree on it.
 fn widest(all: [ColorPair]) -> ColorPair? { all.max_by(colors => (colors.separation(), colors)) }

@@ -44,16 +44,23 @@ fn sign_in(request: http.SignInRequest) -> auth.SignIn<Text> {
   members.identify_caller(request, database.members())
 }
 
-// Pairs that were settled before there were checks aren't yet in the queue for one. If this is
-// interrupted, the next start does it again.
-fn make_missing_offers() {
-  if database.state().has_offers { return }
+// Raise this whenever a rule for suggestions or offers changes.
+const offers_version = 1
+
+// The offers in older data follow older rules, so they're worked out again from its evidence. If
+// this is interrupted, the next start does it again.
+fn update_old_offers() {
+  if database.state().offers_version == offers_version { return }
+
+  for theme in database.state().palettes.all().keys() {
+    database.change(rules.no_caller(), (state, _) => state.solve_again(theme))
+  }
 
   for pair_ids in database.state().pairs.all().keys().chunks(1_000) {
     database.change(rules.no_caller(), (state, _) => for id in pair_ids { state.update_offer(id) })
   }
 
-  database.change(rules.no_caller(), (state, _) => state.has_offers = true)
+  database.change(rules.no_caller(), (state, _) => state.offers_version = offers_version)
 }
 
 // HOSTS lists the names that the server answers to, and DATA is the folder for its data.
@@ -70,7 +77,7 @@ fn main() {
   // Check the settings first, since opening the data may upgrade it, and that can't be undone.
   http_config.validate(host)
   with saved_state.Store = database.open() {
-    make_missing_offers()
+    update_old_offers()
 
     // Up to four cores serve requests. They share what's provided above, and each has its own
     // copy of anything that's created inside this call.

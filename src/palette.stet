@@ -29,6 +29,17 @@ pub fn Solution.colors(self) -> List<Color>? {
   if self is :suggested(colors) { colors } else { none }
 }
 
+// As much of a solution as its pairs depend on. A palette that's waiting has none.
+pub type Outcome = no_fit | suggested(List<Color>)
+
+pub fn Solution.outcome(self) -> Outcome? {
+  match self {
+    :waiting(_) => none
+    :no_fit(_) => :no_fit
+    :suggested(colors) => :suggested(colors)
+  }
+}
+
 pub fn solve(colors: [Color], fixed: [Size], links: [Link]) -> Solution {
   require every link in links { max(link.places.first, link.places.second) < colors.size }
   claim result.solves(colors, fixed, links)

@@ -275,7 +275,7 @@ test "another group's need moves the palette, and withdrawing its pair moves it 
   })
 }
 
-test "a palette that stops fitting offers no checks, but an open one still counts" {
+test "a palette that stops fitting offers no check of its old colors, but an open one still counts" {
   with_grays(16, (ann, theme, deutans) => {
     open = start_session(deutans[0])
     protans = sign_up_three("protan")
@@ -325,7 +325,7 @@ test "a solved palette leaves nothing behind when it, its theme or its designer 
   with_grays(16, (ann, theme, _) => {
     expect ann.delete(each("{theme}/palette", "{theme}", "/me")).status() == 204
     expect scenarios.becomes_true(1m, () => stored_rows("palettes").is_empty())
-    expect ["shades", "pairs", "offers"].all(rows => stored_rows(rows).is_empty())
+    expect ["outcomes", "pairs", "offers"].all(rows => stored_rows(rows).is_empty())
   })
 }
 
@@ -582,7 +582,7 @@ test "a list that races its palette's deletion leaves nothing behind" {
     })
 
     expect fixing.status() is 204 | 404 and deleting.status() == 204
-    expect ["palettes", "shades", "pairs", "offers"].all(rows => stored_rows(rows).is_empty())
+    expect ["palettes", "outcomes", "pairs", "offers"].all(rows => stored_rows(rows).is_empty())
   })
 }
 

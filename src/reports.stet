@@ -6,7 +6,7 @@ import ./access { Viewer }
 import ./advice { Group, Need, Suggestion }
 import ./checks { Checks }
 import ./color { Color, ColorPair, Separation }
-import ./palette { Places, Solution }
+import ./palette { Outcome, Places, Solution }
 import ./state { database, Pair, State }
 import ./vision { Vision }
 
@@ -69,7 +69,7 @@ pub fn theme_report(state: State, viewer: Viewer, id: Str) -> ThemeReport {
   }
 
   claim if succeeds {
-    reports_each_pair(result.pairs, solved?.colors(), state, viewer.key(id))
+    reports_each_pair(result.pairs, solved?.outcome(), state, viewer.key(id))
   }
 
   claim if succeeds { is_widest_need(result.needed_separation, result.pairs) }
@@ -105,7 +105,7 @@ pub fn theme_report(state: State, viewer: Viewer, id: Str) -> ThemeReport {
 
   theme = viewer.theme(state, id)
   solution = state.solution(viewer.key(id))
-  pairs = pair_reports(state, viewer, id, solution?.colors())
+  pairs = pair_reports(state, viewer, id, solution?.outcome())
   ThemeReport {
     id,
     name: theme.name,
@@ -164,36 +164,39 @@ fn palette_report(
   }
 }
 
-// `shades` are the colors that are suggested for the theme's palette, if any are.
+// `outcome` is that of the theme's palette.
 fn pair_reports(
   state: State,
   viewer: Viewer,
   theme_id: Str,
-  shades: List<Color>?,
+  outcome: Outcome?,
 ) -> List<PairReport> {
-  proved require if shades is some(all) { state.gives_needs(all, viewer.key(theme_id)) }
-  claim succeeds and reports_each_pair(result, shades, state, viewer.key(theme_id))
+  proved require if outcome is some(:suggested(all)) {
+    state.gives_needs(all, viewer.key(theme_id))
+  }
+
+  claim succeeds and reports_each_pair(result, outcome, state, viewer.key(theme_id))
 
   rows = state.pairs.all_with_key(it => it.theme, viewer.key(theme_id)).to_list()
   prove every (id, pair) in rows {
     state.pairs.row(id) == pair and is_in_theme(state, id, viewer.key(theme_id))
   }
 
-  reports = rows.map(((id, pair)) => pair_report(state, id, viewer.open(pair.name), pair, shades))
-  prove every report in reports { report.follows_evidence(shades, state) }
+  reports = rows.map(((id, pair)) => pair_report(state, id, viewer.open(pair.name), pair, outcome))
+  prove every report in reports { report.follows_evidence(outcome, state) }
   reports
 }
 
-fn pair_report(state: State, id: Str, name: Str, pair: Pair, shades: List<Color>?) -> PairReport {
+fn pair_report(state: State, id: Str, name: Str, pair: Pair, outcome: Outcome?) -> PairReport {
   proved require state.pairs.row(id) == pair
-  proved require if shades is some(all) { state.gives_needs(all, pair.theme_key()) }
-  claim result.id == id and result.colors == pair.colors and result.follows_evidence(shades, state)
+  proved require if outcome is some(:suggested(all)) { state.gives_needs(all, pair.theme_key()) }
+  claim result.id == id and result.colors == pair.colors and result.follows_evidence(outcome, state)
 
   (colors, groups, checks) = (pair.colors, state.groups(id), state.checks_of(id))
-  suggestion = match (pair.places, shades) {
+  suggestion = match (pair.places, outcome) {
     (none, _) => advice.suggest(colors, groups, checks)
-    (some(_), none) => none
-    (some(places), some(all)) => {
+    (some(_), none | some(:no_fit)) => none
+    (some(places), some(:suggested(all))) => {
       need = advice.need(groups, checks) else panic("a palette waits until each pair has a need")
       prove need.separation <= places.pick(all).separation()
       prove every vision: Vision { groups[Int(vision)].vision == vision }
@@ -209,9 +212,20 @@ fn pair_report(state: State, id: Str, name: Str, pair: Pair, shades: List<Color>
     colors,
     separation: colors.separation(),
     suggestion,
-    lacking_evidence: advice.lacking_evidence(groups, suggestion, checks),
+    lacking_evidence: advice.lacking_evidence(
+      groups,
+      suggestion,
+      checks,
+      rechecking(pair, outcome, checks),
+    ),
     groups: groups.map(group => group_report(group, suggestion, checks)),
   }
+}
+
+// The groups that are asked to check the pair's rejected colors again.
+fn rechecking(pair: Pair, outcome: Outcome?, checks: Checks) -> List<Vision> {
+  if pair.places is none or outcome is not some(:no_fit) { return [] }
+  advice.recheck(checks)?.visions else []
 }
 
 fn group_report(group: Group, suggestion: Suggestion?, checks: Checks) -> GroupReport {
@@ -279,7 +293,7 @@ spec fn PairReport.keeps_fixed(self, colors: [ColorReport], state: State) -> Boo
 // for.
 spec fn reports_each_pair(
   pairs: [PairReport],
-  shades: List<Color>?,
+  outcome: Outcome?,
   state: State,
   theme: (Text, Text),
 ) -> Bool {
@@ -291,7 +305,7 @@ spec fn reports_each_pair(
     and every pair in pairs {
       is_in_theme(state, pair.id, theme)
         and state.pairs.row(pair.id)?.colors == pair.colors
-        and pair.follows_evidence(shades, state)
+        and pair.follows_evidence(outcome, state)
     }
 }
 
@@ -300,10 +314,11 @@ spec fn is_in_theme(state: State, pair_id: Str, theme: (Text, Text)) -> Bool {
 }
 
 // What a pair's report owes to its colors, and to the stored answers of each kind of vision.
-spec fn PairReport.follows_evidence(self, shades: List<Color>?, state: State) -> Bool {
+spec fn PairReport.follows_evidence(self, outcome: Outcome?, state: State) -> Bool {
   opaque
 
   (groups, checks) = (state.stored_groups(@id), state.checks_of(@id))
+  pair = state.pairs.row(@id) else return false
   @separation == @colors.separation()
     and @groups.size == 5
     and (every at, group in @groups {
@@ -318,11 +333,11 @@ spec fn PairReport.follows_evidence(self, shades: List<Color>?, state: State) ->
             0
           })
         and checks.is_widest_rejected(group.rejected, group.vision)
-        and @lacking_evidence.has(group.vision) == groups[at].lacks_evidence(@suggestion, checks)
+        and @lacking_evidence.has(group.vision)
+          == groups[at].lacks_evidence(@suggestion, checks, rechecking(pair, outcome, checks))
     })
-    and state.pairs.row(@id) is some(pair)
     and (if pair.places is some(places) {
-      @follows_palette(places, shades, groups, checks)
+      @follows_palette(places, outcome, groups, checks)
     } else {
       advice.is_called_for(@suggestion, @colors, groups, checks)
     })
@@ -338,12 +353,12 @@ spec fn PairReport.follows_evidence(self, shades: List<Color>?, state: State) ->
 spec fn PairReport.follows_palette(
   self,
   places: Places,
-  shades: List<Color>?,
+  outcome: Outcome?,
   groups: [Group],
   checks: Checks,
 ) -> Bool {
-  (some(advised), some(all)) =
-    (@suggestion, shades) else return @suggestion is none and shades is none
+  some(:suggested(all)) = outcome else return @suggestion is none
+  advised = @suggestion else return false
   need = Need { separation: advised.needed_separation, most_demanding: advised.most_demanding }
   all.get(places.first) == advised.colors.first
     and all.get(places.second) == advised.colors.second

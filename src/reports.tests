@@ -183,7 +183,7 @@ fn State.take_in(edit self, event: Event, earlier: [ThemeReport]) {
     :fixing(_) => {}
   }
 
-  @update_shades(pair)
+  @update_outcome(pair)
   @update_offer(id)
 }
 
@@ -223,7 +223,7 @@ test "whatever is heard, withdrawn or fixed, a palette's pairs and offers all ha
     for pair in report.pairs {
       offer = state.offers.get(pair.id)
       advised = pair.suggestion else {
-        expect shades.is_empty() and offer is none
+        expect shades.is_empty() and (offer is none or report.palette?.status == :no_fit)
         continue
       }
 

@@ -5,7 +5,7 @@ import server/store
 import ./advice { Group, Offer }
 import ./checks { Checks }
 import ./color { Color, ColorPair }
-import ./palette { Link, Palette, Places, Solution }
+import ./palette { Link, Outcome, Palette, Places, Solution }
 import ./session { Session }
 import ./staircase { Staircase }
 import ./vision { Vision }
@@ -92,13 +92,13 @@ pub type State {
   pub checked: store.Table<(Text, Text, ColorPair), ()> = store.Table(),
   // What `offer_due` gives for each pair id, so that the queue needn't work through every pair.
   pub offers: store.Table<Text, Offer, store.InMemory, OfferIndexes> = store.Table(),
-  // What `shades_due` gives for each palette, so that an offer needn't solve its palette again.
-  pub shades: store.Table<(Text, Text), List<Color>> = store.Table(),
-  // False for data that was saved before there were checks, until main has made its offers.
-  pub has_offers: Bool = false,
+  // What `outcome_due` gives for each palette, so that an offer needn't solve its palette again.
+  pub outcomes: store.Table<(Text, Text), Outcome> = store.Table(),
+  // The version of the rules by which main last worked out all the offers, and what they rest on.
+  pub offers_version: Int = 0,
 }
 
-pub State is store.Tables
+pub State is store.Tables { removed = ["shades", "has_offers"] }
 
 pub const database = saved_state.Database<State>.new()
 
@@ -131,7 +131,7 @@ pub fn State.remove_palette(edit self, key: (Text, Text)) {
   claim @has_only_lost_pairs(old self)
 
   @palettes.remove(key)
-  @shades.remove(key)
+  @outcomes.remove(key)
   for id in @pairs.all_with_key(it => it.palette, key).keys() {
     invariant @has_only_lost_pairs(old self)
 
@@ -143,7 +143,7 @@ pub fn State.remove_theme(edit self, key: (Text, Text)) {
   claim @has_only_lost_pairs(old self)
 
   @palettes.remove(key)
-  @shades.remove(key)
+  @outcomes.remove(key)
   for id in @pairs.all_with_key(it => it.theme, key).keys() {
     invariant @has_only_lost_pairs(old self)
 
@@ -154,7 +154,7 @@ pub fn State.remove_theme(edit self, key: (Text, Text)) {
 }
 
 // Whether no pair or evidence has been added since `earlier`, an offer is gone only if its pair is,
-// and a pair or a palette's stored colors only if its theme has no palette left.
+// and a pair or a palette's stored outcome only if its theme has no palette left.
 spec fn State.has_only_lost_pairs(self, earlier: State) -> Bool {
   (every id: Text {
     identical(@offers.row(id), earlier.offers.row(id))
@@ -172,7 +172,7 @@ spec fn State.has_only_lost_pairs(self, earlier: State) -> Bool {
     and (every theme: (Text, Text) {
       @has_no_palette(theme)
         or (identical(@palettes.row(theme), earlier.palettes.row(theme))
-          and identical(@shades.row(theme), earlier.shades.row(theme)))
+          and identical(@outcomes.row(theme), earlier.outcomes.row(theme)))
     })
     and every key: (Text, Text) {
       @staircases.row(key) is none or identical(@staircases.row(key), earlier.staircases.row(key))
@@ -180,7 +180,7 @@ spec fn State.has_only_lost_pairs(self, earlier: State) -> Bool {
 }
 
 spec fn State.has_no_palette(self, theme: (Text, Text)) -> Bool {
-  @palettes.row(theme) is none and @shades.row(theme) is none
+  @palettes.row(theme) is none and @outcomes.row(theme) is none
 }
 
 pub fn State.staircase(self, pair_id: Str, vision: Vision) -> Staircase {
@@ -263,18 +263,23 @@ pub fn State.save_session(edit self, volunteer: Str, session: Session) {
     @judged.insert((volunteer, pair_id), ())
   }
 
-  if @pairs.get(pair_id) is some(pair) { @update_shades(pair) }
+  if @pairs.get(pair_id) is some(pair) { @update_outcome(pair) }
   @update_offer(pair_id)
 }
 
-fn State.shades_due(self, theme: (Text, Text)) -> List<Color>? { @solution(theme)?.colors() }
+fn State.outcome_due(self, theme: (Text, Text)) -> Outcome? { @solution(theme)?.outcome() }
 
 // Replaces the palette's list of the colors that mustn't move.
 pub fn State.fix_colors(edit self, theme: (Text, Text), fixed: [Size]) {
   claim @palettes.row(theme) is some(later) and later.fixed == fixed
 
   // No pair, answer, check or session is touched.
-  claim identical(self, State { ..old self, palettes: @palettes, shades: @shades, offers: @offers })
+  claim identical(self, State {
+    ..old self,
+    palettes: @palettes,
+    outcomes: @outcomes,
+    offers: @offers,
+  })
 
   stored = @palettes.get(theme) else panic("only a palette has colors to fix")
   @palettes.put(theme, Palette { ..stored, fixed })
@@ -282,22 +287,22 @@ pub fn State.fix_colors(edit self, theme: (Text, Text), fixed: [Size]) {
 }
 
 // Solves the pair's palette again, if it has one.
-pub fn State.update_shades(edit self, pair: Pair) {
-  claim @has_due_shades(pair)
+pub fn State.update_outcome(edit self, pair: Pair) {
+  claim @has_due_outcome(pair)
   claim if pair.places is none { identical(self, old self) }
 
   if pair.places is not none { @solve_again(pair.theme_key()) }
 }
 
-// A color that moves takes its offers with it.
-fn State.solve_again(edit self, theme: (Text, Text)) {
-  claim @shades.get(theme) == @shades_due(theme)
-  claim @shades.differs_only_at(old @shades, theme)
-  claim if @has_due_offers(theme) returns are_due { are_due or identical(@shades, old @shades) }
+// The palette's offers follow its colors, and whether it fits.
+pub fn State.solve_again(edit self, theme: (Text, Text)) {
+  claim @outcomes.get(theme) == @outcome_due(theme)
+  claim @outcomes.differs_only_at(old @outcomes, theme)
+  claim if @has_due_offers(theme) returns are_due { are_due or identical(@outcomes, old @outcomes) }
 
-  due = @shades_due(theme)
-  if due == @shades.get(theme) { return }
-  if due is some(shades) { @shades.put(theme, shades) } else { @shades.remove(theme) }
+  due = @outcome_due(theme)
+  if due == @outcomes.get(theme) { return }
+  if due is some(outcome) { @outcomes.put(theme, outcome) } else { @outcomes.remove(theme) }
 
   ids = @pairs.all_with_key(it => it.palette, theme).keys()
   for done, id in ids {
@@ -311,17 +316,20 @@ fn State.has_due_offers(self, theme: (Text, Text)) -> Bool {
   @pairs.all_with_key(it => it.palette, theme).keys().all(id => @offers.get(id) == @offer_due(id))
 }
 
-fn State.has_due_shades(self, pair: Pair?) -> Bool {
+fn State.has_due_outcome(self, pair: Pair?) -> Bool {
   of_palette = pair else return true
   of_palette.places is none
-    or @shades.get(of_palette.theme_key()) == @shades_due(of_palette.theme_key())
+    or @outcomes.get(of_palette.theme_key()) == @outcome_due(of_palette.theme_key())
 }
 
 fn State.offer_due(self, pair_id: Str) -> Offer? {
   pair = try @pairs.get(pair_id)
   (groups, checks) = (@groups(pair_id), @checks_of(pair_id))
   places = pair.places else return advice.offer(pair.colors, groups, checks)
-  advice.offer_of(places.pick(try @shades.get(pair.theme_key())), groups, checks)
+  match try @outcomes.get(pair.theme_key()) {
+    :no_fit => advice.recheck(checks)
+    :suggested(shades) => advice.offer_of(places.pick(shades), groups, checks)
+  }
 }
 
 pub fn State.update_offer(edit self, pair_id: Str) {
@@ -378,8 +386,8 @@ pub fn State.remove_member(edit self, edit tx: Tx, _member_id: Str) {
     checks: _,
     checked: _,
     offers: _,
-    shades: _,
-    has_offers: _,
+    outcomes: _,
+    offers_version: _,
   } = self
 
   if tx.members.get(tx.user_id) is not none { panic("only a removed member's rows are deleted") }
@@ -410,8 +418,8 @@ pub State is saved_state.Stored {
       checks,
       checked,
       offers,
-      shades,
-      has_offers: _,
+      outcomes,
+      offers_version: _,
     } = after
 
     member = tx.user_id
@@ -620,34 +628,34 @@ pub State is saved_state.Stored {
     kept_offers_keep_up = tx.keeps_rule("new evidence updates its pair's offer", offers_keep_up)
     proved require kept_offers_keep_up
 
-    shades_are_due = shades.all_changes(before.shades, (theme, _, new_row) => {
-      new_row == after.shades_due(theme)
+    outcomes_are_due = outcomes.all_changes(before.outcomes, (theme, _, new_row) => {
+      new_row == after.outcome_due(theme)
         and (not palettes.has(theme) or after.has_due_offers(theme))
     })
 
-    kept_shades_are_due = tx.keeps_rule(
-      "a palette's stored colors are its solution, and its offers follow them",
-      shades_are_due,
+    kept_outcomes_are_due = tx.keeps_rule(
+      "a palette's stored outcome is its solution's, and its offers follow it",
+      outcomes_are_due,
     )
-    proved require kept_shades_are_due
+    proved require kept_outcomes_are_due
 
-    shades_keep_up = checks.all_changes(before.checks, (id, _, new_row) => {
-      new_row is none or after.has_due_shades(pairs.get(id))
+    outcomes_keep_up = checks.all_changes(before.checks, (id, _, new_row) => {
+      new_row is none or after.has_due_outcome(pairs.get(id))
     })
       and staircases.all_changes(before.staircases, ((id, _), old_row, new_row) => {
-        old_row is none or new_row is none or after.has_due_shades(pairs.get(id))
+        old_row is none or new_row is none or after.has_due_outcome(pairs.get(id))
       })
-      and pairs.all_old_rows(before.pairs, pair => after.has_due_shades(pair))
+      and pairs.all_old_rows(before.pairs, pair => after.has_due_outcome(pair))
       and palettes.all_changes(before.palettes, (theme, old_row, new_row) => {
-        if new_row is none { return not shades.has(theme) }
-        old_row is none or shades.get(theme) == after.shades_due(theme)
+        if new_row is none { return not outcomes.has(theme) }
+        old_row is none or outcomes.get(theme) == after.outcome_due(theme)
       })
 
-    kept_shades_keep_up = tx.keeps_rule(
-      "new evidence, a withdrawal or a fixed color updates its palette's colors",
-      shades_keep_up,
+    kept_outcomes_keep_up = tx.keeps_rule(
+      "new evidence, a withdrawal or a fixed color updates its palette's outcome",
+      outcomes_keep_up,
     )
-    proved require kept_shades_keep_up
+    proved require kept_outcomes_keep_up
 
     own_record = judged.all_changes(before.judged, ((volunteer, _), _, _) => volunteer == member)
       and checked.all_changes(before.checked, ((volunteer, _, _), _, _) => volunteer == member)

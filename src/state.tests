@@ -343,44 +343,48 @@ fn before_solving() -> (State, Session) {
   (state, continued(earlier, 1))
 }
 
-const shades_rule = "a palette's stored colors are its solution, and its offers follow them"
-const keep_up_rule = "new evidence, a withdrawal or a fixed color updates its palette's colors"
+const outcome_rule = "a palette's stored outcome is its solution's, and its offers follow it"
+const keep_up_rule = "new evidence, a withdrawal or a fixed color updates its palette's outcome"
 
-test "a palette's stored colors and all its offers follow its evidence" {
+test "a palette's stored outcome and all its offers follow its evidence" {
   (before, passed) = before_solving()
   expect before.allows("bo", state => state.save_session("bo", passed))
-  expect shades_rule == before.objection("bo", state => {
+  expect outcome_rule == before.objection("bo", state => {
     state.save_session("bo", passed)
     state.offers.remove("ink")
   })
 
   expect keep_up_rule == before.objection("bo", state => {
     state.save_session("bo", passed)
-    state.shades.remove(dusk)
+    state.outcomes.remove(dusk)
     for id in ["ink", "text"] { state.update_offer(id) }
   })
 
   var checking = copy before
   checking.save_session("bo", passed)
-  expect shades_rule == checking.objection("bo", state => {
-    state.shades.put(dusk, [color.black, color.white, color.white])
+  expect outcome_rule == checking.objection("bo", state => {
+    state.outcomes.put(dusk, each(Outcome.no_fit, :suggested([
+      color.black,
+      color.white,
+      color.white,
+    ])))
     for id in ["ink", "text"] { state.update_offer(id) }
   })
 
   // A check has to bring the colors up to date too.
-  checking.shades.remove(dusk)
+  checking.outcomes.remove(dusk)
   earlier = continued(Session.new_check("s", "ink", :deutan, ink), 15)
   checking.sessions.put("bo", earlier)
   checking.offers.remove("ink")
   expect checking.objection("bo", state => state.force_check(continued(earlier, 1))) == keep_up_rule
 }
 
-test "a palette's stored colors follow a withdrawal, and end with it" {
+test "a palette's stored outcome follows a withdrawal, and ends with it" {
   (before, passed) = before_solving()
   expect before.objection("ann", state => state.remove_pair("text")) == keep_up_rule
   expect before.allows("ann", state => {
     state.remove_pair("text")
-    state.update_shades(Pair { ..pair_of("ann"), places: Places { first: 0, second: 1 } })
+    state.update_outcome(Pair { ..pair_of("ann"), places: Places { first: 0, second: 1 } })
   })
 
   var solved = copy before
@@ -390,7 +394,7 @@ test "a palette's stored colors follow a withdrawal, and end with it" {
   expect solved.objection("ann", state => state.palettes.remove(dusk)) == keep_up_rule
 }
 
-test "a palette's stored colors and offers follow its fixed colors" {
+test "a palette's stored outcome and offers follow its fixed colors" {
   (before, passed) = before_solving()
   var solved = copy before
   solved.save_session("bo", passed)
@@ -407,9 +411,9 @@ test "a palette's stored colors and offers follow its fixed colors" {
   expect solved.allows("ann", state => state.fix_colors(dusk, [0]))
   expect keep_up_rule
     == solved.objection("ann", state => state.palettes.put(dusk, Palette { ..grayer, fixed: [0] }))
-  expect shades_rule == solved.objection("ann", state => {
+  expect outcome_rule == solved.objection("ann", state => {
     state.palettes.put(dusk, Palette { ..grayer, fixed: [0] })
-    state.shades.remove(dusk)
+    state.outcomes.remove(dusk)
   })
 }
 
