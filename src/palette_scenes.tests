@@ -677,3 +677,59 @@ test "a palette that nothing fits offers no check if no colors are rejected" {
     expect_nothing_to_judge(deutans[0])
   })
 }
+
+const gray = "#333333"
+const red = "#ff0000"
+
+// Submits a palette of gray and two reds, with a pair for each red.
+fn add_reds(designer: TestClient, theme: Str) {
+  colors: List<(Text, Text)> = [("bg", gray), ("error", red), ("deleted", "#f00")]
+  _ = designer.post("{theme}/palette", palette_body(colors, [("bg", "error"), ("deleted", "bg")]))
+}
+
+test "a rejection counts for a twin in the palette, until its pair is withdrawn" {
+  with_theme((ann, theme) => {
+    add_reds(ann, theme)
+    monochromes = sign_up_three("monochrome")
+    for _ in 0..2 { hear(monochromes, 1, "monochrome") }
+    for each in monochromes[..2] {
+      _ = answer_check(each, start_session(each, "monochrome"), colors_json(gray, red), wrong: 8)
+    }
+
+    report = ann.get(theme)
+    expect_suggested(report, "#333333 #ff0101 #ff0101")
+    expect_changed(report, 0, (gray, "#ff0101"), 32, "monochrome")
+    expect_changed(report, 1, ("#ff0101", gray), 32, "monochrome")
+    expect report.json_at("pairs.0.groups.4.rejected") == colors_json(gray, red)
+    expect report.json_at("pairs.1.groups.4.rejected") == "null"
+
+    withdraw(ann, theme, 0)
+    expect_suggested(ann.get(theme), "{gray} {red} {red}")
+    expect ann.get(theme).int_at("pairs.0.suggestion.needed_separation") == 1
+  })
+}
+
+test "a rejection counts for a single twin once that has a need, and not in another theme" {
+  with_theme((ann, theme) => {
+    other = add_theme(ann, "Dawn")
+    _ = ann.post("{theme}/pairs", pair_body("error", "#f00", "#333"))
+    _ = ann.post("{theme}/pairs", pair_body("deleted", "#333", "#f00"))
+    _ = ann.post("{other}/pairs", pair_body("error", "#f00", "#333"))
+    deutans = sign_up_three("deutan")
+    hear(deutans, 1)
+    for deutan in deutans[..2] { check(deutan, red, gray, wrong: 8) }
+    expect_changed(ann.get(theme), 0, ("#ff0101", "#323232"), 32)
+    expect ann.get(theme).json_at("pairs.1.suggestion") == "null"
+
+    while deutans.any(deutan => start_session(deutan).status() == 201) {
+      for deutan in deutans {
+        if start_session(deutan).status() == 201 { hear([deutan], 1) }
+      }
+    }
+
+    expect_changed(ann.get(theme), 1, ("#323232", "#ff0101"), 32)
+    expect not deutans_lack(ann.get(theme), 1)
+    expect ann.get(other).json_at("pairs.0.suggestion.colors") == colors_json(red, gray)
+    expect ann.get(other).int_at("needed_separation") == 1
+  })
+}
