@@ -89,7 +89,7 @@ pub fn theme_report(state: State, viewer: Viewer, id: Str) -> ThemeReport {
     }
   }
 
-  // She's never told to use colors that are as close as any that a group rejects.
+  // She's never told to use colors that are as close as any that a group rejects, under any name.
   claim if succeeds {
     every pair in result.pairs { pair.clears_rejections(state) }
   }
@@ -376,16 +376,27 @@ spec fn PairReport.heeds_checks(self, state: State) -> Bool {
   }
 }
 
-// The suggested colors are farther apart than any that a group rejects for the pair.
+// The suggested colors are farther apart than any that a group rejects for the pair or a twin.
 spec fn PairReport.clears_rejections(self, state: State) -> Bool {
   suggestion = @suggestion else return true
-  every vision: Vision {
-    every colors: ColorPair {
-      if state.checks_of(@id).verdict(vision, colors) is :rejects {
-        colors.separation() < suggestion.colors.separation()
+  every twin: Text {
+    every vision: Vision {
+      every colors: ColorPair {
+        if are_twins(state, @id, twin)
+            and state.checks_of(twin).verdict(vision, colors) is :rejects {
+          colors.separation() < suggestion.colors.separation()
+        }
       }
     }
   }
+}
+
+// Whether they're in one theme, and have the same two colors in either order. A pair is its own
+// twin.
+spec fn are_twins(state: State, id: Str, other_id: Str) -> Bool {
+  (some(pair), some(other)) = (state.pairs.row(id), state.pairs.row(other_id)) else return false
+  swapped = ColorPair { first: other.colors.second, second: other.colors.first }
+  pair.theme_key() == other.theme_key() and (pair.colors == other.colors or pair.colors == swapped)
 }
 
 spec fn is_widest_need(widest: Separation?, pairs: [PairReport]) -> Bool {

@@ -304,3 +304,68 @@ test "while nothing fits, each pair's widest rejection is open until six have ch
     }
   }
 }
+
+// Gives Ann's theme a palette of three pairs, and three single ones. Deutans need 5 in each. Pairs
+// 0, 1, 3 and 4 are twins, and so are 2 and 5.
+fn with_twins(bg: Color, error: Color, link: Color) -> State {
+  colors: List<Color> = [bg, error, error, link]
+  var state = State {}
+  names = Private<List<ColorName>>("ann", ["a", "b", "c", "d"])
+  state.palettes.put(("ann", "dusk"), Palette { names, colors })
+  for at, (first, second) in [(0, 1), (2, 0), (0, 3), (0, 1), (1, 0), (3, 0)] {
+    places = Places { first, second }
+    state.add_pair("{at}", Pair {
+      theme_id: "dusk",
+      name: Private<Name>("ann", "links"),
+      colors: places.pick(colors),
+      places: if at < 3 { places } else { none },
+    })
+
+    state.take_in(:sessions(at, :deutan, :needs_5), [])
+  }
+
+  state
+}
+
+// Works out each pair's need from the report alone, and expects its offer to follow its suggestion.
+fn expect_needs_of_twins(state: State) {
+  report = report_on(copy state, "dusk")
+  for pair in report.pairs {
+    advised = pair.suggestion else continue
+    own = Set.of([pair.colors.first, pair.colors.second])
+    twins = report.pairs.filter(other => Set.of([other.colors.first, other.colors.second]) == own)
+    asks = List.filled_by(5, at => {
+      rejected = twins.filter_map(twin => twin.groups[at].rejected?.separation())
+      steps =
+        rejected.map(separation => staircase.step_above(separation) else panic("it's too wide"))
+      estimate = if pair.groups[at].answers >= 36 { pair.groups[at].estimate } else { none }
+      max(steps.max() else 0, estimate else 0)
+    })
+
+    expect asks.max() == advised.needed_separation
+    expect asks.find(advised.needed_separation) == Int(advised.most_demanding)
+    expect advised.colors.separation() >= advised.needed_separation
+
+    unsure = pair.groups.filter(group => group.answers >= 36 and group.checks < 2)
+    offer = advice.Offer { colors: advised.colors, visions: unsure.map(group => group.vision) }
+    expect state.offers.get(pair.id) == if unsure.is_empty() { none } else { offer }
+  }
+}
+
+test "whatever is heard, withdrawn or fixed, each need and offer heeds just the twins' rejections" (
+  colors: [Color; 3],
+  first: Slot,
+  events: Events,
+) {
+  var state = with_twins(colors[0], colors[1], colors[2])
+  var reports: List<ThemeReport> = [report_on(copy state, "dusk")]
+  rejection: List<Event> = [:checks(first, :deutan, false, 0)]
+  for event in rejection + events {
+    state.take_in(event, reports)
+    expect_needs_of_twins(state)
+    reports.push(report_on(copy state, "dusk"))
+  }
+
+  state.remove_palette(("ann", "dusk"))
+  expect_needs_of_twins(state)
+}
