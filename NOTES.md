@@ -1,8 +1,11 @@
 # Notes
 
+## Open questions
+- **Should a single pair offer a recheck when its rejection blocks a twin's palette?** The ticket gives rechecks only to a palette's pairs, for their own checks. So one bad check of a single pair can leave the palette `no_fit` with no recheck on offer. The single pair's `rejected` shows why, and withdrawing it ends that.
+
 ## What must always hold
 1. A session that misses a black-and-white trial, or is never finished, changes nothing in my report.
-2. While a pair has a suggestion, its colors are farther apart than any that a group rejects for it, and no closer than a group with enough answers needs.
+2. While a pair has a suggestion, its colors are farther apart than any that a group rejects for it or for a twin, and no closer than a group with enough answers needs.
 3. I'm told of every group that still lacks evidence. When I have a suggestion, that includes every group that hasn't confirmed those very colors.
 4. Nothing in a trial's identifiers or ordering gives away the odd swatch.
 5. A right answer brings the pair closer in lightness and a wrong one pushes it apart, for that kind of vision alone. A check shows the same colors whatever the answers, and never moves a group's answers, estimate or step.
@@ -27,7 +30,7 @@
 - A volunteer skips a check that they're counted for, and may then get an ordinary session on the same pair.
 - A check that passes counts for the colors that it showed, even if the suggestion has changed. So a late one can undo a rejection or a confirmation.
 - A group's answers are pooled, so its estimate is for the group and not for its weakest eyes.
-- A pair that's submitted singly is solved alone, even beside a palette, so following its suggestion can spoil another pair that shares a color.
+- Apart from its twins' rejections, a pair that's submitted singly is solved alone, even beside a palette, so following its suggestion can spoil another pair that shares a color.
 - Both of its colors move, keep their hues, and keep their order in lightness. If they're equally light, the first becomes the darker.
 - Apart from rounding, neither of them is pushed below a lightness of 10 or above 90 while the other has room to move.
 - In a palette, "no farther outside than it was" holds at each end apart. A color of lightness 5 may go from 5 to 90.
@@ -39,6 +42,7 @@
 - Names in a palette are compared byte for byte. A bad palette gets 400 before any 404 or 409, and `palette_exists` comes before the quota.
 - A list of fixed colors whose body can't be read gets 400 before any 404. A repeated or unknown name gets 400 only from the palette's designer.
 - If groups tie as the most demanding, the report names the first in its list.
+- A twin's rejection counts even if that group has no answers for the pair, and even if the twin came later or has no need itself.
 - Of rejected colors with the same separation, the last in hex order count as the widest.
 - A theme with no pairs has no `needed_separation`, and lists no group as lacking evidence.
 - A pair can't be edited, since its answers are about its colors. Deleting it deletes them and its checks, and ends its sessions.

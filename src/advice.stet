@@ -1,5 +1,5 @@
 // What the groups' answers say about one pair.
-import ./checks { Checks }
+import ./checks { Checks, Rejection }
 import ./color { ColorPair, Separation }
 import ./staircase { Staircase }
 import ./vision { Vision }
@@ -66,8 +66,13 @@ fn Group.is_due_to_check(self, suggested: ColorPair, checks: Checks) -> Bool {
 pub data Offer { colors: ColorPair, visions: List<Vision> }
 
 // Returns none unless there's a suggestion that some group is ready to check.
-pub fn offer(submitted: ColorPair, groups: [Group], checks: Checks) -> Offer? {
-  spec suggested = suggest(submitted, groups, checks)?.colors
+pub fn offer(
+  submitted: ColorPair,
+  groups: [Group],
+  checks: Checks,
+  rejections: [Rejection],
+) -> Offer? {
+  spec suggested = suggest(submitted, groups, rejections)?.colors
   claim if result is some(offered) { suggested == offered.colors }
 
   // It goes to just the groups that have enough answers and an estimate, and haven't confirmed it.
@@ -80,7 +85,7 @@ pub fn offer(submitted: ColorPair, groups: [Group], checks: Checks) -> Offer? {
         })
   }
 
-  offer_of(try suggest(submitted, groups, checks)?.colors, groups, checks)
+  offer_of(try suggest(submitted, groups, rejections)?.colors, groups, checks)
 }
 
 // The same, for colors that a palette suggests.
@@ -130,16 +135,20 @@ pub data Suggestion {
   most_demanding: Vision,
 }
 
-// Whether `advice` is what these groups' answers and checks call for.
+// Whether `advice` is what these groups' answers and rejections call for.
 pub spec fn is_called_for(
   advice: Suggestion?,
   submitted: ColorPair,
   groups: [Group],
-  checks: Checks,
+  rejections: [Rejection],
 ) -> Bool {
-  suggestion = advice else return is_need(none, groups, checks)
+  suggestion = advice else return is_need(none, groups, rejections)
   needed = suggestion.needed_separation
-  is_need(Need { separation: needed, most_demanding: suggestion.most_demanding }, groups, checks)
+  is_need(
+    Need { separation: needed, most_demanding: suggestion.most_demanding },
+    groups,
+    rejections,
+  )
     and needed <= suggestion.colors.separation()
     and suggestion.colors == colors_for(submitted, needed)
     and suggestion.is_changed == (submitted.separation() < needed)
@@ -161,10 +170,10 @@ fn colors_for(submitted: ColorPair, needed: Separation) -> ColorPair {
 }
 
 // The suggestion for a pair that was submitted singly, or none while it has no need.
-pub fn suggest(submitted: ColorPair, groups: [Group], checks: Checks) -> Suggestion? {
-  claim is_called_for(result, submitted, groups, checks)
+pub fn suggest(submitted: ColorPair, groups: [Group], rejections: [Rejection]) -> Suggestion? {
+  claim is_called_for(result, submitted, groups, rejections)
 
-  needed = try need(groups, checks)
+  needed = try need(groups, rejections)
   needed.suggestion(colors_for(submitted, needed.separation), submitted)
 }
 
@@ -176,20 +185,25 @@ fn Group.demand(self) -> Int {
 // How far apart a pair has to be, and the group that asks for that.
 pub data Need { separation: Separation, most_demanding: Vision }
 
-// A rejection rules out all colors that are as close, however far the estimates fall. Returns none
-// if no group has enough answers, or if one that has found no separation reliable.
-pub fn need(groups: [Group], checks: Checks) -> Need? {
-  claim is_need(result, groups, checks)
+// `rejections` are those of the pair and its twins. Each rules out all colors that are as close,
+// however far the estimates fall. Returns none if no group has enough answers, or if one that has
+// found no separation reliable.
+pub fn need(groups: [Group], rejections: [Rejection]) -> Need? {
+  claim is_need(result, groups, rejections)
 
   if groups.all(group => group.answers < enough_answers) { return none }
-  strictest = try groups.max_by(group => group.ask(checks))
-  Need { separation: try Separation.of(strictest.ask(checks)), most_demanding: strictest.vision }
+  strictest = try groups.max_by(group => group.ask(rejections))
+  Need {
+    separation: try Separation.of(strictest.ask(rejections)),
+    most_demanding: strictest.vision,
+  }
 }
 
 // This is below every separation if the group asks for none, and above them all if none would do.
-fn Group.ask(self, checks: Checks) -> Int {
+fn Group.ask(self, rejections: [Rejection]) -> Int {
   estimated = if @answers >= enough_answers { @demand() } else { Int.min_value() }
-  rejected = checks.widest_rejected(@vision)?.separation() else return estimated
+  own = rejections.filter(rejection => rejection.vision == @vision)
+  rejected = own.map(rejection => rejection.separation).max() else return estimated
   if staircase.step_above(rejected) is some(step) { max(estimated, step) } else { Int.max_value() }
 }
 
@@ -204,28 +218,32 @@ pub fn Need.suggestion(self, colors: ColorPair, submitted: ColorPair) -> Suggest
 }
 
 // Whether this is the most that any group asks for.
-pub spec fn is_need(found: Need?, groups: [Group], checks: Checks) -> Bool {
+pub spec fn is_need(found: Need?, groups: [Group], rejections: [Rejection]) -> Bool {
   needed = found
     else return (every group in groups { group.answers < 36 }) or any group in groups {
       (group.answers >= 36 and group.estimate is none)
-        or checks.widest_rejected(group.vision)?.separation() == 100
+        or rejections.has(Rejection { vision: group.vision, separation: 100 })
     }
 
   meets_estimates(needed.separation, groups)
     and (any group in groups { group.answers >= 36 })
     and (every group in groups {
-      if checks.widest_rejected(group.vision) is some(rejected) {
-        staircase.step_above(rejected.separation()) is some(step) and step <= needed.separation
+      every rejection in rejections {
+        if rejection.vision == group.vision {
+          staircase.step_above(rejection.separation) is some(step) and step <= needed.separation
+        }
       }
     })
     and any group in groups {
-      group.vision == needed.most_demanding and group.asks_for(needed.separation, checks)
+      group.vision == needed.most_demanding and group.asks_for(needed.separation, rejections)
     }
 }
 
-spec fn Group.asks_for(self, separation: Int, checks: Checks) -> Bool {
+spec fn Group.asks_for(self, separation: Int, rejections: [Rejection]) -> Bool {
   (@answers >= 36 and @estimate is some(estimate) and estimate == separation)
-    or (checks.widest_rejected(@vision) is some(rejected)
-      and staircase.step_above(rejected.separation()) is some(step)
-      and step == separation)
+    or any rejection in rejections {
+      rejection.vision == @vision
+        and staircase.step_above(rejection.separation) is some(step)
+        and step == separation
+    }
 }

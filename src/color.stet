@@ -104,6 +104,11 @@ pub fn ColorPair.separation(self) -> Separation {
   (@first.lightness() - @second.lightness()).abs() / point
 }
 
+// The same two colors, in an order that doesn't depend on which came first.
+pub fn ColorPair.sorted(self) -> ColorPair {
+  if @first <= @second { self } else { ColorPair { first: @second, second: @first } }
+}
+
 pub fn ColorPair.is_black_and_white(self) -> Bool {
   claim result == ([@first, @second].has(black) and [@first, @second].has(white))
 

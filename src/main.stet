@@ -45,19 +45,25 @@ fn sign_in(request: http.SignInRequest) -> auth.SignIn<Text> {
 }
 
 // Raise this whenever a rule for suggestions or offers changes.
-const offers_version = 1
+const offers_version = 2
 
 // The offers in older data follow older rules, so they're worked out again from its evidence. If
 // this is interrupted, the next start does it again.
 fn update_old_offers() {
   if database.state().offers_version == offers_version { return }
 
+  for theme in database.state().themes.all().keys() {
+    for twins in database.state().twin_keys(theme) {
+      database.change(rules.no_caller(), (state, _) => state.update_rejections(twins))
+    }
+  }
+
   for theme in database.state().palettes.all().keys() {
     database.change(rules.no_caller(), (state, _) => state.solve_again(theme))
   }
 
   for pair_ids in database.state().pairs.all().keys().chunks(1_000) {
-    database.change(rules.no_caller(), (state, _) => for id in pair_ids { state.update_offer(id) })
+    database.change(rules.no_caller(), (state, _) => state.update_offers(pair_ids))
   }
 
   database.change(rules.no_caller(), (state, _) => state.offers_version = offers_version)

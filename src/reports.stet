@@ -4,7 +4,7 @@ import server/http { Request, SignedIn }
 import server/verbs { Verbs }
 import ./access { Viewer }
 import ./advice { Group, Need, Suggestion }
-import ./checks { Checks }
+import ./checks { Checks, Rejection }
 import ./color { Color, ColorPair, Separation }
 import ./palette { Outcome, Places, Solution }
 import ./state { database, Pair, State }
@@ -182,22 +182,34 @@ fn pair_reports(
     state.pairs.row(id) == pair and is_in_theme(state, id, viewer.key(theme_id))
   }
 
-  reports = rows.map(((id, pair)) => pair_report(state, id, viewer.open(pair.name), pair, outcome))
+  rejections = state.rejections_in(viewer.key(theme_id))
+  reports = rows.map(((id, pair)) => {
+    pair_report(state, id, viewer.open(pair.name), pair, rejections[pair.twin_key()], outcome)
+  })
+
   prove every report in reports { report.follows_evidence(outcome, state) }
   reports
 }
 
-fn pair_report(state: State, id: Str, name: Str, pair: Pair, outcome: Outcome?) -> PairReport {
-  proved require state.pairs.row(id) == pair
+fn pair_report(
+  state: State,
+  id: Str,
+  name: Str,
+  pair: Pair,
+  rejections: [Rejection],
+  outcome: Outcome?,
+) -> PairReport {
+  proved require state.pairs.row(id) == pair and rejections == state.rejections_due(pair.twin_key())
   proved require if outcome is some(:suggested(all)) { state.gives_needs(all, pair.theme_key()) }
   claim result.id == id and result.colors == pair.colors and result.follows_evidence(outcome, state)
 
   (colors, groups, checks) = (pair.colors, state.groups(id), state.checks_of(id))
   suggestion = match (pair.places, outcome) {
-    (none, _) => advice.suggest(colors, groups, checks)
+    (none, _) => advice.suggest(colors, groups, rejections)
     (some(_), none | some(:no_fit)) => none
     (some(places), some(:suggested(all))) => {
-      need = advice.need(groups, checks) else panic("a palette waits until each pair has a need")
+      need =
+        advice.need(groups, rejections) else panic("a palette waits until each pair has a need")
       prove need.separation <= places.pick(all).separation()
       prove every vision: Vision { groups[Int(vision)].vision == vision }
       prove every vision: Vision { satisfies(need.separation, state, id, vision) }
@@ -319,6 +331,7 @@ spec fn PairReport.follows_evidence(self, outcome: Outcome?, state: State) -> Bo
 
   (groups, checks) = (state.stored_groups(@id), state.checks_of(@id))
   pair = state.pairs.row(@id) else return false
+  rejections = state.rejections_due(pair.twin_key())
   @separation == @colors.separation()
     and @groups.size == 5
     and (every at, group in @groups {
@@ -337,9 +350,9 @@ spec fn PairReport.follows_evidence(self, outcome: Outcome?, state: State) -> Bo
           == groups[at].lacks_evidence(@suggestion, checks, rechecking(pair, outcome, checks))
     })
     and (if pair.places is some(places) {
-      @follows_palette(places, outcome, groups, checks)
+      @follows_palette(places, outcome, groups, rejections)
     } else {
-      advice.is_called_for(@suggestion, @colors, groups, checks)
+      advice.is_called_for(@suggestion, @colors, groups, rejections)
     })
     and @heeds_checks(state)
     and @clears_rejections(state)
@@ -355,7 +368,7 @@ spec fn PairReport.follows_palette(
   places: Places,
   outcome: Outcome?,
   groups: [Group],
-  checks: Checks,
+  rejections: [Rejection],
 ) -> Bool {
   some(:suggested(all)) = outcome else return @suggestion is none
   advised = @suggestion else return false
@@ -363,7 +376,7 @@ spec fn PairReport.follows_palette(
   all.get(places.first) == advised.colors.first
     and all.get(places.second) == advised.colors.second
     and advised.is_changed == (advised.colors != @colors)
-    and advice.is_need(need, groups, checks)
+    and advice.is_need(need, groups, rejections)
     and need.separation <= advised.colors.separation()
 }
 

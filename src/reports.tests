@@ -183,7 +183,7 @@ fn State.take_in(edit self, event: Event, earlier: [ThemeReport]) {
     :fixing(_) => {}
   }
 
-  @update_outcome(pair)
+  @update_twins(pair)
   @update_offer(id)
 }
 

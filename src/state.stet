@@ -3,7 +3,7 @@ import server/private_rows { Private }
 import server/saved_state { Tx }
 import server/store
 import ./advice { Group, Offer }
-import ./checks { Checks }
+import ./checks { Checks, Rejection }
 import ./color { Color, ColorPair }
 import ./palette { Link, Outcome, Palette, Places, Solution }
 import ./session { Session }
@@ -31,16 +31,24 @@ pub fn Pair.designer(self) -> Str { @name.owner }
 
 pub fn Pair.theme_key(self) -> (Text, Text) { (@designer(), @theme_id) }
 
+// Pairs of one theme are twins if they have the same two colors, in either order. They share this
+// key, which is the theme's followed by the colors.
+pub type TwinKey = (Text, Text, ColorPair)
+
+pub fn Pair.twin_key(self) -> TwinKey { (@designer(), @theme_id, @colors.sorted()) }
+
 pub data PairIndexes {
   designer: store.Index<Text>,
   theme: store.Index<(Text, Text)>,
   palette: store.Index<(Text, Text)>,
+  twins: store.Index<TwinKey>,
 }
 
 pub PairIndexes is store.Indexes<Text, Pair> {
   fn add_keys(edit self, _id: Text, pair: Pair) {
     @designer.add(pair.designer())
     @theme.add(pair.theme_key())
+    @twins.add(pair.twin_key())
     if pair.places is not none { @palette.add(pair.theme_key()) }
   }
 }
@@ -94,6 +102,8 @@ pub type State {
   pub offers: store.Table<Text, Offer, store.InMemory, OfferIndexes> = store.Table(),
   // What `outcome_due` gives for each palette, so that an offer needn't solve its palette again.
   pub outcomes: store.Table<(Text, Text), Outcome> = store.Table(),
+  // What `rejections_due` gives, if anything, so that an offer needn't read all its pair's twins.
+  pub rejections: store.Table<TwinKey, List<Rejection>> = store.Table(),
   // The version of the rules by which main last worked out all the offers, and what they rest on.
   pub offers_version: Int = 0,
 }
@@ -128,15 +138,11 @@ pub fn State.remove_pair(edit self, id: Str) {
 }
 
 pub fn State.remove_palette(edit self, key: (Text, Text)) {
-  claim @has_only_lost_pairs(old self)
-
+  twin_keys = @twin_keys(key)
   @palettes.remove(key)
   @outcomes.remove(key)
-  for id in @pairs.all_with_key(it => it.palette, key).keys() {
-    invariant @has_only_lost_pairs(old self)
-
-    @remove_pair(id)
-  }
+  for id in @pairs.all_with_key(it => it.palette, key).keys() { @remove_pair(id) }
+  for twins in twin_keys { @update_rejections(twins) }
 }
 
 pub fn State.remove_theme(edit self, key: (Text, Text)) {
@@ -150,6 +156,7 @@ pub fn State.remove_theme(edit self, key: (Text, Text)) {
     @remove_pair(id)
   }
 
+  _ = @rejections.remove_range(:under(key))
   @themes.remove(key)
 }
 
@@ -200,6 +207,22 @@ pub spec fn State.stored_groups(self, pair_id: Str) -> [Group] {
 
 pub fn State.checks_of(self, pair_id: Str) -> Checks { @checks.get(pair_id) else Checks() }
 
+// Each group's widest rejection, for any of these twins.
+pub fn State.rejections_due(self, twins: TwinKey) -> List<Rejection> {
+  ids = @pairs.all_with_key(it => it.twins, twins).keys()
+  checks.widest_rejections(ids.map(id => @checks_of(id)))
+}
+
+// The same for all of a theme's pairs. Any number of them may be twins, so each is read only once.
+pub fn State.rejections_in(self, theme: (Text, Text)) -> Map<TwinKey, List<Rejection>> {
+  Map.of(@twin_keys(theme), twins => (twins, @rejections_due(twins)))
+}
+
+// The twin keys of a theme's pairs, once each.
+pub fn State.twin_keys(self, theme: (Text, Text)) -> List<TwinKey> {
+  Set.of(@pairs.all_with_key(it => it.theme, theme).values().map(pair => pair.twin_key())).keys()
+}
+
 // Returns none if the theme has no palette.
 pub fn State.solution(self, theme: (Text, Text)) -> Solution? {
   claim (result is none) == (@palettes.row(theme) is none)
@@ -223,10 +246,11 @@ pub fn State.links(self, theme: (Text, Text)) -> List<Link> {
     }
   }
 
+  rejections = @rejections_in(theme)
   @pairs.all_with_key(it => it.palette, theme).to_list().map(((pair_id, pair)) => Link {
     pair_id,
     places: pair.places else panic("only a palette's pairs are in this index"),
-    need: advice.need(@groups(pair_id), @checks_of(pair_id))?.separation,
+    need: advice.need(@groups(pair_id), rejections[pair.twin_key()])?.separation,
   })
 }
 
@@ -234,7 +258,7 @@ pub fn State.links(self, theme: (Text, Text)) -> List<Link> {
 pub spec fn State.gives_needs(self, shades: [Color], theme: (Text, Text)) -> Bool {
   every id: Text {
     if @pairs.row(id) is some(pair) and pair.theme_key() == theme and pair.places is some(places) {
-      advice.need(@stored_groups(id), @checks_of(id)) is some(need)
+      advice.need(@stored_groups(id), @rejections_due(pair.twin_key())) is some(need)
         and max(places.first, places.second) < shades.size
         and need.separation <= places.pick(shades).separation()
     }
@@ -245,7 +269,8 @@ spec fn State.is_link(self, link: Link, theme: (Text, Text)) -> Bool {
   @pairs.row(link.pair_id) is some(pair)
     and pair.theme_key() == theme
     and pair.places == link.places
-    and link.need == advice.need(@stored_groups(link.pair_id), @checks_of(link.pair_id))?.separation
+    and link.need
+      == advice.need(@stored_groups(link.pair_id), @rejections_due(pair.twin_key()))?.separation
 }
 
 // A session's answers are counted here, all at once, when it has passed.
@@ -263,7 +288,15 @@ pub fn State.save_session(edit self, volunteer: Str, session: Session) {
     @judged.insert((volunteer, pair_id), ())
   }
 
-  if @pairs.get(pair_id) is some(pair) { @update_outcome(pair) }
+  // A check matters to the pair's twins, but an ordinary session only to its palette.
+  if @pairs.get(pair_id) is some(pair) {
+    if session.checked_colors is not none {
+      @update_twins(pair)
+    } else if pair.places is not none {
+      @solve_again(pair.theme_key())
+    }
+  }
+
   @update_offer(pair_id)
 }
 
@@ -286,12 +319,27 @@ pub fn State.fix_colors(edit self, theme: (Text, Text), fixed: [Size]) {
   @solve_again(theme)
 }
 
-// Solves the pair's palette again, if it has one.
-pub fn State.update_outcome(edit self, pair: Pair) {
-  claim @has_due_outcome(pair)
-  claim if pair.places is none { identical(self, old self) }
+// Follows up a change in a pair's checks, or its withdrawal. Even a single pair may have a twin in
+// the palette.
+pub fn State.update_twins(edit self, pair: Pair) {
+  @update_rejections(pair.twin_key())
+  @solve_again(pair.theme_key())
+}
 
-  if pair.places is not none { @solve_again(pair.theme_key()) }
+// The twins' offers follow their rejections.
+pub fn State.update_rejections(edit self, twins: TwinKey) {
+  due = @rejections_due(twins)
+  if due == @stored_rejections(twins) { return }
+  if due.is_empty() { @rejections.remove(twins) } else { @rejections.put(twins, due) }
+  @update_offers(@pairs.all_with_key(it => it.twins, twins).keys())
+}
+
+fn State.stored_rejections(self, twins: TwinKey) -> List<Rejection> {
+  @rejections.get(twins) else []
+}
+
+fn State.has_due_rejections(self, twins: TwinKey) -> Bool {
+  @stored_rejections(twins) == @rejections_due(twins)
 }
 
 // The palette's offers follow its colors, and whether it fits.
@@ -303,8 +351,10 @@ pub fn State.solve_again(edit self, theme: (Text, Text)) {
   due = @outcome_due(theme)
   if due == @outcomes.get(theme) { return }
   if due is some(outcome) { @outcomes.put(theme, outcome) } else { @outcomes.remove(theme) }
+  @update_offers(@pairs.all_with_key(it => it.palette, theme).keys())
+}
 
-  ids = @pairs.all_with_key(it => it.palette, theme).keys()
+pub fn State.update_offers(edit self, ids: [Text]) {
   for done, id in ids {
     invariant every at in 0..done { @offers.row(ids[at]) == @offer_due(ids[at]) }
 
@@ -316,16 +366,15 @@ fn State.has_due_offers(self, theme: (Text, Text)) -> Bool {
   @pairs.all_with_key(it => it.palette, theme).keys().all(id => @offers.get(id) == @offer_due(id))
 }
 
-fn State.has_due_outcome(self, pair: Pair?) -> Bool {
-  of_palette = pair else return true
-  of_palette.places is none
-    or @outcomes.get(of_palette.theme_key()) == @outcome_due(of_palette.theme_key())
+fn State.has_due_outcome(self, theme: (Text, Text)) -> Bool {
+  @outcomes.get(theme) == @outcome_due(theme)
 }
 
 fn State.offer_due(self, pair_id: Str) -> Offer? {
   pair = try @pairs.get(pair_id)
   (groups, checks) = (@groups(pair_id), @checks_of(pair_id))
-  places = pair.places else return advice.offer(pair.colors, groups, checks)
+  places = pair.places
+    else return advice.offer(pair.colors, groups, checks, @stored_rejections(pair.twin_key()))
   match try @outcomes.get(pair.theme_key()) {
     :no_fit => advice.recheck(checks)
     :suggested(shades) => advice.offer_of(places.pick(shades), groups, checks)
@@ -387,6 +436,7 @@ pub fn State.remove_member(edit self, edit tx: Tx, _member_id: Str) {
     checked: _,
     offers: _,
     outcomes: _,
+    rejections: _,
     offers_version: _,
   } = self
 
@@ -419,6 +469,7 @@ pub State is saved_state.Stored {
       checked,
       offers,
       outcomes,
+      rejections,
       offers_version: _,
     } = after
 
@@ -640,15 +691,17 @@ pub State is saved_state.Stored {
     proved require kept_outcomes_are_due
 
     outcomes_keep_up = checks.all_changes(before.checks, (id, _, new_row) => {
-      new_row is none or after.has_due_outcome(pairs.get(id))
+      (some(_), some(pair)) = (new_row, pairs.get(id)) else return true
+      after.has_due_outcome(pair.theme_key())
     })
       and staircases.all_changes(before.staircases, ((id, _), old_row, new_row) => {
-        old_row is none or new_row is none or after.has_due_outcome(pairs.get(id))
+        (some(_), some(_), some(pair)) = (old_row, new_row, pairs.get(id)) else return true
+        pair.places is none or after.has_due_outcome(pair.theme_key())
       })
-      and pairs.all_old_rows(before.pairs, pair => after.has_due_outcome(pair))
+      and pairs.all_old_rows(before.pairs, pair => after.has_due_outcome(pair.theme_key()))
       and palettes.all_changes(before.palettes, (theme, old_row, new_row) => {
         if new_row is none { return not outcomes.has(theme) }
-        old_row is none or outcomes.get(theme) == after.outcome_due(theme)
+        old_row is none or after.has_due_outcome(theme)
       })
 
     kept_outcomes_keep_up = tx.keeps_rule(
@@ -656,6 +709,39 @@ pub State is saved_state.Stored {
       outcomes_keep_up,
     )
     proved require kept_outcomes_keep_up
+
+    rejections_are_due = rejections.all_changes(before.rejections, (twins, _, _) => {
+      after.has_due_rejections(twins)
+        and pairs
+          .all_with_key(it => it.twins, twins)
+          .keys()
+          .all(id => offers.get(id) == after.offer_due(id))
+    })
+
+    kept_rejections_are_due = tx.keeps_rule(
+      "twins' stored rejections are those in their checks, and their offers follow them",
+      rejections_are_due,
+    )
+    proved require kept_rejections_are_due
+
+    // A palette that's deleted is looked at as a whole, since hundreds of its pairs may be twins.
+    rejections_keep_up = checks.all_changes(before.checks, (id, _, new_row) => {
+      (some(_), some(pair)) = (new_row, pairs.get(id)) else return true
+      after.has_due_rejections(pair.twin_key())
+    })
+      and pairs.all_old_rows(before.pairs, pair => {
+        (before.palettes.has(pair.theme_key()) and not palettes.has(pair.theme_key()))
+          or after.has_due_rejections(pair.twin_key())
+      })
+      and palettes.all_changes(before.palettes, (theme, _, new_row) => {
+        new_row is not none or before.twin_keys(theme).all(twins => after.has_due_rejections(twins))
+      })
+
+    kept_rejections_keep_up = tx.keeps_rule(
+      "a check or a withdrawal updates the rejections of its pair's twins",
+      rejections_keep_up,
+    )
+    proved require kept_rejections_keep_up
 
     own_record = judged.all_changes(before.judged, ((volunteer, _), _, _) => volunteer == member)
       and checked.all_changes(before.checked, ((volunteer, _, _), _, _) => volunteer == member)

@@ -384,7 +384,7 @@ test "a palette's stored outcome follows a withdrawal, and ends with it" {
   expect before.objection("ann", state => state.remove_pair("text")) == keep_up_rule
   expect before.allows("ann", state => {
     state.remove_pair("text")
-    state.update_outcome(Pair { ..pair_of("ann"), places: Places { first: 0, second: 1 } })
+    state.update_twins(Pair { ..pair_of("ann"), places: Places { first: 0, second: 1 } })
   })
 
   var solved = copy before
@@ -414,6 +414,73 @@ test "a palette's stored outcome and offers follow its fixed colors" {
   expect outcome_rule == solved.objection("ann", state => {
     state.palettes.put(dusk, Palette { ..grayer, fixed: [0] })
     state.outcomes.remove(dusk)
+  })
+}
+
+fn gray_pair(places: Places? = none) -> Pair {
+  Pair { ..pair_of("ann"), colors: ink.separated_by(20), places }
+}
+
+// Deutans have settled the twins "ink" and "twin", and the first may be in a palette. Bo is about
+// to end the check that rejects its colors, which is also returned.
+fn before_rejecting(places: Places? = none) -> (State, Session) {
+  (grays, answers) = (gray_pair().colors, played().answers())
+  var state = State {}
+  if places is not none {
+    state.palettes.put(dusk, Palette { ..palette_of("ann"), colors: [grays.first, grays.second] })
+  }
+
+  state.add_pair("ink", gray_pair(places))
+  state.add_pair("twin", gray_pair())
+  for id in ["ink", "twin"] {
+    state.staircases.put((id, "deutan"), Staircase().after(answers + answers + answers))
+  }
+
+  state.solve_again(dusk)
+  state.update_offers(["ink", "twin"])
+  missed = List.filled(12, staircase.Answer { rung: 0, is_right: false })
+  state.checks.put("ink", Checks().after(:deutan, grays, missed))
+  earlier = continued(Session.new_check("s", "ink", :deutan, grays), 15)
+  state.sessions.put("bo", earlier)
+  (state, continued(earlier, 1))
+}
+
+const twins_rule =
+  "twins' stored rejections are those in their checks, and their offers follow them"
+
+const twins_keep_up_rule = "a check or a withdrawal updates the rejections of its pair's twins"
+
+test "twins' stored rejections and offers follow the checks of any of them" {
+  (before, passed) = before_rejecting()
+  expect before.allows("bo", state => state.save_session("bo", passed))
+  expect twins_rule == before.objection("bo", state => {
+    state.save_session("bo", passed)
+    state.offers.put("twin", before.offers.get("twin") else panic("it has one"))
+  })
+
+  expect twins_rule == before.objection("bo", state => {
+    state.rejections.put(gray_pair().twin_key(), [Rejection { vision: :deutan, separation: 1 }])
+  })
+
+  expect twins_keep_up_rule == before.objection("bo", state => {
+    state.save_session("bo", passed)
+    state.rejections.remove(gray_pair().twin_key())
+    state.update_offers(["ink", "twin"])
+  })
+}
+
+test "a twin's rejections end with it, or with its palette or theme" {
+  (before, passed) = before_rejecting(Places { first: 0, second: 1 })
+  var rejected = copy before
+  rejected.save_session("bo", passed)
+  expect rejected.allows("ann", state => state.remove_palette(dusk))
+  expect rejected.allows("ann", state => state.remove_theme(dusk))
+
+  deletes_palette = each(false, true)
+  expect twins_keep_up_rule == rejected.objection("ann", state => {
+    state.remove_pair("ink")
+    if deletes_palette { state.palettes.remove(dusk) }
+    state.solve_again(dusk)
   })
 }
 
