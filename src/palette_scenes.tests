@@ -733,3 +733,100 @@ test "a rejection counts for a single twin once that has a need, and not in anot
     expect ann.get(other).int_at("needed_separation") == 1
   })
 }
+
+// Runs a scene in which Ann has red and gray both as a single pair and as a palette, in the order
+// given, and three deutans need 1 in each. The first has got the older pair's check all wrong.
+fn with_twins(is_single_first: Bool, scene: fn(TestClient, Str, [TestClient])) {
+  with_theme((ann, theme) => {
+    for is_single in [is_single_first, not is_single_first] {
+      _ = if is_single {
+        ann.post("{theme}/pairs", pair_body("single", red, gray))
+      } else {
+        ann.post("{theme}/palette", palette_body([("error", red), ("bg", gray)]))
+      }
+    }
+
+    // The older pair's check is queued as soon as it's settled, before the newer pair's last
+    // session.
+    deutans = sign_up_three("deutan")
+    for _ in 0..2 { hear(deutans[1..], 1) }
+    hear(deutans[..1], 1)
+    check(deutans[0], red, gray, wrong: 12)
+    hear(deutans[..1], 1)
+    scene(ann, theme, deutans)
+  })
+}
+
+test "a single pair's rejection moves its twin's palette and offer, until it's withdrawn" {
+  with_twins(is_single_first: true, (ann, theme, deutans) => {
+    check(deutans[1], red, gray)
+    expect_suggested(ann.get(theme), "#ff0101 #333333")
+    check(deutans[0], "#ff0101", "#323232")
+    check(deutans[0], "#ff0101", gray)
+
+    withdraw(ann, theme, 0)
+    expect_suggested(ann.get(theme), "{red} {gray}")
+    check(deutans[0], red, gray)
+  })
+}
+
+test "a palette's rejection moves its single twin and that offer, until it's undone or deleted" {
+  with_twins(is_single_first: false, (ann, theme, deutans) => {
+    check(deutans[1], red, gray)
+    _ = fix(ann, theme, ["error", "bg"])
+    expect_changed(ann.get(theme), 1, ("#ff0101", "#323232"), 32)
+    check(deutans[0], "#ff0101", "#323232")
+
+    if each(false, true) {
+      _ = ann.delete("{theme}/palette")
+    } else {
+      // This makes 60 right of 72.
+      for each in [deutans[2], sign_up("di"), sign_up("ed"), sign_up("flo")] {
+        check(each, red, gray)
+      }
+    }
+
+    expect ann.get(theme).int_at("needed_separation") == 1
+    expect stored_rows("rejections").is_empty()
+    check(deutans[0], red, gray)
+  })
+}
+
+test "twins' rejections leave nothing behind when their theme or designer is deleted" {
+  with_twins(is_single_first: true, (ann, theme, deutans) => {
+    check(deutans[1], red, gray)
+    expect stored_rows("rejections").size == 1
+    expect ann.delete(each("{theme}", "/me")).status() == 204
+    expect scenarios.becomes_true(1m, () => stored_rows("rejections").is_empty())
+  })
+}
+
+test "a rejection that races its pair's withdrawal doesn't stay with a twin" {
+  set_time_limit(120s)
+  with_twins(is_single_first: true, (ann, theme, deutans) => {
+    open = judge(deutans[1], count: 15, _ => true)
+    single = "/pairs/{ann.get(theme).text_at("pairs.0.id")}"
+    (answered, deleted) = simulate(only: [], () => {
+      tasks.all(() => answer(deutans[1], open).status(), () => ann.delete(single).status())
+    })
+
+    expect answered is 200 | 410 and deleted == 204
+    expect_suggested(ann.get(theme), "{red} {gray}")
+    check(deutans[0], red, gray)
+  })
+}
+
+test "rechecks that end together are all counted, even past six" {
+  set_time_limit(120s)
+  with_blocked((ann, theme, deutans) => {
+    for name in ["di", "ed", "flo"] { check(sign_up(name), bg, text, wrong: 3) }
+
+    // The sixth makes 58 right of 72, and the seventh 70 of 84.
+    last = [deutans[2], sign_up("gus")]
+    open = last.map(deutan => judge(deutan, count: 15, _ => true))
+    statuses = simulate(only: [], () => tasks.map_index(2, i => answer(last[i], open[i]).status()))
+    expect statuses == [200, 200]
+    expect_suggested(ann.get(theme), "{bg} {text} #6272a4")
+    expect ann.get(theme).int_at("pairs.0.groups.2.checks") == 7
+  })
+}
