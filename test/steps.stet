@@ -41,10 +41,12 @@ pub fn fix(designer: web.Client, theme: Str, names: [Text]) {
   })
 }
 
-// Answers a session right, until it has had `count` answers.
-pub fn answer(volunteer: web.Client, take session: Session, count: Int) -> Session {
+// Answers a session until it has had `count` answers. They're right, apart from the first `wrong`
+// that aren't about black and white.
+pub fn answer(volunteer: web.Client, take session: Session, count: Int, wrong: Int = 0) -> Session {
+  var missed = 0
   while session.trial is some(trial) and trial.number <= count {
-    choice = if trial.swatches[1] == trial.swatches[2] {
+    var choice = if trial.swatches[1] == trial.swatches[2] {
       0
     } else if trial.swatches[0] == trial.swatches[2] {
       1
@@ -52,11 +54,30 @@ pub fn answer(volunteer: web.Client, take session: Session, count: Int) -> Sessi
       2
     }
 
+    if missed < wrong and not trial.is_black_and_white() {
+      choice = (choice + 1) % 3
+      missed += 1
+    }
+
     body = json.object().put("trial", trial.number).put("choice", choice).finish()
     session = volunteer.post_json<Session>("/sessions/{session.id}/answers", body)
   }
 
   session
+}
+
+fn Trial.is_black_and_white(self) -> Bool { @swatches.has("#000000") and @swatches.has("#ffffff") }
+
+// Starts a deutan's next session, which has to show these colors. Answers only its first controls.
+pub fn start_check(volunteer: web.Client, first: Str, second: Str) -> Session {
+  var session = volunteer.post_json<Session>("/sessions", `{"vision":"deutan"}`)
+  while session.trial is some(trial) {
+    if trial.swatches.has(first) and trial.swatches.has(second) { return session }
+    if not trial.is_black_and_white() { break }
+    session = answer(volunteer, session, trial.number)
+  }
+
+  panic("that isn't a check of {first} and {second}")
 }
 
 // Answers the rest of a session right, and returns its status.

@@ -1,0 +1,2 @@
+
+3249351597 108745 322 2 5040

@@ -1,0 +1,2 @@
+.™d´my +QäwyÝË’
+±t|®÷\Ï´Š^eî)&ö@
