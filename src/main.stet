@@ -53,7 +53,7 @@ fn update_old_offers() {
   if database.state().offers_version == offers_version { return }
 
   for theme in database.state().themes.all().keys() {
-    for twins in database.state().twin_keys(theme) {
+    for twins in database.state().checked_twins(theme) {
       database.change(rules.no_caller(), (state, _) => state.update_rejections(twins))
     }
   }

@@ -184,7 +184,14 @@ fn pair_reports(
 
   rejections = state.rejections_in(viewer.key(theme_id))
   reports = rows.map(((id, pair)) => {
-    pair_report(state, id, viewer.open(pair.name), pair, rejections[pair.twin_key()], outcome)
+    pair_report(
+      state,
+      id,
+      viewer.open(pair.name),
+      pair,
+      rejections.get(pair.twin_key()) else [],
+      outcome,
+    )
   })
 
   prove every report in reports { report.follows_evidence(outcome, state) }

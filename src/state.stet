@@ -138,7 +138,7 @@ pub fn State.remove_pair(edit self, id: Str) {
 }
 
 pub fn State.remove_palette(edit self, key: (Text, Text)) {
-  twin_keys = @twin_keys(key)
+  twin_keys = @checked_twins(key)
   @palettes.remove(key)
   @outcomes.remove(key)
   for id in @pairs.all_with_key(it => it.palette, key).keys() { @remove_pair(id) }
@@ -213,14 +213,16 @@ pub fn State.rejections_due(self, twins: TwinKey) -> List<Rejection> {
   checks.widest_rejections(ids.map(id => @checks_of(id)))
 }
 
-// The same for all of a theme's pairs. Any number of them may be twins, so each is read only once.
+// The same for all of a theme's twins, apart from those with no checks. Any number of pairs may be
+// twins, so this reads each only once.
 pub fn State.rejections_in(self, theme: (Text, Text)) -> Map<TwinKey, List<Rejection>> {
-  Map.of(@twin_keys(theme), twins => (twins, @rejections_due(twins)))
+  Map.of(@checked_twins(theme), twins => (twins, @rejections_due(twins)))
 }
 
-// The twin keys of a theme's pairs, once each.
-pub fn State.twin_keys(self, theme: (Text, Text)) -> List<TwinKey> {
-  Set.of(@pairs.all_with_key(it => it.theme, theme).values().map(pair => pair.twin_key())).keys()
+// The twin keys of a theme's pairs that have checks, once each.
+pub fn State.checked_twins(self, theme: (Text, Text)) -> List<TwinKey> {
+  checked = @pairs.all_with_key(it => it.theme, theme).keys().filter(id => @checks.has(id))
+  Set.of(checked.filter_map(id => @pairs.get(id)?.twin_key())).keys()
 }
 
 // Returns none if the theme has no palette.
@@ -250,7 +252,7 @@ pub fn State.links(self, theme: (Text, Text)) -> List<Link> {
   @pairs.all_with_key(it => it.palette, theme).to_list().map(((pair_id, pair)) => Link {
     pair_id,
     places: pair.places else panic("only a palette's pairs are in this index"),
-    need: advice.need(@groups(pair_id), rejections[pair.twin_key()])?.separation,
+    need: advice.need(@groups(pair_id), rejections.get(pair.twin_key()) else [])?.separation,
   })
 }
 
@@ -734,7 +736,8 @@ pub State is saved_state.Stored {
           or after.has_due_rejections(pair.twin_key())
       })
       and palettes.all_changes(before.palettes, (theme, _, new_row) => {
-        new_row is not none or before.twin_keys(theme).all(twins => after.has_due_rejections(twins))
+        new_row is not none
+          or before.checked_twins(theme).all(twins => after.has_due_rejections(twins))
       })
 
     kept_rejections_keep_up = tx.keeps_rule(

@@ -3,7 +3,7 @@ import exec
 import json { Json }
 import tasks
 import web
-import ./steps { Session, join, judge, start }
+import ./steps { Session, join, judge, start, within_a_second }
 
 data NamedColor { name: Text, color: Text, suggested: Text? = none, is_fixed: Bool? = none }
 data NamedPair { first: Text, second: Text }
@@ -18,13 +18,6 @@ const pair_count = 496
 
 // JSON takes six bytes for each byte of these names, which is the most that it can.
 fn longest_name(number: Int) -> Text { "\u{1}".repeat(38) + number.zero_pad(2) }
-
-fn within_a_second<T, E>(what: Str, step: fn() -> T fails E) -> T {
-  started = Clock.monotonic()
-  outcome = step()
-  if Clock.monotonic() - started > 1s { panic("{what} took over a second") }
-  outcome
-}
 
 fn submit(designer: web.Client, palette: NewPalette) -> Text {
   theme = designer.post_json<Created>("/themes", `{"name":"Grays"}`).id

@@ -90,3 +90,10 @@ pub fn judge(volunteer: web.Client, vision: Str) {
   session = volunteer.post_json<Session>("/sessions", json.object().put("vision", vision).finish())
   if finish(volunteer, session) != "passed" { panic("a perfect session didn't pass") }
 }
+
+pub fn within_a_second<T, E>(what: Str, step: fn() -> T fails E) -> T {
+  started = Clock.monotonic()
+  outcome = step()
+  if Clock.monotonic() - started > 1s { panic("{what} took over a second") }
+  outcome
+}
