@@ -1,7 +1,8 @@
 // What the groups' answers say about one pair.
-import ./checks { Checks, Rejection }
+import ./checks { Checks }
 import ./color { ColorPair, Separation }
 import ./staircase { Staircase }
+import ./twins { Rejections }
 import ./vision { Vision }
 
 // What's known about one kind of vision. The estimate is provisional until it has enough answers.
@@ -70,7 +71,7 @@ pub fn offer(
   submitted: ColorPair,
   groups: [Group],
   checks: Checks,
-  rejections: [Rejection],
+  rejections: Rejections,
 ) -> Offer? {
   spec suggested = suggest(submitted, groups, rejections)?.colors
   claim if result is some(offered) { suggested == offered.colors }
@@ -140,15 +141,12 @@ pub spec fn is_called_for(
   advice: Suggestion?,
   submitted: ColorPair,
   groups: [Group],
-  rejections: [Rejection],
+  rejections: Rejections,
 ) -> Bool {
-  suggestion = advice else return is_need(none, groups, rejections)
+  suggestion = advice else return is_need(none, submitted, groups, rejections)
   needed = suggestion.needed_separation
-  is_need(
-    Need { separation: needed, most_demanding: suggestion.most_demanding },
-    groups,
-    rejections,
-  )
+  reported = Need { separation: needed, most_demanding: suggestion.most_demanding }
+  is_need(reported, submitted, groups, rejections)
     and needed <= suggestion.colors.separation()
     and suggestion.colors == colors_for(submitted, needed)
     and suggestion.is_changed == (submitted.separation() < needed)
@@ -170,10 +168,10 @@ fn colors_for(submitted: ColorPair, needed: Separation) -> ColorPair {
 }
 
 // The suggestion for a pair that was submitted singly, or none while it has no need.
-pub fn suggest(submitted: ColorPair, groups: [Group], rejections: [Rejection]) -> Suggestion? {
+pub fn suggest(submitted: ColorPair, groups: [Group], rejections: Rejections) -> Suggestion? {
   claim is_called_for(result, submitted, groups, rejections)
 
-  needed = try need(groups, rejections)
+  needed = try need(submitted, groups, rejections)
   needed.suggestion(colors_for(submitted, needed.separation), submitted)
 }
 
@@ -185,25 +183,24 @@ fn Group.demand(self) -> Int {
 // How far apart a pair has to be, and the group that asks for that.
 pub data Need { separation: Separation, most_demanding: Vision }
 
-// `rejections` are those of the pair and its twins. Each rules out all colors that are as close,
-// however far the estimates fall. Returns none if no group has enough answers, or if one that has
-// found no separation reliable.
-pub fn need(groups: [Group], rejections: [Rejection]) -> Need? {
-  claim is_need(result, groups, rejections)
+// A rejection for the pair or a twin rules out all colors that are as close, however far the
+// estimates fall. Returns none if no group has enough answers, or if one that has found no
+// separation reliable.
+pub fn need(submitted: ColorPair, groups: [Group], rejections: Rejections) -> Need? {
+  claim is_need(result, submitted, groups, rejections)
 
   if groups.all(group => group.answers < enough_answers) { return none }
-  strictest = try groups.max_by(group => group.ask(rejections))
+  strictest = try groups.max_by(group => group.ask(submitted, rejections))
   Need {
-    separation: try Separation.of(strictest.ask(rejections)),
+    separation: try Separation.of(strictest.ask(submitted, rejections)),
     most_demanding: strictest.vision,
   }
 }
 
 // This is below every separation if the group asks for none, and above them all if none would do.
-fn Group.ask(self, rejections: [Rejection]) -> Int {
+fn Group.ask(self, submitted: ColorPair, rejections: Rejections) -> Int {
   estimated = if @answers >= enough_answers { @demand() } else { Int.min_value() }
-  own = rejections.filter(rejection => rejection.vision == @vision)
-  rejected = own.map(rejection => rejection.separation).max() else return estimated
+  rejected = rejections.widest(submitted, @vision) else return estimated
   if staircase.step_above(rejected) is some(step) { max(estimated, step) } else { Int.max_value() }
 }
 
@@ -218,32 +215,39 @@ pub fn Need.suggestion(self, colors: ColorPair, submitted: ColorPair) -> Suggest
 }
 
 // Whether this is the most that any group asks for.
-pub spec fn is_need(found: Need?, groups: [Group], rejections: [Rejection]) -> Bool {
+pub spec fn is_need(
+  found: Need?,
+  submitted: ColorPair,
+  groups: [Group],
+  rejections: Rejections,
+) -> Bool {
   needed = found
     else return (every group in groups { group.answers < 36 }) or any group in groups {
       (group.answers >= 36 and group.estimate is none)
-        or rejections.has(Rejection { vision: group.vision, separation: 100 })
+        or rejections.widest(submitted, group.vision) == 100
     }
 
   meets_estimates(needed.separation, groups)
     and (any group in groups { group.answers >= 36 })
     and (every group in groups {
-      every rejection in rejections {
-        if rejection.vision == group.vision {
-          staircase.step_above(rejection.separation) is some(step) and step <= needed.separation
-        }
+      if rejections.widest(submitted, group.vision) is some(rejected) {
+        staircase.step_above(rejected) is some(step) and step <= needed.separation
       }
     })
     and any group in groups {
-      group.vision == needed.most_demanding and group.asks_for(needed.separation, rejections)
+      group.vision == needed.most_demanding
+        and group.asks_for(needed.separation, submitted, rejections)
     }
 }
 
-spec fn Group.asks_for(self, separation: Int, rejections: [Rejection]) -> Bool {
+spec fn Group.asks_for(
+  self,
+  separation: Int,
+  submitted: ColorPair,
+  rejections: Rejections,
+) -> Bool {
   (@answers >= 36 and @estimate is some(estimate) and estimate == separation)
-    or any rejection in rejections {
-      rejection.vision == @vision
-        and staircase.step_above(rejection.separation) is some(step)
-        and step == separation
-    }
+    or (rejections.widest(submitted, @vision) is some(rejected)
+      and staircase.step_above(rejected) is some(step)
+      and step == separation)
 }

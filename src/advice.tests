@@ -13,7 +13,7 @@ fn group(vision: Vision, answers: Int, estimate: Separation?) -> Group {
 
 test "the most demanding group with enough answers decides" {
   groups = [group(:typical, 360, 2), group(:protan, 36, 13), group(:deutan, 35, 50)]
-  expect suggest(grays, groups, []) == Suggestion {
+  expect suggest(grays, groups, Rejections()) == Suggestion {
     colors: grays.separated_by(13),
     is_changed: true,
     needed_separation: 13,
@@ -24,24 +24,27 @@ test "the most demanding group with enough answers decides" {
 }
 
 test "a pair that's far enough apart is kept" {
-  expect suggest(grays, [group(:tritan, 36, each(1, 8))], []) is some(suggestion)
+  expect suggest(grays, [group(:tritan, 36, each(1, 8))], Rejections()) is some(suggestion)
     and suggestion.colors == grays
     and not suggestion.is_changed
 }
 
 test "a tie names the first group" {
-  expect suggest(grays, [group(:protan, 36, 10), group(:deutan, 48, 10)], [])?.most_demanding
-    == :protan
+  expect suggest(
+    grays,
+    [group(:protan, 36, 10), group(:deutan, 48, 10)],
+    Rejections(),
+  )?.most_demanding == :protan
 }
 
 test "there's no suggestion before a group has enough answers" {
-  expect suggest(grays, [], []) is none
-  expect suggest(grays, [group(:typical, 0, none), group(:protan, 35, 10)], []) is none
+  expect suggest(grays, [], Rejections()) is none
+  expect suggest(grays, [group(:typical, 0, none), group(:protan, 35, 10)], Rejections()) is none
 }
 
 test "there's no suggestion while nothing satisfies a group with enough answers" {
   groups = [group(:typical, 36, 100), group(:monochrome, 36, none)]
-  expect suggest(grays, groups, []) is none
+  expect suggest(grays, groups, Rejections()) is none
   expect lacking_evidence(groups, none, Checks()) == [:monochrome]
 }
 
@@ -63,7 +66,9 @@ fn Checks.decide(edit self, vision: Vision, colors: ColorPair, is_right: Bool) {
 }
 
 // For a pair with no twin.
-fn Checks.rejections(self) -> List<Rejection> { checks.widest_rejections([self]) }
+fn Checks.rejections(self, submitted: ColorPair = grays) -> Rejections {
+  Rejections([twins.CheckedPair { submitted, checks: self }])
+}
 
 test "a group lacks evidence until it confirms the very colors that are suggested" {
   groups = [group(:protan, 36, 13), group(:deutan, 36, 5), group(:tritan, 24, 5)]
@@ -79,12 +84,13 @@ test "a check is offered to the settled groups that haven't confirmed the sugges
   groups = [group(:typical, 36, 1), group(:protan, 36, 13), group(:deutan, 35, 5)]
   colors = grays.separated_by(13)
   var checks = Checks()
-  expect offer(grays, groups, checks, []) == Offer { colors, visions: [:typical, :protan] }
-  expect offer(grays, groups + [group(:tritan, 36, none)], checks, []) is none
+  expect offer(grays, groups, checks, Rejections())
+    == Offer { colors, visions: [:typical, :protan] }
+  expect offer(grays, groups + [group(:tritan, 36, none)], checks, Rejections()) is none
   checks.decide(:protan, colors, true)
-  expect offer(grays, groups, checks, []) == Offer { colors, visions: [:typical] }
+  expect offer(grays, groups, checks, Rejections()) == Offer { colors, visions: [:typical] }
   checks.decide(:typical, colors, true)
-  expect offer(grays, groups, checks, []) is none
+  expect offer(grays, groups, checks, Rejections()) is none
 }
 
 test "rejected colors move to the next wider step, and name the first group that rejected them" {
@@ -122,15 +128,15 @@ test "rejecting closer colors than the widest estimate changes nothing" {
   groups = [group(:protan, 36, 13), group(:deutan, 36, 1)]
   var checks = Checks()
   checks.decide(:deutan, each(grays, grays.separated_by(10)), false)
-  expect suggest(grays, groups, checks.rejections()) == suggest(grays, groups, [])
+  expect suggest(grays, groups, checks.rejections()) == suggest(grays, groups, Rejections())
 }
 
 test "a pair that's rejected at every other step becomes black and white" (submitted: ColorPair) {
   groups = [group(:protan, 36, 1)]
   var checks = Checks(), last_needed = 0
   loop {
-    suggestion =
-      suggest(submitted, groups, checks.rejections()) else panic("a group has enough answers")
+    suggestion = suggest(submitted, groups, checks.rejections(submitted))
+      else panic("a group has enough answers")
     expect suggestion.needed_separation > last_needed
     if suggestion.colors.is_black_and_white() { return }
     last_needed = suggestion.needed_separation
@@ -144,30 +150,30 @@ fn need_of(separation: Separation, most_demanding: Vision) -> Need {
 
 test "a pair needs the widest estimate of the groups with enough answers" {
   groups = [group(:typical, 360, 2), group(:protan, 36, 13), group(:deutan, 35, 50)]
-  expect need(groups, []) == need_of(13, :protan)
-  expect need(groups[2..], []) is none and need([], []) is none
-  expect need(groups + [group(:tritan, 36, none)], []) is none
+  expect need(grays, groups, Rejections()) == need_of(13, :protan)
+  expect need(grays, groups[2..], Rejections()) is none and need(grays, [], Rejections()) is none
+  expect need(grays, groups + [group(:tritan, 36, none)], Rejections()) is none
 }
 
 test "it needs the first step above any rejected colors, whatever was confirmed" {
   groups = [group(:protan, 36, 5), group(:deutan, 36, 1)]
   var checks = Checks()
   checks.decide(:deutan, grays.separated_by(2), false)
-  expect need(groups, checks.rejections()) == need_of(5, :protan)
+  expect need(grays, groups, checks.rejections()) == need_of(5, :protan)
 
   checks.decide(:deutan, grays.separated_by(each(20, 23)), false)
   checks.decide(:deutan, grays.separated_by(10), false)
   checks.decide(:deutan, grays.separated_by(16), true)
   checks.decide(:protan, grays.separated_by(40), true)
-  expect need(groups, checks.rejections()) == need_of(25, :deutan)
+  expect need(grays, groups, checks.rejections()) == need_of(25, :deutan)
 }
 
 test "a tie for a need names the first group, whether it asks by an estimate or a rejection" {
   var checks = Checks()
   checks.decide(:deutan, grays, false)
   (protan, deutan, tritan) = (group(:protan, 36, 10), group(:deutan, 36, 1), group(:tritan, 36, 10))
-  expect need([protan, deutan, tritan], checks.rejections()) == need_of(10, :protan)
-  expect need([deutan, tritan], checks.rejections()) == need_of(10, :deutan)
+  expect need(grays, [protan, deutan, tritan], checks.rejections()) == need_of(10, :protan)
+  expect need(grays, [deutan, tritan], checks.rejections()) == need_of(10, :deutan)
 }
 
 test "a recheck is of the widest rejected colors, for each group that rejects them, up to six checks" {

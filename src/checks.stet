@@ -93,39 +93,3 @@ pub fn Checks.widest_rejected_by_any(self) -> ColorPair? {
 
 // A tie goes to the last in hex order, so that groups who reject the same colors agree on it.
 fn widest(all: [ColorPair]) -> ColorPair? { all.max_by(colors => (colors.separation(), colors)) }
-
-// A group rejects some colors that are this far apart.
-pub data Rejection { vision: Vision, separation: Separation }
-
-// Each group's widest rejection in any of these pairs' checks, if it has one.
-pub fn widest_rejections(all: [Checks]) -> List<Rejection> {
-  claim every rejection in result {
-    any checks in all { checks.has_rejection(rejection) }
-  }
-
-  claim every checks in all { checks.is_covered_by(result) }
-
-  Vision.all.filter_map(vision => {
-    separations = all.filter_map(checks => checks.widest_rejected(vision)?.separation())
-    Rejection { vision, separation: try separations.max() }
-  })
-}
-
-pub spec fn Checks.has_rejection(self, rejection: Rejection) -> Bool {
-  any colors: ColorPair {
-    @verdict(rejection.vision, colors) is :rejects and colors.separation() == rejection.separation
-  }
-}
-
-// Whether any colors that a group rejects here are no wider than one of its `rejections`.
-pub spec fn Checks.is_covered_by(self, rejections: [Rejection]) -> Bool {
-  every vision: Vision {
-    every colors: ColorPair {
-      if @verdict(vision, colors) is :rejects {
-        any rejection in rejections {
-          rejection.vision == vision and colors.separation() <= rejection.separation
-        }
-      }
-    }
-  }
-}

@@ -53,17 +53,11 @@ fn update_old_offers() {
   if database.state().offers_version == offers_version { return }
 
   for theme in database.state().themes.all().keys() {
-    for twins in database.state().checked_twins(theme) {
-      database.change(rules.no_caller(), (state, _) => state.update_rejections(twins))
-    }
-  }
-
-  for theme in database.state().palettes.all().keys() {
-    database.change(rules.no_caller(), (state, _) => state.solve_again(theme))
+    database.change(rules.no_caller(), (state, _) => state.update_standing(theme))
   }
 
   for pair_ids in database.state().pairs.all().keys().chunks(1_000) {
-    database.change(rules.no_caller(), (state, _) => state.update_offers(pair_ids))
+    database.change(rules.no_caller(), (state, _) => for id in pair_ids { state.update_offer(id) })
   }
 
   database.change(rules.no_caller(), (state, _) => state.offers_version = offers_version)

@@ -325,7 +325,7 @@ test "a solved palette leaves nothing behind when it, its theme or its designer 
   with_grays(16, (ann, theme, _) => {
     expect ann.delete(each("{theme}/palette", "{theme}", "/me")).status() == 204
     expect scenarios.becomes_true(1m, () => stored_rows("palettes").is_empty())
-    expect ["outcomes", "pairs", "offers"].all(rows => stored_rows(rows).is_empty())
+    expect ["standings", "pairs", "offers"].all(rows => stored_rows(rows).is_empty())
   })
 }
 
@@ -582,7 +582,7 @@ test "a list that races its palette's deletion leaves nothing behind" {
     })
 
     expect fixing.status() is 204 | 404 and deleting.status() == 204
-    expect ["palettes", "outcomes", "pairs", "offers"].all(rows => stored_rows(rows).is_empty())
+    expect ["palettes", "standings", "pairs", "offers"].all(rows => stored_rows(rows).is_empty())
   })
 }
 
@@ -787,7 +787,6 @@ test "a palette's rejection moves its single twin and that offer, until it's und
     }
 
     expect ann.get(theme).int_at("needed_separation") == 1
-    expect stored_rows("rejections").is_empty()
     check(deutans[0], red, gray)
   })
 }
@@ -795,9 +794,9 @@ test "a palette's rejection moves its single twin and that offer, until it's und
 test "twins' rejections leave nothing behind when their theme or designer is deleted" {
   with_twins(is_single_first: true, (ann, theme, deutans) => {
     check(deutans[1], red, gray)
-    expect stored_rows("rejections").size == 1
+    expect stored_rows("standings").size == 1
     expect ann.delete(each("{theme}", "/me")).status() == 204
-    expect scenarios.becomes_true(1m, () => stored_rows("rejections").is_empty())
+    expect scenarios.becomes_true(1m, () => stored_rows("standings").is_empty())
   })
 }
 

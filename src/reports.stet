@@ -4,10 +4,11 @@ import server/http { Request, SignedIn }
 import server/verbs { Verbs }
 import ./access { Viewer }
 import ./advice { Group, Need, Suggestion }
-import ./checks { Checks, Rejection }
+import ./checks { Checks }
 import ./color { Color, ColorPair, Separation }
 import ./palette { Outcome, Places, Solution }
 import ./state { database, Pair, State }
+import ./twins { Rejections }
 import ./vision { Vision }
 
 pub fn add_routes(edit router: http.Router<Text>) { router.read("GET /themes/:id", show_theme) }
@@ -63,13 +64,14 @@ pub fn theme_report(state: State, viewer: Viewer, id: Str) -> ThemeReport {
   claim succeeds == (state.themes.row(viewer.key(id))?.owner == viewer.member())
 
   // The palette and all its pairs are reported from one solution.
-  spec solved = state.solution(viewer.key(id))
+  spec rejected = state.rejections(viewer.key(id))
+  spec solved = state.solution(viewer.key(id), rejected)
   claim if succeeds {
     reports_palette(result.palette, solved, state, viewer.key(id))
   }
 
   claim if succeeds {
-    reports_each_pair(result.pairs, solved?.outcome(), state, viewer.key(id))
+    reports_each_pair(result.pairs, rejected, solved?.outcome(), state, viewer.key(id))
   }
 
   claim if succeeds { is_widest_need(result.needed_separation, result.pairs) }
@@ -104,8 +106,9 @@ pub fn theme_report(state: State, viewer: Viewer, id: Str) -> ThemeReport {
   }
 
   theme = viewer.theme(state, id)
-  solution = state.solution(viewer.key(id))
-  pairs = pair_reports(state, viewer, id, solution?.outcome())
+  rejections = state.rejections(viewer.key(id))
+  solution = state.solution(viewer.key(id), rejections)
+  pairs = pair_reports(state, viewer, id, rejections, solution?.outcome())
   ThemeReport {
     id,
     name: theme.name,
@@ -133,7 +136,12 @@ pub fn going_back_restores_report(
   state.fix_colors(viewer.key(id), other)
   state.fix_colors(viewer.key(id), earlier.fixed)
   prove identical(state.palettes.row(viewer.key(id)), some(earlier))
-  prove identical(state.solution(viewer.key(id)), (old state).solution(viewer.key(id)))
+  spec rejections = state.rejections(viewer.key(id))
+  prove identical(rejections, (old state).rejections(viewer.key(id)))
+  prove identical(
+    state.solution(viewer.key(id), rejections),
+    (old state).solution(viewer.key(id), rejections),
+  )
   after = theme_report(state, viewer, id)
   prove identical(before.pairs, after.pairs)
   proof_only(identical(before, after))
@@ -164,37 +172,30 @@ fn palette_report(
   }
 }
 
-// `outcome` is that of the theme's palette.
+// `rejections` are the theme's, and `outcome` is its palette's.
 fn pair_reports(
   state: State,
   viewer: Viewer,
   theme_id: Str,
+  rejections: Rejections,
   outcome: Outcome?,
 ) -> List<PairReport> {
+  proved require state.are_covered(rejections, viewer.key(theme_id))
   proved require if outcome is some(:suggested(all)) {
-    state.gives_needs(all, viewer.key(theme_id))
+    state.gives_needs(all, viewer.key(theme_id), rejections)
   }
 
-  claim succeeds and reports_each_pair(result, outcome, state, viewer.key(theme_id))
+  claim succeeds and reports_each_pair(result, rejections, outcome, state, viewer.key(theme_id))
 
   rows = state.pairs.all_with_key(it => it.theme, viewer.key(theme_id)).to_list()
   prove every (id, pair) in rows {
     state.pairs.row(id) == pair and is_in_theme(state, id, viewer.key(theme_id))
   }
 
-  rejections = state.rejections_in(viewer.key(theme_id))
-  reports = rows.map(((id, pair)) => {
-    pair_report(
-      state,
-      id,
-      viewer.open(pair.name),
-      pair,
-      rejections.get(pair.twin_key()) else [],
-      outcome,
-    )
-  })
-
-  prove every report in reports { report.follows_evidence(outcome, state) }
+  reports = rows.map(
+    ((id, pair)) => pair_report(state, id, viewer.open(pair.name), pair, rejections, outcome)
+  )
+  prove every report in reports { report.follows_evidence(rejections, outcome, state) }
   reports
 }
 
@@ -203,20 +204,31 @@ fn pair_report(
   id: Str,
   name: Str,
   pair: Pair,
-  rejections: [Rejection],
+  rejections: Rejections,
   outcome: Outcome?,
 ) -> PairReport {
-  proved require state.pairs.row(id) == pair and rejections == state.rejections_due(pair.twin_key())
-  proved require if outcome is some(:suggested(all)) { state.gives_needs(all, pair.theme_key()) }
-  claim result.id == id and result.colors == pair.colors and result.follows_evidence(outcome, state)
+  proved require state.pairs.row(id) == pair and state.are_covered(rejections, pair.theme_key())
+  proved require if outcome is some(:suggested(all)) {
+    state.gives_needs(all, pair.theme_key(), rejections)
+  }
+
+  claim result.id == id
+    and result.colors == pair.colors
+    and result.follows_evidence(rejections, outcome, state)
 
   (colors, groups, checks) = (pair.colors, state.groups(id), state.checks_of(id))
+  prove every vision: Vision { state.staircases.row((id, vision.name)) is not none }
+  prove every vision: Vision {
+    state.staircases.row((id, vision.name)) is some(stored)
+      and groups[Int(vision)] == Group(vision, stored)
+  }
+
   suggestion = match (pair.places, outcome) {
     (none, _) => advice.suggest(colors, groups, rejections)
     (some(_), none | some(:no_fit)) => none
     (some(places), some(:suggested(all))) => {
-      need =
-        advice.need(groups, rejections) else panic("a palette waits until each pair has a need")
+      need = advice.need(colors, groups, rejections)
+        else panic("a palette waits until each pair has a need")
       prove need.separation <= places.pick(all).separation()
       prove every vision: Vision { groups[Int(vision)].vision == vision }
       prove every vision: Vision { satisfies(need.separation, state, id, vision) }
@@ -225,7 +237,7 @@ fn pair_report(
     }
   }
 
-  PairReport {
+  report = PairReport {
     id,
     name,
     colors,
@@ -239,6 +251,27 @@ fn pair_report(
     ),
     groups: groups.map(group => group_report(group, suggestion, checks)),
   }
+
+  prove every vision: Vision { groups[Int(vision)].vision == vision }
+  prove if suggestion is some(advised) {
+    every vision: Vision {
+      if rejections.widest(colors, vision) is some(widest) { widest < advised.colors.separation() }
+    }
+  }
+
+  prove every twin: Text {
+    if are_twins(state, id, twin) { state.pairs.row(twin)?.colors.sorted() == colors.sorted() }
+  }
+
+  prove report.clears_rejections(state)
+  prove are_twins(state, id, id)
+  prove report.heeds_checks(state)
+  prove if suggestion is some(advised) {
+    every vision: Vision { satisfies(advised.needed_separation, state, id, vision) }
+  }
+
+  prove every group in report.groups { checks.is_widest_rejected(group.rejected, group.vision) }
+  report
 }
 
 // The groups that are asked to check the pair's rejected colors again.
@@ -312,6 +345,7 @@ spec fn PairReport.keeps_fixed(self, colors: [ColorReport], state: State) -> Boo
 // for.
 spec fn reports_each_pair(
   pairs: [PairReport],
+  rejections: Rejections,
   outcome: Outcome?,
   state: State,
   theme: (Text, Text),
@@ -324,7 +358,7 @@ spec fn reports_each_pair(
     and every pair in pairs {
       is_in_theme(state, pair.id, theme)
         and state.pairs.row(pair.id)?.colors == pair.colors
-        and pair.follows_evidence(outcome, state)
+        and pair.follows_evidence(rejections, outcome, state)
     }
 }
 
@@ -333,12 +367,16 @@ spec fn is_in_theme(state: State, pair_id: Str, theme: (Text, Text)) -> Bool {
 }
 
 // What a pair's report owes to its colors, and to the stored answers of each kind of vision.
-spec fn PairReport.follows_evidence(self, outcome: Outcome?, state: State) -> Bool {
+spec fn PairReport.follows_evidence(
+  self,
+  rejections: Rejections,
+  outcome: Outcome?,
+  state: State,
+) -> Bool {
   opaque
 
   (groups, checks) = (state.stored_groups(@id), state.checks_of(@id))
   pair = state.pairs.row(@id) else return false
-  rejections = state.rejections_due(pair.twin_key())
   @separation == @colors.separation()
     and @groups.size == 5
     and (every at, group in @groups {
@@ -375,7 +413,7 @@ spec fn PairReport.follows_palette(
   places: Places,
   outcome: Outcome?,
   groups: [Group],
-  rejections: [Rejection],
+  rejections: Rejections,
 ) -> Bool {
   some(:suggested(all)) = outcome else return @suggestion is none
   advised = @suggestion else return false
@@ -383,7 +421,7 @@ spec fn PairReport.follows_palette(
   all.get(places.first) == advised.colors.first
     and all.get(places.second) == advised.colors.second
     and advised.is_changed == (advised.colors != @colors)
-    and advice.is_need(need, groups, rejections)
+    and advice.is_need(need, @colors, groups, rejections)
     and need.separation <= advised.colors.separation()
 }
 
@@ -415,8 +453,7 @@ spec fn PairReport.clears_rejections(self, state: State) -> Bool {
 // twin.
 spec fn are_twins(state: State, id: Str, other_id: Str) -> Bool {
   (some(pair), some(other)) = (state.pairs.row(id), state.pairs.row(other_id)) else return false
-  swapped = ColorPair { first: other.colors.second, second: other.colors.first }
-  pair.theme_key() == other.theme_key() and (pair.colors == other.colors or pair.colors == swapped)
+  pair.theme_key() == other.theme_key() and twins.have_same_colors(pair.colors, other.colors)
 }
 
 spec fn is_widest_need(widest: Separation?, pairs: [PairReport]) -> Bool {

@@ -42,18 +42,24 @@ fn State.confirm(edit self, id: Str, colors: ColorPair) {
   for vision in Vision.all { @check_twice(id, vision, colors, true) }
 }
 
-fn report_on(take state: State, theme_id: Str) -> ThemeReport {
-  state.themes.put(("ann", theme_id), Private("ann", Theme { name: "Dusk" }))
+// Ann has the theme "dusk", with no pairs.
+fn with_theme() -> State {
+  var state = State {}
+  state.themes.put(("ann", "dusk"), Private("ann", Theme { name: "Dusk" }))
+  state
+}
+
+fn report_on(state: State, theme_id: Str) -> ThemeReport {
   theme_report(state, access.writer_for(saved_state.fake_tx("ann", Moment.epoch())), theme_id)
 }
 
 test "a theme needs the widest separation that any group needs in any of its pairs" {
   (first, second, others) = (each(Evidence.all), each(Evidence.all), each(Evidence.all))
-  var state = State {}
+  var state = with_theme()
   state.add_judged_pair("a", "dusk", first, others)
   state.add_judged_pair("b", "dusk", second, others)
   state.add_judged_pair("c", "dawn", :needs_40, :never_sees)  // Another theme's pair has no say.
-  report = report_on(copy state, "dusk")
+  report = report_on(state, "dusk")
   expect report.pairs.map(pair => pair.id) == ["a", "b"]
 
   heard = [first, second, others].filter(evidence => evidence.answers >= 36)
@@ -76,7 +82,7 @@ test "a theme needs the widest separation that any group needs in any of its pai
 }
 
 test "a theme with no pairs needs no separation, and lacks nothing" {
-  report = report_on(State {}, "dusk")
+  report = report_on(with_theme(), "dusk")
   expect report.needed_separation is none and report.lacking_evidence.is_empty()
 }
 
@@ -107,7 +113,7 @@ test "the queue settles every pair, and a group that lacks no evidence can tell 
   submitted: ColorPair,
   eyes: [Eyes; 5],
 ) {
-  var state = State {}
+  var state = with_theme()
   state.add_pair("a", Pair {
     theme_id: "dusk",
     name: Private<Name>("ann", "links"),
@@ -115,7 +121,7 @@ test "the queue settles every pair, and a group that lacks no evidence can tell 
   })
 
   for round in 0..50 {
-    report = report_on(copy state, "dusk").pairs[0]
+    report = report_on(state, "dusk").pairs[0]
     for at, vision in Vision.all {
       if report.lacking_evidence.has(vision) {
         state.hear("{vision}{round}", vision, eyes[at], submitted)
@@ -144,7 +150,7 @@ const pair_places: [(Size, Size); 6] = [(0, 1), (2, 0), (0, 3), (1, 2), (3, 1), 
 
 // Gives Ann's theme these colors, and all six of their pairs, in each of which deutans need 5.
 fn with_palette(colors: [Color]) -> State {
-  var state = State {}
+  var state = with_theme()
   names = Private<List<ColorName>>("ann", ["a", "b", "c", "d"])
   state.palettes.put(("ann", "dusk"), Palette { names, colors })
   for at, (first, second) in pair_places {
@@ -183,16 +189,16 @@ fn State.take_in(edit self, event: Event, earlier: [ThemeReport]) {
     :fixing(_) => {}
   }
 
-  @update_twins(pair)
+  @update_standing(pair.theme_key())
   @update_offer(id)
 }
 
 // Returns the report from before the events, and the one after each.
 fn State.take_in_all(edit self, events: [Event]) -> List<ThemeReport> {
-  var reports: List<ThemeReport> = [report_on(copy self, "dusk")]
+  var reports: List<ThemeReport> = [report_on(self, "dusk")]
   for event in events {
     @take_in(event, reports)
-    reports.push(report_on(copy self, "dusk"))
+    reports.push(report_on(self, "dusk"))
   }
 
   reports
@@ -209,12 +215,12 @@ test "whatever is heard, withdrawn or fixed, a palette's pairs and offers all ha
   events: Events,
 ) {
   var state = with_palette(colors)
-  var reports: List<ThemeReport> = [report_on(copy state, "dusk")]
+  var reports: List<ThemeReport> = [report_on(state, "dusk")]
   var are_fixed = [false; 4]
   for event in events {
     state.take_in(event, reports)
     if event is :fixing(latest) { are_fixed = latest }
-    report = report_on(copy state, "dusk")
+    report = report_on(state, "dusk")
     reported = (report.palette else panic("it has one")).colors
     shades = reported.filter_map(each => each.suggested)
     expect reported.map(each => each.is_fixed) == are_fixed[..]
@@ -251,12 +257,12 @@ test "going back to an earlier list of fixed colors gives the same report and of
 ) {
   var state = with_palette(colors)
   _ = state.take_in_all(events)
-  before = report_on(copy state, "dusk")
+  before = report_on(state, "dusk")
   offers = state.offers.all().to_list()
   earlier = (state.palettes.get(("ann", "dusk")) else panic("it has one")).fixed
   state.take_in(:fixing(other), [])
   state.fix_colors(("ann", "dusk"), earlier.reversed())
-  expect report_on(copy state, "dusk") == before
+  expect report_on(state, "dusk") == before
   expect state.offers.all().to_list() == offers
 }
 
@@ -271,13 +277,13 @@ test "while nothing fits, each pair's widest rejection is open until six have ch
   events: Events,
 ) {
   var state = with_palette(colors)
-  var reports: List<ThemeReport> = [report_on(copy state, "dusk")]
+  var reports: List<ThemeReport> = [report_on(state, "dusk")]
 
   // Drawn events seldom block a palette, so these come first.
   blocking: List<Event> = [:checks(first, :deutan, false, 0), :fixing([true; 4])]
   for event in blocking + events {
     state.take_in(event, reports)
-    report = report_on(copy state, "dusk")
+    report = report_on(state, "dusk")
     reports.push(report)
     if report.palette?.status != :no_fit { continue }
 
@@ -309,7 +315,7 @@ test "while nothing fits, each pair's widest rejection is open until six have ch
 // 0, 1, 3 and 4 are twins, and so are 2 and 5.
 fn with_twins(bg: Color, error: Color, link: Color) -> State {
   colors: List<Color> = [bg, error, error, link]
-  var state = State {}
+  var state = with_theme()
   names = Private<List<ColorName>>("ann", ["a", "b", "c", "d"])
   state.palettes.put(("ann", "dusk"), Palette { names, colors })
   for at, (first, second) in [(0, 1), (2, 0), (0, 3), (0, 1), (1, 0), (3, 0)] {
@@ -329,7 +335,7 @@ fn with_twins(bg: Color, error: Color, link: Color) -> State {
 
 // Works out each pair's need from the report alone, and expects its offer to follow its suggestion.
 fn expect_needs_of_twins(state: State) {
-  report = report_on(copy state, "dusk")
+  report = report_on(state, "dusk")
   for pair in report.pairs {
     advised = pair.suggestion else continue
     own = Set.of([pair.colors.first, pair.colors.second])
@@ -358,12 +364,12 @@ test "whatever is heard, withdrawn or fixed, each need and offer heeds just the 
   events: Events,
 ) {
   var state = with_twins(colors[0], colors[1], colors[2])
-  var reports: List<ThemeReport> = [report_on(copy state, "dusk")]
+  var reports: List<ThemeReport> = [report_on(state, "dusk")]
   rejection: List<Event> = [:checks(first, :deutan, false, 0)]
   for event in rejection + events {
     state.take_in(event, reports)
     expect_needs_of_twins(state)
-    reports.push(report_on(copy state, "dusk"))
+    reports.push(report_on(state, "dusk"))
   }
 
   state.remove_palette(("ann", "dusk"))

@@ -3,11 +3,12 @@ import server/private_rows { Private }
 import server/saved_state { Tx }
 import server/store
 import ./advice { Group, Offer }
-import ./checks { Checks, Rejection }
+import ./checks { Checks }
 import ./color { Color, ColorPair }
 import ./palette { Link, Outcome, Palette, Places, Solution }
 import ./session { Session }
 import ./staircase { Staircase }
+import ./twins { CheckedPair, Rejections }
 import ./vision { Vision }
 
 // Each member's quotas. They also keep a member's rows few enough to delete in one change.
@@ -31,24 +32,16 @@ pub fn Pair.designer(self) -> Str { @name.owner }
 
 pub fn Pair.theme_key(self) -> (Text, Text) { (@designer(), @theme_id) }
 
-// Pairs of one theme are twins if they have the same two colors, in either order. They share this
-// key, which is the theme's followed by the colors.
-pub type TwinKey = (Text, Text, ColorPair)
-
-pub fn Pair.twin_key(self) -> TwinKey { (@designer(), @theme_id, @colors.sorted()) }
-
 pub data PairIndexes {
   designer: store.Index<Text>,
   theme: store.Index<(Text, Text)>,
   palette: store.Index<(Text, Text)>,
-  twins: store.Index<TwinKey>,
 }
 
 pub PairIndexes is store.Indexes<Text, Pair> {
   fn add_keys(edit self, _id: Text, pair: Pair) {
     @designer.add(pair.designer())
     @theme.add(pair.theme_key())
-    @twins.add(pair.twin_key())
     if pair.places is not none { @palette.add(pair.theme_key()) }
   }
 }
@@ -80,6 +73,9 @@ pub OfferIndexes is store.Indexes<Text, Offer> {
   }
 }
 
+// All that a pair's offer needs to know of the other pairs in its theme.
+pub data Standing { rejections: Rejections = Rejections(), outcome: Outcome? = none }
+
 pub type State {
   // By designer and theme id.
   pub themes: store.Table<(Text, Text), Private<Theme>> = store.Table(),
@@ -100,10 +96,9 @@ pub type State {
   pub checked: store.Table<(Text, Text, ColorPair), ()> = store.Table(),
   // What `offer_due` gives for each pair id, so that the queue needn't work through every pair.
   pub offers: store.Table<Text, Offer, store.InMemory, OfferIndexes> = store.Table(),
-  // What `outcome_due` gives for each palette, so that an offer needn't solve its palette again.
-  pub outcomes: store.Table<(Text, Text), Outcome> = store.Table(),
-  // What `rejections_due` gives, if anything, so that an offer needn't read all its pair's twins.
-  pub rejections: store.Table<TwinKey, List<Rejection>> = store.Table(),
+  // What `standing_due` gives for each theme, so that an offer needn't read the theme's other
+  // pairs.
+  pub standings: store.Table<(Text, Text), Standing> = store.Table(),
   // The version of the rules by which main last worked out all the offers, and what they rest on.
   pub offers_version: Int = 0,
 }
@@ -138,30 +133,37 @@ pub fn State.remove_pair(edit self, id: Str) {
 }
 
 pub fn State.remove_palette(edit self, key: (Text, Text)) {
-  twin_keys = @checked_twins(key)
   @palettes.remove(key)
-  @outcomes.remove(key)
-  for id in @pairs.all_with_key(it => it.palette, key).keys() { @remove_pair(id) }
-  for twins in twin_keys { @update_rejections(twins) }
-}
-
-pub fn State.remove_theme(edit self, key: (Text, Text)) {
-  claim @has_only_lost_pairs(old self)
-
-  @palettes.remove(key)
-  @outcomes.remove(key)
-  for id in @pairs.all_with_key(it => it.theme, key).keys() {
-    invariant @has_only_lost_pairs(old self)
+  spec earlier = self
+  for id in @pairs.all_with_key(it => it.palette, key).keys() {
+    invariant @has_only_lost_pairs(earlier)
+    invariant every other: Text {
+      @pairs.row(other) is not none
+        or earlier.pairs.row(other) is none
+        or earlier.pairs.row(other)?.theme_key() == key
+    }
 
     @remove_pair(id)
   }
 
-  _ = @rejections.remove_range(:under(key))
-  @themes.remove(key)
+  @update_standing(key)
 }
 
-// Whether no pair or evidence has been added since `earlier`, an offer is gone only if its pair is,
-// and a pair or a palette's stored outcome only if its theme has no palette left.
+pub fn State.remove_theme(edit self, key: (Text, Text)) {
+  claim @has_only_lost_themes(old self)
+
+  @themes.remove(key)
+  @palettes.remove(key)
+  @standings.remove(key)
+  for id in @pairs.all_with_key(it => it.theme, key).keys() {
+    invariant @has_only_lost_themes(old self)
+
+    @remove_pair(id)
+  }
+}
+
+// Whether no pair or evidence has been added since `earlier`, and an offer is gone only if its pair
+// is.
 spec fn State.has_only_lost_pairs(self, earlier: State) -> Bool {
   (every id: Text {
     identical(@offers.row(id), earlier.offers.row(id))
@@ -171,23 +173,31 @@ spec fn State.has_only_lost_pairs(self, earlier: State) -> Bool {
       @checks.row(id) is none or identical(@checks.row(id), earlier.checks.row(id))
     })
     and (every id: Text {
-      identical(@pairs.row(id), earlier.pairs.row(id))
-        or (@pairs.row(id) is none
-          and earlier.pairs.row(id) is some(pair)
-          and @has_no_palette(pair.theme_key()))
-    })
-    and (every theme: (Text, Text) {
-      @has_no_palette(theme)
-        or (identical(@palettes.row(theme), earlier.palettes.row(theme))
-          and identical(@outcomes.row(theme), earlier.outcomes.row(theme)))
+      @pairs.row(id) is none or identical(@pairs.row(id), earlier.pairs.row(id))
     })
     and every key: (Text, Text) {
       @staircases.row(key) is none or identical(@staircases.row(key), earlier.staircases.row(key))
     }
 }
 
-spec fn State.has_no_palette(self, theme: (Text, Text)) -> Bool {
-  @palettes.row(theme) is none and @outcomes.row(theme) is none
+// The same, and a pair, a palette or a standing is gone only if its theme is.
+spec fn State.has_only_lost_themes(self, earlier: State) -> Bool {
+  @has_only_lost_pairs(earlier)
+    and (every id: Text {
+      if @pairs.row(id) is none and earlier.pairs.row(id) is some(pair) {
+        @has_no_theme(pair.theme_key())
+      }
+    })
+    and every theme: (Text, Text) {
+      @has_no_theme(theme)
+        or (identical(@themes.row(theme), earlier.themes.row(theme))
+          and identical(@palettes.row(theme), earlier.palettes.row(theme))
+          and identical(@standings.row(theme), earlier.standings.row(theme)))
+    }
+}
+
+spec fn State.has_no_theme(self, theme: (Text, Text)) -> Bool {
+  @themes.row(theme) is none and @palettes.row(theme) is none and @standings.row(theme) is none
 }
 
 pub fn State.staircase(self, pair_id: Str, vision: Vision) -> Staircase {
@@ -207,72 +217,91 @@ pub spec fn State.stored_groups(self, pair_id: Str) -> [Group] {
 
 pub fn State.checks_of(self, pair_id: Str) -> Checks { @checks.get(pair_id) else Checks() }
 
-// Each group's widest rejection, for any of these twins.
-pub fn State.rejections_due(self, twins: TwinKey) -> List<Rejection> {
-  ids = @pairs.all_with_key(it => it.twins, twins).keys()
-  checks.widest_rejections(ids.map(id => @checks_of(id)))
+pub fn State.rejections(self, theme: (Text, Text)) -> Rejections {
+  claim result.are_those_of(@checked_pairs(theme))
+  claim @are_covered(result, theme)
+
+  Rejections(@checked_pairs(theme))
 }
 
-// The same for all of a theme's twins, apart from those with no checks. Any number of pairs may be
-// twins, so this reads each only once.
-pub fn State.rejections_in(self, theme: (Text, Text)) -> Map<TwinKey, List<Rejection>> {
-  Map.of(@checked_twins(theme), twins => (twins, @rejections_due(twins)))
+fn State.checked_pairs(self, theme: (Text, Text)) -> List<CheckedPair> {
+  claim every each in result {
+    any id: Text {
+      @pairs.row(id) is some(pair)
+        and pair.theme_key() == theme
+        and each.submitted == pair.colors
+        and each.checks == @checks_of(id)
+    }
+  }
+
+  @pairs
+    .all_with_key(it => it.theme, theme)
+    .to_list()
+    .map(((id, pair)) => CheckedPair { submitted: pair.colors, checks: @checks_of(id) })
 }
 
-// The twin keys of a theme's pairs that have checks, once each.
-pub fn State.checked_twins(self, theme: (Text, Text)) -> List<TwinKey> {
-  checked = @pairs.all_with_key(it => it.theme, theme).keys().filter(id => @checks.has(id))
-  Set.of(checked.filter_map(id => @pairs.get(id)?.twin_key())).keys()
+// Whether these have all that's rejected for any of the theme's pairs.
+pub spec fn State.are_covered(self, rejections: Rejections, theme: (Text, Text)) -> Bool {
+  every id: Text {
+    if @pairs.row(id) is some(pair) and pair.theme_key() == theme {
+      every vision: Vision {
+        rejections.covers(CheckedPair { submitted: pair.colors, checks: @checks_of(id) }, vision)
+      }
+    }
+  }
 }
 
-// Returns none if the theme has no palette.
-pub fn State.solution(self, theme: (Text, Text)) -> Solution? {
+// Returns none if the theme has no palette. `rejections` are the theme's.
+pub fn State.solution(self, theme: (Text, Text), rejections: Rejections) -> Solution? {
   claim (result is none) == (@palettes.row(theme) is none)
   claim if result is some(solution) {
     @palettes.row(theme) is some(stored)
-      and solution.solves(stored.colors, stored.fixed, @links(theme))
+      and solution.solves(stored.colors, stored.fixed, @links(theme, rejections))
   }
 
-  claim if result is some(:suggested(shades)) { @gives_needs(shades, theme) }
+  claim if result is some(:suggested(shades)) { @gives_needs(shades, theme, rejections) }
 
   stored = try @palettes.get(theme)
-  palette.solve(stored.colors, stored.fixed, @links(theme))
+  palette.solve(stored.colors, stored.fixed, @links(theme, rejections))
 }
 
 // The pairs that are left in a theme's palette, oldest first.
-pub fn State.links(self, theme: (Text, Text)) -> List<Link> {
-  claim every link in result { @is_link(link, theme) }
+pub fn State.links(self, theme: (Text, Text), rejections: Rejections) -> List<Link> {
+  claim every link in result { @is_link(link, theme, rejections) }
   claim every id: Text {
     if @pairs.row(id) is some(pair) and pair.theme_key() == theme and pair.places is not none {
       any link in result { link.pair_id == id }
     }
   }
 
-  rejections = @rejections_in(theme)
   @pairs.all_with_key(it => it.palette, theme).to_list().map(((pair_id, pair)) => Link {
     pair_id,
     places: pair.places else panic("only a palette's pairs are in this index"),
-    need: advice.need(@groups(pair_id), rejections.get(pair.twin_key()) else [])?.separation,
+    need: advice.need(pair.colors, @groups(pair_id), rejections)?.separation,
   })
 }
 
 // Whether these colors put each pair of the theme's palette at least as far apart as it needs.
-pub spec fn State.gives_needs(self, shades: [Color], theme: (Text, Text)) -> Bool {
+pub spec fn State.gives_needs(
+  self,
+  shades: [Color],
+  theme: (Text, Text),
+  rejections: Rejections,
+) -> Bool {
   every id: Text {
     if @pairs.row(id) is some(pair) and pair.theme_key() == theme and pair.places is some(places) {
-      advice.need(@stored_groups(id), @rejections_due(pair.twin_key())) is some(need)
+      advice.need(pair.colors, @stored_groups(id), rejections) is some(need)
         and max(places.first, places.second) < shades.size
         and need.separation <= places.pick(shades).separation()
     }
   }
 }
 
-spec fn State.is_link(self, link: Link, theme: (Text, Text)) -> Bool {
+spec fn State.is_link(self, link: Link, theme: (Text, Text), rejections: Rejections) -> Bool {
   @pairs.row(link.pair_id) is some(pair)
     and pair.theme_key() == theme
     and pair.places == link.places
-    and link.need
-      == advice.need(@stored_groups(link.pair_id), @rejections_due(pair.twin_key()))?.separation
+    and link.need == advice.need(pair.colors, @stored_groups(link.pair_id), rejections)?.separation
 }
 
 // A session's answers are counted here, all at once, when it has passed.
@@ -290,19 +319,23 @@ pub fn State.save_session(edit self, volunteer: Str, session: Session) {
     @judged.insert((volunteer, pair_id), ())
   }
 
-  // A check matters to the pair's twins, but an ordinary session only to its palette.
-  if @pairs.get(pair_id) is some(pair) {
-    if session.checked_colors is not none {
-      @update_twins(pair)
-    } else if pair.places is not none {
-      @solve_again(pair.theme_key())
-    }
+  // An ordinary session on a single pair matters to no other.
+  if @pairs.get(pair_id) is some(pair)
+      and (session.checked_colors is not none or pair.places is not none) {
+    @update_standing(pair.theme_key())
   }
 
   @update_offer(pair_id)
 }
 
-fn State.outcome_due(self, theme: (Text, Text)) -> Outcome? { @solution(theme)?.outcome() }
+// Returns none if the theme's pairs have nothing to share.
+fn State.standing_due(self, theme: (Text, Text)) -> Standing? {
+  if not @themes.has(theme) { return none }
+
+  rejections = @rejections(theme)
+  due = Standing { outcome: @solution(theme, rejections)?.outcome(), rejections }
+  if due == (Standing {}) { none } else { due }
+}
 
 // Replaces the palette's list of the colors that mustn't move.
 pub fn State.fix_colors(edit self, theme: (Text, Text), fixed: [Size]) {
@@ -312,51 +345,28 @@ pub fn State.fix_colors(edit self, theme: (Text, Text), fixed: [Size]) {
   claim identical(self, State {
     ..old self,
     palettes: @palettes,
-    outcomes: @outcomes,
+    standings: @standings,
     offers: @offers,
   })
 
   stored = @palettes.get(theme) else panic("only a palette has colors to fix")
   @palettes.put(theme, Palette { ..stored, fixed })
-  @solve_again(theme)
+  @update_standing(theme)
 }
 
-// Follows up a change in a pair's checks, or its withdrawal. Even a single pair may have a twin in
-// the palette.
-pub fn State.update_twins(edit self, pair: Pair) {
-  @update_rejections(pair.twin_key())
-  @solve_again(pair.theme_key())
-}
+// Works out the theme's rejections and its palette's outcome again. Its offers follow them.
+pub fn State.update_standing(edit self, theme: (Text, Text)) {
+  claim @standings.get(theme) == @standing_due(theme)
+  claim @standings.differs_only_at(old @standings, theme)
+  claim if @has_due_offers(theme) returns are_due {
+    are_due or identical(@standings, old @standings)
+  }
 
-// The twins' offers follow their rejections.
-pub fn State.update_rejections(edit self, twins: TwinKey) {
-  due = @rejections_due(twins)
-  if due == @stored_rejections(twins) { return }
-  if due.is_empty() { @rejections.remove(twins) } else { @rejections.put(twins, due) }
-  @update_offers(@pairs.all_with_key(it => it.twins, twins).keys())
-}
+  due = @standing_due(theme)
+  if due == @standings.get(theme) { return }
+  if due is some(standing) { @standings.put(theme, standing) } else { @standings.remove(theme) }
 
-fn State.stored_rejections(self, twins: TwinKey) -> List<Rejection> {
-  @rejections.get(twins) else []
-}
-
-fn State.has_due_rejections(self, twins: TwinKey) -> Bool {
-  @stored_rejections(twins) == @rejections_due(twins)
-}
-
-// The palette's offers follow its colors, and whether it fits.
-pub fn State.solve_again(edit self, theme: (Text, Text)) {
-  claim @outcomes.get(theme) == @outcome_due(theme)
-  claim @outcomes.differs_only_at(old @outcomes, theme)
-  claim if @has_due_offers(theme) returns are_due { are_due or identical(@outcomes, old @outcomes) }
-
-  due = @outcome_due(theme)
-  if due == @outcomes.get(theme) { return }
-  if due is some(outcome) { @outcomes.put(theme, outcome) } else { @outcomes.remove(theme) }
-  @update_offers(@pairs.all_with_key(it => it.palette, theme).keys())
-}
-
-pub fn State.update_offers(edit self, ids: [Text]) {
+  ids = @pairs.all_with_key(it => it.theme, theme).keys()
   for done, id in ids {
     invariant every at in 0..done { @offers.row(ids[at]) == @offer_due(ids[at]) }
 
@@ -365,19 +375,19 @@ pub fn State.update_offers(edit self, ids: [Text]) {
 }
 
 fn State.has_due_offers(self, theme: (Text, Text)) -> Bool {
-  @pairs.all_with_key(it => it.palette, theme).keys().all(id => @offers.get(id) == @offer_due(id))
+  @pairs.all_with_key(it => it.theme, theme).keys().all(id => @offers.get(id) == @offer_due(id))
 }
 
-fn State.has_due_outcome(self, theme: (Text, Text)) -> Bool {
-  @outcomes.get(theme) == @outcome_due(theme)
+fn State.has_due_standing(self, theme: (Text, Text)) -> Bool {
+  @standings.get(theme) == @standing_due(theme)
 }
 
 fn State.offer_due(self, pair_id: Str) -> Offer? {
   pair = try @pairs.get(pair_id)
   (groups, checks) = (@groups(pair_id), @checks_of(pair_id))
-  places = pair.places
-    else return advice.offer(pair.colors, groups, checks, @stored_rejections(pair.twin_key()))
-  match try @outcomes.get(pair.theme_key()) {
+  standing = @standings.get(pair.theme_key()) else Standing {}
+  places = pair.places else return advice.offer(pair.colors, groups, checks, standing.rejections)
+  match try standing.outcome {
     :no_fit => advice.recheck(checks)
     :suggested(shades) => advice.offer_of(places.pick(shades), groups, checks)
   }
@@ -424,7 +434,7 @@ fn staircase_key(session: Session) -> (Text, Text) { (session.pair_id, session.v
 // Deletes what a removed member had. The library calls it as that member. Their answers stay in
 // other designers' tallies, which name nobody.
 pub fn State.remove_member(edit self, edit tx: Tx, _member_id: Str) {
-  claim @has_only_lost_pairs(old self)
+  claim @has_only_lost_themes(old self)
 
   // A new table won't compile until it's listed here.
   State {
@@ -437,15 +447,14 @@ pub fn State.remove_member(edit self, edit tx: Tx, _member_id: Str) {
     checks: _,
     checked: _,
     offers: _,
-    outcomes: _,
-    rejections: _,
+    standings: _,
     offers_version: _,
   } = self
 
   if tx.members.get(tx.user_id) is not none { panic("only a removed member's rows are deleted") }
 
   for key in @themes.keys_in(:under(tx.user_id)) {
-    invariant @has_only_lost_pairs(old self)
+    invariant @has_only_lost_themes(old self)
 
     @remove_theme(key)
   }
@@ -470,8 +479,7 @@ pub State is saved_state.Stored {
       checks,
       checked,
       offers,
-      outcomes,
-      rejections,
+      standings,
       offers_version: _,
     } = after
 
@@ -681,70 +689,39 @@ pub State is saved_state.Stored {
     kept_offers_keep_up = tx.keeps_rule("new evidence updates its pair's offer", offers_keep_up)
     proved require kept_offers_keep_up
 
-    outcomes_are_due = outcomes.all_changes(before.outcomes, (theme, _, new_row) => {
-      new_row == after.outcome_due(theme)
-        and (not palettes.has(theme) or after.has_due_offers(theme))
+    standings_are_due = standings.all_changes(before.standings, (theme, _, new_row) => {
+      new_row == after.standing_due(theme)
+        and (not themes.has(theme) or after.has_due_offers(theme))
     })
 
-    kept_outcomes_are_due = tx.keeps_rule(
-      "a palette's stored outcome is its solution's, and its offers follow it",
-      outcomes_are_due,
+    kept_standings_are_due = tx.keeps_rule(
+      "a theme's standing is what its evidence gives, and its offers follow it",
+      standings_are_due,
     )
-    proved require kept_outcomes_are_due
+    proved require kept_standings_are_due
 
-    outcomes_keep_up = checks.all_changes(before.checks, (id, _, new_row) => {
+    standings_keep_up = checks.all_changes(before.checks, (id, _, new_row) => {
       (some(_), some(pair)) = (new_row, pairs.get(id)) else return true
-      after.has_due_outcome(pair.theme_key())
+      after.has_due_standing(pair.theme_key())
     })
       and staircases.all_changes(before.staircases, ((id, _), old_row, new_row) => {
         (some(_), some(_), some(pair)) = (old_row, new_row, pairs.get(id)) else return true
-        pair.places is none or after.has_due_outcome(pair.theme_key())
+        pair.places is none or after.has_due_standing(pair.theme_key())
       })
-      and pairs.all_old_rows(before.pairs, pair => after.has_due_outcome(pair.theme_key()))
-      and palettes.all_changes(before.palettes, (theme, old_row, new_row) => {
-        if new_row is none { return not outcomes.has(theme) }
-        old_row is none or after.has_due_outcome(theme)
-      })
-
-    kept_outcomes_keep_up = tx.keeps_rule(
-      "new evidence, a withdrawal or a fixed color updates its palette's outcome",
-      outcomes_keep_up,
-    )
-    proved require kept_outcomes_keep_up
-
-    rejections_are_due = rejections.all_changes(before.rejections, (twins, _, _) => {
-      after.has_due_rejections(twins)
-        and pairs
-          .all_with_key(it => it.twins, twins)
-          .keys()
-          .all(id => offers.get(id) == after.offer_due(id))
-    })
-
-    kept_rejections_are_due = tx.keeps_rule(
-      "twins' stored rejections are those in their checks, and their offers follow them",
-      rejections_are_due,
-    )
-    proved require kept_rejections_are_due
-
-    // A palette that's deleted is looked at as a whole, since hundreds of its pairs may be twins.
-    rejections_keep_up = checks.all_changes(before.checks, (id, _, new_row) => {
-      (some(_), some(pair)) = (new_row, pairs.get(id)) else return true
-      after.has_due_rejections(pair.twin_key())
-    })
       and pairs.all_old_rows(before.pairs, pair => {
+        // A deleted palette is looked at once, below, and not for each of its hundreds of pairs.
         (before.palettes.has(pair.theme_key()) and not palettes.has(pair.theme_key()))
-          or after.has_due_rejections(pair.twin_key())
+          or after.has_due_standing(pair.theme_key())
       })
-      and palettes.all_changes(before.palettes, (theme, _, new_row) => {
-        new_row is not none
-          or before.checked_twins(theme).all(twins => after.has_due_rejections(twins))
+      and palettes.all_changes(before.palettes, (theme, old_row, _) => {
+        old_row is none or after.has_due_standing(theme)
       })
 
-    kept_rejections_keep_up = tx.keeps_rule(
-      "a check or a withdrawal updates the rejections of its pair's twins",
-      rejections_keep_up,
+    kept_standings_keep_up = tx.keeps_rule(
+      "new evidence, a withdrawal or a fixed color updates its theme's standing",
+      standings_keep_up,
     )
-    proved require kept_rejections_keep_up
+    proved require kept_standings_keep_up
 
     own_record = judged.all_changes(before.judged, ((volunteer, _), _, _) => volunteer == member)
       and checked.all_changes(before.checked, ((volunteer, _, _), _, _) => volunteer == member)

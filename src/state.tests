@@ -333,6 +333,7 @@ test "a pair's offer of a check follows its evidence" {
 // session that settles that too, which is also returned.
 fn before_solving() -> (State, Session) {
   var state = State {}
+  state.put_theme("ann", "dusk")
   state.put_palette()
   state.add_pair("ink", Pair { ..pair_of("ann"), places: Places { first: 2, second: 1 } })
   answers = played().answers()
@@ -343,36 +344,33 @@ fn before_solving() -> (State, Session) {
   (state, continued(earlier, 1))
 }
 
-const outcome_rule = "a palette's stored outcome is its solution's, and its offers follow it"
-const keep_up_rule = "new evidence, a withdrawal or a fixed color updates its palette's outcome"
+const standing_rule = "a theme's standing is what its evidence gives, and its offers follow it"
+const keep_up_rule = "new evidence, a withdrawal or a fixed color updates its theme's standing"
 
 test "a palette's stored outcome and all its offers follow its evidence" {
   (before, passed) = before_solving()
   expect before.allows("bo", state => state.save_session("bo", passed))
-  expect outcome_rule == before.objection("bo", state => {
+  expect standing_rule == before.objection("bo", state => {
     state.save_session("bo", passed)
     state.offers.remove("ink")
   })
 
   expect keep_up_rule == before.objection("bo", state => {
     state.save_session("bo", passed)
-    state.outcomes.remove(dusk)
+    state.standings.remove(dusk)
     for id in ["ink", "text"] { state.update_offer(id) }
   })
 
   var checking = copy before
   checking.save_session("bo", passed)
-  expect outcome_rule == checking.objection("bo", state => {
-    state.outcomes.put(dusk, each(Outcome.no_fit, :suggested([
-      color.black,
-      color.white,
-      color.white,
-    ])))
+  expect standing_rule == checking.objection("bo", state => {
+    outcome = each(Outcome.no_fit, :suggested([color.black, color.white, color.white]))
+    state.standings.put(dusk, Standing { outcome })
     for id in ["ink", "text"] { state.update_offer(id) }
   })
 
   // A check has to bring the colors up to date too.
-  checking.outcomes.remove(dusk)
+  checking.standings.remove(dusk)
   earlier = continued(Session.new_check("s", "ink", :deutan, ink), 15)
   checking.sessions.put("bo", earlier)
   checking.offers.remove("ink")
@@ -384,7 +382,7 @@ test "a palette's stored outcome follows a withdrawal, and ends with it" {
   expect before.objection("ann", state => state.remove_pair("text")) == keep_up_rule
   expect before.allows("ann", state => {
     state.remove_pair("text")
-    state.update_twins(Pair { ..pair_of("ann"), places: Places { first: 0, second: 1 } })
+    state.update_standing(dusk)
   })
 
   var solved = copy before
@@ -405,15 +403,15 @@ test "a palette's stored outcome and offers follow its fixed colors" {
   solved.palettes.put(dusk, grayer)
   answers = List.filled(36, staircase.Answer { rung: 17, is_right: true })
   solved.staircases.put(("text", "deutan"), Staircase().after(answers))
-  solved.solve_again(dusk)
+  solved.update_standing(dusk)
   expect solved.offers.size() == 2
 
   expect solved.allows("ann", state => state.fix_colors(dusk, [0]))
   expect keep_up_rule
     == solved.objection("ann", state => state.palettes.put(dusk, Palette { ..grayer, fixed: [0] }))
-  expect outcome_rule == solved.objection("ann", state => {
+  expect standing_rule == solved.objection("ann", state => {
     state.palettes.put(dusk, Palette { ..grayer, fixed: [0] })
-    state.outcomes.remove(dusk)
+    state.standings.remove(dusk)
   })
 }
 
@@ -426,6 +424,7 @@ fn gray_pair(places: Places? = none) -> Pair {
 fn before_rejecting(places: Places? = none) -> (State, Session) {
   (grays, answers) = (gray_pair().colors, played().answers())
   var state = State {}
+  state.put_theme("ann", "dusk")
   if places is not none {
     state.palettes.put(dusk, Palette { ..palette_of("ann"), colors: [grays.first, grays.second] })
   }
@@ -436,8 +435,8 @@ fn before_rejecting(places: Places? = none) -> (State, Session) {
     state.staircases.put((id, "deutan"), Staircase().after(answers + answers + answers))
   }
 
-  state.solve_again(dusk)
-  state.update_offers(["ink", "twin"])
+  state.update_standing(dusk)
+  for id in ["ink", "twin"] { state.update_offer(id) }
   missed = List.filled(12, staircase.Answer { rung: 0, is_right: false })
   state.checks.put("ink", Checks().after(:deutan, grays, missed))
   earlier = continued(Session.new_check("s", "ink", :deutan, grays), 15)
@@ -445,42 +444,31 @@ fn before_rejecting(places: Places? = none) -> (State, Session) {
   (state, continued(earlier, 1))
 }
 
-const twins_rule =
-  "twins' stored rejections are those in their checks, and their offers follow them"
-
-const twins_keep_up_rule = "a check or a withdrawal updates the rejections of its pair's twins"
-
-test "twins' stored rejections and offers follow the checks of any of them" {
-  (before, passed) = before_rejecting()
+test "a theme's standing and its twins' offers follow the checks of any of them" {
+  (before, passed) = before_rejecting(each(none, some(Places { first: 0, second: 1 })))
   expect before.allows("bo", state => state.save_session("bo", passed))
-  expect twins_rule == before.objection("bo", state => {
+  expect standing_rule == before.objection("bo", state => {
     state.save_session("bo", passed)
     state.offers.put("twin", before.offers.get("twin") else panic("it has one"))
   })
 
-  expect twins_rule == before.objection("bo", state => {
-    state.rejections.put(gray_pair().twin_key(), [Rejection { vision: :deutan, separation: 1 }])
-  })
-
-  expect twins_keep_up_rule == before.objection("bo", state => {
+  expect keep_up_rule == before.objection("bo", state => {
     state.save_session("bo", passed)
-    state.rejections.remove(gray_pair().twin_key())
-    state.update_offers(["ink", "twin"])
+    state.standings = copy before.standings
+    for id in ["ink", "twin"] { state.update_offer(id) }
   })
 }
 
 test "a twin's rejections end with it, or with its palette or theme" {
-  (before, passed) = before_rejecting(Places { first: 0, second: 1 })
+  places = each(none, some(Places { first: 0, second: 1 }))
+  (before, passed) = before_rejecting(places)
   var rejected = copy before
   rejected.save_session("bo", passed)
   expect rejected.allows("ann", state => state.remove_palette(dusk))
   expect rejected.allows("ann", state => state.remove_theme(dusk))
-
-  deletes_palette = each(false, true)
-  expect twins_keep_up_rule == rejected.objection("ann", state => {
+  expect keep_up_rule == rejected.objection("ann", state => {
     state.remove_pair("ink")
-    if deletes_palette { state.palettes.remove(dusk) }
-    state.solve_again(dusk)
+    state.palettes.remove(dusk)
   })
 }
 
