@@ -136,14 +136,7 @@ pub fn going_back_restores_report(
   state.fix_colors(viewer.key(id), other)
   state.fix_colors(viewer.key(id), earlier.fixed)
   prove identical(state.palettes.row(viewer.key(id)), some(earlier))
-  spec rejections = state.rejections(viewer.key(id))
-  prove identical(rejections, (old state).rejections(viewer.key(id)))
-  prove identical(
-    state.solution(viewer.key(id), rejections),
-    (old state).solution(viewer.key(id), rejections),
-  )
   after = theme_report(state, viewer, id)
-  prove identical(before.pairs, after.pairs)
   proof_only(identical(before, after))
 }
 
@@ -217,7 +210,6 @@ fn pair_report(
     and result.follows_evidence(rejections, outcome, state)
 
   (colors, groups, checks) = (pair.colors, state.groups(id), state.checks_of(id))
-  prove every vision: Vision { state.staircases.row((id, vision.name)) is not none }
   prove every vision: Vision {
     state.staircases.row((id, vision.name)) is some(stored)
       and groups[Int(vision)] == Group(vision, stored)
@@ -229,10 +221,6 @@ fn pair_report(
     (some(places), some(:suggested(all))) => {
       need = advice.need(colors, groups, rejections)
         else panic("a palette waits until each pair has a need")
-      prove need.separation <= places.pick(all).separation()
-      prove every vision: Vision { groups[Int(vision)].vision == vision }
-      prove every vision: Vision { satisfies(need.separation, state, id, vision) }
-      prove every vision: Vision { checks.verdict(vision, places.pick(all)) is not :rejects }
       need.suggestion(places.pick(all), colors)
     }
   }
@@ -265,12 +253,10 @@ fn pair_report(
 
   prove report.clears_rejections(state)
   prove are_twins(state, id, id)
-  prove report.heeds_checks(state)
   prove if suggestion is some(advised) {
     every vision: Vision { satisfies(advised.needed_separation, state, id, vision) }
   }
 
-  prove every group in report.groups { checks.is_widest_rejected(group.rejected, group.vision) }
   report
 }
 

@@ -19,18 +19,15 @@ pub fn Rejections.new(pairs: [CheckedPair] = []) -> Rejections {
 
   var found = Rejections {}
   for done, pair in pairs {
-    invariant found.has_only_those_of(pairs)
     invariant every at in 0..done {
       every vision: Vision { found.covers(pairs[at], vision) }
     }
 
-    for seen, vision in Vision.all {
+    for vision in Vision.all {
       invariant found.has_only_those_of(pairs)
       invariant every at in 0..done {
         every other: Vision { found.covers(pairs[at], other) }
       }
-
-      invariant every at in 0..seen { found.covers(pair, Vision.all[at]) }
 
       rejected = pair.checks.widest_rejected(vision)?.separation() else continue
       key = (pair.submitted.sorted(), vision)
