@@ -1,7 +1,8 @@
 // A judging queue for color pairs. These are the places that enforce the rules in NOTES.md:
 // - Which sessions count, and how often: `Session.status`, and `State.rules` for every route.
-// - What's suggested, and which groups lack evidence: the claims in advice.stet, checks.stet and
-//   reports.stet.
+// - What's suggested, and which groups lack evidence: the claims in advice.stet, checks.stet,
+//   twins.stet and reports.stet.
+// - That a rejection stays open while nothing fits: `advice.recheck` and `State.rules`.
 // - That a palette has one answer, which is the best that fits: those in palette.stet and fit.stet.
 // - That a fixed color stays, and costs no evidence: those in reports.stet and `State.fix_colors`.
 // - What a trial reveals: session.stet keeps it in private fields, and secrecy.stet has the proofs.
@@ -45,7 +46,7 @@ fn sign_in(request: http.SignInRequest) -> auth.SignIn<Text> {
 }
 
 // Raise this whenever a rule for suggestions or offers changes.
-const offers_version = 2
+const offers_version = 1
 
 // The offers in older data follow older rules, so they're worked out again from its evidence. If
 // this is interrupted, the next start does it again.

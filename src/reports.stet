@@ -435,8 +435,7 @@ spec fn PairReport.clears_rejections(self, state: State) -> Bool {
   }
 }
 
-// Whether they're in one theme, and have the same two colors in either order. A pair is its own
-// twin.
+// A pair counts as its own twin here.
 spec fn are_twins(state: State, id: Str, other_id: Str) -> Bool {
   (some(pair), some(other)) = (state.pairs.row(id), state.pairs.row(other_id)) else return false
   pair.theme_key() == other.theme_key() and twins.have_same_colors(pair.colors, other.colors)

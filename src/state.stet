@@ -74,7 +74,9 @@ pub OfferIndexes is store.Indexes<Text, Offer> {
 }
 
 // All that a pair's offer needs to know of the other pairs in its theme.
-pub data Standing { rejections: Rejections = Rejections(), outcome: Outcome? = none }
+pub data Standing { rejections: Rejections, outcome: Outcome? }
+
+fn Standing.empty() -> Standing { Standing { rejections: Rejections(), outcome: none } }
 
 pub type State {
   // By designer and theme id.
@@ -96,8 +98,7 @@ pub type State {
   pub checked: store.Table<(Text, Text, ColorPair), ()> = store.Table(),
   // What `offer_due` gives for each pair id, so that the queue needn't work through every pair.
   pub offers: store.Table<Text, Offer, store.InMemory, OfferIndexes> = store.Table(),
-  // What `standing_due` gives for each theme, so that an offer needn't read the theme's other
-  // pairs.
+  // What `standing_due` gives for each theme, so that an offer needn't read its other pairs.
   pub standings: store.Table<(Text, Text), Standing> = store.Table(),
   // The version of the rules by which main last worked out all the offers, and what they rest on.
   pub offers_version: Int = 0,
@@ -162,8 +163,7 @@ pub fn State.remove_theme(edit self, key: (Text, Text)) {
   }
 }
 
-// Whether no pair or evidence has been added since `earlier`, and an offer is gone only if its pair
-// is.
+// Whether nothing was added to the pairs or evidence of `earlier`, and no offer left its pair.
 spec fn State.has_only_lost_pairs(self, earlier: State) -> Bool {
   (every id: Text {
     identical(@offers.row(id), earlier.offers.row(id))
@@ -217,6 +217,7 @@ pub spec fn State.stored_groups(self, pair_id: Str) -> [Group] {
 
 pub fn State.checks_of(self, pair_id: Str) -> Checks { @checks.get(pair_id) else Checks() }
 
+// What's rejected for each set of the theme's twins, read afresh from their checks.
 pub fn State.rejections(self, theme: (Text, Text)) -> Rejections {
   claim result.are_those_of(@checked_pairs(theme))
   claim @are_covered(result, theme)
@@ -334,7 +335,7 @@ fn State.standing_due(self, theme: (Text, Text)) -> Standing? {
 
   rejections = @rejections(theme)
   due = Standing { outcome: @solution(theme, rejections)?.outcome(), rejections }
-  if due == (Standing {}) { none } else { due }
+  if due == Standing.empty() { none } else { due }
 }
 
 // Replaces the palette's list of the colors that mustn't move.
@@ -385,7 +386,7 @@ fn State.has_due_standing(self, theme: (Text, Text)) -> Bool {
 fn State.offer_due(self, pair_id: Str) -> Offer? {
   pair = try @pairs.get(pair_id)
   (groups, checks) = (@groups(pair_id), @checks_of(pair_id))
-  standing = @standings.get(pair.theme_key()) else Standing {}
+  standing = @standings.get(pair.theme_key()) else Standing.empty()
   places = pair.places else return advice.offer(pair.colors, groups, checks, standing.rejections)
   match try standing.outcome {
     :no_fit => advice.recheck(checks)

@@ -365,7 +365,7 @@ test "a palette's stored outcome and all its offers follow its evidence" {
   checking.save_session("bo", passed)
   expect standing_rule == checking.objection("bo", state => {
     outcome = each(Outcome.no_fit, :suggested([color.black, color.white, color.white]))
-    state.standings.put(dusk, Standing { outcome })
+    state.standings.put(dusk, Standing { ..Standing.empty(), outcome })
     for id in ["ink", "text"] { state.update_offer(id) }
   })
 
