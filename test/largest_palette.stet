@@ -1,18 +1,8 @@
 // Takes the largest palette through the built server, and times its slowest requests.
-import exec
-import json { Json }
 import tasks
 import web
-import ./steps { Session, join, judge, start, within_a_second }
-
-data NamedColor { name: Text, color: Text, suggested: Text? = none, is_fixed: Bool? = none }
-data NamedPair { first: Text, second: Text }
-data NewPalette is Json { colors: List<NamedColor>, pairs: List<NamedPair>? = none }
-data Created { id: Text }
-Created is Json
-data Submitted is Json { pairs: List<Created> }
-data PaletteReport { colors: List<NamedColor>, status: Text }
-data Report is Json { palette: PaletteReport }
+import ./api { ColorReport, NamedColor, NamedPair, NewPalette }
+import ./steps { add_palette, add_theme, join, judge, start, start_session, within_a_second }
 
 const pair_count = 496
 
@@ -20,20 +10,23 @@ const pair_count = 496
 fn longest_name(number: Int) -> Text { "\u{1}".repeat(38) + number.zero_pad(2) }
 
 fn submit(designer: web.Client, palette: NewPalette) -> Text {
-  theme = designer.post_json<Created>("/themes", `{"name":"Grays"}`).id
-  submitted = within_a_second("submitting", () => {
-    designer.post_json<Submitted>("/themes/{theme}/palette", json.encode(palette))
-  })
-
-  if submitted.pairs.size != pair_count { panic("a pair is missing") }
+  theme = add_theme(designer, "Grays")
+  added = within_a_second("submitting", () => add_palette(designer, theme, palette))
+  if added != pair_count { panic("a pair is missing") }
   theme
 }
 
 fn check_unchanged(designer: web.Client, theme: Str, colors: [NamedColor], is_fixed: Bool) {
-  report = within_a_second("the report", () => designer.get_json<Report>("/themes/{theme}"))
-  if report.palette.status != "suggested" { panic("the palette isn't solved") }
-  expected = colors.map(each => NamedColor { ..each, suggested: each.color, is_fixed })
-  if report.palette.colors != expected { panic("a color has changed") }
+  report = within_a_second("the report", () => steps.report(designer, theme))
+  if report.palette?.status != "suggested" { panic("the palette isn't solved") }
+  expected = colors.map(each => ColorReport {
+    name: each.name,
+    color: each.color,
+    suggested: each.color,
+    is_fixed,
+  })
+
+  if report.palette?.colors != expected { panic("a color has changed") }
 }
 
 fn main() {
@@ -46,12 +39,11 @@ fn main() {
 
   theme = submit(ann, NewPalette { colors })
   volunteers = List.filled_by(3, number => join("volunteer{number}"))
-  _ = tasks.map(volunteers, volunteer => for _ in 1..pair_count { judge(volunteer, "deutan") })
+  _ = tasks.map(volunteers, volunteer => for _ in 1..pair_count { judge(volunteer, :deutan) })
 
   // The last of these solves the palette, and offers a check of every pair.
   for volunteer in volunteers {
-    session = volunteer.post_json<Session>("/sessions", `{"vision":"deutan"}`)
-    last = steps.answer(volunteer, session, 15)
+    last = steps.answer(volunteer, start_session(volunteer, :deutan), 15)
     _ = within_a_second("an answer", () => steps.finish(volunteer, last))
   }
 
@@ -68,6 +60,6 @@ fn main() {
   }
 
   _ = submit(ann, NewPalette { colors, pairs })
-  _ = ann.request("/themes/{theme}/palette", web.Request { method: "DELETE" })
-  _ = exec.stop(server, :kill, 0s)
+  steps.delete(ann, "/themes/{theme}/palette")
+  steps.kill(server)
 }

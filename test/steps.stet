@@ -1,15 +1,14 @@
 // The steps that scripts take with the built server. A script runs in an empty folder, with the
 // program's path in PROGRAM, a free port in PORT, and that port's address in URL.
 import exec
+import io
 import json { Json }
 import settings
 import web
+import ./api { Colors, Created, NewPair, NewPalette, Report, Session, Trial, Vision }
 
 data Login is Json { name: Text, password: Text }
 data Joined is Json { token: Text }
-pub data Trial { number: Int, swatches: List<Text> }
-pub data Session { id: Text, status: Text, trial: Trial? }
-pub Session is Json
 
 // Starts the server, and waits until it says that it's ready.
 pub fn start() -> exec.Child {
@@ -20,17 +19,42 @@ pub fn start() -> exec.Child {
   server
 }
 
+// Starts it on a copy of an earlier release's DATA folder, which is given as `embed` reads it.
+pub fn start_on(old_files: [(Str, [u8])]) -> exec.Child {
+  io.make_folders("data")
+  for (name, bytes) in old_files { io.save("data/{name}", bytes) }
+  start()
+}
+
+pub fn kill(take server: exec.Child) { _ = exec.stop(server, :kill, 0s) }
+
 pub fn join(name: Str) -> web.Client { enter("/join", name) }
 
 pub fn log_in(name: Str) -> web.Client { enter("/login", name) }
 
 fn enter(path: Url, name: Str) -> web.Client {
   url = settings.url("URL") else panic("URL isn't set")
-  var api = web.Client { site: web.site(url) }
+  var client = web.Client { site: web.site(url) }
   login = Login { name, password: "{name} password" }
-  token = api.post_json<Joined>(path, json.encode(login)).token
-  api.auth = web.bearer_from_secret(copy token, url)
-  api
+  token = client.post_json<Joined>(path, json.encode(login)).token
+  client.auth = web.bearer_from_secret(copy token, url)
+  client
+}
+
+// Returns the new theme's id.
+pub fn add_theme(designer: web.Client, name: Str) -> Text {
+  designer.post_json<Created>("/themes", json.object().put("name", name).finish()).id
+}
+
+pub fn add_pair(designer: web.Client, theme: Str, name: Str, colors: Colors) {
+  _ = designer.post_json<Created>("/themes/{theme}/pairs", json.encode(NewPair { name, colors }))
+}
+
+data AddedPalette is Json { pairs: List<Created> }
+
+// Returns how many pairs it has.
+pub fn add_palette(designer: web.Client, theme: Str, palette: NewPalette) -> Size {
+  designer.post_json<AddedPalette>("/themes/{theme}/palette", json.encode(palette)).pairs.size
 }
 
 pub fn fix(designer: web.Client, theme: Str, names: [Text]) {
@@ -39,6 +63,23 @@ pub fn fix(designer: web.Client, theme: Str, names: [Text]) {
     method: "PUT",
     body: :json(body),
   })
+}
+
+pub fn delete(designer: web.Client, path: Url) {
+  _ = designer.request(path, web.Request { method: "DELETE" })
+}
+
+pub fn report_text(designer: web.Client, theme: Str) -> Text {
+  designer.get_json<json.RawJson>("/themes/{theme}").text()
+}
+
+// Fails if the report has a field that `Report` doesn't.
+pub fn report(designer: web.Client, theme: Str) -> Report {
+  json.decode_strict<Report>(report_text(designer, theme))
+}
+
+pub fn start_session(volunteer: web.Client, vision: Vision) -> Session {
+  volunteer.post_json<Session>("/sessions", json.object().put("vision", vision.name).finish())
 }
 
 // Answers a session until it has had `count` answers. They're right, apart from the first `wrong`
@@ -54,7 +95,7 @@ pub fn answer(volunteer: web.Client, take session: Session, count: Int, wrong: I
       2
     }
 
-    if missed < wrong and not trial.is_black_and_white() {
+    if missed < wrong and not is_black_and_white(trial) {
       choice = (choice + 1) % 3
       missed += 1
     }
@@ -66,14 +107,17 @@ pub fn answer(volunteer: web.Client, take session: Session, count: Int, wrong: I
   session
 }
 
-fn Trial.is_black_and_white(self) -> Bool { @swatches.has("#000000") and @swatches.has("#ffffff") }
+fn is_black_and_white(trial: Trial) -> Bool {
+  trial.swatches.has("#000000") and trial.swatches.has("#ffffff")
+}
 
-// Starts a deutan's next session, which has to show these colors. Answers only its first controls.
-pub fn start_check(volunteer: web.Client, first: Str, second: Str) -> Session {
-  var session = volunteer.post_json<Session>("/sessions", `{"vision":"deutan"}`)
+// Starts the volunteer's next session, which has to show these colors. Answers only its first
+// controls.
+pub fn start_check(volunteer: web.Client, vision: Vision, first: Str, second: Str) -> Session {
+  var session = start_session(volunteer, vision)
   while session.trial is some(trial) {
     if trial.swatches.has(first) and trial.swatches.has(second) { return session }
-    if not trial.is_black_and_white() { break }
+    if not is_black_and_white(trial) { break }
     session = answer(volunteer, session, trial.number)
   }
 
@@ -86,8 +130,8 @@ pub fn finish(volunteer: web.Client, take session: Session) -> Text {
 }
 
 // Answers a whole session or check right.
-pub fn judge(volunteer: web.Client, vision: Str) {
-  session = volunteer.post_json<Session>("/sessions", json.object().put("vision", vision).finish())
+pub fn judge(volunteer: web.Client, vision: Vision) {
+  session = start_session(volunteer, vision)
   if finish(volunteer, session) != "passed" { panic("a perfect session didn't pass") }
 }
 

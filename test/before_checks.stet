@@ -5,11 +5,9 @@
 // - A protan passed, though they missed the step of 100.
 // - A deutan's is open, with five trials right.
 // - A tritan's is open, and has missed the step of 100 but no control.
-import exec
-import io
-import json { Json }
 import web
-import ./steps { Session, finish, judge, log_in, start }
+import ./api { Colors, Group, PairReport, Session, Suggestion, Vision }
+import ./steps { finish, judge, kill, log_in, report, start, start_on }
 
 const old_files = embed "before-checks/"
 
@@ -18,26 +16,32 @@ const protans_session = "06648e5c5968e805bddebf4e8c69de82"
 const deutans_session = "06648e5c5a014070ae4d22335dc61374"
 const tritans_session = "06648e5c5a5b185e6d085c89d4dedf1d"
 
-data Group { answers: Int, estimate: Int?, checks: Int }
-data PairReport { suggestion: json.RawJson, lacking_evidence: List<Text>, groups: List<Group> }
-data Report is Json { pairs: List<PairReport> }
+fn pair_report(designer: web.Client) -> PairReport { report(designer, theme).pairs[0] }
 
-const unheard = Group { answers: 0, estimate: none, checks: 0 }
-
-fn pair_report(designer: web.Client) -> PairReport {
-  designer.get_json<Report>("/themes/{theme}").pairs[0]
+fn unchecked(vision: Vision, answers: Int = 0, estimate: Int? = none) -> Group {
+  Group { vision, answers, estimate, checks: 0, rejected: none }
 }
 
 // The answers, estimates and suggestion are those that the old release reported.
 fn check_old_report(pair: PairReport) {
-  (protan, monochrome) =
-    (Group { ..unheard, answers: 12 }, Group { answers: 36, estimate: 1, checks: 0 })
-  if pair.groups != [unheard, protan, unheard, unheard, monochrome] { panic("the answers changed") }
+  groups = [
+    unchecked(:typical),
+    unchecked(:protan, answers: 12),
+    unchecked(:deutan),
+    unchecked(:tritan),
+    unchecked(:monochrome, answers: 36, estimate: 1),
+  ]
+  if pair.groups != groups { panic("the answers changed") }
   if pair.lacking_evidence.size != 5 { panic("a group lacks no evidence, with no checks") }
 
-  suggestion = `{"colors":{"first":"#ff0000","second":"#333333"},"is_changed":false,`
-    + `"needed_separation":1,"most_demanding":"monochrome"}`
-  if pair.suggestion.text() != suggestion { panic("the suggestion changed") }
+  suggestion = Suggestion {
+    colors: Colors { first: "#ff0000", second: "#333333" },
+    is_changed: false,
+    needed_separation: 1,
+    most_demanding: :monochrome,
+  }
+
+  if pair.suggestion != suggestion { panic("the suggestion changed") }
 }
 
 fn resume(name: Str, session_id: Str) -> Text {
@@ -46,18 +50,16 @@ fn resume(name: Str, session_id: Str) -> Text {
 }
 
 fn main() {
-  io.make_folders("data")
-  for (name, bytes) in old_files { io.save("data/{name}", bytes) }
-  var server = start()
+  var server = start_on(old_files)
   ann = log_in("ann")
   check_old_report(pair_report(ann))
   if resume("protan", protans_session) != "passed" { panic("a finished session's status changed") }
 
   // This comes first, since counting any session would bring the pair's offer up to date.
-  _ = exec.stop(server, :kill, 0s)
+  kill(server)
   server = start()
-  judge(log_in("mono-a"), "monochrome")
-  if pair_report(ann).groups[4].checks != 1 { panic("a monochrome didn't get a check") }
+  judge(log_in("mono-a"), :monochrome)
+  if pair_report(ann).group(:monochrome).checks != 1 { panic("a monochrome didn't get a check") }
 
   if resume("deutan", deutans_session) != "passed" { panic("an open session didn't pass") }
   if resume("tritan", tritans_session) != "failed" { panic("missing black and white passed") }
@@ -65,5 +67,5 @@ fn main() {
     panic("the open sessions weren't counted as they ended")
   }
 
-  _ = exec.stop(server, :kill, 0s)
+  kill(server)
 }
