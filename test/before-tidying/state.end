@@ -1,0 +1,2 @@
+
+44421834 67061 186 2 5343
