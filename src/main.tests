@@ -6,12 +6,17 @@ import server/request_search
 import server/scenarios { Reply, TestClient, anonymous, day, stored_rows, wait }
 import server/two_worlds
 import ./clients {
-  add_pair, add_theme, answer, answer_check, judge, log_in, pair_body, palette_body, session_path,
-  sign_up, start_session,
+  add_grays, add_pair, add_theme, answer, answer_check, check, confirm, expect_nothing_to_judge,
+  finish, first_separation, fix, hear, judge, log_in, miss_at, pair_body, palette_body, restart,
+  separation_shown, session_path, sign_up, sign_up_three, start_session, swatches_shown,
+  with_server, with_theme,
 }
 import ./color
-
-fn with_server(scenario: fn()) { scenarios.run(main, scenario) }
+import ./expectations {
+  Hexes, answers_of, checks_of, colors_json, estimate_of, expect_lacking, expect_rejected,
+  expect_suggestion, group_path,
+}
+import ./vision { Vision }
 
 fn set_up_customer(name: Str) -> Customer {
   (owner, spare) = (sign_up(name), log_in(name))
@@ -20,7 +25,7 @@ fn set_up_customer(name: Str) -> Customer {
   (ink, paper) = ("{name}'s ink", "{name}'s paper")
   colors: List<(Text, Text)> = [(ink, "#555"), (paper, "#888"), ("edge", "#aaa")]
   _ = owner.post("{theme}/palette", palette_body(colors, [(ink, paper), (paper, "edge")]))
-  _ = clients.fix(owner, theme, [paper])
+  _ = fix(owner, theme, [paper])
   _ = judge(owner, count: 1, _ => true)
   Customer { people: [owner], leavers: [(spare, spare.new_request("POST", "/logout", ""))] }
 }
@@ -53,11 +58,9 @@ test "a theme needs a designer and a name" with scenarios {
 }
 
 test "a designer submits pairs, and withdraws them" with scenarios {
-  with_server(() => {
-    ann = sign_up("ann")
-    theme = add_theme(ann)
+  with_theme((ann, theme) => {
     expect ann.get("/themes").text_at("themes.0.name") == "Dusk"
-    expect ann.post("{theme}/pairs", pair_body("glass", "#ff000080")).status() == 400
+    expect ann.post("{theme}/pairs", pair_body("glass", ("#ff000080", "#393"))).status() == 400
     expect ann.post("/themes/none/pairs", pair_body("lost")).status() == 404
 
     diff = add_pair(ann, theme, "diff")
@@ -74,9 +77,7 @@ test "a designer submits pairs, and withdraws them" with scenarios {
 
 // Runs a scene in which Ann has submitted one pair. It's given her and the path of her theme.
 fn with_pair(scene: fn(TestClient, Str)) {
-  with_server(() => {
-    ann = sign_up("ann")
-    theme = add_theme(ann)
+  with_theme((ann, theme) => {
     _ = add_pair(ann, theme)
     scene(ann, theme)
   })
@@ -85,7 +86,7 @@ fn with_pair(scene: fn(TestClient, Str)) {
 test "a volunteer answers each trial once, in their latest session" with scenarios {
   with_pair((ann, _) => {
     bo = sign_up("bo")
-    expect start_session(bo, "x-ray").status() == 400
+    expect bo.post("/sessions", `{"vision":"x-ray"}`).status() == 400
     (replaced, session) = (start_session(bo), start_session(bo))
     answers = "{session_path(session)}/answers"
     expect answer(bo, replaced).status() == 404
@@ -108,7 +109,7 @@ test "trials differ only in their numbers and swatches" with scenarios {
     var session = start_session(bo)
     id = session.text_at("id")
     for number in 1..=16 {
-      trial = json.object().put("number", number).put("swatches", clients.swatches(session))
+      trial = json.object().put("number", number).put("swatches", swatches_shown(session))
       expect session.body
         == json.object()
           .put("id", id)
@@ -129,15 +130,8 @@ test "a withdrawn pair ends its sessions, and leaves the queue" with scenarios {
     expect ann.delete(theme).status() == 204
     expect answer(bo, session).status() == 410
     expect bo.get(session_path(session)).text_at("error") == "pair_withdrawn"
-    expect start_session(bo).text_at("error") == "nothing_to_judge"
+    expect_nothing_to_judge(bo)
   })
-}
-
-// The separation, to within rounding, at which the volunteer's next session would begin.
-fn first_separation(volunteer: TestClient, vision: Str) -> Int {
-  session = start_session(volunteer, vision)
-  is_control = clients.separation_shown(session) == 100
-  clients.separation_shown(if is_control { answer(volunteer, session) } else { session })
 }
 
 test "a session carries on from the last one of its group that passed" with scenarios {
@@ -145,55 +139,40 @@ test "a session carries on from the last one of its group that passed" with scen
     bo = sign_up("bo")
     expect judge(bo, separation => separation < 100).text_at("status") == "failed"
     _ = judge(bo, count: 15, _ => true)
-    expect first_separation(ann, "deutan") == 20
+    expect first_separation(ann, :deutan) == 20
 
     expect judge(bo, _ => true).text_at("status") == "passed"
-    expect first_separation(ann, "deutan") == 1
-    expect first_separation(ann, "protan") == 20
-    expect start_session(bo, each("deutan", "protan")).text_at("error") == "nothing_to_judge"
+    expect first_separation(ann, :deutan) == 1
+    expect first_separation(ann, :protan) == 20
+    expect_nothing_to_judge(bo, each(Vision.deutan, :protan))
   })
-}
-
-// Signs up three volunteers, who each pass a session with eyes that need `limit`.
-fn hear_from(vision: Str, limit: Int) -> List<TestClient> {
-  volunteers = List.filled_by(3, number => sign_up("{vision}{number}"))
-  for volunteer in volunteers {
-    session = judge(volunteer, vision, separation => separation >= limit)
-    expect session.text_at("status") == "passed"
-  }
-
-  volunteers
-}
-
-// Two of the volunteers pass the check that they're offered, with every answer right.
-fn confirm(volunteers: [TestClient], vision: Str) {
-  for volunteer in volunteers[..2] {
-    expect judge(volunteer, vision, _ => true).text_at("status") == "passed"
-  }
 }
 
 test "a designer gets colors for the most demanding group, and the groups that are missing"
     with scenarios {
   with_pair((ann, theme) => {
-    _ = judge(ann, "tritan", separation => separation >= 50)
+    _ = judge(ann, :tritan, separation => separation >= 50)
     early = ann.get(theme)
     expect early.json_at("pairs.0.suggestion") == "null"
-    expect early.json_at("pairs.0.groups.0")
+    expect early.json_at(group_path(:typical))
       == `{"vision":"typical","answers":0,"estimate":null,"checks":0,"rejected":null}`
-    expect early.json_at("pairs.0.groups.3")
+    expect early.json_at(group_path(:tritan))
       == `{"vision":"tritan","answers":12,"estimate":50,"checks":0,"rejected":null}`
     expect early.int_at("lacking_evidence.size") == 5
 
-    typicals = hear_from("typical", 1)
+    typicals = sign_up_three(:typical)
+    hear(typicals, 1, :typical)
     expect ann.get(theme).json_at("pairs.0.suggestion.colors") == early.json_at("pairs.0.colors")
 
-    (deutans, protans) = (hear_from("deutan", 16), hear_from("protan", 10))
-    confirm(typicals, "typical")
-    confirm(deutans, "deutan")
-    confirm(protans, "protan")
+    (deutans, protans) = (sign_up_three(:deutan), sign_up_three(:protan))
+    hear(deutans, 16)
+    hear(protans, 10, :protan)
+    confirm(typicals, :typical)
+    confirm(deutans)
+    confirm(protans, :protan)
     report = ann.get(theme)
     expect report.int_at("needed_separation") == 16
-    expect_lacking(report, `["tritan","monochrome"]`)
+    expect_lacking(report, [:tritan, :monochrome])
     expect report.text_at("pairs.0.suggestion.most_demanding") == "deutan"
     expect json.decode<color.ColorPair>(report.json_at("pairs.0.suggestion.colors")).separation()
       == 16
@@ -215,7 +194,7 @@ test "a theme needs the wider of two pairs' separations, whichever came first" w
     for limit in limits {
       expect ann.get(theme).json_at("needed_separation") == "null"
       for volunteer in volunteers { _ = judge(volunteer, separation => separation >= limit) }
-      confirm(volunteers, "deutan")
+      confirm(volunteers)
     }
 
     report = ann.get(theme)
@@ -228,7 +207,7 @@ test "a theme needs the wider of two pairs' separations, whichever came first" w
 
 test "failed and unfinished sessions leave the report as it was" with scenarios {
   with_pair((ann, theme) => {
-    _ = hear_from("deutan", 16)
+    hear(sign_up_three(:deutan), 16)
     (before, bo) = (ann.get(theme), sign_up("bo"))
     expect judge(bo, separation => separation < 100).text_at("status") == "failed"
     expect judge(bo, _ => false).text_at("status") == "failed"
@@ -244,12 +223,12 @@ test "a volunteer's answers still count after they leave" with scenarios {
     expect bo.delete("/me").status() == 204
     expect scenarios.becomes_true(1m, () => stored_rows("sessions").is_empty())
     expect stored_rows("judged").is_empty()
-    expect ann.get(theme).int_at("pairs.0.groups.2.answers") == 12
+    expect answers_of(ann.get(theme), :deutan) == 12
   })
 }
 
 // two_worlds can't make up a palette, so this gives it one to copy.
-fn try_palette(outsider: TestClient) { _ = clients.add_grays(outsider, add_theme(outsider)) }
+fn try_palette(outsider: TestClient) { _ = add_grays(outsider, add_theme(outsider)) }
 
 test "nobody else can learn what Ann calls her theme or her pair" with scenarios {
   two_worlds.run(with_server, worlds => {
@@ -287,7 +266,7 @@ test "nobody, even its volunteer, can tell that an open session has missed a con
     (ann, bo, cy) = (sign_up("ann"), sign_up("bo"), sign_up("cy"))
     _ = add_pair(ann, add_theme(ann))
     var session = start_session(bo)
-    while clients.separation_shown(session) < 100 { session = answer(bo, session) }
+    while separation_shown(session) < 100 { session = answer(bo, session) }
 
     // Somebody has to be able to tell the two worlds apart, so Cy keeps a note of the secret.
     _ = worlds.secretly_either(
@@ -309,10 +288,6 @@ fn note(member: TestClient, text: Str, reply: Reply) -> Reply {
   reply
 }
 
-fn deutan_answers(designer: TestClient, theme: Str) -> Int {
-  designer.get(theme).int_at("pairs.0.groups.2.answers")
-}
-
 test "sessions that end together are all counted, and a doubled answer only once" with scenarios {
   set_time_limit(120s)
   with_pair((ann, theme) => {
@@ -323,7 +298,7 @@ test "sessions that end together are all counted, and a doubled answer only once
     })
 
     expect statuses.sorted() == [200, 200, 409, 409]
-    expect deutan_answers(ann, theme) == 24
+    expect answers_of(ann.get(theme), :deutan) == 24
   })
 }
 
@@ -347,10 +322,11 @@ test "a new session that races a last answer can't get its volunteer counted twi
   with_pair((ann, theme) => {
     session = judge(ann, count: 15, _ => true)
     statuses = simulate(only: [], () => {
-      tasks.all(() => answer(ann, session).status(), () => start_session(ann, "protan").status())
+      tasks.all(() => answer(ann, session).status(), () => start_session(ann, :protan).status())
     })
 
-    expect statuses == if deutan_answers(ann, theme) == 12 { (200, 409) } else { (404, 201) }
+    expect statuses
+      == if answers_of(ann.get(theme), :deutan) == 12 { (200, 409) } else { (404, 201) }
   })
 }
 
@@ -362,11 +338,11 @@ test "whatever fails, a session is counted just when it has passed" with scenari
 
     has_passed = ann.get(session_path(session)).text_at("status") == "passed"
     if reply.end is :status(200) { expect has_passed }
-    expect deutan_answers(ann, theme) == if has_passed { 12 } else { 0 }
+    expect answers_of(ann.get(theme), :deutan) == if has_passed { 12 } else { 0 }
 
     // A client that got no reply sends its answer again.
     expect answer(ann, session).status() == if has_passed { 409 } else { 200 }
-    expect deutan_answers(ann, theme) == 12
+    expect answers_of(ann.get(theme), :deutan) == 12
   })
 }
 
@@ -375,24 +351,8 @@ test "whatever fails, a session is counted just when it has passed" with scenari
 fn start_past_control(volunteer: TestClient) -> Reply {
   loop {
     session = start_session(volunteer)
-    if clients.separation_shown(session) == 100 { return answer(volunteer, session) }
+    if separation_shown(session) == 100 { return answer(volunteer, session) }
   }
-}
-
-// Answers rightly until the pair is shown at this separation, and misses that trial.
-fn miss_at(volunteer: TestClient, take session: Reply, separation: Int) -> Reply {
-  while clients.separation_shown(session) != separation { session = answer(volunteer, session) }
-  answer(volunteer, session, is_right: false)
-}
-
-// Answers the rest rightly, and expects the session to stay open until its 16th answer.
-fn finish(volunteer: TestClient, take session: Reply) -> Reply {
-  for _ in session.int_at("trial.number")..=16 {
-    expect session.text_at("status") == "open"
-    session = answer(volunteer, session)
-  }
-
-  session
 }
 
 test "a session that misses the pair in black and white fails, and may be tried again"
@@ -402,202 +362,179 @@ test "a session that misses the pair in black and white fails, and may be tried 
     var session = start_past_control(bo)
     for separation in [20, 50, 100] { session = miss_at(bo, session, separation) }
     expect finish(bo, session).text_at("status") == "failed"
-    expect deutan_answers(ann, theme) == 0 and ann.get(theme).body == before.body
+    expect answers_of(ann.get(theme), :deutan) == 0 and ann.get(theme).body == before.body
 
     session = start_past_control(bo)
     for separation in [20, 50, 80] { session = miss_at(bo, session, separation) }
     expect finish(bo, session).text_at("status") == "passed"
-    expect deutan_answers(ann, theme) == 12
+    expect answers_of(ann.get(theme), :deutan) == 12
   })
 }
 
 // Runs a scene in which Ann has submitted red and dark gray, and three monochromes have each got a
 // session all right. It's given her, the path of her theme, and them.
 fn with_red_and_gray(scene: fn(TestClient, Str, [TestClient])) {
-  with_server(() => {
-    ann = sign_up("ann")
-    theme = add_theme(ann)
-    _ = ann.post("{theme}/pairs", pair_body("alert", "#ff0000", "#333333"))
-    scene(ann, theme, hear_from("monochrome", 1))
+  with_theme((ann, theme) => {
+    _ = add_pair(ann, theme, "alert", red_and_gray)
+    monochromes = sign_up_three(:monochrome)
+    hear(monochromes, 1, :monochrome)
+    scene(ann, theme, monochromes)
   })
 }
 
-const red_and_gray = `{"first":"#ff0000","second":"#333333"}`
-const at_32 = `{"first":"#ff0101","second":"#323232"}`
-const at_40 = `{"first":"#ff3f3f","second":"#2a2a2a"}`
-const all_but_monochrome = `["typical","protan","deutan","tritan"]`
-const all_groups = `["typical","protan","deutan","tritan","monochrome"]`
-
-fn check(monochrome: TestClient, colors: Str, wrong: Int = 0) -> Reply {
-  answer_check(monochrome, start_session(monochrome, "monochrome"), colors, wrong)
-}
-
-fn expect_suggestion(report: Reply, colors: Str, is_changed: Bool, needed: Int, group: Str) {
-  expect report.json_at("pairs.0.suggestion.colors") == colors
-  expect report.json_at("pairs.0.suggestion.is_changed") == "{is_changed}"
-  expect report.int_at("pairs.0.suggestion.needed_separation") == needed
-  expect report.text_at("pairs.0.suggestion.most_demanding") == group
-  expect report.int_at("needed_separation") == needed
-}
-
-fn expect_lacking(report: Reply, groups: Str) {
-  expect report.json_at("pairs.0.lacking_evidence") == groups
-  expect report.json_at("lacking_evidence") == groups
-}
+const red_and_gray: Hexes = ("#ff0000", "#333333")
+const at_32: Hexes = ("#ff0101", "#323232")
+const at_40: Hexes = ("#ff3f3f", "#2a2a2a")
+const all_but_monochrome: List<Vision> = [:typical, :protan, :deutan, :tritan]
 
 test "a group that never saw the suggested colors lacks evidence" with scenarios {
   with_red_and_gray((ann, theme, _) => {
     report = ann.get(theme)
-    expect_suggestion(report, red_and_gray, false, 1, "monochrome")
-    expect_lacking(report, all_groups)
+    expect_suggestion(report, red_and_gray, 1, :monochrome, is_changed: false)
+    expect_lacking(report, Vision.all)
     expect_monochromes(report, checks: 0)
   })
 }
 
 // Checks never move the answers or the estimate.
-fn expect_monochromes(report: Reply, checks: Int, rejected: Str = "null") {
-  expect report.json_at("pairs.0.groups.4")
+fn expect_monochromes(report: Reply, checks: Int, rejected: Hexes? = none) {
+  colors = if rejected is some(hexes) { colors_json(hexes) } else { "null" }
+  expect report.json_at(group_path(:monochrome))
     == `{"vision":"monochrome","answers":36,"estimate":1,`
-      + "\"checks\":{checks},\"rejected\":{rejected}}"
+      + "\"checks\":{checks},\"rejected\":{colors}}"
 }
 
 test "a group with enough answers gets a check, and another an ordinary session" with scenarios {
   with_red_and_gray((ann, _, monochromes) => {
-    expect check(monochromes[0], red_and_gray, wrong: each(0, 5)).text_at("status") == "passed"
-    expect first_separation(ann, "protan") == 20
+    check(monochromes[0], red_and_gray, :monochrome, wrong: each(0, 5))
+    expect first_separation(ann, :protan) == 20
   })
 }
 
 test "two checks that are more than four in five right confirm a suggestion" with scenarios {
   with_red_and_gray((ann, theme, monochromes) => {
-    for volunteer in monochromes[..2] { _ = check(volunteer, red_and_gray, wrong: 2) }
+    for volunteer in monochromes[..2] { check(volunteer, red_and_gray, :monochrome, wrong: 2) }
     report = ann.get(theme)
-    expect_suggestion(report, red_and_gray, false, 1, "monochrome")
+    expect_suggestion(report, red_and_gray, 1, :monochrome, is_changed: false)
     expect_monochromes(report, checks: 2)
     expect_lacking(report, all_but_monochrome)
-    expect_nothing_to_judge(monochromes[2])
+    expect_nothing_to_judge(monochromes[2], :monochrome)
 
     // The group's step is where its last ordinary session left it.
-    expect first_separation(ann, "monochrome") == 1
+    expect first_separation(ann, :monochrome) == 1
   })
 }
 
-fn expect_nothing_to_judge(volunteer: TestClient) {
-  refusal = start_session(volunteer, "monochrome")
-  expect refusal.status() == 409 and refusal.text_at("error") == "nothing_to_judge"
-}
-
 // The first two monochromes check these colors, and get 19 of 24 right.
-fn reject(monochromes: [TestClient], colors: Str) {
-  _ = check(monochromes[0], colors, wrong: 2)
-  _ = check(monochromes[1], colors, wrong: 3)
+fn reject(monochromes: [TestClient], colors: Hexes) {
+  check(monochromes[0], colors, :monochrome, wrong: 2)
+  check(monochromes[1], colors, :monochrome, wrong: 3)
 }
 
 test "each rejection moves the suggestion a step wider, and outlasts a restart" with scenarios {
   with_red_and_gray((ann, theme, monochromes) => {
     reject(monochromes, red_and_gray)
     first = ann.get(theme)
-    expect_suggestion(first, at_32, true, 32, "monochrome")
+    expect_suggestion(first, at_32, 32, :monochrome)
     expect_monochromes(first, checks: 0, rejected: red_and_gray)
-    expect_lacking(first, all_groups)
+    expect_lacking(first, Vision.all)
 
     reject(monochromes, at_32)
     second = ann.get(theme)
-    expect_suggestion(second, at_40, true, 40, "monochrome")
+    expect_suggestion(second, at_40, 40, :monochrome)
     expect_monochromes(second, checks: 0, rejected: at_32)
 
-    scenarios.kill()
-    scenarios.start([])
+    restart()
     expect ann.get(theme).body == second.body
-    _ = check(monochromes[0], at_40)
+    check(monochromes[0], at_40, :monochrome)
   })
 }
 
 test "one check decides nothing, and one that misses a control may be tried again" with scenarios {
   with_red_and_gray((ann, theme, monochromes) => {
-    expect check(monochromes[0], red_and_gray, wrong: 12).text_at("status") == "passed"
+    check(monochromes[0], red_and_gray, :monochrome, wrong: 12)
     report = ann.get(theme)
-    expect_suggestion(report, red_and_gray, false, 1, "monochrome")
+    expect_suggestion(report, red_and_gray, 1, :monochrome, is_changed: false)
     expect_monochromes(report, checks: 1)
-    expect_nothing_to_judge(monochromes[0])
+    expect_nothing_to_judge(monochromes[0], :monochrome)
 
     bo = monochromes[1]
-    missed = finish(bo, miss_at(bo, start_session(bo, "monochrome"), 100))
+    missed = finish(bo, miss_at(bo, start_session(bo, :monochrome), 100))
     expect missed.text_at("status") == "failed"
     expect ann.get(theme).body == report.body
-    expect check(bo, red_and_gray).text_at("status") == "passed"
+    check(bo, red_and_gray, :monochrome)
   })
 }
 
 test "a check counts for the colors that it showed, though the suggestion has moved"
     with scenarios {
   with_red_and_gray((ann, theme, monochromes) => {
-    started = monochromes.map(volunteer => start_session(volunteer, "monochrome"))
-    _ = answer_check(monochromes[0], started[0], red_and_gray, wrong: 2)
-    _ = answer_check(monochromes[1], started[1], red_and_gray, wrong: 3)
-    expect_suggestion(ann.get(theme), at_32, true, 32, "monochrome")
+    started = monochromes.map(volunteer => start_session(volunteer, :monochrome))
+    answer_check(monochromes[0], started[0], red_and_gray, wrong: 2)
+    answer_check(monochromes[1], started[1], red_and_gray, wrong: 3)
+    expect_suggestion(ann.get(theme), at_32, 32, :monochrome)
 
-    _ = answer_check(monochromes[2], started[2], red_and_gray)
+    answer_check(monochromes[2], started[2], red_and_gray)
     report = ann.get(theme)
-    expect_suggestion(report, red_and_gray, false, 1, "monochrome")
+    expect_suggestion(report, red_and_gray, 1, :monochrome, is_changed: false)
     expect_monochromes(report, checks: 3)
     expect_lacking(report, all_but_monochrome)
-    expect_nothing_to_judge(monochromes[0])
+    expect_nothing_to_judge(monochromes[0], :monochrome)
   })
 }
 
 test "a group has to check again when another group moves the suggestion" with scenarios {
-  with_server(() => {
-    ann = sign_up("ann")
-    theme = add_theme(ann)
-    _ = ann.post("{theme}/pairs", pair_body("grays", "#808080", "#858585"))
-    deutans = hear_from("deutan", 1)
-    confirm(deutans, "deutan")
-    expect_lacking(ann.get(theme), `["typical","protan","tritan","monochrome"]`)
+  with_theme((ann, theme) => {
+    _ = add_pair(ann, theme, "grays", ("#808080", "#858585"))
+    deutans = sign_up_three(:deutan)
+    hear(deutans, 1)
+    confirm(deutans)
+    expect_lacking(ann.get(theme), [:typical, :protan, :tritan, :monochrome])
 
-    _ = hear_from("protan", 8)
-    (report, wider) = (ann.get(theme), `{"first":"#787878","second":"#8d8d8d"}`)
-    expect_suggestion(report, wider, true, 8, "protan")
-    expect_lacking(report, all_groups)
-    expect report.int_at("pairs.0.groups.2.checks") == 0
+    hear(sign_up_three(:protan), 8, :protan)
+    report = ann.get(theme)
+    wider: Hexes = ("#787878", "#8d8d8d")
+    expect_suggestion(report, wider, 8, :protan)
+    expect_lacking(report, Vision.all)
+    expect checks_of(report, :deutan) == 0
     started = deutans.map(deutan => start_session(deutan))
-    for at, deutan in deutans { _ = answer_check(deutan, started[at], wider) }
+    for at, deutan in deutans { answer_check(deutan, started[at], wider) }
   })
 }
 
 test "a volunteer who hasn't judged a pair gets its check, and then an ordinary session"
     with scenarios {
   with_red_and_gray((ann, theme, _) => {
-    _ = check(ann, red_and_gray)
-    expect first_separation(ann, "monochrome") == 1
-    _ = judge(ann, "monochrome", _ => true)
-    expect ann.get(theme).int_at("pairs.0.groups.4.answers") == 48
-    expect_nothing_to_judge(ann)
+    check(ann, red_and_gray, :monochrome)
+    expect first_separation(ann, :monochrome) == 1
+    _ = judge(ann, :monochrome, _ => true)
+    expect answers_of(ann.get(theme), :monochrome) == 48
+    expect_nothing_to_judge(ann, :monochrome)
   })
 }
 
 test "a withdrawn pair ends its checks, and leaves none behind" with scenarios {
   with_red_and_gray((ann, theme, monochromes) => {
-    _ = check(monochromes[0], red_and_gray)
-    open = judge(monochromes[1], "monochrome", 15, _ => true)
+    check(monochromes[0], red_and_gray, :monochrome)
+    open = judge(monochromes[1], :monochrome, 15, _ => true)
     expect ann.delete(theme).status() == 204
     expect answer(monochromes[1], open).status() == 410
     expect stored_rows("checks").is_empty() and stored_rows("offers").is_empty()
-    expect_nothing_to_judge(monochromes[2])
+    expect_nothing_to_judge(monochromes[2], :monochrome)
   })
 }
 
 test "checks that end together are all counted, and a doubled answer only once" with scenarios {
   set_time_limit(120s)
   with_red_and_gray((ann, theme, monochromes) => {
-    open = monochromes[..2].map(volunteer => judge(volunteer, "monochrome", 15, _ => true))
+    open = monochromes[..2].map(volunteer => judge(volunteer, :monochrome, 15, _ => true))
     statuses = simulate(only: [], () => {
       tasks.map_index(4, i => answer(monochromes[i % 2], open[i % 2]).status())
     })
 
     expect statuses.sorted() == [200, 200, 409, 409]
     expect_monochromes(ann.get(theme), checks: 2)
-    expect_nothing_to_judge(monochromes[2])
+    expect_nothing_to_judge(monochromes[2], :monochrome)
   })
 }
 
@@ -605,8 +542,8 @@ test "whatever fails, a rejection and its new offer are saved just when the chec
     with scenarios {
   set_time_limit(120s)
   with_red_and_gray((ann, theme, monochromes) => {
-    _ = check(monochromes[0], red_and_gray, wrong: 12)
-    open = judge(monochromes[1], "monochrome", 15, _ => true)
+    check(monochromes[0], red_and_gray, :monochrome, wrong: 12)
+    open = judge(monochromes[1], :monochrome, 15, _ => true)
     reply = simulate(() => answer(monochromes[1], open))
 
     has_passed = monochromes[1].get(session_path(open)).text_at("status") == "passed"
@@ -619,34 +556,31 @@ test "whatever fails, a rejection and its new offer are saved just when the chec
       expect_monochromes(report, checks: 1)
     }
 
-    _ = check(monochromes[2], if has_passed { at_32 } else { red_and_gray })
+    check(monochromes[2], if has_passed { at_32 } else { red_and_gray }, :monochrome)
   })
 }
 
 // The first two deutans each check the suggested colors, and miss `wrong` of their twelve trials.
 fn check_suggestion(designer: TestClient, theme: Str, deutans: [TestClient], wrong: Int) {
-  colors = designer.get(theme).json_at("pairs.0.suggestion.colors")
-  for deutan in deutans[..2] {
-    _ = answer_check(deutan, start_session(deutan), colors, wrong)
-  }
+  (report, path) = (designer.get(theme), "pairs.0.suggestion.colors")
+  colors = (report.text_at("{path}.first"), report.text_at("{path}.second"))
+  for deutan in deutans[..2] { check(deutan, colors, wrong: wrong) }
 }
 
 test "a pair stays wider than its rejected colors when its estimate falls" with scenarios {
-  with_server(() => {
-    ann = sign_up("ann")
-    theme = add_theme(ann)
-    _ = ann.post("{theme}/pairs", pair_body("grays", "#808080", "#888888"))
-    deutans = hear_from("deutan", 16)
+  with_theme((ann, theme) => {
+    _ = add_pair(ann, theme, "grays", ("#808080", "#888888"))
+    deutans = sign_up_three(:deutan)
+    hear(deutans, 16)
     for wrong in [3, 3, 3, 0] { check_suggestion(ann, theme, deutans, wrong) }
-    confirmed = `{"first":"#5c5c5c","second":"#afafaf"}`
-    expect_suggestion(ann.get(theme), confirmed, true, 32, "deutan")
-    expect ann.get(theme).json_at("pairs.0.groups.2.rejected")
-      == `{"first":"#646464","second":"#a5a5a5"}`
+    confirmed = ("#5c5c5c", "#afafaf")
+    expect_suggestion(ann.get(theme), confirmed, 32)
+    expect_rejected(ann.get(theme), :deutan, ("#646464", "#a5a5a5"))
 
     for name in ["di", "ed", "flo"] { _ = judge(sign_up(name), _ => true) }
     report = ann.get(theme)
-    expect report.int_at("pairs.0.groups.2.estimate") == 1
-    expect_suggestion(report, confirmed, true, 32, "deutan")
-    expect_lacking(report, `["typical","protan","tritan","monochrome"]`)
+    expect estimate_of(report, :deutan) == 1
+    expect_suggestion(report, confirmed, 32)
+    expect_lacking(report, [:typical, :protan, :tritan, :monochrome])
   })
 }

@@ -1,30 +1,20 @@
 // These tests run the real server, on themes that have a palette.
-import json
 import tasks
-import server/scenarios { Reply, TestClient, anonymous, stored_rows }
+import server/scenarios { TestClient, anonymous, stored_rows }
 import server/two_worlds
 import ./clients {
-  add_grays, add_pair, add_theme, answer, answer_check, fix, grays, judge, pair_body, palette_body,
-  sign_up, start_session,
+  add_grays, add_pair, add_theme, answer, answer_check, before_rejection, check,
+  expect_nothing_to_judge, fix, grays, hear, judge, pair_body, palette_body, primaries,
+  report_after_fixing, restart, separation_shown, session_path, sign_up, sign_up_three,
+  start_session, swatches_shown, with_grays, with_server, with_theme, withdraw,
 }
-import ./main
+import ./expectations {
+  Hexes, answers_of, checks_of, colors_json, expect_blocked, expect_palette, expect_rejected,
+  expect_suggestion, fixed_names, lacks_evidence, texts_at,
+}
+import ./vision { Vision }
 
 with scenarios
-
-fn with_server(scene: fn()) { scenarios.run(main.main, scene) }
-
-// Runs a scene in which Ann has an empty theme. It's given her and its path.
-fn with_theme(scene: fn(TestClient, Str)) {
-  with_server(() => {
-    ann = sign_up("ann")
-    scene(ann, add_theme(ann))
-  })
-}
-
-// Reads a field of each item of a list.
-fn texts_at(reply: Reply, list: Str, field: Str) -> List<Text> {
-  List.filled_by(reply.int_at("{list}.size"), at => reply.text_at("{list}.{at}{field}"))
-}
 
 test "a palette's pairs join the theme in order, as if they were submitted singly" {
   with_theme((ann, theme) => {
@@ -33,13 +23,11 @@ test "a palette's pairs join the theme in order, as if they were submitted singl
     expect texts_at(reply, "pairs", ".name") == ["note / text", "dim / text"]
     expect texts_at(ann.get(theme), "pairs", ".id") == texts_at(reply, "pairs", ".id")
 
-    single = ann.post("{theme}/pairs", pair_body("note / text", "#888", "#808080"))
+    single = ann.post("{theme}/pairs", pair_body("note / text", ("#888", "#808080")))
     expect reply.json_at("pairs.0")
       == single.body.replace(single.text_at("id"), reply.text_at("pairs.0.id"))
   })
 }
-
-const primaries: List<(Text, Text)> = [("red", "#d33"), ("green", "#393"), ("blue", "#36c")]
 
 test "without pairs, each color is paired with every later one" {
   with_theme((ann, theme) => {
@@ -137,68 +125,6 @@ test "nobody else can learn what Ann calls her colors" {
   })
 }
 
-fn sign_up_three(vision: Str) -> List<TestClient> {
-  List.filled_by(3, number => sign_up("{vision}{number}"))
-}
-
-// Each volunteer passes their next session, and is right just at steps of `limit` or more.
-fn hear(volunteers: [TestClient], limit: Int, vision: Str = "deutan") {
-  for volunteer in volunteers {
-    expect judge(volunteer, vision, separation => separation >= limit).text_at("status") == "passed"
-  }
-}
-
-// Runs a scene in which Ann has submitted the grays, and three deutans need `limit` in both pairs.
-// It's given her, the path of her theme, and them.
-fn with_grays(limit: Int, scene: fn(TestClient, Str, [TestClient])) {
-  with_theme((ann, theme) => {
-    _ = add_grays(ann, theme)
-    deutans = sign_up_three("deutan")
-    for _ in 0..2 { hear(deutans, limit) }
-    scene(ann, theme, deutans)
-  })
-}
-
-fn colors_json(first: Str, second: Str) -> Text {
-  json.object().put("first", first).put("second", second).finish()
-}
-
-fn expect_suggested(report: Reply, colors: Str) {
-  expect report.text_at("palette.status") == "suggested"
-  expect report.json_at("palette.blocking") == "[]"
-  expect texts_at(report, "palette.colors", ".suggested").join(" ") == colors
-}
-
-// Expects the pairs at these positions to be in the way, and nothing to be suggested.
-fn expect_blocked(report: Reply, status: Str, positions: [Int]) {
-  expect report.text_at("palette.status") == status
-  expect texts_at(report, "palette.blocking", "")
-    == positions.map(at => report.text_at("pairs.{at}.id"))
-  for at in 0..3 {
-    expect report.json_at("palette.colors.{at}.suggested") == "null"
-  }
-
-  for at in 0..2 { expect report.json_at("pairs.{at}.suggestion") == "null" }
-  expect report.json_at("needed_separation") == "null"
-}
-
-fn expect_changed(report: Reply, at: Int, colors: (Str, Str), need: Int, group: Str = "deutan") {
-  expect report.json_at("pairs.{at}.suggestion.colors") == colors_json(colors.0, colors.1)
-  expect report.json_at("pairs.{at}.suggestion.is_changed") == "true"
-  expect report.int_at("pairs.{at}.suggestion.needed_separation") == need
-  expect report.text_at("pairs.{at}.suggestion.most_demanding") == group
-}
-
-// The deutan's next session is a check of these colors, which they pass.
-fn check(deutan: TestClient, first: Str, second: Str, wrong: Int = 0) {
-  ended = answer_check(deutan, start_session(deutan), colors_json(first, second), wrong)
-  expect ended.text_at("status") == "passed"
-}
-
-fn withdraw(designer: TestClient, theme: Str, at: Int) {
-  expect designer.delete("/pairs/{designer.get(theme).text_at("pairs.{at}.id")}").status() == 204
-}
-
 test "a palette waits until every pair has a need, and then has one suggestion for each color" {
   with_theme((ann, theme) => {
     expect ann.get(theme).json_at("palette") == "null"
@@ -207,117 +133,112 @@ test "a palette waits until every pair has a need, and then has one suggestion f
     expect ann.get(theme).json_at("palette.colors.0")
       == `{"name":"dim","color":"#555555","suggested":null,"is_fixed":false}`
 
-    deutans = sign_up_three("deutan")
+    deutans = sign_up_three(:deutan)
     hear(deutans, 16)
     expect_blocked(ann.get(theme), "waiting", [1])
 
     hear(deutans, 16)
     report = ann.get(theme)
-    expect report.int_at("pairs.1.groups.2.answers") == 36
+    expect answers_of(report, :deutan, at: 1) == 36
     expect texts_at(report, "palette.colors", ".name") == ["dim", "text", "note"]
-    expect_suggested(report, "#484848 #6f6f6f #989898")
-    expect_changed(report, 0, ("#484848", "#6f6f6f"), 16)
-    expect_changed(report, 1, ("#6f6f6f", "#989898"), 16)
+    expect_palette(report, "#484848 #6f6f6f #989898")
+    expect_suggestion(report, ("#484848", "#6f6f6f"), 16)
+    expect_suggestion(report, ("#6f6f6f", "#989898"), 16, at: 1)
     expect report.int_at("needed_separation") == 16
-    check(deutans[0], "#484848", "#6f6f6f")
+    check(deutans[0], ("#484848", "#6f6f6f"))
   })
 }
 
 test "a palette that nothing fits says which pairs block it, until one is withdrawn" {
   with_grays(64, (ann, theme, deutans) => {
     expect_blocked(ann.get(theme), "no_fit", [0, 1])
-    refusal = start_session(deutans[0])
-    expect refusal.status() == 409 and refusal.text_at("error") == "nothing_to_judge"
+    expect_nothing_to_judge(deutans[0])
 
     withdraw(ann, theme, 1)
-    expect_suggested(ann.get(theme), "#212121 #bebebe #888888")
+    expect_palette(ann.get(theme), "#212121 #bebebe #888888")
 
     withdraw(ann, theme, 0)
-    expect_suggested(ann.get(theme), "#555555 #808080 #888888")
+    expect_palette(ann.get(theme), "#555555 #808080 #888888")
     expect add_grays(ann, theme).text_at("error") == "palette_exists"
   })
 }
 
-fn deutans_lack(report: Reply, at: Int) -> Bool {
-  texts_at(report, "pairs.{at}.lacking_evidence", "").has("deutan")
-}
-
 test "a rejection on one pair moves another's colors, which then have to be checked again" {
   with_grays(16, (ann, theme, deutans) => {
-    for deutan in deutans[..2] { check(deutan, "#484848", "#6f6f6f") }
-    expect not deutans_lack(ann.get(theme), 0) and deutans_lack(ann.get(theme), 1)
+    for deutan in deutans[..2] { check(deutan, ("#484848", "#6f6f6f")) }
+    expect not lacks_evidence(ann.get(theme), :deutan)
+      and lacks_evidence(ann.get(theme), :deutan, at: 1)
 
-    for deutan in deutans[..2] { check(deutan, "#6f6f6f", "#989898", wrong: 3) }
+    for deutan in deutans[..2] { check(deutan, ("#6f6f6f", "#989898"), wrong: 3) }
     report = ann.get(theme)
-    expect_suggested(report, "#434343 #6a6a6a #9e9e9e")
-    expect_changed(report, 0, ("#434343", "#6a6a6a"), 16)
-    expect_changed(report, 1, ("#6a6a6a", "#9e9e9e"), 20)
-    expect report.int_at("pairs.0.groups.2.checks") == 0 and deutans_lack(report, 0)
+    expect_palette(report, "#434343 #6a6a6a #9e9e9e")
+    expect_suggestion(report, ("#434343", "#6a6a6a"), 16)
+    expect_suggestion(report, ("#6a6a6a", "#9e9e9e"), 20, at: 1)
+    expect checks_of(report, :deutan) == 0 and lacks_evidence(report, :deutan)
 
-    scenarios.kill()
-    scenarios.start([])
+    restart()
     expect ann.get(theme).body == report.body
-    check(deutans[0], "#434343", "#6a6a6a")
+    check(deutans[0], ("#434343", "#6a6a6a"))
   })
 }
 
 test "another group's need moves the palette, and withdrawing its pair moves it back" {
   with_grays(16, (ann, theme, deutans) => {
-    hear(sign_up_three("protan"), 20, "protan")
+    hear(sign_up_three(:protan), 20, :protan)
     report = ann.get(theme)
-    expect_suggested(report, "#434343 #737373 #9d9d9d")
-    expect_changed(report, 0, ("#434343", "#737373"), 20, "protan")
-    expect_changed(report, 1, ("#737373", "#9d9d9d"), 16)
+    expect_palette(report, "#434343 #737373 #9d9d9d")
+    expect_suggestion(report, ("#434343", "#737373"), 20, :protan)
+    expect_suggestion(report, ("#737373", "#9d9d9d"), 16, at: 1)
 
     withdraw(ann, theme, 0)
-    expect_suggested(ann.get(theme), "#555555 #6f6f6f #989898")
-    check(deutans[0], "#6f6f6f", "#989898")
+    expect_palette(ann.get(theme), "#555555 #6f6f6f #989898")
+    check(deutans[0], ("#6f6f6f", "#989898"))
   })
 }
 
 test "a palette that stops fitting offers no check of its old colors, but an open one still counts" {
   with_grays(16, (ann, theme, deutans) => {
     open = start_session(deutans[0])
-    protans = sign_up_three("protan")
-    hear(protans, 100, "protan")
+    protans = sign_up_three(:protan)
+    hear(protans, 100, :protan)
     expect_blocked(ann.get(theme), "no_fit", [0, 1])
-    expect start_session(deutans[1]).text_at("error") == "nothing_to_judge"
+    expect_nothing_to_judge(deutans[1])
 
-    _ = answer_check(deutans[0], open, colors_json("#484848", "#6f6f6f"))
+    answer_check(deutans[0], open, ("#484848", "#6f6f6f"))
     expect stored_rows("checks").size == 1 and stored_rows("offers").is_empty()
   })
 }
 
 test "a late check can undo a rejection, and so move the whole palette back" {
   with_grays(16, (ann, theme, deutans) => {
-    (open, shown) =
-      (deutans.map(deutan => start_session(deutan)), colors_json("#484848", "#6f6f6f"))
-    for at in 0..2 { _ = answer_check(deutans[at], open[at], shown, wrong: 3) }
-    expect_suggested(ann.get(theme), "#434343 #737373 #9d9d9d")
+    open = deutans.map(deutan => start_session(deutan))
+    shown: Hexes = ("#484848", "#6f6f6f")
+    for at in 0..2 { answer_check(deutans[at], open[at], shown, wrong: 3) }
+    expect_palette(ann.get(theme), "#434343 #737373 #9d9d9d")
 
-    _ = answer_check(deutans[2], open[2], shown)
-    expect_suggested(ann.get(theme), "#484848 #6f6f6f #989898")
-    expect not deutans_lack(ann.get(theme), 0)
-    check(deutans[0], "#6f6f6f", "#989898")
+    answer_check(deutans[2], open[2], shown)
+    expect_palette(ann.get(theme), "#484848 #6f6f6f #989898")
+    expect not lacks_evidence(ann.get(theme), :deutan)
+    check(deutans[0], ("#6f6f6f", "#989898"))
   })
 }
 
 test "a single pair is solved alone, beside a palette and after it" {
   with_theme((ann, theme) => {
-    _ = ann.post("{theme}/pairs", pair_body("single", "#808080", "#888888"))
-    deutans = sign_up_three("deutan")
+    _ = add_pair(ann, theme, "single", ("#808080", "#888888"))
+    deutans = sign_up_three(:deutan)
     hear(deutans, 16)
     alone = ann.get(theme)
     expect alone.json_at("palette") == "null"
 
     _ = add_grays(ann, theme)
     expect ann.get(theme).text_at("palette.status") == "waiting"
-    expect_changed(ann.get(theme), 0, ("#6f6f6f", "#999999"), 16)
+    expect_suggestion(ann.get(theme), ("#6f6f6f", "#999999"), 16)
     open = start_session(deutans[0])
 
     expect ann.delete("{theme}/palette").status() == 204
     expect ann.get(theme).body == alone.body
-    _ = answer_check(deutans[0], open, colors_json("#6f6f6f", "#999999"))
+    answer_check(deutans[0], open, ("#6f6f6f", "#999999"))
   })
 }
 
@@ -334,18 +255,9 @@ test "three colors with no list of pairs are solved for all three pairs" {
     each((primaries, "#e13333 #35a135 #2f5fbf"), (numbered_grays(3), "#636363 #777777 #8c8c8c"))
   with_theme((ann, theme) => {
     _ = ann.post("{theme}/palette", palette_body(colors))
-    deutans = sign_up_three("deutan")
+    deutans = sign_up_three(:deutan)
     for _ in 0..3 { hear(deutans, 8) }
-    expect_suggested(ann.get(theme), suggested)
-  })
-}
-
-// Runs a scene in which the grays need 16, and a deutan has one right answer left to give in the
-// check that rejects dim and text. It's given Ann, her theme, the deutans and that check.
-fn before_rejection(scene: fn(TestClient, Str, [TestClient], Reply)) {
-  with_grays(16, (ann, theme, deutans) => {
-    check(deutans[1], "#484848", "#6f6f6f", wrong: 12)
-    scene(ann, theme, deutans, judge(deutans[0], count: 15, _ => true))
+    expect_palette(ann.get(theme), suggested)
   })
 }
 
@@ -354,15 +266,15 @@ test "whatever fails, the palette and its offers move just when the rejection ha
   before_rejection((ann, theme, deutans, open) => {
     reply = simulate(() => answer(deutans[0], open))
 
-    has_passed = deutans[0].get(clients.session_path(open)).text_at("status") == "passed"
+    has_passed = deutans[0].get(session_path(open)).text_at("status") == "passed"
     if reply.end is :status(200) { expect has_passed }
     if has_passed {
-      expect_suggested(ann.get(theme), "#434343 #737373 #9d9d9d")
-      check(deutans[1], "#434343", "#737373")
-      check(deutans[1], "#737373", "#9d9d9d")
+      expect_palette(ann.get(theme), "#434343 #737373 #9d9d9d")
+      check(deutans[1], ("#434343", "#737373"))
+      check(deutans[1], ("#737373", "#9d9d9d"))
     } else {
-      expect_suggested(ann.get(theme), "#484848 #6f6f6f #989898")
-      check(deutans[1], "#6f6f6f", "#989898")
+      expect_palette(ann.get(theme), "#484848 #6f6f6f #989898")
+      check(deutans[1], ("#6f6f6f", "#989898"))
     }
   })
 }
@@ -376,87 +288,66 @@ test "a rejection that races the other pair's withdrawal leaves the offer on the
     })
 
     expect statuses == (200, 204)
-    expect_suggested(ann.get(theme), "#525252 #848484 #888888")
-    check(deutans[2], "#525252", "#848484")
+    expect_palette(ann.get(theme), "#525252 #848484 #888888")
+    check(deutans[2], ("#525252", "#848484"))
   })
-}
-
-// Ann fixes just these colors. Returns her report, which has to say so.
-fn report_after_fixing(ann: TestClient, theme: Str, names: [Text]) -> Reply {
-  expect fix(ann, theme, names).status() == 204
-  report = ann.get(theme)
-  expect fixed_names(report).sorted() == names.sorted()
-  report
-}
-
-fn fixed_names(report: Reply) -> List<Text> {
-  var names = List<Text>()
-  for at, name in texts_at(report, "palette.colors", ".name") {
-    if report.json_at("palette.colors.{at}.is_fixed") == "true" { names.push(name) }
-  }
-
-  names
 }
 
 test "a fixed color is suggested as it was submitted, and the checks follow at once" {
   with_grays(16, (ann, theme, deutans) => {
-    expect_suggested(ann.get(theme), "#484848 #6f6f6f #989898")
+    expect_palette(ann.get(theme), "#484848 #6f6f6f #989898")
     expect fixed_names(ann.get(theme)).is_empty()
 
     report = report_after_fixing(ann, theme, ["text"])
-    expect_suggested(report, "#555555 #808080 #aaaaaa")
-    expect report.json_at("pairs.0.suggestion.colors") == colors_json("#555555", "#808080")
-    expect report.json_at("pairs.0.suggestion.is_changed") == "false"
-    expect report.int_at("pairs.0.suggestion.needed_separation") == 16
-    expect_changed(report, 1, ("#808080", "#aaaaaa"), 16)
+    expect_palette(report, "#555555 #808080 #aaaaaa")
+    expect_suggestion(report, ("#555555", "#808080"), 16, is_changed: false)
+    expect_suggestion(report, ("#808080", "#aaaaaa"), 16, at: 1)
     open = start_session(deutans[0])
 
-    scenarios.kill()
-    scenarios.start([])
+    restart()
     expect ann.get(theme).body == report.body
-    _ = answer_check(deutans[0], open, colors_json("#555555", "#808080"))
-    check(deutans[0], "#808080", "#aaaaaa")
+    answer_check(deutans[0], open, ("#555555", "#808080"))
+    check(deutans[0], ("#808080", "#aaaaaa"))
   })
 }
 
 test "each list of fixed colors replaces the last" {
   with_grays(16, (ann, theme, _) => {
     first = report_after_fixing(ann, theme, ["text"])
-    expect_suggested(report_after_fixing(ann, theme, ["note"]), "#393939 #5f5f5f #888888")
-    expect_suggested(report_after_fixing(ann, theme, ["dim"]), "#555555 #7d7d7d #a7a7a7")
-    expect_suggested(report_after_fixing(ann, theme, ["text", "dim"]), "#555555 #808080 #aaaaaa")
+    expect_palette(report_after_fixing(ann, theme, ["note"]), "#393939 #5f5f5f #888888")
+    expect_palette(report_after_fixing(ann, theme, ["dim"]), "#555555 #7d7d7d #a7a7a7")
+    expect_palette(report_after_fixing(ann, theme, ["text", "dim"]), "#555555 #808080 #aaaaaa")
     expect report_after_fixing(ann, theme, ["text"]).body == first.body
   })
 }
 
 test "fixing and freeing a color keeps the counted checks and the open ones" {
   with_grays(16, (ann, theme, deutans) => {
-    for deutan in deutans[..2] { check(deutan, "#484848", "#6f6f6f") }
+    for deutan in deutans[..2] { check(deutan, ("#484848", "#6f6f6f")) }
     open = start_session(deutans[2])
 
     fixed = report_after_fixing(ann, theme, ["text"])
-    expect fixed.int_at("pairs.0.groups.2.checks") == 0 and deutans_lack(fixed, 0)
-    expect deutans[2].get(clients.session_path(open)).body == open.body
-    ended = answer_check(deutans[2], open, colors_json("#6f6f6f", "#989898"))
-    expect ended.text_at("status") == "passed"
+    expect checks_of(fixed, :deutan) == 0 and lacks_evidence(fixed, :deutan)
+    expect deutans[2].get(session_path(open)).body == open.body
+    answer_check(deutans[2], open, ("#6f6f6f", "#989898"))
 
     freed = report_after_fixing(ann, theme, [])
-    expect_suggested(freed, "#484848 #6f6f6f #989898")
-    expect freed.int_at("pairs.0.groups.2.checks") == 2 and not deutans_lack(freed, 0)
-    expect freed.int_at("pairs.1.groups.2.checks") == 1
-    check(deutans[0], "#6f6f6f", "#989898")
+    expect_palette(freed, "#484848 #6f6f6f #989898")
+    expect checks_of(freed, :deutan) == 2 and not lacks_evidence(freed, :deutan)
+    expect checks_of(freed, :deutan, at: 1) == 1
+    check(deutans[0], ("#6f6f6f", "#989898"))
   })
 }
 
 test "a rejection moves only the free color" {
   with_grays(16, (ann, theme, deutans) => {
     _ = fix(ann, theme, ["text"])
-    for deutan in deutans[..2] { check(deutan, "#555555", "#808080") }
-    for deutan in deutans[..2] { check(deutan, "#808080", "#aaaaaa", wrong: 3) }
+    for deutan in deutans[..2] { check(deutan, ("#555555", "#808080")) }
+    for deutan in deutans[..2] { check(deutan, ("#808080", "#aaaaaa"), wrong: 3) }
     report = ann.get(theme)
-    expect_suggested(report, "#555555 #808080 #b5b5b5")
-    expect_changed(report, 1, ("#808080", "#b5b5b5"), 20)
-    expect not deutans_lack(report, 0)
+    expect_palette(report, "#555555 #808080 #b5b5b5")
+    expect_suggestion(report, ("#808080", "#b5b5b5"), 20, at: 1)
+    expect not lacks_evidence(report, :deutan)
   })
 }
 
@@ -469,24 +360,24 @@ test "a color can be fixed before any session, and ordinary sessions still move 
       expect waiting.json_at("palette.colors.{at}.suggested") == "null"
     }
 
-    deutans = sign_up_three("deutan")
+    deutans = sign_up_three(:deutan)
     var session = start_session(deutans[0])
-    while clients.separation_shown(session) == 100 { session = answer(deutans[0], session) }
-    expect clients.swatches(session).all(shown => "{shown}" is not "#282c34" | "#2c313c")
+    while separation_shown(session) == 100 { session = answer(deutans[0], session) }
+    expect swatches_shown(session).all(shown => "{shown}" is not "#282c34" | "#2c313c")
 
     hear(deutans, 8)
-    expect_suggested(ann.get(theme), "#282c34 #373e4c")
-    expect_suggested(report_after_fixing(ann, theme, []), "#23262e #323845")
+    expect_palette(ann.get(theme), "#282c34 #373e4c")
+    expect_palette(report_after_fixing(ann, theme, []), "#23262e #323845")
   })
 }
 
 test "the free colors keep their hues as they make room" {
   with_theme((ann, theme) => {
     _ = ann.post("{theme}/palette", palette_body(primaries))
-    deutans = sign_up_three("deutan")
+    deutans = sign_up_three(:deutan)
     for _ in 0..3 { hear(deutans, 8) }
-    expect_suggested(report_after_fixing(ann, theme, ["blue"]), "#ee3636 #38a938 #3366cc")
-    expect_suggested(report_after_fixing(ann, theme, ["green"]), "#d53131 #339933 #2c59b3")
+    expect_palette(report_after_fixing(ann, theme, ["blue"]), "#ee3636 #38a938 #3366cc")
+    expect_palette(report_after_fixing(ann, theme, ["green"]), "#d53131 #339933 #2c59b3")
   })
 }
 
@@ -515,21 +406,21 @@ test "a bad list of fixed colors changes nothing, and only a palette's designer 
 test "nothing fits while two fixed colors are closer than their pair needs" {
   with_grays(16, (ann, theme, deutans) => {
     expect_blocked(report_after_fixing(ann, theme, ["text", "note"]), "no_fit", [1])
-    expect start_session(deutans[0]).text_at("error") == "nothing_to_judge"
+    expect_nothing_to_judge(deutans[0])
     expect_blocked(report_after_fixing(ann, theme, ["dim", "note"]), "no_fit", [0, 1])
 
     _ = fix(ann, theme, ["dim", "text", "note"])
     withdraw(ann, theme, 1)
-    expect_suggested(ann.get(theme), "#555555 #808080 #888888")
+    expect_palette(ann.get(theme), "#555555 #808080 #888888")
   })
 }
 
 test "two fixed colors are checked like any others, and aren't suggested once they're rejected" {
   with_grays(16, (ann, theme, deutans) => {
     _ = fix(ann, theme, ["dim", "text"])
-    for deutan in deutans[..2] { check(deutan, "#555555", "#808080", wrong: 3) }
+    for deutan in deutans[..2] { check(deutan, ("#555555", "#808080"), wrong: 3) }
     expect_blocked(ann.get(theme), "no_fit", [0])
-    expect_suggested(report_after_fixing(ann, theme, ["text"]), "#4e4e4e #808080 #aaaaaa")
+    expect_palette(report_after_fixing(ann, theme, ["text"]), "#4e4e4e #808080 #aaaaaa")
   })
 }
 
@@ -541,11 +432,11 @@ test "whatever fails, the palette and its offers move just when the list is save
     report = ann.get(theme)
     if reply.end is :status(204) { expect fixed_names(report) == ["text"] }
     if fixed_names(report).is_empty() {
-      expect_suggested(report, "#484848 #6f6f6f #989898")
-      check(deutans[0], "#484848", "#6f6f6f")
+      expect_palette(report, "#484848 #6f6f6f #989898")
+      check(deutans[0], ("#484848", "#6f6f6f"))
     } else {
-      expect_suggested(report, "#555555 #808080 #aaaaaa")
-      check(deutans[0], "#555555", "#808080")
+      expect_palette(report, "#555555 #808080 #aaaaaa")
+      check(deutans[0], ("#555555", "#808080"))
     }
   })
 }
@@ -564,12 +455,12 @@ test "a rejection that races two lists is counted, and the offers follow the lis
     expect statuses == (200, 204, 204)
     report = ann.get(theme)
     if fixed_names(report) == ["text"] {
-      expect_suggested(report, "#4e4e4e #808080 #aaaaaa")
-      check(deutans[2], "#4e4e4e", "#808080")
+      expect_palette(report, "#4e4e4e #808080 #aaaaaa")
+      check(deutans[2], ("#4e4e4e", "#808080"))
     } else {
       expect fixed_names(report) == ["dim"]
-      expect_suggested(report, "#555555 #878787 #b2b2b2")
-      check(deutans[2], "#555555", "#878787")
+      expect_palette(report, "#555555 #878787 #b2b2b2")
+      check(deutans[2], ("#555555", "#878787"))
     }
   })
 }
@@ -596,84 +487,73 @@ fn with_blocked(scene: fn(TestClient, Str, [TestClient])) {
     colors: List<(Text, Text)> = [("bg", bg), ("text", text), ("comment", "#6272a4")]
     _ = ann.post("{theme}/palette", palette_body(colors, [("bg", "text"), ("bg", "comment")]))
     _ = fix(ann, theme, ["bg"])
-    deutans = sign_up_three("deutan")
+    deutans = sign_up_three(:deutan)
     for _ in 0..2 { hear(deutans, 1) }
-    check(deutans[0], bg, text)
-    check(deutans[1], bg, text, wrong: 5)
+    check(deutans[0], (bg, text))
+    check(deutans[1], (bg, text), wrong: 5)
     scene(ann, theme, deutans)
   })
-}
-
-fn deutans_rejected(report: Reply, at: Int) -> Text {
-  report.json_at("pairs.{at}.groups.2.rejected")
-}
-
-fn expect_nothing_to_judge(deutan: TestClient) {
-  refusal = start_session(deutan)
-  expect refusal.status() == 409 and refusal.text_at("error") == "nothing_to_judge"
 }
 
 test "while nothing fits, another volunteer checks the rejected colors, and can undo that" {
   with_blocked((ann, theme, deutans) => {
     blocked = ann.get(theme)
     expect_blocked(blocked, "no_fit", [0])
-    expect deutans_rejected(blocked, 0) == colors_json(bg, text) and deutans_lack(blocked, 0)
-    expect deutans_rejected(blocked, 1) == "null" and not deutans_lack(blocked, 1)
+    expect_rejected(blocked, :deutan, (bg, text))
+    expect lacks_evidence(blocked, :deutan)
+    expect_rejected(blocked, :deutan, none, at: 1)
+    expect not lacks_evidence(blocked, :deutan, at: 1)
     expect texts_at(blocked, "lacking_evidence", "").has("deutan")
     expect_nothing_to_judge(deutans[0])
 
-    check(deutans[2], bg, text)
+    check(deutans[2], (bg, text))
     report = ann.get(theme)
-    expect_suggested(report, "{bg} {text} #6272a4")
-    expect report.int_at("pairs.0.groups.2.checks") == 3
-    expect deutans_rejected(report, 0) == "null" and not deutans_lack(report, 0)
+    expect_palette(report, "{bg} {text} #6272a4")
+    expect checks_of(report, :deutan) == 3
+    expect_rejected(report, :deutan, none)
+    expect not lacks_evidence(report, :deutan)
   })
 }
 
 test "a rejection that six have checked stands" {
   with_blocked((ann, theme, deutans) => {
     for deutan in [deutans[2], sign_up("di"), sign_up("ed"), sign_up("flo")] {
-      check(deutan, bg, text, wrong: 5)
+      check(deutan, (bg, text), wrong: 5)
     }
 
     report = ann.get(theme)
     expect_blocked(report, "no_fit", [0])
-    expect deutans_rejected(report, 0) == colors_json(bg, text) and not deutans_lack(report, 0)
+    expect_rejected(report, :deutan, (bg, text))
+    expect not lacks_evidence(report, :deutan)
 
     hear([sign_up("gus")], 1)
-    expect ann.get(theme).int_at("pairs.0.groups.2.answers") == 48
+    expect answers_of(ann.get(theme), :deutan) == 48
   })
 }
 
 test "rejected colors are offered just while nothing fits, even after a restart" {
   with_blocked((ann, theme, deutans) => {
-    expect_suggested(report_after_fixing(ann, theme, []), "#000000 #ffffff #6272a4")
+    expect_palette(report_after_fixing(ann, theme, []), "#000000 #ffffff #6272a4")
     _ = judge(deutans[2], count: 15, separation => {
       expect separation == 100
       true
     })
 
     _ = fix(ann, theme, ["bg"])
-    if each(false, true) {
-      scenarios.kill()
-      scenarios.start([])
-    }
+    if each(false, true) { restart() }
 
-    check(deutans[2], bg, text)
+    check(deutans[2], (bg, text))
   })
 }
 
 test "a palette that nothing fits offers no check if no colors are rejected" {
   with_theme((ann, theme) => {
     _ = ann.post("{theme}/palette", palette_body(grays[1..]))
-    deutans = sign_up_three("deutan")
+    deutans = sign_up_three(:deutan)
     hear(deutans, 16)
     report = report_after_fixing(ann, theme, ["text", "note"])
     expect report.text_at("palette.status") == "no_fit"
-    for at in 0..5 {
-      expect report.json_at("pairs.0.groups.{at}.rejected") == "null"
-    }
-
+    for vision in Vision.all { expect_rejected(report, vision, none) }
     expect_nothing_to_judge(deutans[0])
   })
 }
@@ -690,21 +570,19 @@ fn add_reds(designer: TestClient, theme: Str) {
 test "a rejection counts for a twin in the palette, until its pair is withdrawn" {
   with_theme((ann, theme) => {
     add_reds(ann, theme)
-    monochromes = sign_up_three("monochrome")
-    for _ in 0..2 { hear(monochromes, 1, "monochrome") }
-    for each in monochromes[..2] {
-      _ = answer_check(each, start_session(each, "monochrome"), colors_json(gray, red), wrong: 8)
-    }
+    monochromes = sign_up_three(:monochrome)
+    for _ in 0..2 { hear(monochromes, 1, :monochrome) }
+    for each in monochromes[..2] { check(each, (gray, red), :monochrome, wrong: 8) }
 
     report = ann.get(theme)
-    expect_suggested(report, "#333333 #ff0101 #ff0101")
-    expect_changed(report, 0, (gray, "#ff0101"), 32, "monochrome")
-    expect_changed(report, 1, ("#ff0101", gray), 32, "monochrome")
-    expect report.json_at("pairs.0.groups.4.rejected") == colors_json(gray, red)
-    expect report.json_at("pairs.1.groups.4.rejected") == "null"
+    expect_palette(report, "#333333 #ff0101 #ff0101")
+    expect_suggestion(report, (gray, "#ff0101"), 32, :monochrome)
+    expect_suggestion(report, ("#ff0101", gray), 32, :monochrome, at: 1)
+    expect_rejected(report, :monochrome, (gray, red))
+    expect_rejected(report, :monochrome, none, at: 1)
 
     withdraw(ann, theme, 0)
-    expect_suggested(ann.get(theme), "{gray} {red} {red}")
+    expect_palette(ann.get(theme), "{gray} {red} {red}")
     expect ann.get(theme).int_at("pairs.0.suggestion.needed_separation") == 1
   })
 }
@@ -712,13 +590,13 @@ test "a rejection counts for a twin in the palette, until its pair is withdrawn"
 test "a rejection counts for a single twin once that has a need, and not in another theme" {
   with_theme((ann, theme) => {
     other = add_theme(ann, "Dawn")
-    _ = ann.post("{theme}/pairs", pair_body("error", "#f00", "#333"))
-    _ = ann.post("{theme}/pairs", pair_body("deleted", "#333", "#f00"))
-    _ = ann.post("{other}/pairs", pair_body("error", "#f00", "#333"))
-    deutans = sign_up_three("deutan")
+    _ = add_pair(ann, theme, "error", ("#f00", "#333"))
+    _ = add_pair(ann, theme, "deleted", ("#333", "#f00"))
+    _ = add_pair(ann, other, "error", ("#f00", "#333"))
+    deutans = sign_up_three(:deutan)
     hear(deutans, 1)
-    for deutan in deutans[..2] { check(deutan, red, gray, wrong: 8) }
-    expect_changed(ann.get(theme), 0, ("#ff0101", "#323232"), 32)
+    for deutan in deutans[..2] { check(deutan, (red, gray), wrong: 8) }
+    expect_suggestion(ann.get(theme), ("#ff0101", "#323232"), 32)
     expect ann.get(theme).json_at("pairs.1.suggestion") == "null"
 
     while deutans.any(deutan => start_session(deutan).status() == 201) {
@@ -727,9 +605,9 @@ test "a rejection counts for a single twin once that has a need, and not in anot
       }
     }
 
-    expect_changed(ann.get(theme), 1, ("#323232", "#ff0101"), 32)
-    expect not deutans_lack(ann.get(theme), 1)
-    expect ann.get(other).json_at("pairs.0.suggestion.colors") == colors_json(red, gray)
+    expect_suggestion(ann.get(theme), ("#323232", "#ff0101"), 32, at: 1)
+    expect not lacks_evidence(ann.get(theme), :deutan, at: 1)
+    expect ann.get(other).json_at("pairs.0.suggestion.colors") == colors_json((red, gray))
     expect ann.get(other).int_at("needed_separation") == 1
   })
 }
@@ -740,7 +618,7 @@ fn with_twins(is_single_first: Bool, scene: fn(TestClient, Str, [TestClient])) {
   with_theme((ann, theme) => {
     for is_single in [is_single_first, not is_single_first] {
       _ = if is_single {
-        ann.post("{theme}/pairs", pair_body("single", red, gray))
+        ann.post("{theme}/pairs", pair_body("single", (red, gray)))
       } else {
         ann.post("{theme}/palette", palette_body([("error", red), ("bg", gray)]))
       }
@@ -748,10 +626,10 @@ fn with_twins(is_single_first: Bool, scene: fn(TestClient, Str, [TestClient])) {
 
     // The older pair's check is queued as soon as it's settled, before the newer pair's last
     // session.
-    deutans = sign_up_three("deutan")
+    deutans = sign_up_three(:deutan)
     for _ in 0..2 { hear(deutans[1..], 1) }
     hear(deutans[..1], 1)
-    check(deutans[0], red, gray, wrong: 12)
+    check(deutans[0], (red, gray), wrong: 12)
     hear(deutans[..1], 1)
     scene(ann, theme, deutans)
   })
@@ -759,41 +637,41 @@ fn with_twins(is_single_first: Bool, scene: fn(TestClient, Str, [TestClient])) {
 
 test "a single pair's rejection moves its twin's palette and offer, until it's withdrawn" {
   with_twins(is_single_first: true, (ann, theme, deutans) => {
-    check(deutans[1], red, gray)
-    expect_suggested(ann.get(theme), "#ff0101 #333333")
-    check(deutans[0], "#ff0101", "#323232")
-    check(deutans[0], "#ff0101", gray)
+    check(deutans[1], (red, gray))
+    expect_palette(ann.get(theme), "#ff0101 #333333")
+    check(deutans[0], ("#ff0101", "#323232"))
+    check(deutans[0], ("#ff0101", gray))
 
     withdraw(ann, theme, 0)
-    expect_suggested(ann.get(theme), "{red} {gray}")
-    check(deutans[0], red, gray)
+    expect_palette(ann.get(theme), "{red} {gray}")
+    check(deutans[0], (red, gray))
   })
 }
 
 test "a palette's rejection moves its single twin and that offer, until it's undone or deleted" {
   with_twins(is_single_first: false, (ann, theme, deutans) => {
-    check(deutans[1], red, gray)
+    check(deutans[1], (red, gray))
     _ = fix(ann, theme, ["error", "bg"])
-    expect_changed(ann.get(theme), 1, ("#ff0101", "#323232"), 32)
-    check(deutans[0], "#ff0101", "#323232")
+    expect_suggestion(ann.get(theme), ("#ff0101", "#323232"), 32, at: 1)
+    check(deutans[0], ("#ff0101", "#323232"))
 
     if each(false, true) {
       _ = ann.delete("{theme}/palette")
     } else {
       // This makes 60 right of 72.
       for each in [deutans[2], sign_up("di"), sign_up("ed"), sign_up("flo")] {
-        check(each, red, gray)
+        check(each, (red, gray))
       }
     }
 
     expect ann.get(theme).int_at("needed_separation") == 1
-    check(deutans[0], red, gray)
+    check(deutans[0], (red, gray))
   })
 }
 
 test "twins' rejections leave nothing behind when their theme or designer is deleted" {
   with_twins(is_single_first: true, (ann, theme, deutans) => {
-    check(deutans[1], red, gray)
+    check(deutans[1], (red, gray))
     expect stored_rows("standings").size == 1
     expect ann.delete(each("{theme}", "/me")).status() == 204
     expect scenarios.becomes_true(1m, () => stored_rows("standings").is_empty())
@@ -810,22 +688,22 @@ test "a rejection that races its pair's withdrawal doesn't stay with a twin" {
     })
 
     expect answered is 200 | 410 and deleted == 204
-    expect_suggested(ann.get(theme), "{red} {gray}")
-    check(deutans[0], red, gray)
+    expect_palette(ann.get(theme), "{red} {gray}")
+    check(deutans[0], (red, gray))
   })
 }
 
 test "rechecks that end together are all counted, even past six" {
   set_time_limit(120s)
   with_blocked((ann, theme, deutans) => {
-    for name in ["di", "ed", "flo"] { check(sign_up(name), bg, text, wrong: 3) }
+    for name in ["di", "ed", "flo"] { check(sign_up(name), (bg, text), wrong: 3) }
 
     // The sixth makes 58 right of 72, and the seventh 70 of 84.
     last = [deutans[2], sign_up("gus")]
     open = last.map(deutan => judge(deutan, count: 15, _ => true))
     statuses = simulate(only: [], () => tasks.map_index(2, i => answer(last[i], open[i]).status()))
     expect statuses == [200, 200]
-    expect_suggested(ann.get(theme), "{bg} {text} #6272a4")
-    expect ann.get(theme).int_at("pairs.0.groups.2.checks") == 7
+    expect_palette(ann.get(theme), "{bg} {text} #6272a4")
+    expect checks_of(ann.get(theme), :deutan) == 7
   })
 }
