@@ -8,6 +8,7 @@ import ./clients {
 }
 import ./expectations {
   checks_of, expect_blocked, expect_palette, expect_suggestion, fixed_names, lacks_evidence,
+  texts_at,
 }
 
 with scenarios
@@ -193,5 +194,15 @@ test "a list that races its palette's deletion leaves nothing behind" {
 
     expect fixing.status() is 204 | 404 and deleting.status() == 204
     expect ["palettes", "standings", "pairs", "offers"].all(rows => stored_rows(rows).is_empty())
+  })
+}
+
+test "names that differ only in case are fixed apart" {
+  with_theme((ann, theme) => {
+    added = ann.post("{theme}/palette", palette_body([("Text", "#777"), ("text", "#777")]))
+    expect texts_at(added, "pairs", ".name") == ["Text / text"]
+    hear(sign_up_three(:deutan), 8)
+    expect_palette(report_after_fixing(ann, theme, ["text"]), "#636363 #777777")
+    expect_palette(report_after_fixing(ann, theme, ["Text"]), "#777777 #8c8c8c")
   })
 }

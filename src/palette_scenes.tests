@@ -78,6 +78,20 @@ test "a palette's pairs are charged to the quota, all or none" {
   })
 }
 
+test "a palette is refused for its body, then its theme, then for being the second, before the quota" {
+  set_time_limit(120s)
+  with_theme((ann, theme) => {
+    _ = add_grays(ann, theme)
+    for _ in 0..998 { _ = add_pair(ann, theme) }
+
+    (bo, bad) = (sign_up("bo"), palette_body(grays, [("dim", "dim")]))
+    for member in [ann, bo] { expect member.post("{theme}/palette", bad).status() == 400 }
+    expect add_grays(bo, theme).status() == 404
+    second = add_grays(ann, theme)
+    expect second.status() == 409 and second.text_at("error") == "palette_exists"
+  })
+}
+
 test "a theme has one palette, which its designer can delete and submit afresh" {
   with_theme((ann, theme) => {
     bo = sign_up("bo")

@@ -6,7 +6,8 @@ import ./clients {
   report_after_fixing, restart, sign_up, sign_up_three, with_theme,
 }
 import ./expectations {
-  answers_of, checks_of, expect_blocked, expect_palette, expect_rejected, lacks_evidence, texts_at,
+  Hexes, answers_of, checks_of, expect_blocked, expect_lacking, expect_palette, expect_rejected,
+  lacks_evidence, texts_at,
 }
 import ./vision { Vision }
 
@@ -105,5 +106,32 @@ test "rechecks that end together are all counted, even past six" {
     expect statuses == [200, 200]
     expect_palette(ann.get(theme), "{bg} {text} #6272a4")
     expect checks_of(ann.get(theme), :deutan) == 7
+  })
+}
+
+test "a closer rejection is rechecked once the wider one is undone" {
+  closer: Hexes = ("#6f6f6f", "#989898")
+  wider: Hexes = ("#6a6a6a", "#9e9e9e")
+  with_theme((ann, theme) => {
+    _ = ann.post("{theme}/palette", palette_body(grays[1..]))
+    (deutans, protans) = (sign_up_three(:deutan), sign_up_three(:protan))
+    hear(deutans, 16)
+    hear(protans, 16, :protan)
+    for deutan in deutans[..2] { check(deutan, closer, wrong: 3) }
+    for protan in protans[..2] { check(protan, wider, :protan, wrong: 3) }
+
+    blocked = report_after_fixing(ann, theme, ["text", "note"])
+    expect_blocked(blocked, "no_fit", [0])
+    expect_lacking(blocked, [:typical, :protan, :tritan, :monochrome])
+    expect_nothing_to_judge(deutans[2])
+
+    check(protans[2], wider, :protan)
+    expect_lacking(ann.get(theme), [:typical, :deutan, :tritan, :monochrome])
+
+    check(deutans[2], closer)
+    report = ann.get(theme)
+    expect_blocked(report, "no_fit", [0])
+    expect_lacking(report, [:typical, :tritan, :monochrome])
+    for vision in Vision.all { expect_rejected(report, vision, none) }
   })
 }

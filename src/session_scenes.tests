@@ -3,9 +3,9 @@ import json
 import tasks
 import server/scenarios { Reply, TestClient, stored_rows }
 import ./clients {
-  add_pair, answer, confirm, expect_nothing_to_judge, finish, first_separation, hear, judge,
-  miss_at, separation_shown, session_path, sign_up, sign_up_three, start_session, swatches_shown,
-  with_theme,
+  add_pair, add_theme, answer, confirm, expect_nothing_to_judge, finish, first_separation, hear,
+  judge, log_in, miss_at, separation_shown, session_path, sign_up, sign_up_three, start_session,
+  swatches_shown, with_theme,
 }
 import ./color
 import ./expectations { answers_of, expect_lacking, group_path }
@@ -242,6 +242,42 @@ test "a session that misses the pair in black and white fails, and may be tried 
     session = start_past_control(bo)
     for separation in [20, 50, 80] { session = miss_at(bo, session, separation) }
     expect finish(bo, session).text_at("status") == "passed"
+    expect answers_of(ann.get(theme), :deutan) == 12
+  })
+}
+
+test "two designers' pairs of the same colors are judged apart, and one leaves with its designer" {
+  with_pair((ann, anns_theme) => {
+    di = sign_up("di")
+    dis_theme = add_theme(di)
+    _ = add_pair(di, dis_theme)
+    deutans = sign_up_three(:deutan)
+    hear(deutans[..1], 1)
+    expect answers_of(ann.get(anns_theme), :deutan) == 12
+    expect answers_of(di.get(dis_theme), :deutan) == 0
+
+    session = start_session(deutans[1])
+    expect ann.delete("/me").status() == 204
+    expect scenarios.becomes_true(1m, () => stored_rows("pairs").size == 1)
+    refusal = deutans[1].get(session_path(session))
+    expect refusal.status() == 410 and refusal.text_at("error") == "pair_withdrawn"
+
+    hear(deutans[1..2], 1)
+    expect answers_of(di.get(dis_theme), :deutan) == 12
+  })
+}
+
+test "a session outlasts its volunteer's login" {
+  with_pair((ann, theme) => {
+    bo = sign_up("bo")
+    session = judge(bo, count: 5, _ => true)
+    expect bo.post("/logout", "").status() == 204
+    expect bo.get(session_path(session)).status() == 401
+
+    returned = log_in("bo")
+    resumed = returned.get(session_path(session))
+    expect resumed.body == session.body and resumed.int_at("trial.number") == 6
+    expect finish(returned, resumed).text_at("status") == "passed"
     expect answers_of(ann.get(theme), :deutan) == 12
   })
 }

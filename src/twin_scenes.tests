@@ -2,11 +2,11 @@
 import tasks
 import server/scenarios { TestClient, stored_rows }
 import ./clients {
-  add_pair, add_theme, answer, check, fix, hear, judge, pair_body, palette_body, sign_up,
-  sign_up_three, start_session, with_theme, withdraw,
+  add_pair, add_theme, answer, check, confirm, expect_nothing_to_judge, fix, hear, judge, pair_body,
+  palette_body, sign_up, sign_up_three, start_session, with_theme, withdraw,
 }
 import ./expectations {
-  colors_json, expect_palette, expect_rejected, expect_suggestion, lacks_evidence,
+  checks_of, colors_json, expect_palette, expect_rejected, expect_suggestion, lacks_evidence,
 }
 
 with scenarios
@@ -143,5 +143,32 @@ test "a rejection that races its pair's withdrawal doesn't stay with a twin" {
     expect answered is 200 | 410 and deleted == 204
     expect_palette(ann.get(theme), "{red} {gray}")
     check(deutans[0], (red, gray))
+  })
+}
+
+test "a single pair offers no recheck, even when its rejection blocks its twin's palette" {
+  (bg, text) = ("#282a36", "#f8f8f2")
+  with_theme((ann, theme) => {
+    _ = add_pair(ann, theme, "single", (bg, text))
+    deutans = sign_up_three(:deutan)
+    hear(deutans, 1)
+    check(deutans[0], (bg, text))
+    check(deutans[1], (bg, text), wrong: 5)
+    confirm(deutans)
+
+    _ = ann.post("{theme}/palette", palette_body([("bg", bg), ("text", text)]))
+    _ = fix(ann, theme, ["bg"])
+    hear(deutans, 1)
+    report = ann.get(theme)
+    expect report.text_at("palette.status") == "no_fit"
+    expect_rejected(report, :deutan, (bg, text))
+    expect_rejected(report, :deutan, none, at: 1)
+    expect_suggestion(report, ("#000000", "#ffffff"), 100)
+    expect checks_of(report, :deutan) == 2
+    expect_nothing_to_judge(deutans[2])
+
+    withdraw(ann, theme, 0)
+    expect_palette(ann.get(theme), "{bg} {text}")
+    check(deutans[2], (bg, text))
   })
 }
