@@ -5,6 +5,7 @@ import ./palette { ColorName, Palette }
 import ./queue
 import ./staircase { Answer, Staircase }
 import ./state { Name, Pair, Theme }
+import ./swatches
 
 // These are 8 apart.
 const grays = ColorPair {
@@ -22,12 +23,15 @@ table Evidence | rung: Int | answers: Int | estimate: Separation? {
   never_sees   | 17        | 36           | none
 }
 
+fn State.put_evidence(edit self, id: Str, vision: Vision, evidence: Evidence) {
+  answer = Answer { rung: evidence.rung, is_right: evidence.estimate is not none }
+  @staircases.put((id, vision.name), Staircase().after(List.filled(evidence.answers, answer)))
+}
+
 fn State.add_judged_pair(edit self, id: Str, theme_id: Str, deutans: Evidence, others: Evidence) {
   @add_pair(id, Pair { theme_id, name: Private<Name>("ann", "links"), colors: grays })
   for vision in Vision.all {
-    evidence = if vision is :deutan { deutans } else { others }
-    answer = Answer { rung: evidence.rung, is_right: evidence.estimate is not none }
-    @staircases.put((id, vision.name), Staircase().after(List.filled(evidence.answers, answer)))
+    @put_evidence(id, vision, if vision is :deutan { deutans } else { others })
   }
 }
 
@@ -101,9 +105,7 @@ fn State.hear(edit self, volunteer: Str, vision: Vision, eyes: Eyes, submitted: 
   var session = queue.next_session(edit self, volunteer, vision, "s")
   while session.question(submitted) is some(question) {
     shown = question.swatches
-    odd = if shown[1] == shown[2] { 0 } else if shown[0] == shown[2] { 1 } else { 2 }
-    sees = eyes.sees(ColorPair { first: shown[odd], second: shown[(odd + 1) % 3] })
-    session.choose(question.number, if sees { odd } else { (odd + 1) % 3 })
+    session.choose(question.number, swatches.choice(shown, eyes.sees(swatches.colors(shown))))
   }
 
   @save_session(volunteer, session)
@@ -148,15 +150,25 @@ type Event =
 
 const pair_places: [(Size, Size); 6] = [(0, 1), (2, 0), (0, 3), (1, 2), (3, 1), (2, 3)]
 
-// Gives Ann's theme these colors, and all six of their pairs, in each of which deutans need 5.
-fn with_palette(colors: [Color]) -> State {
+// Gives Ann's theme a palette of four colors. Each pair is two positions among those, and its id is
+// its own position, counting the palette's and then the single ones. Deutans need 5 in each.
+fn with_palette(
+  colors: [Color],
+  pairs: [(Size, Size)] = pair_places,
+  single_pairs: [(Size, Size)] = [],
+) -> State {
   var state = with_theme()
   names = Private<List<ColorName>>("ann", ["a", "b", "c", "d"])
   state.palettes.put(("ann", "dusk"), Palette { names, colors })
-  for at, (first, second) in pair_places {
+  for at, (first, second) in pairs + single_pairs {
     places = Places { first, second }
-    name = Private<Name>("ann", "links")
-    state.add_pair("{at}", Pair { theme_id: "dusk", name, colors: places.pick(colors), places })
+    state.add_pair("{at}", Pair {
+      theme_id: "dusk",
+      name: Private<Name>("ann", "links"),
+      colors: places.pick(colors),
+      places: if at < pairs.size { places } else { none },
+    })
+
     state.take_in(:sessions(at, :deutan, :needs_5), [])
   }
 
@@ -172,10 +184,7 @@ fn State.take_in(edit self, event: Event, earlier: [ThemeReport]) {
 
   pair = @pairs.get(id) else return
   match event {
-    :sessions(_, vision, evidence) => {
-      answer = Answer { rung: evidence.rung, is_right: evidence.estimate is not none }
-      @staircases.put((id, vision.name), Staircase().after(List.filled(evidence.answers, answer)))
-    }
+    :sessions(_, vision, evidence) => @put_evidence(id, vision, evidence)
     :checks(_, vision, is_right, age) => {
       report = earlier.get(earlier.size - 1 - age) else return
       colors = report.pairs.first_where(each => each.id == id)?.suggestion?.colors else return
@@ -193,15 +202,14 @@ fn State.take_in(edit self, event: Event, earlier: [ThemeReport]) {
   @update_offer(id)
 }
 
-// Returns the report from before the events, and the one after each.
-fn State.take_in_all(edit self, events: [Event]) -> List<ThemeReport> {
+// After each event, `inspect` is given it, the state and all the reports so far, oldest first.
+fn State.take_in_all(edit self, events: [Event], inspect: fn(Event, State, [ThemeReport])) {
   var reports: List<ThemeReport> = [report_on(self, "dusk")]
   for event in events {
     @take_in(event, reports)
     reports.push(report_on(self, "dusk"))
+    inspect(event, self, reports)
   }
-
-  reports
 }
 
 fn positions_of(are_fixed: [Bool]) -> List<Size> {
@@ -215,19 +223,17 @@ test "whatever is heard, withdrawn or fixed, a palette's pairs and offers all ha
   events: Events,
 ) {
   var state = with_palette(colors)
-  var reports: List<ThemeReport> = [report_on(state, "dusk")]
   var are_fixed = [false; 4]
-  for event in events {
-    state.take_in(event, reports)
+  state.take_in_all(events, (event, after, reports) => {
     if event is :fixing(latest) { are_fixed = latest }
-    report = report_on(state, "dusk")
+    report = reports[reports.size - 1]
     reported = (report.palette else panic("it has one")).colors
     shades = reported.filter_map(each => each.suggested)
     expect reported.map(each => each.is_fixed) == are_fixed[..]
     for at, shade in shades { expect shade == colors[at] or not are_fixed[at] }
 
     for pair in report.pairs {
-      offer = state.offers.get(pair.id)
+      offer = after.offers.get(pair.id)
       advised = pair.suggestion else {
         expect shades.is_empty() and (offer is none or report.palette?.status == :no_fit)
         continue
@@ -238,16 +244,14 @@ test "whatever is heard, withdrawn or fixed, a palette's pairs and offers all ha
       expect advised.colors.separation() >= advised.needed_separation
       expect offer is none or offer?.colors == advised.colors
       for group in pair.groups {
-        verdict = state.checks_of(pair.id).verdict(group.vision, advised.colors)
+        verdict = after.checks_of(pair.id).verdict(group.vision, advised.colors)
         expect verdict is not :rejects
         expect verdict is :confirms or pair.lacking_evidence.has(group.vision)
         expect (offer is some(open) and open.visions.has(group.vision))
           == (group.answers >= 36 and verdict is :undecided)
       }
     }
-
-    reports.push(report)
-  }
+  })
 }
 
 test "going back to an earlier list of fixed colors gives the same report and offers" (
@@ -256,7 +260,7 @@ test "going back to an earlier list of fixed colors gives the same report and of
   other: [Bool; 4],
 ) {
   var state = with_palette(colors)
-  _ = state.take_in_all(events)
+  state.take_in_all(events, (_, _, _) => {})
   before = report_on(state, "dusk")
   offers = state.offers.all().to_list()
   earlier = (state.palettes.get(("ann", "dusk")) else panic("it has one")).fixed
@@ -277,18 +281,15 @@ test "while nothing fits, each pair's widest rejection is open until six have ch
   events: Events,
 ) {
   var state = with_palette(colors)
-  var reports: List<ThemeReport> = [report_on(state, "dusk")]
 
   // Drawn events seldom block a palette, so these come first.
   blocking: List<Event> = [:checks(first, :deutan, false, 0), :fixing([true; 4])]
-  for event in blocking + events {
-    state.take_in(event, reports)
-    report = report_on(state, "dusk")
-    reports.push(report)
-    if report.palette?.status != :no_fit { continue }
+  state.take_in_all(blocking + events, (_, after, reports) => {
+    report = reports[reports.size - 1]
+    if report.palette?.status != :no_fit { return }
 
     for pair in report.pairs {
-      (checks, offer) = (state.checks_of(pair.id), state.offers.get(pair.id))
+      (checks, offer) = (after.checks_of(pair.id), after.offers.get(pair.id))
       rejected = ever_suggested(reports, pair.id)
         .filter(shown => Vision.all.any(vision => checks.verdict(vision, shown) is :rejects))
       widest =
@@ -308,29 +309,7 @@ test "while nothing fits, each pair's widest rejection is open until six have ch
         expect pair.lacking_evidence.has(group.vision) == (is_asked or group.answers < 36)
       }
     }
-  }
-}
-
-// Gives Ann's theme a palette of three pairs, and three single ones. Deutans need 5 in each. Pairs
-// 0, 1, 3 and 4 are twins, and so are 2 and 5.
-fn with_twins(bg: Color, error: Color, link: Color) -> State {
-  colors: List<Color> = [bg, error, error, link]
-  var state = with_theme()
-  names = Private<List<ColorName>>("ann", ["a", "b", "c", "d"])
-  state.palettes.put(("ann", "dusk"), Palette { names, colors })
-  for at, (first, second) in [(0, 1), (2, 0), (0, 3), (0, 1), (1, 0), (3, 0)] {
-    places = Places { first, second }
-    state.add_pair("{at}", Pair {
-      theme_id: "dusk",
-      name: Private<Name>("ann", "links"),
-      colors: places.pick(colors),
-      places: if at < 3 { places } else { none },
-    })
-
-    state.take_in(:sessions(at, :deutan, :needs_5), [])
-  }
-
-  state
+  })
 }
 
 // Works out each pair's need from the report alone, and expects its offer to follow its suggestion.
@@ -363,14 +342,14 @@ test "whatever is heard, withdrawn or fixed, each need and offer heeds just the 
   first: Slot,
   events: Events,
 ) {
-  var state = with_twins(colors[0], colors[1], colors[2])
-  var reports: List<ThemeReport> = [report_on(state, "dusk")]
+  // Pairs 0, 1, 3 and 4 are twins, and so are 2 and 5.
+  var state = with_palette(
+    [colors[0], colors[1], colors[1], colors[2]],
+    pairs: [(0, 1), (2, 0), (0, 3)],
+    single_pairs: [(0, 1), (1, 0), (3, 0)],
+  )
   rejection: List<Event> = [:checks(first, :deutan, false, 0)]
-  for event in rejection + events {
-    state.take_in(event, reports)
-    expect_needs_of_twins(state)
-    reports.push(report_on(state, "dusk"))
-  }
+  state.take_in_all(rejection + events, (_, after, _) => expect_needs_of_twins(after))
 
   state.remove_palette(("ann", "dusk"))
   expect_needs_of_twins(state)

@@ -2,6 +2,7 @@
 // would notice if a rule were weakened or removed.
 
 import server/members
+import ./swatches
 
 // Returns the first rule that `member` would break by this edit, or "" if there's none.
 fn State.objection(self, member: Str, make_edit: fn(edit State)) -> Text {
@@ -126,9 +127,8 @@ fn continued(take session: Session, count: Int, misses_controls: Bool = false) -
   for _ in 0..count {
     question = session.question(pair_of("ann").colors) else panic("the session is over")
     shown = question.swatches
-    odd = if shown[1] == shown[2] { 0 } else if shown[0] == shown[2] { 1 } else { 2 }
     misses = misses_controls and shown.has(color.black)
-    session.choose(question.number, if misses { (odd + 1) % 3 } else { odd })
+    session.choose(question.number, swatches.choice(shown, is_right: not misses))
   }
 
   session
