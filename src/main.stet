@@ -22,7 +22,7 @@ import server/saved_state
 import ./access
 import ./accounts
 import ./judging
-import ./palettes
+import ./palette_routes
 import ./reports
 import ./secrecy
 import ./state { database }
@@ -35,7 +35,7 @@ claim never uses private_rows.Private.read_for_index  // Any code can search an 
 fn add_routes(edit router: http.Router<Text>) {
   accounts.add_routes(edit router)
   themes.add_routes(edit router)
-  palettes.add_routes(edit router)
+  palette_routes.add_routes(edit router)
   judging.add_routes(edit router)
   reports.add_routes(edit router)
   router.health("/healthz", () => true)

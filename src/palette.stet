@@ -56,15 +56,15 @@ pub fn solve(colors: [Color], fixed: [Size], links: [Link]) -> Solution {
         any link in links { gap == link.gap(colors) }
       }
 
-      prove every shades: List<Color> {
-        if are_shades_of(shades, colors, fixed) {
+      prove every choice: List<Color> {
+        if are_shades_of(choice, colors, fixed) {
           any link in links {
-            pair_ids.has(link.pair_id) and not link.is_met(shades, colors)
+            pair_ids.has(link.pair_id) and not link.is_met(choice, colors)
           }
         }
       } by {
-        if are_shades_of(shades, colors, fixed) {
-          levels = shades.map(shade => shade.lightness())
+        if are_shades_of(choice, colors, fixed) {
+          levels = choice.map(shade => shade.lightness())
           prove fit.is_choice(levels, scales)
           prove not fit.meets(levels, chain)
         }
@@ -106,18 +106,18 @@ pub spec fn Solution.solves(self, colors: [Color], fixed: [Size], links: [Link])
   match self {
     :waiting(pair_ids) => not pair_ids.is_empty()
       and pair_ids == links.filter(link => link.need is none).map(link => link.pair_id)
-    :suggested(shades) => are_shades_of(shades, colors, fixed)
-      and every link in links { link.is_met(shades, colors) }
+    :suggested(choice) => are_shades_of(choice, colors, fixed)
+      and every link in links { link.is_met(choice, colors) }
 
     // No choice of shades meets even those pairs.
     :no_fit(pair_ids) => (every link in links { link.need is not none })
       and (every pair_id in pair_ids {
         any link in links { link.pair_id == pair_id }
       })
-      and every shades: List<Color> {
-        if are_shades_of(shades, colors, fixed) {
+      and every choice: List<Color> {
+        if are_shades_of(choice, colors, fixed) {
           any link in links {
-            pair_ids.has(link.pair_id) and not link.is_met(shades, colors)
+            pair_ids.has(link.pair_id) and not link.is_met(choice, colors)
           }
         }
       }
@@ -125,18 +125,19 @@ pub spec fn Solution.solves(self, colors: [Color], fixed: [Size], links: [Link])
 }
 
 // A fixed color's only shade is itself.
-spec fn are_shades_of(shades: [Color], colors: [Color], fixed: [Size]) -> Bool {
-  shades.size == colors.size and every at, color in colors {
-    color.shades().has(shades[at]) and if fixed.has(at) { shades[at] == color }
+spec fn are_shades_of(choice: [Color], colors: [Color], fixed: [Size]) -> Bool {
+  choice.size == colors.size and every at, color in colors {
+    color.shades().has(choice[at]) and if fixed.has(at) { choice[at] == color }
   }
 }
 
-// Whether these shades of the colors give the pair its need, and keep its order in lightness.
-pub spec fn Link.is_met(self, shades: [Color], colors: [Color]) -> Bool {
+// Whether this choice of a shade for each color gives the pair its need, and keeps its order in
+// lightness.
+pub spec fn Link.is_met(self, choice: [Color], colors: [Color]) -> Bool {
   (first, second) = (@places.first, @places.second)
-  if not (max(first, second) < shades.size == colors.size) { return false }
+  if not (max(first, second) < choice.size == colors.size) { return false }
 
-  rise = shades[second].lightness() - shades[first].lightness()
+  rise = choice[second].lightness() - choice[first].lightness()
   own_rise = colors[second].lightness() - colors[first].lightness()
   @need is some(need)
     and if own_rise > 0 or (own_rise == 0 and first < second) {

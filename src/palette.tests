@@ -97,9 +97,9 @@ test "beside a fixed color, a free one takes its nearest shade that's far enough
     .min_by(level => (level - own).abs())
 
   link = Link { pair_id: "", places: Places { first: 0, second: 1 }, need }
-  shades = solve(colors, [fixed], [link]).colors()
-  expect shades.map(all => all[free].lightness()) == nearest
-  if shades is some(all) { expect all[fixed] == colors[fixed] }
+  choice = solve(colors, [fixed], [link]).colors()
+  expect choice.map(all => all[free].lightness()) == nearest
+  if choice is some(all) { expect all[fixed] == colors[fixed] }
 }
 
 // This tries every two shades, so it shares only the shades and their lightness with the code.
@@ -108,7 +108,7 @@ test "two colors move no further than they have to" (
   second: Color,
   need: Separation,
 ) {
-  :suggested(shades) = solve(
+  :suggested(choice) = solve(
     [first, second],
     [],
     [Link { pair_id: "", places: Places { first: 0, second: 1 }, need }],
@@ -116,7 +116,7 @@ test "two colors move no further than they have to" (
 
   is_in_order = first.lightness() <= second.lightness()
   (darker, lighter) = if is_in_order { (first, second) } else { (second, first) }
-  (low, high) = if is_in_order { (shades[0], shades[1]) } else { (shades[1], shades[0]) }
+  (low, high) = if is_in_order { (choice[0], choice[1]) } else { (choice[1], choice[0]) }
   expect high.lightness() - low.lightness() >= 100 * need
 
   (dark, light) = (darker.lightness(), lighter.lightness())

@@ -2,7 +2,7 @@
 import ./advice
 import ./color { ColorPair }
 import ./session { Session }
-import ./state { max_judged, State }
+import ./state { max_counted, State }
 import ./vision { Vision }
 
 pub type Refusal = nothing_to_judge | over_quota
@@ -43,8 +43,8 @@ pub fn next_session(edit state: State, volunteer: Str, vision: Vision, id: Str) 
   }
 
   // Reading all of a volunteer's records is slow, so it waits until they need the room.
-  if state.quota_used(volunteer) >= max_judged { state.forget_withdrawn(volunteer) }
-  if state.quota_used(volunteer) >= max_judged { fail Refusal.over_quota }
+  if state.quota_used(volunteer) >= max_counted { state.forget_withdrawn(volunteer) }
+  if state.quota_used(volunteer) >= max_counted { fail Refusal.over_quota }
 
   unjudged = first_unjudged(state, volunteer, vision)
   if first_unchecked(state, volunteer, vision) is some((checked_id, colors))

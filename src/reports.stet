@@ -154,7 +154,7 @@ fn palette_report(
   colors = List.filled_by(stored.colors.size, at => ColorReport {
     name: names[at],
     color: stored.colors[at],
-    suggested: suggested.map(shades => shades[at]),
+    suggested: suggested.map(choice => choice[at]),
     is_fixed: stored.fixed.has(at),
   })
 
@@ -174,8 +174,8 @@ fn pair_reports(
   outcome: Outcome?,
 ) -> List<PairReport> {
   proved require state.are_covered(rejections, viewer.key(theme_id))
-  proved require if outcome is some(:suggested(all)) {
-    state.gives_needs(all, viewer.key(theme_id), rejections)
+  proved require if outcome is some(:suggested(choice)) {
+    state.gives_needs(choice, viewer.key(theme_id), rejections)
   }
 
   claim succeeds and reports_each_pair(result, rejections, outcome, state, viewer.key(theme_id))
@@ -201,8 +201,8 @@ fn pair_report(
   outcome: Outcome?,
 ) -> PairReport {
   proved require state.pairs.row(id) == pair and state.are_covered(rejections, pair.theme_key())
-  proved require if outcome is some(:suggested(all)) {
-    state.gives_needs(all, pair.theme_key(), rejections)
+  proved require if outcome is some(:suggested(choice)) {
+    state.gives_needs(choice, pair.theme_key(), rejections)
   }
 
   claim result.id == id
@@ -218,10 +218,10 @@ fn pair_report(
   suggestion = match (pair.places, outcome) {
     (none, _) => advice.suggest(colors, groups, rejections)
     (some(_), none | some(:no_fit)) => none
-    (some(places), some(:suggested(all))) => {
+    (some(places), some(:suggested(choice))) => {
       need = advice.need(colors, groups, rejections)
         else panic("a palette waits until each pair has a need")
-      need.suggestion(places.pick(all), colors)
+      need.suggestion(places.pick(choice), colors)
     }
   }
 
@@ -308,8 +308,8 @@ spec fn reports_palette(
     and every at, each in reported.colors {
       each.color == stored.colors[at]
         and each.is_fixed == stored.fixed.has(at)
-        and if solved is :suggested(shades) {
-          each.suggested == shades.get(at)
+        and if solved is :suggested(choice) {
+          each.suggested == choice.get(at)
         } else {
           each.suggested is none
         }
@@ -401,11 +401,11 @@ spec fn PairReport.follows_palette(
   groups: [Group],
   rejections: Rejections,
 ) -> Bool {
-  some(:suggested(all)) = outcome else return @suggestion is none
+  some(:suggested(choice)) = outcome else return @suggestion is none
   advised = @suggestion else return false
   need = Need { separation: advised.needed_separation, most_demanding: advised.most_demanding }
-  all.get(places.first) == advised.colors.first
-    and all.get(places.second) == advised.colors.second
+  choice.get(places.first) == advised.colors.first
+    and choice.get(places.second) == advised.colors.second
     and advised.is_changed == (advised.colors != @colors)
     and advice.is_need(need, @colors, groups, rejections)
     and need.separation <= advised.colors.separation()

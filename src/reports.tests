@@ -228,19 +228,19 @@ test "whatever is heard, withdrawn or fixed, a palette's pairs and offers all ha
     if event is :fixing(latest) { are_fixed = latest }
     report = reports[reports.size - 1]
     reported = (report.palette else panic("it has one")).colors
-    shades = reported.filter_map(each => each.suggested)
+    suggested = reported.filter_map(each => each.suggested)
     expect reported.map(each => each.is_fixed) == are_fixed[..]
-    for at, shade in shades { expect shade == colors[at] or not are_fixed[at] }
+    for at, each in suggested { expect each == colors[at] or not are_fixed[at] }
 
     for pair in report.pairs {
       offer = after.offers.get(pair.id)
       advised = pair.suggestion else {
-        expect shades.is_empty() and (offer is none or report.palette?.status == :no_fit)
+        expect suggested.is_empty() and (offer is none or report.palette?.status == :no_fit)
         continue
       }
 
       (first, second) = pair_places[pair.id.to_int() else panic("an id is a position")]
-      expect (advised.colors.first, advised.colors.second) == (shades[first], shades[second])
+      expect (advised.colors.first, advised.colors.second) == (suggested[first], suggested[second])
       expect advised.colors.separation() >= advised.needed_separation
       expect offer is none or offer?.colors == advised.colors
       for group in pair.groups {

@@ -7,18 +7,18 @@ import ./reports
 import ./session { Position, Session }
 import ./state { State }
 
-type Outcome<T> = replied(T) | refused(error.Error)
+type ReplyOrRefusal<T> = replied(T) | refused(error.Error)
 
-fn outcome<T>(reply: fn() -> T fails error.Error) -> Outcome<T> {
+fn reply_or_refusal<T>(reply: fn() -> T fails error.Error) -> ReplyOrRefusal<T> {
   :replied(reply() catch refusal { return :refused(refusal) })
 }
 
-fn outcome_of_answer(
+fn reply_to_answer(
   take state: State,
   viewer: Viewer,
   id: Str,
   new: NewAnswer,
-) -> Outcome<SessionResponse> {
+) -> ReplyOrRefusal<SessionResponse> {
   // allow(lost-edit): only the reply is compared.
   :replied(judging.answer(edit state, viewer, id, new) catch refusal { return :refused(refusal) })
 }
@@ -34,9 +34,9 @@ pub fn showing_hides_other_trials(
   claim result
 
   session = state.sessions.get(viewer.member()) else return proof_only(true)
-  before = outcome(() => judging.show(state, viewer, id))
+  before = reply_or_refusal(() => judging.show(state, viewer, id))
   state.sessions.put(viewer.member(), other)
-  after = outcome(() => judging.show(state, viewer, id))
+  after = reply_or_refusal(() => judging.show(state, viewer, id))
   proof_only(if session.looks_like(other, 1) { identical(before, after) })
 }
 
@@ -53,9 +53,9 @@ pub fn answering_hides_other_trials(
   claim result
 
   session = state.sessions.get(viewer.member()) else return proof_only(true)
-  before = outcome_of_answer(copy state, viewer, id, new)
+  before = reply_to_answer(copy state, viewer, id, new)
   state.sessions.put(viewer.member(), other)
-  after = outcome_of_answer(copy state, viewer, id, NewAnswer { ..new, choice: other_choice })
+  after = reply_to_answer(copy state, viewer, id, NewAnswer { ..new, choice: other_choice })
   proof_only(
     if session.looks_like(other, 2)
         and (other_choice == new.choice
@@ -78,11 +78,11 @@ pub fn sessions_are_private(
   claim result
 
   if volunteer == viewer.member() { return proof_only(true) }
-  shown = outcome(() => judging.show(state, viewer, id))
-  answered = outcome_of_answer(copy state, viewer, id, new)
+  shown = reply_or_refusal(() => judging.show(state, viewer, id))
+  answered = reply_to_answer(copy state, viewer, id, new)
   replace_session(edit state, volunteer, other)
-  shown_after = outcome(() => judging.show(state, viewer, id))
-  answered_after = outcome_of_answer(copy state, viewer, id, new)
+  shown_after = reply_or_refusal(() => judging.show(state, viewer, id))
+  answered_after = reply_to_answer(copy state, viewer, id, new)
   proof_only(identical(shown, shown_after) and identical(answered, answered_after))
 }
 
@@ -96,9 +96,9 @@ pub fn reports_hide_sessions(
 ) -> ProofOnly<Bool> fails nothing {
   claim result
 
-  before = outcome(() => reports.theme_report(state, viewer, id))
+  before = reply_or_refusal(() => reports.theme_report(state, viewer, id))
   replace_session(edit state, volunteer, other)
-  after = outcome(() => reports.theme_report(state, viewer, id))
+  after = reply_or_refusal(() => reports.theme_report(state, viewer, id))
   proof_only(identical(before, after))
 }
 

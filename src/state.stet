@@ -14,7 +14,7 @@ import ./vision { Vision }
 // Each member's quotas. They also keep a member's rows few enough to delete in one change.
 const max_themes = 1_000
 const max_pairs = 1_000
-pub const max_judged = 10_000  // pairs and checks together
+pub const max_counted = 10_000  // ordinary sessions and checks together
 
 pub type Name = Text where 1 <= it.size <= 200
 
@@ -260,7 +260,7 @@ pub fn State.solution(self, theme: (Text, Text), rejections: Rejections) -> Solu
       and solution.solves(stored.colors, stored.fixed, @links(theme, rejections))
   }
 
-  claim if result is some(:suggested(shades)) { @gives_needs(shades, theme, rejections) }
+  claim if result is some(:suggested(choice)) { @gives_needs(choice, theme, rejections) }
 
   stored = try @palettes.get(theme)
   palette.solve(stored.colors, stored.fixed, @links(theme, rejections))
@@ -285,15 +285,15 @@ pub fn State.links(self, theme: (Text, Text), rejections: Rejections) -> List<Li
 // Whether these colors put each pair of the theme's palette at least as far apart as it needs.
 pub spec fn State.gives_needs(
   self,
-  shades: [Color],
+  choice: [Color],
   theme: (Text, Text),
   rejections: Rejections,
 ) -> Bool {
   every id: Text {
     if @pairs.row(id) is some(pair) and pair.theme_key() == theme and pair.places is some(places) {
       advice.need(pair.colors, @stored_groups(id), rejections) is some(need)
-        and max(places.first, places.second) < shades.size
-        and need.separation <= places.pick(shades).separation()
+        and max(places.first, places.second) < choice.size
+        and need.separation <= places.pick(choice).separation()
     }
   }
 }
@@ -390,7 +390,7 @@ fn State.offer_due(self, pair_id: Str) -> Offer? {
   places = pair.places else return advice.offer(pair.colors, groups, checks, standing.rejections)
   match try standing.outcome {
     :no_fit => advice.recheck(checks)
-    :suggested(shades) => advice.offer_of(places.pick(shades), groups, checks)
+    :suggested(choice) => advice.offer_of(places.pick(choice), groups, checks)
   }
 }
 
