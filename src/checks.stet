@@ -6,18 +6,18 @@ import ./staircase { Answer }
 import ./vision { Vision }
 
 // One group's counted checks of one set of colors, and their answers.
-pub data Tally { checks: u32 = 0, right: u32 = 0, wrong: u32 = 0 }
+pub data CheckTally { checks: u32 = 0, right: u32 = 0, wrong: u32 = 0 }
 
 // All the counted checks of one pair.
-pub type Checks { tallies: Map<(Vision, ColorPair), Tally> = Map() }
+pub type Checks { tallies: Map<(Vision, ColorPair), CheckTally> = Map() }
 
 pub Checks is store.Row
 pub Checks is Equal
 
 pub fn Checks.new() -> Checks { Checks {} }
 
-pub fn Checks.tally(self, vision: Vision, colors: ColorPair) -> Tally {
-  @tallies.get((vision, colors)) else Tally {}
+pub fn Checks.tally(self, vision: Vision, colors: ColorPair) -> CheckTally {
+  @tallies.get((vision, colors)) else CheckTally {}
 }
 
 pub fn Checks.after(self, vision: Vision, colors: ColorPair, answers: [Answer]) -> Checks {

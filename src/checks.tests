@@ -28,8 +28,9 @@ test "a group confirms colors if more than four in five of all its answers are r
 
 test "checks count only for their own group and colors" {
   checks = checked([1, 2])
-  expect checks.tally(:deutan, ink) == Tally { checks: 2, right: 21, wrong: 3 }
-  expect checks.tally(:protan, ink) == Tally {} and checks.tally(:deutan, chalk) == Tally {}
+  expect checks.tally(:deutan, ink) == CheckTally { checks: 2, right: 21, wrong: 3 }
+  expect checks.tally(:protan, ink) == CheckTally {}
+    and checks.tally(:deutan, chalk) == CheckTally {}
 }
 
 test "of equally wide rejections, the same one is named whichever came first" {

@@ -19,6 +19,9 @@ pub fn with_theme(scene: fn(TestClient, Str)) {
   })
 }
 
+// What `State.findings` is stored as, for `stored_rows`.
+pub const findings_table = "standings"
+
 pub fn restart() {
   scenarios.kill()
   scenarios.start([])

@@ -2,8 +2,8 @@
 import tasks
 import server/scenarios { stored_rows }
 import ./clients {
-  add_grays, answer, answer_check, before_rejection, check, expect_nothing_to_judge, fix, hear,
-  palette_body, primaries, report_after_fixing, restart, separation_shown, session_path,
+  add_grays, answer, answer_check, before_rejection, check, expect_nothing_to_judge, findings_table,
+  fix, hear, palette_body, primaries, report_after_fixing, restart, separation_shown, session_path,
   sign_up_three, start_session, swatches_shown, with_grays, with_theme, withdraw,
 }
 import ./expectations {
@@ -193,7 +193,7 @@ test "a list that races its palette's deletion leaves nothing behind" {
     })
 
     expect fixing.status() is 204 | 404 and deleting.status() == 204
-    expect ["palettes", "standings", "pairs", "offers"].all(rows => stored_rows(rows).is_empty())
+    expect ["palettes", findings_table, "pairs", "offers"].all(rows => stored_rows(rows).is_empty())
   })
 }
 

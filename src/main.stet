@@ -54,7 +54,7 @@ fn update_old_offers() {
   if database.state().offers_version == offers_version { return }
 
   for theme in database.state().themes.all().keys() {
-    database.change(rules.no_caller(), (state, _) => state.update_standing(theme))
+    database.change(rules.no_caller(), (state, _) => state.update_findings(theme))
   }
 
   for pair_ids in database.state().pairs.all().keys().chunks(1_000) {

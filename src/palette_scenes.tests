@@ -4,8 +4,8 @@ import server/scenarios { anonymous, stored_rows }
 import server/two_worlds
 import ./clients {
   add_grays, add_pair, add_theme, answer, answer_check, before_rejection, check,
-  expect_nothing_to_judge, grays, hear, judge, pair_body, palette_body, primaries, restart,
-  session_path, sign_up, sign_up_three, start_session, with_grays, with_server, with_theme,
+  expect_nothing_to_judge, findings_table, grays, hear, judge, pair_body, palette_body, primaries,
+  restart, session_path, sign_up, sign_up_three, start_session, with_grays, with_server, with_theme,
   withdraw,
 }
 import ./expectations {
@@ -259,7 +259,7 @@ test "a solved palette leaves nothing behind when it, its theme or its designer 
   with_grays(16, (ann, theme, _) => {
     expect ann.delete(each("{theme}/palette", "{theme}", "/me")).status() == 204
     expect scenarios.becomes_true(1m, () => stored_rows("palettes").is_empty())
-    expect ["standings", "pairs", "offers"].all(rows => stored_rows(rows).is_empty())
+    expect [findings_table, "pairs", "offers"].all(rows => stored_rows(rows).is_empty())
   })
 }
 

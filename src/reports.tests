@@ -198,7 +198,7 @@ fn State.take_in(edit self, event: Event, earlier: [ThemeReport]) {
     :fixing(_) => {}
   }
 
-  @update_standing(pair.theme_key())
+  @update_findings(pair.theme_key())
   @update_offer(id)
 }
 

@@ -47,14 +47,14 @@ pub fn Answer.next_rung(self) -> Rung {
 }
 
 // The answers that were given at one rung.
-data Tally { right: u32 = 0, wrong: u32 = 0 }
+data RungTally { right: u32 = 0, wrong: u32 = 0 }
 
 // This is positive if more than four answers in five were right.
-fn Tally.score(self) -> Int { Int(@right) - wrong_weight * Int(@wrong) }
+fn RungTally.score(self) -> Int { Int(@right) - wrong_weight * Int(@wrong) }
 
 pub type Staircase {
-  pub readonly rung: Rung,  // where the next session begins
-  tallies: [Tally; 18],     // by rung
+  pub readonly rung: Rung,   // where the next session begins
+  tallies: [RungTally; 18],  // by rung
 }
 
 pub Staircase is store.Row
@@ -63,12 +63,12 @@ pub Staircase is Equal
 pub fn Staircase.new() -> Staircase {
   claim result.answer_count() == 0 and separation_at(result.rung) == 20
 
-  Staircase { rung: first_rung, tallies: [Tally {}; 18] }
+  Staircase { rung: first_rung, tallies: [RungTally {}; 18] }
 }
 
 // Whether `later` has each of these answers once more than `earlier`, at its own rung, and no
 // other.
-spec fn adds_just(earlier: [Tally; 18], later: [Tally; 18], answers: [Answer]) -> Bool {
+spec fn adds_just(earlier: [RungTally; 18], later: [RungTally; 18], answers: [Answer]) -> Bool {
   every rung in 0..=top_rung {
     later[rung].right
         == earlier[rung].right + answers.count(answer => answer.rung == rung and answer.is_right)
@@ -130,12 +130,12 @@ fn Staircase.lowest_reliable_rung(self) -> Rung? {
 }
 
 // This is positive if, from `rung` up, more than four answers in five were right.
-spec fn margin_from(tallies: [Tally; 18], rung: Int) -> Int {
+spec fn margin_from(tallies: [RungTally; 18], rung: Int) -> Int {
   range_list(rung, 18).sum(at => tallies[at].right - 4 * tallies[at].wrong)
 }
 
 // Whether `best` has the greatest margin of the rungs from `lowest` up. It's none if none has any.
-spec fn is_best_cut(best: Rung?, tallies: [Tally; 18], lowest: Int) -> Bool {
+spec fn is_best_cut(best: Rung?, tallies: [RungTally; 18], lowest: Int) -> Bool {
   cut = best else return every rung in lowest..18 { margin_from(tallies, rung) <= 0 }
   margin = margin_from(tallies, cut)
   margin > 0

@@ -73,10 +73,15 @@ pub OfferIndexes is store.Indexes<Text, Offer> {
   }
 }
 
-// All that a pair's offer needs to know of the other pairs in its theme.
-pub data Standing { rejections: Rejections, outcome: Outcome? }
+// What a theme's evidence has shown: the colors that its pairs reject, and how its palette came
+// out. That's all that a pair's offer needs to know of the theme's other pairs.
+pub data ThemeFindings { rejections: Rejections, outcome: Outcome? }
 
-fn Standing.empty() -> Standing { Standing { rejections: Rejections(), outcome: none } }
+// This takes the place of defaults. A stored field's default is recorded in saved/ with the code
+// that it calls, so it would pin `Rejections.new` and all that it uses.
+fn ThemeFindings.empty() -> ThemeFindings {
+  ThemeFindings { rejections: Rejections(), outcome: none }
+}
 
 pub type State {
   // By designer and theme id.
@@ -98,13 +103,17 @@ pub type State {
   pub checked: store.Table<(Text, Text, ColorPair), ()> = store.Table(),
   // What `offer_due` gives for each pair id, so that the queue needn't work through every pair.
   pub offers: store.Table<Text, Offer, store.InMemory, OfferIndexes> = store.Table(),
-  // What `standing_due` gives for each theme, so that an offer needn't read its other pairs.
-  pub standings: store.Table<(Text, Text), Standing> = store.Table(),
+  // What `findings_due` gives for each theme, so that an offer needn't read its other pairs.
+  pub findings: store.Table<(Text, Text), ThemeFindings> = store.Table(),
   // The version of the rules by which main last worked out all the offers, and what they rest on.
   pub offers_version: Int = 0,
 }
 
-pub State is store.Tables { removed = ["shades", "has_offers"] }
+// These are the names that older data has.
+pub State is store.Tables {
+  removed = ["shades", "has_offers"]
+  findings as "standings"
+}
 
 pub const database = saved_state.Database<State>.new()
 
@@ -147,7 +156,7 @@ pub fn State.remove_palette(edit self, key: (Text, Text)) {
     @remove_pair(id)
   }
 
-  @update_standing(key)
+  @update_findings(key)
 }
 
 pub fn State.remove_theme(edit self, key: (Text, Text)) {
@@ -155,7 +164,7 @@ pub fn State.remove_theme(edit self, key: (Text, Text)) {
 
   @themes.remove(key)
   @palettes.remove(key)
-  @standings.remove(key)
+  @findings.remove(key)
   for id in @pairs.all_with_key(it => it.theme, key).keys() {
     invariant @has_only_lost_themes(old self)
 
@@ -180,7 +189,7 @@ spec fn State.has_only_lost_pairs(self, earlier: State) -> Bool {
     }
 }
 
-// The same, and a pair, a palette or a standing is gone only if its theme is.
+// The same, and a pair, a palette or a theme's findings are gone only if that theme is.
 spec fn State.has_only_lost_themes(self, earlier: State) -> Bool {
   @has_only_lost_pairs(earlier)
     and (every id: Text {
@@ -192,12 +201,12 @@ spec fn State.has_only_lost_themes(self, earlier: State) -> Bool {
       @has_no_theme(theme)
         or (identical(@themes.row(theme), earlier.themes.row(theme))
           and identical(@palettes.row(theme), earlier.palettes.row(theme))
-          and identical(@standings.row(theme), earlier.standings.row(theme)))
+          and identical(@findings.row(theme), earlier.findings.row(theme)))
     }
 }
 
 spec fn State.has_no_theme(self, theme: (Text, Text)) -> Bool {
-  @themes.row(theme) is none and @palettes.row(theme) is none and @standings.row(theme) is none
+  @themes.row(theme) is none and @palettes.row(theme) is none and @findings.row(theme) is none
 }
 
 pub fn State.staircase(self, pair_id: Str, vision: Vision) -> Staircase {
@@ -323,19 +332,19 @@ pub fn State.save_session(edit self, volunteer: Str, session: Session) {
   // An ordinary session on a single pair matters to no other.
   if @pairs.get(pair_id) is some(pair)
       and (session.checked_colors is not none or pair.places is not none) {
-    @update_standing(pair.theme_key())
+    @update_findings(pair.theme_key())
   }
 
   @update_offer(pair_id)
 }
 
 // Returns none if the theme's pairs have nothing to share.
-fn State.standing_due(self, theme: (Text, Text)) -> Standing? {
+fn State.findings_due(self, theme: (Text, Text)) -> ThemeFindings? {
   if not @themes.has(theme) { return none }
 
   rejections = @rejections(theme)
-  due = Standing { outcome: @solution(theme, rejections)?.outcome(), rejections }
-  if due == Standing.empty() { none } else { due }
+  due = ThemeFindings { outcome: @solution(theme, rejections)?.outcome(), rejections }
+  if due == ThemeFindings.empty() { none } else { due }
 }
 
 // Replaces the palette's list of the colors that mustn't move.
@@ -346,26 +355,24 @@ pub fn State.fix_colors(edit self, theme: (Text, Text), fixed: [Size]) {
   claim identical(self, State {
     ..old self,
     palettes: @palettes,
-    standings: @standings,
+    findings: @findings,
     offers: @offers,
   })
 
   stored = @palettes.get(theme) else panic("only a palette has colors to fix")
   @palettes.put(theme, Palette { ..stored, fixed })
-  @update_standing(theme)
+  @update_findings(theme)
 }
 
 // Works out the theme's rejections and its palette's outcome again. Its offers follow them.
-pub fn State.update_standing(edit self, theme: (Text, Text)) {
-  claim @standings.get(theme) == @standing_due(theme)
-  claim @standings.differs_only_at(old @standings, theme)
-  claim if @has_due_offers(theme) returns are_due {
-    are_due or identical(@standings, old @standings)
-  }
+pub fn State.update_findings(edit self, theme: (Text, Text)) {
+  claim @findings.get(theme) == @findings_due(theme)
+  claim @findings.differs_only_at(old @findings, theme)
+  claim if @has_due_offers(theme) returns are_due { are_due or identical(@findings, old @findings) }
 
-  due = @standing_due(theme)
-  if due == @standings.get(theme) { return }
-  if due is some(standing) { @standings.put(theme, standing) } else { @standings.remove(theme) }
+  due = @findings_due(theme)
+  if due == @findings.get(theme) { return }
+  if due is some(findings) { @findings.put(theme, findings) } else { @findings.remove(theme) }
 
   ids = @pairs.all_with_key(it => it.theme, theme).keys()
   for done, id in ids {
@@ -379,16 +386,16 @@ fn State.has_due_offers(self, theme: (Text, Text)) -> Bool {
   @pairs.all_with_key(it => it.theme, theme).keys().all(id => @offers.get(id) == @offer_due(id))
 }
 
-fn State.has_due_standing(self, theme: (Text, Text)) -> Bool {
-  @standings.get(theme) == @standing_due(theme)
+fn State.has_due_findings(self, theme: (Text, Text)) -> Bool {
+  @findings.get(theme) == @findings_due(theme)
 }
 
 fn State.offer_due(self, pair_id: Str) -> Offer? {
   pair = try @pairs.get(pair_id)
   (groups, checks) = (@groups(pair_id), @checks_of(pair_id))
-  standing = @standings.get(pair.theme_key()) else Standing.empty()
-  places = pair.places else return advice.offer(pair.colors, groups, checks, standing.rejections)
-  match try standing.outcome {
+  findings = @findings.get(pair.theme_key()) else ThemeFindings.empty()
+  places = pair.places else return advice.offer(pair.colors, groups, checks, findings.rejections)
+  match try findings.outcome {
     :no_fit => advice.recheck(checks)
     :suggested(choice) => advice.offer_of(places.pick(choice), groups, checks)
   }
@@ -448,7 +455,7 @@ pub fn State.remove_member(edit self, edit tx: Tx, _member_id: Str) {
     checks: _,
     checked: _,
     offers: _,
-    standings: _,
+    findings: _,
     offers_version: _,
   } = self
 
@@ -480,7 +487,7 @@ pub State is saved_state.Stored {
       checks,
       checked,
       offers,
-      standings,
+      findings,
       offers_version: _,
     } = after
 
@@ -690,39 +697,39 @@ pub State is saved_state.Stored {
     kept_offers_keep_up = tx.keeps_rule("new evidence updates its pair's offer", offers_keep_up)
     proved require kept_offers_keep_up
 
-    standings_are_due = standings.all_changes(before.standings, (theme, _, new_row) => {
-      new_row == after.standing_due(theme)
+    findings_are_due = findings.all_changes(before.findings, (theme, _, new_row) => {
+      new_row == after.findings_due(theme)
         and (not themes.has(theme) or after.has_due_offers(theme))
     })
 
-    kept_standings_are_due = tx.keeps_rule(
-      "a theme's standing is what its evidence gives, and its offers follow it",
-      standings_are_due,
+    kept_findings_are_due = tx.keeps_rule(
+      "a theme's findings are what its evidence gives, and its offers follow them",
+      findings_are_due,
     )
-    proved require kept_standings_are_due
+    proved require kept_findings_are_due
 
-    standings_keep_up = checks.all_changes(before.checks, (id, _, new_row) => {
+    findings_keep_up = checks.all_changes(before.checks, (id, _, new_row) => {
       (some(_), some(pair)) = (new_row, pairs.get(id)) else return true
-      after.has_due_standing(pair.theme_key())
+      after.has_due_findings(pair.theme_key())
     })
       and staircases.all_changes(before.staircases, ((id, _), old_row, new_row) => {
         (some(_), some(_), some(pair)) = (old_row, new_row, pairs.get(id)) else return true
-        pair.places is none or after.has_due_standing(pair.theme_key())
+        pair.places is none or after.has_due_findings(pair.theme_key())
       })
       and pairs.all_old_rows(before.pairs, pair => {
         // A deleted palette is looked at once, below, and not for each of its hundreds of pairs.
         (before.palettes.has(pair.theme_key()) and not palettes.has(pair.theme_key()))
-          or after.has_due_standing(pair.theme_key())
+          or after.has_due_findings(pair.theme_key())
       })
       and palettes.all_changes(before.palettes, (theme, old_row, _) => {
-        old_row is none or after.has_due_standing(theme)
+        old_row is none or after.has_due_findings(theme)
       })
 
-    kept_standings_keep_up = tx.keeps_rule(
-      "new evidence, a withdrawal or a fixed color updates its theme's standing",
-      standings_keep_up,
+    kept_findings_keep_up = tx.keeps_rule(
+      "new evidence, a withdrawal or a fixed color updates its theme's findings",
+      findings_keep_up,
     )
-    proved require kept_standings_keep_up
+    proved require kept_findings_keep_up
 
     own_record = judged.all_changes(before.judged, ((volunteer, _), _, _) => volunteer == member)
       and checked.all_changes(before.checked, ((volunteer, _, _), _, _) => volunteer == member)

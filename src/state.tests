@@ -344,33 +344,33 @@ fn before_solving() -> (State, Session) {
   (state, continued(earlier, 1))
 }
 
-const standing_rule = "a theme's standing is what its evidence gives, and its offers follow it"
-const keep_up_rule = "new evidence, a withdrawal or a fixed color updates its theme's standing"
+const findings_rule = "a theme's findings are what its evidence gives, and its offers follow them"
+const keep_up_rule = "new evidence, a withdrawal or a fixed color updates its theme's findings"
 
 test "a palette's stored outcome and all its offers follow its evidence" {
   (before, passed) = before_solving()
   expect before.allows("bo", state => state.save_session("bo", passed))
-  expect standing_rule == before.objection("bo", state => {
+  expect findings_rule == before.objection("bo", state => {
     state.save_session("bo", passed)
     state.offers.remove("ink")
   })
 
   expect keep_up_rule == before.objection("bo", state => {
     state.save_session("bo", passed)
-    state.standings.remove(dusk)
+    state.findings.remove(dusk)
     for id in ["ink", "text"] { state.update_offer(id) }
   })
 
   var checking = copy before
   checking.save_session("bo", passed)
-  expect standing_rule == checking.objection("bo", state => {
+  expect findings_rule == checking.objection("bo", state => {
     outcome = each(Outcome.no_fit, :suggested([color.black, color.white, color.white]))
-    state.standings.put(dusk, Standing { ..Standing.empty(), outcome })
+    state.findings.put(dusk, ThemeFindings { ..ThemeFindings.empty(), outcome })
     for id in ["ink", "text"] { state.update_offer(id) }
   })
 
   // A check has to bring the colors up to date too.
-  checking.standings.remove(dusk)
+  checking.findings.remove(dusk)
   earlier = continued(Session.new_check("s", "ink", :deutan, ink), 15)
   checking.sessions.put("bo", earlier)
   checking.offers.remove("ink")
@@ -382,7 +382,7 @@ test "a palette's stored outcome follows a withdrawal, and ends with it" {
   expect before.objection("ann", state => state.remove_pair("text")) == keep_up_rule
   expect before.allows("ann", state => {
     state.remove_pair("text")
-    state.update_standing(dusk)
+    state.update_findings(dusk)
   })
 
   var solved = copy before
@@ -403,15 +403,15 @@ test "a palette's stored outcome and offers follow its fixed colors" {
   solved.palettes.put(dusk, grayer)
   answers = List.filled(36, staircase.Answer { rung: 17, is_right: true })
   solved.staircases.put(("text", "deutan"), Staircase().after(answers))
-  solved.update_standing(dusk)
+  solved.update_findings(dusk)
   expect solved.offers.size() == 2
 
   expect solved.allows("ann", state => state.fix_colors(dusk, [0]))
   expect keep_up_rule
     == solved.objection("ann", state => state.palettes.put(dusk, Palette { ..grayer, fixed: [0] }))
-  expect standing_rule == solved.objection("ann", state => {
+  expect findings_rule == solved.objection("ann", state => {
     state.palettes.put(dusk, Palette { ..grayer, fixed: [0] })
-    state.standings.remove(dusk)
+    state.findings.remove(dusk)
   })
 }
 
@@ -435,7 +435,7 @@ fn before_rejecting(places: Places? = none) -> (State, Session) {
     state.staircases.put((id, "deutan"), Staircase().after(answers + answers + answers))
   }
 
-  state.update_standing(dusk)
+  state.update_findings(dusk)
   for id in ["ink", "twin"] { state.update_offer(id) }
   missed = List.filled(12, staircase.Answer { rung: 0, is_right: false })
   state.checks.put("ink", Checks().after(:deutan, grays, missed))
@@ -444,17 +444,17 @@ fn before_rejecting(places: Places? = none) -> (State, Session) {
   (state, continued(earlier, 1))
 }
 
-test "a theme's standing and its twins' offers follow the checks of any of them" {
+test "a theme's findings and its twins' offers follow the checks of any of them" {
   (before, passed) = before_rejecting(each(none, some(Places { first: 0, second: 1 })))
   expect before.allows("bo", state => state.save_session("bo", passed))
-  expect standing_rule == before.objection("bo", state => {
+  expect findings_rule == before.objection("bo", state => {
     state.save_session("bo", passed)
     state.offers.put("twin", before.offers.get("twin") else panic("it has one"))
   })
 
   expect keep_up_rule == before.objection("bo", state => {
     state.save_session("bo", passed)
-    state.standings = copy before.standings
+    state.findings = copy before.findings
     for id in ["ink", "twin"] { state.update_offer(id) }
   })
 }

@@ -68,7 +68,7 @@ fn delete_pair(caller: SignedIn<Text>, request: Request, id: Str) -> Response {
   database.write(request, caller, (state, tx) => {
     pair = access.writer_for(tx).pair(state, id)
     state.remove_pair(id)
-    state.update_standing(pair.theme_key())
+    state.update_findings(pair.theme_key())
     http.empty(204)
   })
 }

@@ -2,8 +2,8 @@
 import tasks
 import server/scenarios { TestClient, stored_rows }
 import ./clients {
-  add_pair, add_theme, answer, check, confirm, expect_nothing_to_judge, fix, hear, judge, pair_body,
-  palette_body, sign_up, sign_up_three, start_session, with_theme, withdraw,
+  add_pair, add_theme, answer, check, confirm, expect_nothing_to_judge, findings_table, fix, hear,
+  judge, pair_body, palette_body, sign_up, sign_up_three, start_session, with_theme, withdraw,
 }
 import ./expectations {
   checks_of, colors_json, expect_palette, expect_rejected, expect_suggestion, lacks_evidence,
@@ -125,9 +125,9 @@ test "a palette's rejection moves its single twin and that offer, until it's und
 test "twins' rejections leave nothing behind when their theme or designer is deleted" {
   with_twins(is_single_first: true, (ann, theme, deutans) => {
     check(deutans[1], (red, gray))
-    expect stored_rows("standings").size == 1
+    expect stored_rows(findings_table).size == 1
     expect ann.delete(each("{theme}", "/me")).status() == 204
-    expect scenarios.becomes_true(1m, () => stored_rows("standings").is_empty())
+    expect scenarios.becomes_true(1m, () => stored_rows(findings_table).is_empty())
   })
 }
 
