@@ -175,11 +175,6 @@ pub fn suggest(submitted: ColorPair, groups: [Group], rejections: Rejections) ->
   needed.suggestion(colors_for(submitted, needed.separation), submitted)
 }
 
-// A group that no separation satisfies is the most demanding of all.
-fn Group.demand(self) -> Int {
-  if @estimate is some(needed) { needed } else { Int.max_value() }
-}
-
 // How far apart a pair has to be, and the group that asks for that.
 pub data Need { separation: Separation, most_demanding: Vision }
 
@@ -190,18 +185,51 @@ pub fn need(submitted: ColorPair, groups: [Group], rejections: Rejections) -> Ne
   claim is_need(result, submitted, groups, rejections)
 
   if groups.all(group => group.answers < enough_answers) { return none }
-  strictest = try groups.max_by(group => group.ask(submitted, rejections))
-  Need {
-    separation: try Separation.of(strictest.ask(submitted, rejections)),
-    most_demanding: strictest.vision,
+
+  var widest: Need? = none
+  for done, group in groups {
+    invariant every earlier in groups[..done] {
+      match earlier.ask(submitted, rejections) {
+        :nothing => true
+        :at_least(asked) => widest is some(found) and asked <= found.separation
+        :impossible => false
+      }
+    }
+
+    invariant if widest is some(found) {
+      any asker in groups {
+        asker.vision == found.most_demanding
+          and asker.asks_for(found.separation, submitted, rejections)
+      }
+    }
+
+    match group.ask(submitted, rejections) {
+      :nothing => {}
+      :at_least(separation) => {
+        if widest is some(found) and separation <= found.separation { continue }
+        widest = Need { separation, most_demanding: group.vision }
+      }
+      :impossible => return none
+    }
   }
+
+  widest
 }
 
-// This is below every separation if the group asks for none, and above them all if none would do.
-fn Group.ask(self, submitted: ColorPair, rejections: Rejections) -> Int {
-  estimated = if @answers >= enough_answers { @demand() } else { Int.min_value() }
-  rejected = rejections.widest(submitted, @vision) else return estimated
-  if staircase.step_above(rejected) is some(step) { max(estimated, step) } else { Int.max_value() }
+// What one group asks of a pair. It's impossible if no separation would do.
+type Ask = nothing | at_least(Separation) | impossible
+
+fn Group.ask(self, submitted: ColorPair, rejections: Rejections) -> Ask {
+  is_heard = @answers >= enough_answers
+  if is_heard and @estimate is none { return :impossible }
+
+  estimate = if is_heard { @estimate } else { none }
+  if rejections.widest(submitted, @vision) is some(rejected) {
+    step = staircase.step_above(rejected) else return :impossible
+    return :at_least(max(step, estimate else step))
+  }
+
+  if estimate is some(separation) { :at_least(separation) } else { :nothing }
 }
 
 // The suggestion for a pair that has this need, and has been given these colors.
