@@ -1,6 +1,8 @@
-// What the groups' answers say about one pair.
+// What the evidence says about one pair: how far apart it has to be, what's suggested for it, and
+// which check it offers.
 import ./checks { Checks }
 import ./color { ColorPair, Separation }
+import ./palette { Outcome, Places }
 import ./staircase { Staircase }
 import ./twins { Rejections }
 import ./vision { Vision }
@@ -18,161 +20,6 @@ const enough_answers = 36
 // Whether a group has the ordinary sessions that it needs.
 pub fn is_settled(answers: Int, estimate: Separation?) -> Bool {
   answers >= enough_answers and estimate is not none
-}
-
-// Lists each kind of vision once, if any of its groups lacks evidence. `rechecking` are those who
-// are asked to check rejected colors again.
-pub fn lacking_evidence(
-  groups: [Group],
-  advice: Suggestion?,
-  checks: Checks,
-  rechecking: [Vision] = [],
-) -> List<Vision> {
-  claim every group in groups {
-    if group.lacks_evidence(advice, checks, rechecking) { result.has(group.vision) }
-  }
-
-  claim every vision in result {
-    any group in groups {
-      group.vision == vision and group.lacks_evidence(advice, checks, rechecking)
-    }
-  }
-
-  lacking = groups.filter(group => {
-    not is_settled(group.answers, group.estimate)
-      or (advice is some(suggestion) and group.is_due_to_check(suggestion.colors, checks))
-      or rechecking.has(group.vision)
-  })
-
-  Vision.all.filter(vision => lacking.any(group => group.vision == vision))
-}
-
-pub spec fn Group.lacks_evidence(
-  self,
-  advice: Suggestion?,
-  checks: Checks,
-  rechecking: [Vision],
-) -> Bool {
-  @answers < 36
-    or @estimate is none
-    or (advice is some(suggestion) and checks.verdict(@vision, suggestion.colors) is not :confirms)
-    or rechecking.has(@vision)
-}
-
-fn Group.is_due_to_check(self, suggested: ColorPair, checks: Checks) -> Bool {
-  is_settled(@answers, @estimate) and checks.verdict(@vision, suggested) is not :confirms
-}
-
-// A check of some colors, and the groups that it's offered to.
-pub data Offer { colors: ColorPair, visions: List<Vision> }
-
-// Returns none unless there's a suggestion that some group is ready to check.
-pub fn offer(
-  submitted: ColorPair,
-  groups: [Group],
-  checks: Checks,
-  rejections: Rejections,
-) -> Offer? {
-  spec suggested = suggest(submitted, groups, rejections)?.colors
-  claim if result is some(offered) { suggested == offered.colors }
-
-  // It goes to just the groups that have enough answers and an estimate, and haven't confirmed it.
-  claim every vision: Vision {
-    (result is some(offered) and offered.visions.has(vision))
-      == (suggested is some(unconfirmed)
-        and checks.verdict(vision, unconfirmed) is not :confirms
-        and any group in groups {
-          group.vision == vision and group.answers >= 36 and group.estimate is not none
-        })
-  }
-
-  offer_of(try suggest(submitted, groups, rejections)?.colors, groups, checks)
-}
-
-// The same, for colors that a palette suggests.
-pub fn offer_of(colors: ColorPair, groups: [Group], checks: Checks) -> Offer? {
-  claim if result is some(offered) { offered.colors == colors }
-  claim every vision: Vision {
-    (result is some(offered) and offered.visions.has(vision))
-      == (checks.verdict(vision, colors) is not :confirms and any group in groups {
-        group.vision == vision and group.answers >= 36 and group.estimate is not none
-      })
-  }
-
-  ready = groups.filter(group => group.is_due_to_check(colors, checks))
-  if ready.is_empty() { return none }
-  Offer { colors, visions: ready.map(group => group.vision) }
-}
-
-// A group isn't asked again about colors that it still rejects after this many checks.
-const conclusive_checks = 6
-
-// What a pair offers while nothing fits its palette. A rejection may be all that's in the way, and
-// only more checks of the same colors can undo it.
-pub fn recheck(checks: Checks) -> Offer? {
-  spec widest = checks.widest_rejected_by_any()
-  claim if result is some(offered) { widest == offered.colors }
-  claim every vision: Vision {
-    (result is some(offered) and offered.visions.has(vision))
-      == (widest is some(rejected)
-        and checks.verdict(vision, rejected) is :rejects
-        and checks.tally(vision, rejected).checks < 6)
-  }
-
-  colors = try checks.widest_rejected_by_any()
-  visions = Vision.all.filter(vision => {
-    checks.verdict(vision, colors) is :rejects
-      and checks.tally(vision, colors).checks < conclusive_checks
-  })
-
-  if visions.is_empty() { return none }
-  Offer { colors, visions }
-}
-
-pub data Suggestion {
-  colors: ColorPair,
-  is_changed: Bool,  // whether they differ from the designer's own
-  needed_separation: Separation,
-  most_demanding: Vision,
-}
-
-// Whether `advice` is what these groups' answers and rejections call for.
-pub spec fn is_called_for(
-  advice: Suggestion?,
-  submitted: ColorPair,
-  groups: [Group],
-  rejections: Rejections,
-) -> Bool {
-  suggestion = advice else return is_need(none, submitted, groups, rejections)
-  needed = suggestion.needed_separation
-  reported = Need { separation: needed, most_demanding: suggestion.most_demanding }
-  is_need(reported, submitted, groups, rejections)
-    and needed <= suggestion.colors.separation()
-    and suggestion.colors == colors_for(submitted, needed)
-    and suggestion.is_changed == (submitted.separation() < needed)
-    and suggestion.is_changed == (suggestion.colors != submitted)
-}
-
-spec fn meets_estimates(separation: Int, groups: [Group]) -> Bool {
-  every group in groups {
-    if group.answers >= 36 { group.estimate is some(needed) and needed <= separation }
-  }
-}
-
-// A pair that's far enough apart is kept, and any other gets the colors that trials show.
-fn colors_for(submitted: ColorPair, needed: Separation) -> ColorPair {
-  claim if submitted.separation() >= needed { result == submitted }
-  claim if submitted.separation() < needed { result == submitted.separated_by(needed) }
-
-  if submitted.separation() < needed { submitted.separated_by(needed) } else { submitted }
-}
-
-// The suggestion for a pair that was submitted singly, or none while it has no need.
-pub fn suggest(submitted: ColorPair, groups: [Group], rejections: Rejections) -> Suggestion? {
-  claim is_called_for(result, submitted, groups, rejections)
-
-  needed = try need(submitted, groups, rejections)
-  needed.suggestion(colors_for(submitted, needed.separation), submitted)
 }
 
 // How far apart a pair has to be, and the group that asks for that.
@@ -232,14 +79,146 @@ fn Group.ask(self, submitted: ColorPair, rejections: Rejections) -> Ask {
   if estimate is some(separation) { :at_least(separation) } else { :nothing }
 }
 
-// The suggestion for a pair that has this need, and has been given these colors.
-pub fn Need.suggestion(self, colors: ColorPair, submitted: ColorPair) -> Suggestion {
+// What's to be done about a pair. Its report and its offer of a check both follow from this.
+pub type Advice = wait | recheck | suggest(ColorPair)
+
+// `places` is none for a single pair, which is solved alone. A palette's pair goes by the palette's
+// `outcome`.
+pub fn advise(
+  submitted: ColorPair,
+  places: Places?,
+  outcome: Outcome?,
+  groups: [Group],
+  rejections: Rejections,
+) -> Advice {
+  claim if places is none {
+    is_called_for(result.suggestion(submitted, groups, rejections), submitted, groups, rejections)
+  }
+
+  claim if places is none and result is :suggest(_) {
+    need(submitted, groups, rejections) is not none
+  }
+
+  claim (result is :recheck) == (places is not none and outcome is some(:no_fit))
+
+  match (places, outcome) {
+    (none, _) => {
+      needed = need(submitted, groups, rejections) else return :wait
+      :suggest(colors_for(submitted, needed.separation))
+    }
+    (some(_), none) => :wait
+    (some(_), some(:no_fit)) => :recheck
+    (some(positions), some(:suggested(choice))) => :suggest(positions.pick(choice))
+  }
+}
+
+// A pair that's far enough apart is kept, and any other gets the colors that trials show.
+fn colors_for(submitted: ColorPair, needed: Separation) -> ColorPair {
+  claim if submitted.separation() >= needed { result == submitted }
+  claim if submitted.separation() < needed { result == submitted.separated_by(needed) }
+
+  if submitted.separation() < needed { submitted.separated_by(needed) } else { submitted }
+}
+
+pub data Suggestion {
+  colors: ColorPair,
+  is_changed: Bool,  // whether they differ from the designer's own
+  needed_separation: Separation,
+  most_demanding: Vision,
+}
+
+pub fn Advice.suggestion(
+  self,
+  submitted: ColorPair,
+  groups: [Group],
+  rejections: Rejections,
+) -> Suggestion? {
+  claim if self is :suggest(colors) { result?.colors == colors } else { result is none }
+
+  :suggest(colors) = self else return none
+  needed =
+    need(submitted, groups, rejections) else panic("nothing is suggested for a pair with no need")
   Suggestion {
     colors,
     is_changed: colors != submitted,
-    needed_separation: @separation,
-    most_demanding: @most_demanding,
+    needed_separation: needed.separation,
+    most_demanding: needed.most_demanding,
   }
+}
+
+// A check of some colors, and the groups that it's offered to.
+pub data Offer { colors: ColorPair, visions: List<Vision> }
+
+// Returns none if no group is due to check anything.
+pub fn Advice.offer(self, groups: [Group], checks: Checks) -> Offer? {
+  claim if self is :wait { result is none }
+  claim if self is :suggest(suggested) and result is some(offered) { offered.colors == suggested }
+
+  // Suggested colors go to just the groups that have enough answers and an estimate, and haven't
+  // confirmed them.
+  claim if self is :suggest(suggested) {
+    every vision: Vision {
+      (result is some(offered) and offered.visions.has(vision))
+        == (checks.verdict(vision, suggested) is not :confirms and any group in groups {
+          group.vision == vision and group.answers >= 36 and group.estimate is not none
+        })
+    }
+  }
+
+  match self {
+    :wait => none
+    :recheck => recheck(checks)
+    :suggest(colors) => {
+      due = groups.filter(group => {
+        is_settled(group.answers, group.estimate)
+          and checks.verdict(group.vision, colors) is not :confirms
+      })
+
+      if due.is_empty() { none } else { Offer { colors, visions: due.map(group => group.vision) } }
+    }
+  }
+}
+
+// A group isn't asked again about colors that it still rejects after this many checks.
+const conclusive_checks = 6
+
+// What a pair offers while nothing fits its palette. A rejection may be all that's in the way, and
+// only more checks of the same colors can undo it.
+fn recheck(checks: Checks) -> Offer? {
+  spec widest = checks.widest_rejected_by_any()
+  claim if result is some(offered) { widest == offered.colors }
+  claim every vision: Vision {
+    (result is some(offered) and offered.visions.has(vision))
+      == (widest is some(rejected)
+        and checks.verdict(vision, rejected) is :rejects
+        and checks.tally(vision, rejected).checks < 6)
+  }
+
+  colors = try checks.widest_rejected_by_any()
+  visions = Vision.all.filter(vision => {
+    checks.verdict(vision, colors) is :rejects
+      and checks.tally(vision, colors).checks < conclusive_checks
+  })
+
+  if visions.is_empty() { return none }
+  Offer { colors, visions }
+}
+
+// Those of a pair's groups that are still to be settled, or that its check is offered to.
+pub fn lacking_evidence(groups: [Group], offer: Offer?) -> List<Vision> {
+  claim every vision: Vision {
+    result.has(vision) == any group in groups {
+      group.vision == vision
+        and (group.answers < 36
+          or group.estimate is none
+          or (offer is some(open) and open.visions.has(vision)))
+    }
+  }
+
+  groups.filter_map(group => {
+    is_asked = offer is some(open) and open.visions.has(group.vision)
+    if is_asked or not is_settled(group.answers, group.estimate) { group.vision } else { none }
+  })
 }
 
 // Whether this is the most that any group asks for.
@@ -268,6 +247,12 @@ pub spec fn is_need(
     }
 }
 
+spec fn meets_estimates(separation: Int, groups: [Group]) -> Bool {
+  every group in groups {
+    if group.answers >= 36 { group.estimate is some(needed) and needed <= separation }
+  }
+}
+
 spec fn Group.asks_for(
   self,
   separation: Int,
@@ -278,4 +263,21 @@ spec fn Group.asks_for(
     or (rejections.widest(submitted, @vision) is some(rejected)
       and staircase.step_above(rejected) is some(step)
       and step == separation)
+}
+
+// Whether this is what these groups' answers and rejections call for.
+pub spec fn is_called_for(
+  found: Suggestion?,
+  submitted: ColorPair,
+  groups: [Group],
+  rejections: Rejections,
+) -> Bool {
+  suggestion = found else return is_need(none, submitted, groups, rejections)
+  needed = suggestion.needed_separation
+  reported = Need { separation: needed, most_demanding: suggestion.most_demanding }
+  is_need(reported, submitted, groups, rejections)
+    and needed <= suggestion.colors.separation()
+    and suggestion.colors == colors_for(submitted, needed)
+    and suggestion.is_changed == (submitted.separation() < needed)
+    and suggestion.is_changed == (suggestion.colors != submitted)
 }

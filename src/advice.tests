@@ -11,6 +11,15 @@ fn group(vision: Vision, answers: Int, estimate: Separation?) -> Group {
   Group { vision, answers, estimate }
 }
 
+// These two are for a single pair.
+fn suggest(submitted: ColorPair, groups: [Group], rejections: Rejections) -> Suggestion? {
+  advise(submitted, none, none, groups, rejections).suggestion(submitted, groups, rejections)
+}
+
+fn offer(groups: [Group], checks: Checks) -> Offer? {
+  advise(grays, none, none, groups, checks.rejections()).offer(groups, checks)
+}
+
 test "the most demanding group with enough answers decides" {
   groups = [group(:typical, 360, 2), group(:protan, 36, 13), group(:deutan, 35, 50)]
   expect suggest(grays, groups, Rejections()) == Suggestion {
@@ -20,7 +29,7 @@ test "the most demanding group with enough answers decides" {
     most_demanding: :protan,
   }
 
-  expect lacking_evidence(groups, none, Checks()) == [:deutan]
+  expect lacking_evidence(groups, none) == [:deutan]
 }
 
 test "a pair that's far enough apart is kept" {
@@ -45,17 +54,17 @@ test "there's no suggestion before a group has enough answers" {
 test "there's no suggestion while nothing satisfies a group with enough answers" {
   groups = [group(:typical, 36, 100), group(:monochrome, 36, none)]
   expect suggest(grays, groups, Rejections()) is none
-  expect lacking_evidence(groups, none, Checks()) == [:monochrome]
+  expect lacking_evidence(groups, none) == [:monochrome]
 }
 
-test "a kind of vision is listed once, if any pair lacks it" {
+test "the groups that have too few answers lack evidence, in their order" {
   groups = [
-    group(:tritan, 0, none),
-    group(:protan, 36, 5),
-    group(:tritan, 12, 5),
+    group(:typical, 36, 5),
     group(:protan, 24, 5),
+    group(:tritan, 0, none),
+    group(:monochrome, 12, 5),
   ]
-  expect lacking_evidence(groups, none, Checks()) == [:protan, :tritan]
+  expect lacking_evidence(groups, none) == [:protan, :tritan, :monochrome]
 }
 
 // Adds two checks, which are all right or all wrong.
@@ -76,21 +85,19 @@ test "a group lacks evidence until it confirms the very colors that are suggeste
   checks.decide(:protan, grays.separated_by(13), true)
   checks.decide(:deutan, each(grays, grays.separated_by(16)), true)
   checks.decide(:tritan, grays.separated_by(13), true)
-  expect lacking_evidence(groups, suggest(grays, groups, checks.rejections()), checks)
-    == [:deutan, :tritan]
+  expect lacking_evidence(groups, offer(groups, checks)) == [:deutan, :tritan]
 }
 
 test "a check is offered to the settled groups that haven't confirmed the suggestion" {
   groups = [group(:typical, 36, 1), group(:protan, 36, 13), group(:deutan, 35, 5)]
   colors = grays.separated_by(13)
   var checks = Checks()
-  expect offer(grays, groups, checks, Rejections())
-    == Offer { colors, visions: [:typical, :protan] }
-  expect offer(grays, groups + [group(:tritan, 36, none)], checks, Rejections()) is none
+  expect offer(groups, checks) == Offer { colors, visions: [:typical, :protan] }
+  expect offer(groups + [group(:tritan, 36, none)], checks) is none
   checks.decide(:protan, colors, true)
-  expect offer(grays, groups, checks, Rejections()) == Offer { colors, visions: [:typical] }
+  expect offer(groups, checks) == Offer { colors, visions: [:typical] }
   checks.decide(:typical, colors, true)
-  expect offer(grays, groups, checks, Rejections()) is none
+  expect offer(groups, checks) is none
 }
 
 test "rejected colors move to the next wider step, and name the first group that rejected them" {
@@ -192,4 +199,18 @@ test "a recheck is of the widest rejected colors, for each group that rejects th
   // Undoing the closer rejection couldn't lower the need, so it isn't offered.
   for _ in 0..2 { checks.decide(:protan, colors, false) }
   expect recheck(checks) is none
+}
+
+test "a palette's pair goes by the palette's outcome, and a single pair by its own need" {
+  (groups, places) = ([group(:protan, 36, 13)], Places { first: 1, second: 0 })
+  suggested = Outcome.suggested([color.black, color.white])
+  expect advise(grays, places, none, groups, Rejections()) is :wait
+  expect advise(grays, places, :no_fit, groups, Rejections()) is :recheck
+  expect advise(grays, places, suggested, groups, Rejections())
+    == :suggest(ColorPair { first: color.white, second: color.black })
+
+  for outcome in [none, some(Outcome.no_fit), some(suggested)] {
+    expect advise(grays, none, outcome, groups, Rejections()) == :suggest(grays.separated_by(13))
+    expect advise(grays, none, outcome, [], Rejections()) is :wait
+  }
 }

@@ -215,35 +215,22 @@ fn pair_report(
       and groups[Int(vision)] == Group(vision, stored)
   }
 
-  suggestion = match (pair.places, outcome) {
-    (none, _) => advice.suggest(colors, groups, rejections)
-    (some(_), none | some(:no_fit)) => none
-    (some(places), some(:suggested(choice))) => {
-      need = advice.need(colors, groups, rejections)
-        else panic("a palette waits until each pair has a need")
-      need.suggestion(places.pick(choice), colors)
-    }
-  }
-
+  advised = advice.advise(colors, pair.places, outcome, groups, rejections)
+  suggestion = advised.suggestion(colors, groups, rejections)
   report = PairReport {
     id,
     name,
     colors,
     separation: colors.separation(),
     suggestion,
-    lacking_evidence: advice.lacking_evidence(
-      groups,
-      suggestion,
-      checks,
-      rechecking(pair, outcome, checks),
-    ),
+    lacking_evidence: advice.lacking_evidence(groups, advised.offer(groups, checks)),
     groups: groups.map(group => group_report(group, suggestion, checks)),
   }
 
   prove every vision: Vision { groups[Int(vision)].vision == vision }
-  prove if suggestion is some(advised) {
+  prove if suggestion is some(given) {
     every vision: Vision {
-      if rejections.widest(colors, vision) is some(widest) { widest < advised.colors.separation() }
+      if rejections.widest(colors, vision) is some(widest) { widest < given.colors.separation() }
     }
   }
 
@@ -253,17 +240,11 @@ fn pair_report(
 
   prove report.clears_rejections(state)
   prove are_twins(state, id, id)
-  prove if suggestion is some(advised) {
-    every vision: Vision { satisfies(advised.needed_separation, state, id, vision) }
+  prove if suggestion is some(given) {
+    every vision: Vision { satisfies(given.needed_separation, state, id, vision) }
   }
 
   report
-}
-
-// The groups that are asked to check the pair's rejected colors again.
-fn rechecking(pair: Pair, outcome: Outcome?, checks: Checks) -> List<Vision> {
-  if pair.places is none or outcome is not some(:no_fit) { return [] }
-  advice.recheck(checks)?.visions else []
 }
 
 fn group_report(group: Group, suggestion: Suggestion?, checks: Checks) -> GroupReport {
@@ -378,7 +359,8 @@ spec fn PairReport.follows_evidence(
           })
         and checks.is_widest_rejected(group.rejected, group.vision)
         and @lacking_evidence.has(group.vision)
-          == groups[at].lacks_evidence(@suggestion, checks, rechecking(pair, outcome, checks))
+          == (group.lacks_evidence(@suggestion, checks)
+            or is_rechecking(group.vision, pair, outcome, checks))
     })
     and (if pair.places is some(places) {
       @follows_palette(places, outcome, groups, rejections)
@@ -390,6 +372,21 @@ spec fn PairReport.follows_evidence(
     and if @suggestion is some(advised) {
       every vision: Vision { satisfies(advised.needed_separation, state, @id, vision) }
     }
+}
+
+spec fn GroupReport.lacks_evidence(self, suggestion: Suggestion?, checks: Checks) -> Bool {
+  @answers < 36
+    or @estimate is none
+    or (suggestion is some(advised) and checks.verdict(@vision, advised.colors) is not :confirms)
+}
+
+// Whether the group is asked to check the pair's widest rejected colors again.
+spec fn is_rechecking(vision: Vision, pair: Pair, outcome: Outcome?, checks: Checks) -> Bool {
+  pair.places is not none
+    and outcome is some(:no_fit)
+    and checks.widest_rejected_by_any() is some(rejected)
+    and checks.verdict(vision, rejected) is :rejects
+    and checks.tally(vision, rejected).checks < 6
 }
 
 // A palette's pair has a suggestion just when the palette has. It's the palette's colors, and they

@@ -392,13 +392,10 @@ fn State.has_due_findings(self, theme: (Text, Text)) -> Bool {
 
 fn State.offer_due(self, pair_id: Str) -> Offer? {
   pair = try @pairs.get(pair_id)
-  (groups, checks) = (@groups(pair_id), @checks_of(pair_id))
+  groups = @groups(pair_id)
   findings = @findings.get(pair.theme_key()) else ThemeFindings.empty()
-  places = pair.places else return advice.offer(pair.colors, groups, checks, findings.rejections)
-  match try findings.outcome {
-    :no_fit => advice.recheck(checks)
-    :suggested(choice) => advice.offer_of(places.pick(choice), groups, checks)
-  }
+  advised = advice.advise(pair.colors, pair.places, findings.outcome, groups, findings.rejections)
+  advised.offer(groups, @checks_of(pair_id))
 }
 
 pub fn State.update_offer(edit self, pair_id: Str) {
