@@ -194,7 +194,7 @@ fn State.take_in(edit self, event: Event, earlier: [ThemeReport]) {
       offer = @offers.get(id) else return
       @check_twice(id, offer.visions[0], offer.colors, is_right)
     }
-    :withdrawal(_) => @remove_pair(id)
+    :withdrawal(_) => return @remove_pair(id)
     :fixing(_) => {}
   }
 

@@ -90,7 +90,7 @@ test "a designer can change only their own palettes, and edit only which colors 
   expect not sample().allows(member, state => state.palettes.put(dusk, palette_of(owner)))
 
   var bare = with_palette()
-  bare.remove_pair("text")
+  bare.drop_pair_rows("text")
   expect not bare.allows("bo", state => state.remove_palette(dusk))
   expect not bare.allows("ann", state => {
     state.palettes.put(dusk, Palette { ..palette_of("ann"), colors: [] })
@@ -379,16 +379,13 @@ test "a palette's stored outcome and all its offers follow its evidence" {
 
 test "a palette's stored outcome follows a withdrawal, and ends with it" {
   (before, passed) = before_solving()
-  expect before.objection("ann", state => state.remove_pair("text")) == keep_up_rule
-  expect before.allows("ann", state => {
-    state.remove_pair("text")
-    state.update_findings(dusk)
-  })
+  expect before.objection("ann", state => state.drop_pair_rows("text")) == keep_up_rule
+  expect before.allows("ann", state => state.remove_pair("text"))
 
   var solved = copy before
   solved.save_session("bo", passed)
   expect solved.allows("ann", state => state.remove_palette(dusk))
-  for id in ["ink", "text"] { solved.remove_pair(id) }
+  for id in ["ink", "text"] { solved.drop_pair_rows(id) }
   expect solved.objection("ann", state => state.palettes.remove(dusk)) == keep_up_rule
 }
 
@@ -467,7 +464,7 @@ test "a twin's rejections end with it, or with its palette or theme" {
   expect rejected.allows("ann", state => state.remove_palette(dusk))
   expect rejected.allows("ann", state => state.remove_theme(dusk))
   expect keep_up_rule == rejected.objection("ann", state => {
-    state.remove_pair("ink")
+    state.drop_pair_rows("ink")
     state.palettes.remove(dusk)
   })
 }

@@ -66,9 +66,8 @@ fn add_pair(caller: SignedIn<Text>, request: Request, id: Str, new: NewPair) -> 
 
 fn delete_pair(caller: SignedIn<Text>, request: Request, id: Str) -> Response {
   database.write(request, caller, (state, tx) => {
-    pair = access.writer_for(tx).pair(state, id)
+    _ = access.writer_for(tx).pair(state, id)
     state.remove_pair(id)
-    state.update_findings(pair.theme_key())
     http.empty(204)
   })
 }

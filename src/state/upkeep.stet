@@ -7,6 +7,12 @@ pub fn State.update_findings(edit self, theme: (Text, Text)) {
   claim @findings.differs_only_at(old @findings, theme)
   claim if @has_due_offers(theme) returns are_due { are_due or identical(@findings, old @findings) }
 
+  // No other theme's offer changes, and one that does change becomes what's due.
+  claim every id: Text {
+    identical(@offers.row(id), (old @offers).row(id))
+      or (@pairs.row(id)?.theme_key() == theme and @offers.row(id) == @offer_due(id))
+  }
+
   due = @findings_due(theme)
   if due == @findings.get(theme) { return }
   if due is some(findings) { @findings.put(theme, findings) } else { @findings.remove(theme) }
@@ -14,6 +20,9 @@ pub fn State.update_findings(edit self, theme: (Text, Text)) {
   ids = @pairs.all_with_key(it => it.theme, theme).keys()
   for done, id in ids {
     invariant every at in 0..done { @offers.row(ids[at]) == @offer_due(ids[at]) }
+    invariant every other: Text {
+      identical(@offers.row(other), (old @offers).row(other)) or ids[..done].has(other)
+    }
 
     @update_offer(id)
   }
