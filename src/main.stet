@@ -1,13 +1,19 @@
 // A judging queue for color pairs. These are the places that enforce the rules in NOTES.md:
-// - Which sessions count, and how often: `Session.status`, and `State.rules` for every route.
-// - What's suggested, and which groups lack evidence: the claims in advice.stet, checks.stet,
-//   twins.stet and reports.stet.
-// - That a rejection stays open while nothing fits: `advice.recheck` and `State.rules`.
-// - That a palette has one answer, which is the best that fits: those in palette.stet and fit.stet.
-// - That a fixed color stays, and costs no evidence: those in reports.stet and `State.fix_colors`.
-// - What a trial reveals: session.stet keeps it in private fields, and secrecy.stet has the proofs.
-// - How an answer moves the separation: `Answer.next_rung`, `Session.choose` and `State.rules`.
-// - Who may see and change what: access.stet, `State.rules` and the claims below.
+// 1. Which sessions count, and how often: `Session.status`, and `keep_counting_fair` in
+//    state/rules.stet, which every route has to pass.
+// 2. How an answer moves the separation: `Answer.next_rung`, `Session.choose` and the same rules.
+// 3. What a trial reveals: session.stet keeps it in private fields, and secrecy.stet has the
+//    proofs.
+// 4. What's suggested: `advice.advise`, from what twins.stet finds rejected and palette.stet
+//    solves.
+// 5. Which groups lack evidence: `advice.lacking_evidence`. reports/specification.stet says what's
+//    proved of this and the last.
+// 6. That nothing fits only if no choice does: the claims in palette.stet and fit.stet. That a
+//    rejection then stays open: `Advice.offer`, and `keep_offers_current` in state/rules.stet.
+// 7. That a fixed color stays, and costs no evidence: reports/specification.stet and the claims of
+//    `State.fix_colors`.
+// 8. Who may see and change what: access.stet, `keep_ownership` in state/rules.stet, and the claims
+//    below.
 
 import cores
 import settings
