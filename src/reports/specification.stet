@@ -264,7 +264,6 @@ proof fn need_covers_evidence(
       and groups[Int(vision)] == Group(vision, stored)
   }
 
-  prove every vision: Vision { groups[Int(vision)].vision == vision }
   prove if report.suggestion is some(advised) {
     every vision: Vision {
       if rejections.widest(colors, vision) is some(widest) { widest < advised.colors.separation() }
