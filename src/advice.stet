@@ -26,8 +26,8 @@ pub fn is_settled(answers: Int, estimate: Separation?) -> Bool {
 pub data Need { separation: Separation, most_demanding: Vision }
 
 // A rejection for the pair or a twin rules out all colors that are as close, however far the
-// estimates fall. Returns none if no group has enough answers, or if one that has found no
-// separation reliable.
+// estimates fall. Returns none if no group has enough answers, or if no separation would
+// satisfy one.
 pub fn need(submitted: ColorPair, groups: [Group], rejections: Rejections) -> Need? {
   claim is_need(result, submitted, groups, rejections)
 
